@@ -1,0 +1,3 @@
+import json { Tree }
+
+pub fn tree(source: Str) -> Tree { json.decode<Tree>(source) }
