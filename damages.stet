@@ -1,0 +1,137 @@
+// Proposes the ways that each part of an output could plausibly go wrong.
+
+import json { Fields, Tree }
+import ./places { Place }
+
+pub type Kind = drop | duplicate | swap | blank | nudge
+
+// A change to one part. Dropping, repeating or moving an item is a change to its list.
+pub type Change =
+  | drop_field
+  | drop_item(Size)
+  | repeat_item(Size)
+  | copy_over_next(Size)
+  | swap_with_next(Size)
+  | reverse_items
+  | swap_fields(Text, Text)
+  | blank(Tree)
+
+pub data Damage { place: Place, change: Change }
+
+pub fn Damage.kind(self) -> Kind {
+  match @change {
+    :drop_field | :drop_item(_) => :drop
+    :repeat_item(_) | :copy_over_next(_) => :duplicate
+    :swap_with_next(_) | :reverse_items | :swap_fields(_, _) => :swap
+    :blank(_) => :blank
+  }
+}
+
+Damage is Shown {
+  fn text(self) -> Text {
+    match @change {
+      :drop_field => "drop {@place}"
+      :drop_item(index) => "drop {@place}[{index}]"
+      :repeat_item(index) => "duplicate {@place}[{index}]"
+      :copy_over_next(index) => "duplicate {@place}[{index}] over {@place}[{index + 1}]"
+      :swap_with_next(index) => "swap {@place}[{index}] and {@place}[{index + 1}]"
+      :reverse_items => "reverse {@place}"
+      :swap_fields(a, b) => "swap {@place.child(:field(a))} and {@place.child(:field(b))}"
+      :blank(value) => "blank {@place} to {value.json()}"
+    }
+  }
+}
+
+// Some of these may change nothing, as a swap of equal items does, or not fit the output's type.
+pub fn propose(whole: Tree, place: Place) -> List<Damage> {
+  part = place.find(whole) else panic("the place is in the output")
+  var changes = List<Change>()
+  if place.steps.last() is some(:field(_)) { changes.push(:drop_field) }
+  if part is :list(items) { changes.append(list_changes(items.size)) }
+  if part is :object(fields) { changes.append(field_swaps(fields)) }
+  for value in blanks(part) { changes.push(:blank(value)) }
+  changes.map(change => Damage { place, change })
+}
+
+fn list_changes(size: Size) -> List<Change> {
+  var changes = List<Change>()
+  for index in 0..size { changes.push(:drop_item(index)) }
+  for index in 0..size { changes.push(:repeat_item(index)) }
+  for index in 0..size - 1 { changes.push(:copy_over_next(index)) }
+  for index in 0..size - 1 { changes.push(:swap_with_next(index)) }
+  if size > 2 { changes.push(:reverse_items) }
+  changes
+}
+
+// Pairs each field with the next that holds the same sort of value, as code that mixes up a width
+// and a height would.
+fn field_swaps(fields: Fields) -> List<Change> {
+  var changes = List<Change>()
+  for index, name in fields.names {
+    blank = blank_like(fields.values[index])
+    if fields.values[index + 1..].find_where(value => blank_like(value) == blank) is some(offset) {
+      changes.push(:swap_fields(name, fields.names[index + 1 + offset]))
+    }
+  }
+
+  changes
+}
+
+// A null is blank already, so it gets the blanks that might be mistaken for it.
+fn blanks(part: Tree) -> List<Tree> {
+  if part is :null {
+    return [json.from_int(0), :text(""), :bool(false), :list([])]
+  }
+
+  [blank_like(part), :null]
+}
+
+fn blank_like(part: Tree) -> Tree {
+  match part {
+    :null => :null
+    :bool(_) => :bool(false)
+    :number(_) => json.from_int(0)
+    :text(_) => :text("")
+    :list(_) => :list([])
+    :object(_) => json.from_members([])
+  }
+}
+
+// Returns a damaged copy of `whole`, which has to be the value that this damage was proposed for.
+pub fn apply(damage: Damage, whole: Tree) -> Tree {
+  var damaged = whole
+  place = damage.place
+  match damage.change {
+    :drop_field => {
+      [.., :field(name)] = place.steps else panic("only a field is dropped by its name")
+      parent = Place { steps: place.steps[..place.steps.size - 1] }
+      parent.change(edit damaged, (edit object) => { _ = object.remove(name) })
+    }
+    :drop_item(at) => change_list(edit damaged, place, (edit items) => { _ = items.remove(at) })
+    :repeat_item(at) =>
+      change_list(edit damaged, place, (edit items) => items.insert(at, items[at]))
+    :copy_over_next(at) =>
+      change_list(edit damaged, place, (edit items) => items[at + 1] = items[at])
+    :swap_with_next(at) => change_list(edit damaged, place, (edit items) => items.swap(at, at + 1))
+    :reverse_items => change_list(edit damaged, place, (edit items) => items.reverse())
+    :swap_fields(a, b) =>
+      place.change(edit damaged, (edit object) => swap_fields(edit object, a, b))
+    :blank(value) => place.change(edit damaged, (edit part) => part = value)
+  }
+
+  damaged
+}
+
+fn change_list(edit whole: Tree, place: Place, change: fn(edit List<Tree>)) {
+  place.change(edit whole, (edit part) => {
+    :list(items) = edit part else panic("only a list has items")
+    change(edit items)
+  })
+}
+
+fn swap_fields(edit object: Tree, a: Str, b: Str) {
+  first: Tree = object.get(a) else panic("the object has both fields")
+  second: Tree = object.get(b) else panic("the object has both fields")
+  _ = object.put(a, second)
+  _ = object.put(b, first)
+}
