@@ -1,6 +1,7 @@
 // Proposes the ways that each part of an output could plausibly go wrong.
 
 import json { Fields, Tree }
+import ./nudges
 import ./places { Place }
 
 pub type Kind = drop | duplicate | swap | blank | nudge
@@ -15,6 +16,7 @@ pub type Change =
   | reverse_items
   | swap_fields(Text, Text)
   | blank(Tree)
+  | nudge(Tree)
 
 pub data Damage { place: Place, change: Change }
 
@@ -24,6 +26,7 @@ pub fn Damage.kind(self) -> Kind {
     :repeat_item(_) | :copy_over_next(_) => :duplicate
     :swap_with_next(_) | :reverse_items | :swap_fields(_, _) => :swap
     :blank(_) => :blank
+    :nudge(_) => :nudge
   }
 }
 
@@ -38,6 +41,7 @@ Damage is Shown {
       :reverse_items => "reverse {@place}"
       :swap_fields(a, b) => "swap {@place.child(:field(a))} and {@place.child(:field(b))}"
       :blank(value) => "blank {@place} to {value.json()}"
+      :nudge(value) => "nudge {@place} to {value.json()}"
     }
   }
 }
@@ -50,6 +54,7 @@ pub fn propose(whole: Tree, place: Place) -> List<Damage> {
   if part is :list(items) { changes.append(list_changes(items.size)) }
   if part is :object(fields) { changes.append(field_swaps(fields)) }
   for value in blanks(part) { changes.push(:blank(value)) }
+  for value in nudges.near_misses(part) { changes.push(:nudge(value)) }
   changes.map(change => Damage { place, change })
 }
 
@@ -116,7 +121,7 @@ pub fn apply(damage: Damage, whole: Tree) -> Tree {
     :reverse_items => change_list(edit damaged, place, (edit items) => items.reverse())
     :swap_fields(a, b) =>
       place.change(edit damaged, (edit object) => swap_fields(edit object, a, b))
-    :blank(value) => place.change(edit damaged, (edit part) => part = value)
+    :blank(value) | :nudge(value) => place.change(edit damaged, (edit part) => part = value)
   }
 
   damaged

@@ -42,6 +42,10 @@ test "a nested field is dropped and blanked" {
   ]
 }
 
+test "a value is nudged where it stands" {
+  expect results("[0,true]", "$[1]").has("nudge: nudge $[1] to false: [0,false]")
+}
+
 test "a null is replaced by other blanks" {
   expect results("null", "$") == [
     "blank: blank $ to 0: 0",

@@ -1,0 +1,62 @@
+// Finds the values that are nearly right.
+
+import json { Number, Tree }
+import ./numbers { Exact }
+
+pub fn near_misses(part: Tree) -> List<Tree> {
+  match part {
+    :bool(value) => [:bool(not value)]
+    :number(number) => near_numbers(number).map(Tree.number)
+    :text(text) => near_texts(text).map(Tree.text)
+    :null | :list(_) | :object(_) => []
+  }
+}
+
+// These are off by a small step, have the wrong sign, or have a misplaced decimal point.
+fn near_numbers(number: Number) -> List<Number> {
+  value = Exact.read(number) else return []
+  step = numbers.power_of_ten(step_scale(value, has_exponent: number.source.lower_ascii().has('e')))
+  [value.plus(step), value.plus(step.times(-1)), value.times(-1), value.times(10)].map(
+    near => near.number()
+  )
+}
+
+// The step is one in the last digit. But a float's last digits are rounding noise, so it goes no
+// further than the sixth significant digit, or the hundredths if those come later.
+fn step_scale(value: Exact, has_exponent: Bool) -> Int {
+  sixth_digit = value.leading_scale() - 5
+  max(value.scale, if has_exponent { sixth_digit } else { min(sixth_digit, -2) })
+}
+
+// These have lost their end, gained a space, changed case or got a typo. A typo keeps a digit a
+// digit, so that a date or an id usually keeps its form.
+fn near_texts(text: Str) -> List<Text> {
+  var texts: List<Text> = ["{text} "]
+  if text.is_empty() { return texts }
+
+  var shortened = copy text
+  _ = shortened.pop()
+  texts.push(shortened)
+
+  if text.bytes.find_where(byte => byte.is_letter()) is some(at) {
+    letter = text[at..at + 1]
+    flipped = if letter == letter.lower_ascii() {
+      letter.upper_ascii()
+    } else {
+      letter.lower_ascii()
+    }
+
+    texts.push("{text[..at]}{flipped}{text[at + 1..]}")
+  }
+
+  last_digit = text.bytes.find_last_where(byte => byte.is_digit())
+  if (last_digit else text.bytes.find_last_where(byte => byte.is_letter())) is some(at) {
+    texts.push("{text[..at]}{Char(neighbor(text[at]))}{text[at + 1..]}")
+  }
+
+  texts
+}
+
+fn neighbor(byte: u8) -> u8 {
+  if byte is '9' | 'z' | 'Z' { byte - 1 } else { byte + 1 }
+}

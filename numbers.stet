@@ -1,0 +1,52 @@
+// Exact arithmetic on JSON's numbers, so that an id past 2^53 can be nudged by one, and 0.31 is
+// within 0.01 of 0.3.
+
+import big { Integer }
+import decimal
+import json { Number }
+
+// This is `units` times ten to the power of `scale`.
+pub type Exact { units: Integer, pub readonly scale: Int }
+
+// Returns none if the digits or the exponent are beyond what the big library reads, since adding 1
+// to 1e999999999 would take gigabytes. Every integer and float is well within that.
+pub fn Exact.read(number: Number) -> Exact? {
+  written = try decimal.split(number.source)
+  if written.scale().abs() > big.max_decimal_digits { return none }
+  magnitude = try Integer.parse_decimal(written.digits())
+  Exact {
+    units: if written.is_negative { magnitude.neg() } else { magnitude },
+    scale: written.scale(),
+  }
+}
+
+pub fn power_of_ten(scale: Int) -> Exact { Exact { units: Integer.from_int(1), scale } }
+
+// Returns the power of ten that the first digit stands for.
+pub fn Exact.leading_scale(self) -> Int { @scale + @units.abs().decimal().size - 1 }
+
+pub fn Exact.times(self, factor: Int) -> Exact { Exact { ..self, units: @units.mul_int(factor) } }
+
+pub fn Exact.plus(self, other: Exact) -> Exact {
+  scale = min(@scale, other.scale)
+  Exact { units: @units_at(scale).add(other.units_at(scale)), scale }
+}
+
+fn Exact.units_at(self, scale: Int) -> Integer {
+  @units.mul(Integer.from_int(10).pow(@scale - scale))
+}
+
+pub fn Exact.number(self) -> Number {
+  digits = @units.abs().decimal()
+  sign = if @units.negative { "-" } else { "" }
+  if @scale > 0 or @scale < -20 { return parsed("{sign}{digits}e{@scale}") }
+  if @scale == 0 { return parsed("{sign}{digits}") }
+
+  padded = digits.pad_start(1 - @scale, '0')
+  point = padded.size + @scale
+  parsed("{sign}{padded[..point]}.{padded[point..]}")
+}
+
+fn parsed(source: Str) -> Number {
+  Number.of(source) else panic("it's written as JSON writes it")
+}
