@@ -1,0 +1,61 @@
+// What a measurement found.
+
+import json { Json }
+import ./damages { Damage }
+import ./places { Place }
+import ./subjects { Subject }
+
+// Counts damage by what became of it. Only `caught` and `accepted` bear on a test's score.
+pub data Tally {
+  caught: Size = 0,
+  accepted: Size = 0,
+  unchanged: Size = 0,   // It equals the correct output.
+  impossible: Size = 0,  // The output's type can't hold it.
+}
+
+pub data Part { place: Place, tally: Tally }
+
+// A part is untested if no damage to it gave a wrong answer.
+pub type Status = unguarded | partly_guarded | guarded | untested
+
+pub fn Part.status(self) -> Status {
+  if @tally.accepted > 0 {
+    return if @tally.caught > 0 { :partly_guarded } else { :unguarded }
+  }
+
+  if @tally.caught > 0 { :guarded } else { :untested }
+}
+
+pub type Report<T: Owned> {
+  subject: Subject<T>,
+  pub readonly parts: List<Part>,       // Every part of the output, in the order that it's written.
+  pub readonly accepted: List<Damage>,  // All the wrong answers that passed the assertions.
+}
+
+internal fn Report.new(
+  take subject: Subject<T>,
+  take parts: List<Part>,
+  take accepted: List<Damage>,
+) -> Report<T> {
+  Report { subject, parts, accepted }
+}
+
+// Returns how many wrong answers the assertions rejected.
+pub fn Report.caught(self) -> Int { @parts.sum(part => part.tally.caught) }
+
+// Returns the share of wrong answers that were caught, from 0 to 1, or none if there were none.
+pub fn Report.score(self) -> F64? {
+  wrong = @caught() + @accepted.size
+  if wrong == 0 { none } else { F64(@caught()) / F64(wrong) }
+}
+
+// Returns the parts where some wrong answer was accepted.
+pub fn Report.unguarded(self) -> List<Part> { @parts.filter(part => part.tally.accepted > 0) }
+
+// Returns the whole output as the assertions saw it. A report holds only the changes, since a copy
+// for each would be far larger.
+pub fn Report.wrong_answer<T: Json + Owned>(self, damage: Damage) -> T {
+  require @accepted.has(damage)
+
+  @subject.damaged(damage) else panic("accepted damage fits the output's type")
+}

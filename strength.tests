@@ -1,0 +1,120 @@
+import json { Tree }
+import sim
+import tasks
+import ./helpers { tree }
+
+const one_two_three: List<Int> = [1, 2, 3]
+
+fn wrong_answers<T: Json + Owned>(report: Report<T>) -> List<T> {
+  report.accepted.map(damage => report.wrong_answer(damage))
+}
+
+fn statuses<T: Owned>(report: Report<T>) -> List<Text> {
+  report.parts.map(part => "{part.place} {part.status()}")
+}
+
+test "a test that only checks the order accepts an empty list" {
+  report = measure(one_two_three, numbers => check("in order", numbers.is_sorted()))
+  answers = wrong_answers(report)
+  expect answers.has([]) and answers.has([1, 3]) and answers.has([1, 2, 2, 3])
+  expect answers.all(answer => answer.is_sorted())
+  expect report.parts[0].tally == Tally { caught: 3, accepted: 9, impossible: 1 }
+}
+
+test "an exact comparison catches everything, and no assertion catches nothing" {
+  exact = measure(one_two_three, numbers => check("exact", numbers == one_two_three))
+  expect exact.score() == 1.0 and exact.accepted.is_empty() and exact.unguarded().is_empty()
+
+  careless = measure(one_two_three, _ => {})
+  expect careless.score() == 0.0 and careless.accepted.size == exact.caught()
+}
+
+type Nothing is Json = nothing
+data Parcel is Json { grams: Int, is_fragile: Bool, sender: Text, contents: Nothing }
+
+test "the map tells guarded parts from unguarded ones" {
+  parcel = Parcel { grams: 40, is_fragile: true, sender: "Ann", contents: :nothing }
+  report = measure(parcel, answer => {
+    check("has a weight", answer.grams > 0)
+    check("is fragile", answer.is_fragile)
+  })
+
+  expect statuses(report) == [
+    "$ untested",
+    "$.grams partly_guarded",
+    "$.is_fragile guarded",
+    "$.sender unguarded",
+    "$.contents untested",
+  ]
+
+  expect report.unguarded().map(part => "{part.place}") == ["$.grams", "$.sender"]
+}
+
+test "an output that can't go wrong has no score" {
+  expect measure(Nothing.nothing, _ => {}).score() is none
+}
+
+data Stock is Json { count: Int = 5, bins: Set<Int>, prices: Map<Int, Int>, history: List<Int> }
+
+test "damage that equals the original never reaches the assertions" {
+  stock = Stock { bins: Set.of([1, 2]), prices: Map.of_pairs([(1, 5), (2, 5)]), history: [0, 0] }
+  var runs_on_original = 0
+  report = measure(stock, answer => if answer == stock { runs_on_original += 1 })
+  expect runs_on_original == 1
+  expect not wrong_answers(report).has(stock)
+}
+
+test "one wrong answer counts once for its part" {
+  report = measure<List<Bool>>([true, true], _ => {})
+  expect report.accepted.filter(damage => damage.place == Place {}).map(damage => "{damage}")
+    == ["drop $[0]", "duplicate $[0]", "blank $ to []"]
+}
+
+test "assertions that reject correct outputs are reported before anything is scored" {
+  var seen = List<Int>()
+  expect measure_all([4, -2, 3], (_, number) => {
+    seen.push(number)
+    check("is positive", number > 0)
+    check("is even", number % 2 == 0)
+  }) fails :rejects_original([
+    FalseAlarm { output: 1, assertion: "is positive" },
+    FalseAlarm { output: 2, assertion: "is even" },
+  ])
+
+  expect seen == [4, -2, 3]
+}
+
+test "each output is judged by its own index" {
+  inputs = [2, 3]
+  found =
+    measure_all([4, 9], (index, square) => check("is large enough", square >= inputs[index].pow(2)))
+  expect found.map(wrong_answers) == [[5, 40], [10, 90]]
+}
+
+test "a failure of the user's own catches damage, and is passed on for the original" {
+  report = measure(tree(`{"id":7}`), answer => { _ = answer.at("id").int() })
+  expect wrong_answers(report).map(answer => answer.json())
+    == [`{"id":0}`, `{"id":8}`, `{"id":6}`, `{"id":-7}`, `{"id":70}`]
+
+  expect measure(tree("7"), answer => { _ = answer.root().text() }) fails json.Error { .. }
+}
+
+test "a panic catches damage if the assertion is isolated" {
+  sim.allow_panics(1)
+  report = measure(one_two_three, numbers => { _ = tasks.isolated(() => numbers[0]) })
+  expect report.caught() == 1 and not wrong_answers(report).has([])
+}
+
+data Cached { name: Text, hits: Int = 0 }
+Cached is Json { skip hits }
+
+test "an output that JSON can't carry is refused" {
+  outputs = [Cached { name: "a" }, Cached { name: "b", hits: 1 }]
+  expect measure_all(outputs, (_, _) => {}) fails :unsupported_output(1)
+  expect measure(F64.infinity() * 0.0, _ => {}) fails :unsupported_output(0)
+
+  var deep = tree("[".repeat(100) + "]".repeat(100))
+  expect measure(deep, answer => check("exact", answer == deep)).score() == 1.0
+  deep = :list([deep])
+  expect measure(deep, _ => {}) fails :unsupported_output(0)
+}

@@ -1,0 +1,48 @@
+// Carries damage between a correct output's own type and the tree that it's done to.
+
+import json { Json, Tree }
+import ./damages { Damage }
+
+// A correct output. Its tree is known to read back as that output, so whatever differs after some
+// damage is due to the damage.
+pub type Subject<T: Owned> { pub readonly output: T, pub readonly tree: Tree, text: Text }
+
+// Returns none if the output doesn't read back from its JSON as an equal value.
+pub fn Subject.of<T: Json + Equal + Copy + Owned>(output: T) -> Subject<T>? {
+  text = json.encode_deep(output) catch _ { return none }
+  if json.try_decode<T>(text) != some(output) { return none }
+  Subject { output, tree: try json.try_decode<Tree>(text), text }
+}
+
+// Returns the damaged output, or none if its type can't hold that.
+pub fn Subject.damaged<T: Json + Owned>(self, damage: Damage) -> T? {
+  json.try_decode<T>(damages.apply(damage, @tree).json())
+}
+
+pub type Screening<T: Owned> = impossible | unchanged | wrong(T)
+
+// Decides whether some damage gives a wrong answer, which is all that a test is scored on.
+pub fn Subject.screen<T: Json + Equal + Owned>(self, damage: Damage) -> Screening<T> {
+  damaged = @damaged(damage) else return :impossible
+
+  // The trees can't decide this, since reading fills in defaults, and a Set has no order.
+  if damaged == @output { return :unchanged }
+  :wrong(damaged)
+}
+
+// Tells answers apart by the stretch of their JSON that differs from the correct output's, which is
+// usually short however long they are.
+pub data Fingerprint { start: Size, middle: List<u8>, shared_end: Size }
+
+pub fn Subject.fingerprint<T: Json + Owned>(self, answer: T) -> Fingerprint {
+  text = json.encode(answer)
+  shorter = min(text.size, @text.size)
+  var start = 0, shared_end = 0
+  while start < shorter and text[start] == @text[start] { start += 1 }
+  while start + shared_end < shorter
+      and text[text.size - 1 - shared_end] == @text[@text.size - 1 - shared_end] {
+    shared_end += 1
+  }
+
+  Fingerprint { start, middle: copy text.bytes[start..text.size - shared_end], shared_end }
+}
