@@ -32,6 +32,8 @@ pub fn Exact.plus(self, other: Exact) -> Exact {
   Exact { units: @units_at(scale).add(other.units_at(scale)), scale }
 }
 
+pub fn Exact.is_at_most(self, other: Exact) -> Bool { not other.plus(@times(-1)).units.negative }
+
 fn Exact.units_at(self, scale: Int) -> Integer {
   @units.mul(Integer.from_int(10).pow(@scale - scale))
 }
@@ -49,4 +51,14 @@ pub fn Exact.number(self) -> Number {
 
 fn parsed(source: Str) -> Number {
   Number.of(source) else panic("it's written as JSON writes it")
+}
+
+// 1 equals 1.0, and 0 equals -0.
+pub fn are_equal(a: Number, b: Number) -> Bool { a == b or a.compare(b) == 0 }
+
+// A number that Exact can't read is only within reach of its equals.
+pub fn are_within(a: Number, b: Number, tolerance: Exact) -> Bool {
+  if are_equal(a, b) { return true }
+  (some(first), some(second)) = (Exact.read(a), Exact.read(b)) else return false
+  first.is_at_most(second.plus(tolerance)) and second.is_at_most(first.plus(tolerance))
 }

@@ -10,20 +10,21 @@ pub data Tally {
   caught: Size = 0,
   accepted: Size = 0,
   unchanged: Size = 0,   // It equals the correct output.
+  allowed: Size = 0,     // It was declared acceptable.
   impossible: Size = 0,  // The output's type can't hold it.
 }
 
 pub data Part { place: Place, tally: Tally }
 
-// A part is untested if no damage to it gave a wrong answer.
-pub type Status = unguarded | partly_guarded | guarded | untested
+// If no damage to a part gave a wrong answer, it's exempt if some was allowed, and else untested.
+pub type Status = unguarded | partly_guarded | guarded | exempt | untested
 
 pub fn Part.status(self) -> Status {
   if @tally.accepted > 0 {
     return if @tally.caught > 0 { :partly_guarded } else { :unguarded }
   }
 
-  if @tally.caught > 0 { :guarded } else { :untested }
+  if @tally.caught > 0 { :guarded } else if @tally.allowed > 0 { :exempt } else { :untested }
 }
 
 pub type Report<T: Owned> {
@@ -51,6 +52,14 @@ pub fn Report.score(self) -> F64? {
 
 // Returns the parts where some wrong answer was accepted.
 pub fn Report.unguarded(self) -> List<Part> { @parts.filter(part => part.tally.accepted > 0) }
+
+// Returns the patterns of the allowances that name no part of this output. Each is either
+// misspelled or meant for an output with more in it.
+pub fn Report.unused_patterns(self) -> List<Text> {
+  @subject.rules
+    .filter(rule => not @parts.any(part => rule.pattern.names(part.place)))
+    .map(rule => rule.source)
+}
 
 // Returns the whole output as the assertions saw it. A report holds only the changes, since a copy
 // for each would be far larger.

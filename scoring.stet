@@ -29,6 +29,7 @@ fn score_part<T: Json + Equal + Copy + Owned>(
     match subject.screen(damage) {
       :impossible => tally.impossible += 1
       :unchanged => tally.unchanged += 1
+      :allowed => tally.allowed += 1
       :wrong(answer) => {
         // Dropping either item of [1, 1] gives the same answer, which should only count once.
         if not seen.add(subject.fingerprint(answer)) { continue }

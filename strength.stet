@@ -6,12 +6,15 @@
 pub module
 
 import json { Json }
+import ./allowances
 import ./damages
 import ./places
 import ./reports
 import ./scoring
 import ./subjects { Subject }
 
+pub type Allowance = allowances.Allowance
+pub type BadAllowance = allowances.BadAllowance
 pub type Report<T: Owned> = reports.Report<T>
 pub type Part = reports.Part
 pub type Status = reports.Status
@@ -59,9 +62,10 @@ Refusal is Shown {
 // on `output` itself, that failure is passed on.
 pub fn measure<T: Json + Equal + Copy + Owned, E>(
   output: T,
+  allowed: [Allowance] = [],
   assertions: fn(T) fails Rejected | E,
-) -> Report<T> fails Refusal | E {
-  var only = measure_all([output], (_, answer) => assertions(answer))
+) -> Report<T> fails Refusal | BadAllowance | E {
+  var only = measure_all([output], allowed, (_, answer) => assertions(answer))
   only.remove(0)
 }
 
@@ -70,14 +74,16 @@ pub fn measure<T: Json + Equal + Copy + Owned, E>(
 // from.
 pub fn measure_all<T: Json + Equal + Copy + Owned, E>(
   outputs: [T],
+  allowed: [Allowance] = [],
   assertions: fn(Size, T) fails Rejected | E,
-) -> List<Report<T>> fails Refusal | E {
+) -> List<Report<T>> fails Refusal | BadAllowance | E {
   alarms = false_alarms(outputs, assertions)
   if not alarms.is_empty() { fail Refusal.rejects_original(alarms) }
 
+  rules = allowed.map(allowances.parse)
   var subjects = List<Subject<T>>()
   for index, output in outputs {
-    subjects.push(Subject.of(output) else fail Refusal.unsupported_output(index))
+    subjects.push(Subject.of(output, rules) else fail Refusal.unsupported_output(index))
   }
 
   var scored = List<Report<T>>()

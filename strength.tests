@@ -118,3 +118,41 @@ test "an output that JSON can't carry is refused" {
   deep = :list([deep])
   expect measure(deep, _ => {}) fails :unsupported_output(0)
 }
+
+data Reading is Json { id: Text, place: Text, degrees: F64, note: Text? = none }
+
+const reading = Reading { id: "r-17", place: "Oslo", degrees: 0.3 }
+
+fn same_but_for_case(correct: Tree, other: Tree) -> Bool {
+  correct.as_text()?.lower_ascii() == other.as_text()?.lower_ascii()
+}
+
+test "allowed damage never reaches the assertions" {
+  allowed: List<Allowance> = [
+    :anything("$.id"),
+    :within("$", 0.1),
+    :when("$.place", same_but_for_case),
+  ]
+  var runs = 0
+  report = measure(reading, allowed, answer => {
+    runs += 1
+    check("place", answer.place.lower_ascii() == "oslo")
+    check("degrees", 0.2 <= answer.degrees <= 0.4)
+  })
+
+  expect report.score() == 1.0 and runs == report.caught() + 1
+  expect statuses(report) == ["$ guarded", "$.id exempt", "$.place guarded", "$.degrees guarded"]
+  expect report.parts.map(part => part.tally.allowed) == [0, 5, 1, 2]
+}
+
+test "a pattern that names nothing is pointed out" {
+  report = measure(reading, [:anything("$.id"), :anything("$.di")], _ => {})
+  expect report.unused_patterns() == ["$.di"]
+}
+
+test "a malformed allowance is refused" {
+  expect measure(reading, [:anything("id")], _ => {}) fails BadAllowance.pattern("id")
+
+  amount = each(-0.1, F64.infinity(), F64.infinity() * 0.0)
+  expect measure(reading, [:within("$", amount)], _ => {}) fails BadAllowance.tolerance("$")
+}

@@ -1,17 +1,26 @@
 // Carries damage between a correct output's own type and the tree that it's done to.
 
 import json { Json, Tree }
+import ./allowances { Rule }
 import ./damages { Damage }
+import ./expectations { Expected }
 
 // A correct output. Its tree is known to read back as that output, so whatever differs after some
 // damage is due to the damage.
-pub type Subject<T: Owned> { pub readonly output: T, pub readonly tree: Tree, text: Text }
+pub type Subject<T: Owned> {
+  pub readonly output: T,
+  pub readonly tree: Tree,
+  text: Text,
+  pub readonly rules: List<Rule>,
+  pub readonly expected: Expected,
+}
 
 // Returns none if the output doesn't read back from its JSON as an equal value.
-pub fn Subject.of<T: Json + Equal + Copy + Owned>(output: T) -> Subject<T>? {
+pub fn Subject.of<T: Json + Equal + Copy + Owned>(output: T, rules: [Rule]) -> Subject<T>? {
   text = json.encode_deep(output) catch _ { return none }
   if json.try_decode<T>(text) != some(output) { return none }
-  Subject { output, tree: try json.try_decode<Tree>(text), text }
+  tree = try tree_of(output)
+  Subject { output, tree, text, rules, expected: expectations.from_output(tree, rules) }
 }
 
 // Returns the damaged output, or none if its type can't hold that.
@@ -19,7 +28,7 @@ pub fn Subject.damaged<T: Json + Owned>(self, damage: Damage) -> T? {
   json.try_decode<T>(damages.apply(damage, @tree).json())
 }
 
-pub type Screening<T: Owned> = impossible | unchanged | wrong(T)
+pub type Screening<T: Owned> = impossible | unchanged | allowed | wrong(T)
 
 // Decides whether some damage gives a wrong answer, which is all that a test is scored on.
 pub fn Subject.screen<T: Json + Equal + Owned>(self, damage: Damage) -> Screening<T> {
@@ -27,8 +36,12 @@ pub fn Subject.screen<T: Json + Equal + Owned>(self, damage: Damage) -> Screenin
 
   // The trees can't decide this, since reading fills in defaults, and a Set has no order.
   if damaged == @output { return :unchanged }
-  :wrong(damaged)
+  tree = tree_of(damaged) else return :impossible
+  if @expected.accepts(tree) { :allowed } else { :wrong(damaged) }
 }
+
+// Returns none for a value that's nested too deeply for JSON's reader.
+pub fn tree_of<T: Json>(value: T) -> Tree? { json.try_decode<Tree>(json.encode(value)) }
 
 // Tells answers apart by the stretch of their JSON that differs from the correct output's, which is
 // usually short however long they are.

@@ -1,0 +1,63 @@
+// The differences from a correct output that a user declares acceptable.
+
+import json { Tree }
+import ./numbers { Exact }
+import ./patterns { Pattern }
+import ./places { Place }
+
+// Each case begins with a pattern, such as "$.lines[*].id". An index in a pattern refers to the
+// correct output.
+pub type Allowance =
+  // The part may hold anything, and if it's a field, it may be missing.
+  | anything(Text)
+  // Each number at or inside the part may be off by this much.
+  | within(Text, F64)
+  // The part may differ if the function accepts it. That's given the correct value and then the
+  // other, with null for a field that's missing.
+  | when(Text, fn(Tree, Tree) -> Bool)
+
+pub type BadAllowance = pattern(Text) | tolerance(Text)
+
+BadAllowance is Shown {
+  fn text(self) -> Text {
+    match self {
+      :pattern(source) => "{json.quote(source)} isn't a pattern such as $.lines[*].id"
+      :tolerance(source) => "the tolerance for {source} has to be finite, and not negative"
+    }
+  }
+}
+
+pub type Leeway = anything | within(Exact) | when(fn(Tree, Tree) -> Bool)
+
+// An allowance that has been parsed.
+pub data Rule { source: Text, pattern: Pattern, leeway: Leeway }
+
+pub fn parse(allowance: Allowance) -> Rule fails BadAllowance {
+  match allowance {
+    :anything(source) => rule(source, :anything)
+    :within(source, amount) => rule(source, :within(tolerance(amount) else fail :tolerance(source)))
+    :when(source, is_acceptable) => rule(source, :when(is_acceptable))
+  }
+}
+
+fn rule(source: Str, take leeway: Leeway) -> Rule fails BadAllowance {
+  Rule { source, pattern: Pattern.parse(source) else fail :pattern(source), leeway }
+}
+
+// A tolerance is taken as it's printed, so 0.01 is exactly a hundredth.
+fn tolerance(amount: F64) -> Exact? {
+  :number(number) = json.from_float(amount) else return none
+  if amount < 0.0 { none } else { Exact.read(number) }
+}
+
+// Returns the widest tolerance that applies at a place.
+pub fn tolerance_at(rules: [Rule], place: Place) -> Exact? {
+  var widest: Exact? = none
+  for each_rule in rules {
+    :within(amount) = each_rule.leeway else continue
+    is_wider = widest.map(so_far => not amount.is_at_most(so_far)) else true
+    if is_wider and each_rule.pattern.covers(place) { widest = amount }
+  }
+
+  widest
+}

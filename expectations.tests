@@ -1,0 +1,44 @@
+import json { Sample }
+import ./allowances { Allowance }
+import ./helpers { tree }
+
+fn accepts(correct: Str, allowed: [Allowance], other: Str) -> Bool {
+  from_output(tree(correct), allowed.map(allowances.parse)).accepts(tree(other))
+}
+
+fn is_short(_correct: Tree, other: Tree) -> Bool { other.json().size <= 4 }
+
+test "a correct output is always accepted" (sample: Sample) {
+  expect from_output(sample.tree(), []).accepts(sample.tree())
+}
+
+test "with no allowances, only spelling and the order of fields may differ" {
+  expect accepts(`{"a":1,"b":[0]}`, [], `{"b":[-0.0],"a":1.0}`)
+
+  other = each(`{"a":1}`, `{"a":1,"b":[0],"c":0}`, `{"a":1,"b":[0,0]}`, `{"a":"1","b":[0]}`, "[]")
+  expect not accepts(`{"a":1,"b":[0]}`, [], other)
+}
+
+test "a field that may be anything may also come and go, but an item may not" {
+  expect accepts(`{"id":1}`, [:anything("$.id")], "\{}")
+  expect accepts("\{}", [:anything("$.id")], `{"id":1}`)
+  expect accepts(`{"a":1}`, [:anything("$.*")], `{"b":2}`)
+  expect not accepts(`{"a":1}`, [:anything("$.*")], "[]")
+  expect accepts("[1,2]", [:anything("$[*]")], "[null,5]")
+  expect not accepts("[1,2]", [:anything("$[*]")], "[1]")
+}
+
+test "a tolerance is exact, and the widest one applies" {
+  expect accepts("0.3", [:within("$", 0.01)], each("0.31", "0.29"))
+  expect not accepts("0.3", [:within("$", 0.01)], each("0.3100000000000000001", "0.289", "null"))
+
+  allowed: List<Allowance> = [:within("$[1]", 5.0), :within("$", 1.0)]
+  expect accepts("[0,0]", allowed, "[1,-5]") and not accepts("[0,0]", allowed, "[2,0]")
+  expect accepts("[1e999999999]", allowed, "[1e999999999]")
+}
+
+test "a function adds to what's acceptable, and sees a missing field as null" {
+  allowed: List<Allowance> = [:when("$.a", is_short), :within("$", 1.0)]
+  expect accepts(`{"a":12345}`, allowed, each(`{"a":12346}`, `{"a":7}`, "\{}"))
+  expect not accepts(`{"a":12345}`, allowed, `{"a":12347}`)
+}
