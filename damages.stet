@@ -2,6 +2,7 @@
 
 import json { Fields, Tree }
 import ./nudges
+import ./numbers { Exact }
 import ./places { Place }
 
 pub type Kind = drop | duplicate | swap | blank | nudge
@@ -47,14 +48,14 @@ Damage is Shown {
 }
 
 // Some of these may change nothing, as a swap of equal items does, or not fit the output's type.
-pub fn propose(whole: Tree, place: Place) -> List<Damage> {
+pub fn propose(whole: Tree, place: Place, tolerance: Exact? = none) -> List<Damage> {
   part = place.find(whole) else panic("the place is in the output")
   var changes = List<Change>()
   if place.steps.last() is some(:field(_)) { changes.push(:drop_field) }
   if part is :list(items) { changes.append(list_changes(items.size)) }
   if part is :object(fields) { changes.append(field_swaps(fields)) }
   for value in blanks(part) { changes.push(:blank(value)) }
-  for value in nudges.near_misses(part) { changes.push(:nudge(value)) }
+  for value in nudges.near_misses(part, tolerance) { changes.push(:nudge(value)) }
   changes.map(change => Damage { place, change })
 }
 

@@ -3,22 +3,31 @@
 import json { Number, Tree }
 import ./numbers { Exact }
 
-pub fn near_misses(part: Tree) -> List<Tree> {
+pub fn near_misses(part: Tree, tolerance: Exact? = none) -> List<Tree> {
   match part {
     :bool(value) => [:bool(not value)]
-    :number(number) => near_numbers(number).map(Tree.number)
+    :number(number) => near_numbers(number, tolerance).map(Tree.number)
     :text(text) => near_texts(text).map(Tree.text)
     :null | :list(_) | :object(_) => []
   }
 }
 
-// These are off by a small step, have the wrong sign, or have a misplaced decimal point.
-fn near_numbers(number: Number) -> List<Number> {
+// These are off by a small step, have the wrong sign, or have a misplaced decimal point. A
+// tolerance may excuse the small step, so then there are steps just past it too, which show whether
+// a test is looser than it was declared to be.
+fn near_numbers(number: Number, tolerance: Exact?) -> List<Number> {
   value = Exact.read(number) else return []
-  step = numbers.power_of_ten(step_scale(value, has_exponent: number.source.lower_ascii().has('e')))
-  [value.plus(step), value.plus(step.times(-1)), value.times(-1), value.times(10)].map(
-    near => near.number()
-  )
+  scale = step_scale(value, has_exponent: number.source.lower_ascii().has('e'))
+  var steps: List<Exact> = [numbers.power_of_ten(scale)]
+  if tolerance is some(amount) { steps.extend([amount.next_above(scale), amount.times(2)]) }
+
+  var near = List<Number>()
+  for step in steps {
+    near.push_unique(value.plus(step).number())
+    near.push_unique(value.plus(step.times(-1)).number())
+  }
+
+  near + [value.times(-1).number(), value.times(10).number()]
 }
 
 // The step is one in the last digit. But a float's last digits are rounding noise, so it goes no

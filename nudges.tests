@@ -29,7 +29,18 @@ test "a text's near misses all differ from it" (text: Text) {
 
 test "a float is nudged to other floats on both sides" (value: F64) {
   :number(number) = json.from_float(value) else return
-  nudged = near_numbers(number).filter_map(each => each.source.to_float())
+  nudged = near_numbers(number, none).filter_map(each => each.source.to_float())
   expect value == F64.max_value() or nudged.any(each => each > value)
   expect value == -F64.max_value() or nudged.any(each => each < value)
+}
+
+fn near_with(source: Str, tolerance: Str) -> Text {
+  amount = Number.of(tolerance).map(number => Exact.read(number)) else panic("it's a number")
+  near_misses(tree(source), amount).map(value => value.json()).join(" ")
+}
+
+test near_with {
+  "100", "3"    => "101 99 104 96 106 94 -100 1000"
+  "100", "2.5"  => "101 99 103 97 105.0 95.0 -100 1000"
+  "2.5", "0.01" => "2.6 2.4 2.52 2.48 -2.5 25.0"
 }

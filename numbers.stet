@@ -34,6 +34,15 @@ pub fn Exact.plus(self, other: Exact) -> Exact {
 
 pub fn Exact.is_at_most(self, other: Exact) -> Bool { not other.plus(@times(-1)).units.negative }
 
+// Returns the least multiple of ten to the power of `scale` that's greater than this number.
+pub fn Exact.next_above(self, scale: Int) -> Exact {
+  finer = min(@scale, scale)
+  division = @units_at(finer).div_rem_floor(power_of_ten(scale).units_at(finer))
+    else panic("a power of ten isn't zero")
+
+  Exact { units: division.quotient.add_int(1), scale }
+}
+
 fn Exact.units_at(self, scale: Int) -> Integer {
   @units.mul(Integer.from_int(10).pow(@scale - scale))
 }

@@ -25,7 +25,7 @@ fn score_part<T: Json + Equal + Copy + Owned>(
   passes: fn(T) -> Bool,
 ) -> Tally {
   var tally = Tally {}, seen = Set<Fingerprint>()
-  for damage in damages.propose(subject.tree, place) {
+  for damage in subject.propose(place) {
     match subject.screen(damage) {
       :impossible => tally.impossible += 1
       :unchanged => tally.unchanged += 1

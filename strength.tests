@@ -156,3 +156,8 @@ test "a malformed allowance is refused" {
   amount = each(-0.1, F64.infinity(), F64.infinity() * 0.0)
   expect measure(reading, [:within("$", amount)], _ => {}) fails BadAllowance.tolerance("$")
 }
+
+test "a test that's looser than the declared tolerance is found out" {
+  report = measure(100, [:within("$", 3.0)], number => check("is close", 95 <= number <= 105))
+  expect wrong_answers(report) == [104, 96]
+}

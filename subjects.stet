@@ -4,6 +4,7 @@ import json { Json, Tree }
 import ./allowances { Rule }
 import ./damages { Damage }
 import ./expectations { Expected }
+import ./places { Place }
 
 // A correct output. Its tree is known to read back as that output, so whatever differs after some
 // damage is due to the damage.
@@ -26,6 +27,10 @@ pub fn Subject.of<T: Json + Equal + Copy + Owned>(output: T, rules: [Rule]) -> S
 // Returns the damaged output, or none if its type can't hold that.
 pub fn Subject.damaged<T: Json + Owned>(self, damage: Damage) -> T? {
   json.try_decode<T>(damages.apply(damage, @tree).json())
+}
+
+pub fn Subject.propose(self, place: Place) -> List<Damage> {
+  damages.propose(@tree, place, allowances.tolerance_at(@rules, place))
 }
 
 pub type Screening<T: Owned> = impossible | unchanged | allowed | wrong(T)
