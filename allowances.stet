@@ -10,6 +10,8 @@ import ./places { Place }
 pub type Allowance =
   // The part may hold anything, and if it's a field, it may be missing.
   | anything(Text)
+  // The part is a list whose items may come in any order.
+  | any_order(Text)
   // Each number at or inside the part may be off by this much.
   | within(Text, F64)
   // The part may differ if the function accepts it. That's given the correct value and then the
@@ -27,7 +29,7 @@ BadAllowance is Shown {
   }
 }
 
-pub type Leeway = anything | within(Exact) | when(fn(Tree, Tree) -> Bool)
+pub type Leeway = anything | any_order | within(Exact) | when(fn(Tree, Tree) -> Bool)
 
 // An allowance that has been parsed.
 pub data Rule { source: Text, pattern: Pattern, leeway: Leeway }
@@ -35,6 +37,7 @@ pub data Rule { source: Text, pattern: Pattern, leeway: Leeway }
 pub fn parse(allowance: Allowance) -> Rule fails BadAllowance {
   match allowance {
     :anything(source) => rule(source, :anything)
+    :any_order(source) => rule(source, :any_order)
     :within(source, amount) => rule(source, :within(tolerance(amount) else fail :tolerance(source)))
     :when(source, is_acceptable) => rule(source, :when(is_acceptable))
   }

@@ -4,6 +4,7 @@
 import json { Fields, Number, Tree }
 import ./allowances { Rule }
 import ./numbers { Exact }
+import ./pairing
 import ./places { Place }
 
 // What one part may hold.
@@ -13,6 +14,7 @@ pub type Expected =
   | exactly(Tree)  // This is never a list or an object.
   | near(Number, Exact)
   | list(List<Expected>)
+  | unordered(List<Expected>)
   | object(Members)
   | judged(Judged)
 
@@ -31,8 +33,15 @@ fn for_part(part: read Tree?, place: Place, rules: [Rule]) -> Expected {
     :number(number) if allowances.tolerance_at(rules, place) is some(amount) =>
       :near(number, amount)
     :null | :bool(_) | :number(_) | :text(_) => :exactly(correct)
-    :list(items) =>
-      :list(List.filled_by(items.size, at => for_part(items[at], place.child(:item(at)), rules)))
+    :list(items) => {
+      expected =
+        List.filled_by(items.size, at => for_part(items[at], place.child(:item(at)), rules))
+      if here.any(rule => rule.leeway is :any_order) {
+        :unordered(expected)
+      } else {
+        :list(expected)
+      }
+    }
     :object(fields) => :object(members(correct, fields.names, place, rules))
   }
 
@@ -65,7 +74,7 @@ fn loosened(take usual: Expected, correct: Tree, rules: [Rule]) -> Expected {
       :anything => return :anything
       :when(is_acceptable) =>
         expected = :judged(Judged { usual: Box.of(expected), correct, is_acceptable })
-      :within(_) => {}
+      :any_order | :within(_) => {}
     }
   }
 
@@ -83,6 +92,9 @@ pub fn Expected.accepts(self, part: read Tree?) -> Bool {
     :near(correct, amount) =>
       part is some(:number(number)) and numbers.are_within(correct, number, amount)
     :list(expected) => part is some(:list(items)) and accepts_in_order(expected, items)
+    :unordered(expected) => part is some(:list(items))
+      and expected.size == items.size
+      and find_unpaired(expected, items) is none
     :object(expected) =>
       part is some(object) and object is :object(_) and expected.first_wrong(object) is none
     :judged(judged) =>
@@ -97,6 +109,13 @@ fn accepts_in_order(expected: [Expected], items: [Tree]) -> Bool {
   }
 
   true
+}
+
+// Returns the index of an expected item that's left over when they're paired with `items`.
+pub fn find_unpaired(expected: [Expected], items: [Tree]) -> Size? {
+  require expected.size == items.size
+
+  pairing.find_unpaired(items.size, (left, right) => expected[left].accepts(items[right]))
 }
 
 // Returns the name of a field that's wrong, missing or unwanted.

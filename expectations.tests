@@ -42,3 +42,15 @@ test "a function adds to what's acceptable, and sees a missing field as null" {
   expect accepts(`{"a":12345}`, allowed, each(`{"a":12346}`, `{"a":7}`, "\{}"))
   expect not accepts(`{"a":12345}`, allowed, `{"a":12347}`)
 }
+
+test "any order still counts each item, and doesn't reach the lists inside" {
+  allowed: List<Allowance> = [:any_order("$")]
+  expect accepts("[1,1,[2,3]]", allowed, "[[2,3],1,1]")
+  expect not accepts("[1,1,[2,3]]", allowed, each("[1,[2,3],[2,3]]", "[1,[2,3]]", "[1,1,[3,2]]"))
+}
+
+test "an item takes its allowances with it when it moves" {
+  allowed: List<Allowance> = [:any_order("$"), :within("$[0]", 1.0)]
+  expect accepts("[1,2]", allowed, "[2,0]")
+  expect not accepts("[1,2]", allowed, "[3,1]")
+}

@@ -161,3 +161,9 @@ test "a test that's looser than the declared tolerance is found out" {
   report = measure(100, [:within("$", 3.0)], number => check("is close", 95 <= number <= 105))
   expect wrong_answers(report) == [104, 96]
 }
+
+test "a swap doesn't count where any order is allowed" {
+  report = measure(one_two_three, [:any_order("$")], _ => {})
+  expect report.parts[0].tally.allowed == 3
+  expect not report.accepted.any(damage => damage.kind() == :swap)
+}
