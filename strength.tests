@@ -167,3 +167,16 @@ test "a swap doesn't count where any order is allowed" {
   expect report.parts[0].tally.allowed == 3
   expect not report.accepted.any(damage => damage.kind() == :swap)
 }
+
+type Payment = paid | open | late
+type Month = jan | feb | mar | apr | may | jun | jul | aug | sep | oct | nov | dec
+data Bill is Json { payment: Payment, due: Month? }
+
+test "a variant is nudged to each of its other cases" {
+  bill = Bill { payment: :open, due: :may }
+  report = measure(bill, answer => check("isn't paid", answer.payment != :paid))
+  answers = wrong_answers(report)
+  expect statuses(report) == ["$ untested", "$.payment partly_guarded", "$.due unguarded"]
+  expect answers.has(Bill { ..bill, payment: :late })
+  expect Month.all.all(due => due == :may or answers.has(Bill { ..bill, due }))
+}

@@ -29,8 +29,25 @@ pub fn Subject.damaged<T: Json + Owned>(self, damage: Damage) -> T? {
   json.try_decode<T>(damages.apply(damage, @tree).json())
 }
 
-pub fn Subject.propose(self, place: Place) -> List<Damage> {
+pub fn Subject.propose<T: Json + Owned>(self, place: Place) -> List<Damage> {
   damages.propose(@tree, place, allowances.tolerance_at(@rules, place))
+    + @other_cases(place).map(name => Damage { place, change: :nudge(:text(name)) })
+}
+
+// A variant's case is written as its name, which no typo turns into another. Only the reader knows
+// the others, and it lists them when it's given a wrong one, as in "must be paid, open or late".
+// These are only guesses, and one that isn't a case is screened out as impossible.
+fn Subject.other_cases<T: Json + Owned>(self, place: Place) -> List<Text> {
+  some(:text(current)) = place.find(@tree) else return []
+  misspelled = damages.apply(Damage { place, change: :nudge(:text("{current} ")) }, @tree)
+  _ = json.decode<T>(misspelled.json()) catch error {
+    reason = "{error.reason}"
+    listed = (reason.strip_prefix("must be ") else return []).replace(" or ", ", ")
+    names: List<Text> = listed.split_text(", ").map(name => copy name)
+    return if names.has(current) { names.filter(name => name != current) } else { [] }
+  }
+
+  []
 }
 
 pub type Screening<T: Owned> = impossible | unchanged | allowed | wrong(T)
