@@ -91,7 +91,9 @@ pub fn Expected.accepts(self, part: read Tree?) -> Bool {
     :exactly(correct) => part is some(value) and value == correct
     :near(correct, amount) =>
       part is some(:number(number)) and numbers.are_within(correct, number, amount)
-    :list(expected) => part is some(:list(items)) and accepts_in_order(expected, items)
+    :list(expected) => part is some(:list(items))
+      and expected.size == items.size
+      and find_mismatch(expected, items) is none
     :unordered(expected) => part is some(:list(items))
       and expected.size == items.size
       and find_unpaired(expected, items) is none
@@ -102,13 +104,15 @@ pub fn Expected.accepts(self, part: read Tree?) -> Bool {
   }
 }
 
-fn accepts_in_order(expected: [Expected], items: [Tree]) -> Bool {
-  if expected.size != items.size { return false }
+// Returns the index of the first item that isn't as expected.
+pub fn find_mismatch(expected: [Expected], items: [Tree]) -> Size? {
+  require expected.size == items.size
+
   for index, item in items {
-    if not expected[index].accepts(item) { return false }
+    if not expected[index].accepts(item) { return index }
   }
 
-  true
+  none
 }
 
 // Returns the index of an expected item that's left over when they're paired with `items`.
@@ -118,7 +122,8 @@ pub fn find_unpaired(expected: [Expected], items: [Tree]) -> Size? {
   pairing.find_unpaired(items.size, (left, right) => expected[left].accepts(items[right]))
 }
 
-// Returns the name of a field that's wrong, missing or unwanted.
+// Returns the name of a field that's wrong, missing or unwanted. Any other value than an object is
+// taken to have no fields.
 pub fn Members.first_wrong(self, object: Tree) -> Text? {
   for name, expected in @named {
     if not expected.accepts(object.get(name)) { return name }
