@@ -4,6 +4,7 @@ import json { Json }
 import ./damages { Damage }
 import ./places { Place }
 import ./subjects { Subject }
+import ./suggestions { Suggestion }
 
 // Counts damage by what became of it. Only `caught` and `accepted` bear on a test's score.
 pub data Tally {
@@ -29,16 +30,17 @@ pub fn Part.status(self) -> Status {
 
 pub type Report<T: Owned> {
   subject: Subject<T>,
-  pub readonly parts: List<Part>,       // Every part of the output, in the order that it's written.
+  pub readonly parts: List<Part>,  // Every part of the output, in the order that it's written.
   pub readonly accepted: List<Damage>,  // All the wrong answers that passed the assertions.
+  pub readonly suggestions: List<Suggestion>,  // Between them, these catch all of those.
 }
 
-internal fn Report.new(
+internal fn Report.new<T: Json + Owned>(
   take subject: Subject<T>,
   take parts: List<Part>,
   take accepted: List<Damage>,
 ) -> Report<T> {
-  Report { subject, parts, accepted }
+  Report { suggestions: suggestions.suggest(subject, accepted), subject, parts, accepted }
 }
 
 // Returns how many wrong answers the assertions rejected.

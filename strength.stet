@@ -12,10 +12,12 @@ import ./places
 import ./reports
 import ./scoring
 import ./subjects { Subject }
+import ./suggestions
 
 pub type Allowance = allowances.Allowance
 pub type BadAllowance = allowances.BadAllowance
 pub type Report<T: Owned> = reports.Report<T>
+pub type Suggestion = suggestions.Suggestion
 pub type Part = reports.Part
 pub type Status = reports.Status
 pub type Tally = reports.Tally

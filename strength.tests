@@ -180,3 +180,29 @@ test "a variant is nudged to each of its other cases" {
   expect answers.has(Bill { ..bill, payment: :late })
   expect Month.all.all(due => due == :may or answers.has(Bill { ..bill, due }))
 }
+
+fn suggested<T: Owned>(report: Report<T>) -> List<Text> { report.suggestions.map(each => "{each}") }
+
+test "a test that adopts the suggestions catches everything" {
+  report = measure(one_two_three, numbers => check("in order", numbers.is_sorted()))
+  expect suggested(report) == ["$ has 3 items", "$[1] == 2", "$[2] == 3", "$[0] == 1"]
+  expect report.suggestions[0].catches.size == 7
+
+  again = measure(one_two_three, numbers => {
+    check("in order", numbers.is_sorted())
+    for suggestion in report.suggestions { check("{suggestion}", suggestion.holds(numbers)) }
+  })
+
+  expect again.score() == 1.0 and again.suggestions.is_empty()
+}
+
+data Retry is Json { attempts: Int = 3 }
+
+test "a suggestion rejects what the assertions saw, with its defaults filled in" {
+  report = measure(
+    Retry { attempts: 9 },
+    answer => check("isn't the default", answer.attempts == 9 or answer.attempts == 3),
+  )
+  expect wrong_answers(report) == [Retry {}, Retry {}]
+  expect suggested(report) == ["$.attempts == 9"] and not report.suggestions[0].holds(Retry {})
+}
