@@ -21,6 +21,10 @@ pub fn Pattern.parse(source: Str) -> Pattern? {
   Pattern { selectors }
 }
 
+pub fn Pattern.only(place: Place) -> Pattern {
+  Pattern { selectors: place.steps.map(Selector.only) }
+}
+
 // Returns the selector that `source` begins with, and the text after it.
 fn first_selector(source: Str) -> (Selector, Str)? {
   if source.strip_prefix("[*]") is some(rest) { return (:every_item, rest) }

@@ -25,7 +25,7 @@ test "a malformed pattern is rejected" {
 }
 
 test "a place from a report can be used as a pattern" (place: Place) {
-  expect Pattern.parse("{place}") == Pattern { selectors: place.steps.map(Selector.only) }
+  expect Pattern.parse("{place}") == Pattern.only(place)
 }
 
 test "a pattern covers what's inside the parts that it names" {

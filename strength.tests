@@ -206,3 +206,12 @@ test "a suggestion rejects what the assertions saw, with its defaults filled in"
   expect wrong_answers(report) == [Retry {}, Retry {}]
   expect suggested(report) == ["$.attempts == 9"] and not report.suggestions[0].holds(Retry {})
 }
+
+test "no suggestion depends on the order of a Set or a Map" {
+  stock = Stock { bins: Set.of([1, 2]), prices: Map.of_pairs([(1, 5), (2, 6)]), history: [7, 8] }
+  reordered = Stock { ..stock, bins: Set.of([2, 1]), prices: Map.of_pairs([(2, 6), (1, 5)]) }
+  report = measure(stock, _ => {})
+  expect report.suggestions.all(suggestion => suggestion.holds(reordered))
+  expect suggested(report)
+    .has(each("$.bins contains 2", "$.prices contains [1, 5]", "$.history[0] == 7"))
+}

@@ -4,6 +4,7 @@ import json { Json, Tree }
 import ./allowances { Rule }
 import ./damages { Damage }
 import ./expectations { Expected }
+import ./patterns { Pattern }
 import ./places { Place }
 
 // A correct output. Its tree is known to read back as that output, so whatever differs after some
@@ -21,7 +22,20 @@ pub fn Subject.of<T: Json + Equal + Copy + Owned>(output: T, rules: [Rule]) -> S
   text = json.encode_deep(output) catch _ { return none }
   if json.try_decode<T>(text) != some(output) { return none }
   tree = try tree_of(output)
-  Subject { output, tree, text, rules, expected: expectations.from_output(tree, rules) }
+  expected = expectations.from_output(tree, rules + implied_rules(output, tree))
+  Subject { output, tree, text, rules, expected }
+}
+
+// A Set, or a Map whose keys aren't text, is written as a list. It's found by swapping two of its
+// items, and is given any order, so that no suggestion names a position in it.
+fn implied_rules<T: Json + Equal + Owned>(output: T, tree: Tree) -> List<Rule> {
+  places.all_in(tree).filter_map(place => {
+    some(:list(items)) = place.find(tree) else return none
+    at = try items.find_where(item => item != items[0])
+    swapped = damages.apply(Damage { place, change: :swap_with_next(at - 1) }, tree)
+    if json.try_decode<T>(swapped.json()) != some(output) { return none }
+    Rule { source: "{place}", pattern: Pattern.only(place), leeway: :any_order }
+  })
 }
 
 // Returns the damaged output, or none if its type can't hold that.
