@@ -1,7 +1,9 @@
 // What a measurement found.
 
+part summaries
+
 import json { Json }
-import ./damages { Damage }
+import ./damages { Damage, Kind }
 import ./places { Place }
 import ./subjects { Subject }
 import ./suggestions { Suggestion }

@@ -215,3 +215,48 @@ test "no suggestion depends on the order of a Set or a Map" {
   expect suggested(report)
     .has(each("$.bins contains 2", "$.prices contains [1, 5]", "$.history[0] == 7"))
 }
+
+test "a report is written with its map, its suggestions and their examples" {
+  report = measure(one_two_three, numbers => check("in order", numbers.is_sorted()))
+  expect report.summary(max_rows: 2) == """
+    Caught 9 of 26 wrong answers (34%).
+    Not counted: 0 unchanged, 0 allowed, 4 impossible for the type.
+
+    Unguarded parts:
+      $     accepts 9 of 12
+      $[0]  accepts 3 of 4
+      and 2 more
+
+    Suggested assertions:
+      $ has 3 items
+        catches: drop $[0], giving [2,3] (and 2 more)
+        catches: duplicate $[0], giving [1,1,2,3] (and 2 more)
+        catches: blank $ to [], giving []
+      $[1] == 2
+        catches: duplicate $[0] over $[1], giving [1,1,3]
+        catches: nudge $[1] to 3, giving [1,3,3] (and 1 more)
+      and 2 more
+    """
+}
+
+test "a report says what it couldn't measure" {
+  expect "{measure(List<Int>(), [:anything("$[*].id")], _ => {})}" == """
+    No damage gave a wrong answer.
+    Not counted: 1 unchanged, 0 allowed, 1 impossible for the type.
+
+    Values that couldn't be damaged:
+      $
+
+    Allowances that name no part:
+      $[*].id
+    """
+}
+
+test "a refusal names each assertion and its output" {
+  alarms: List<FalseAlarm> = [
+    FalseAlarm { output: 0, assertion: "a" },
+    FalseAlarm { output: 2, assertion: "b" },
+  ]
+  expect "{Refusal.rejects_original(alarms)}"
+    == `"a" rejects correct output 0, and "b" rejects correct output 2`
+}
