@@ -1,0 +1,35 @@
+// Measures large outputs, and prints how long each takes. An argument sets the number of rows.
+
+import json { Json }
+import strength { Allowance }
+
+data Row is Json { id: Int, name: Text, weight: F64, is_urgent: Bool }
+
+fn row(id: Int) -> Row {
+  Row { id, name: "row {id}", weight: F64(id) + 0.25, is_urgent: id % 2 == 0 }
+}
+
+// With no assertions, every wrong answer needs a suggestion, which is the most work.
+fn time(title: Str, rows: List<Row>, allowed: [Allowance]) {
+  start = Clock.monotonic()
+  report = strength.measure(rows, allowed, _ => {})
+  if report.score() != 0.0 or not report.suggestions.all(suggestion => suggestion.holds(rows)) {
+    panic("the report is wrong")
+  }
+
+  Console.print(
+    "{title}: {report.parts.size} parts, {report.accepted.size} wrong answers, {Clock.monotonic() - start}"
+  )
+}
+
+fn main() {
+  size = match Env.args() {
+    [count] => count.to_int() else panic("the argument is a number of rows")
+    else => 100
+  }
+
+  rows = List.filled_by(size, row)
+  time("in order", rows, [])
+  time("any order, with a tolerance", rows, [:any_order("$"), :within("$", 1.0)])
+  time("any order, all alike", List.filled(size, row(1)), [:any_order("$")])
+}
