@@ -39,7 +39,7 @@ fn narrow(expected: Expected, part: read Tree?, place: Place) -> Assertion {
       narrow(wanted[at], items[at], place.child(:item(at)))
     }
     :object(members) => narrow_object(members, part else :null, place)
-    :anything | :absent | :exactly(_) | :near(_, _) | :judged(_) => Assertion {
+    :anything | :absent | :exactly(_) | :near(_) | :judged(_) => Assertion {
       place,
       condition: :matches(expected),
     }
@@ -81,7 +81,7 @@ fn describe(expected: Expected) -> Text {
     :anything => "anything"
     :absent => "absent"
     :exactly(value) => value.json()
-    :near(number, amount) => "{number.source} ± {amount.number().source}"
+    :near(band) => "{band.center.source} ± {band.tolerance.number().source}"
     :list(items) => "[{items.map(describe).join(", ")}]"
     :unordered(items) => "[{items.map(describe).join(", ")}] in any order"
     :object(members) => {

@@ -3,7 +3,7 @@
 
 import json { Fields, Number, Tree }
 import ./allowances { Rule }
-import ./numbers { Exact }
+import ./numbers { Band }
 import ./pairing
 import ./places { Place }
 
@@ -12,7 +12,7 @@ pub type Expected =
   | anything
   | absent
   | exactly(Tree)  // This is never a list or an object.
-  | near(Number, Exact)
+  | near(Band)
   | list(List<Expected>)
   | unordered(List<Expected>)
   | object(Members)
@@ -30,8 +30,9 @@ fn for_part(part: read Tree?, place: Place, rules: [Rule]) -> Expected {
   here = rules.filter(rule => rule.pattern.names(place))
   correct = part else return loosened(:absent, :null, here)
   usual: Expected = match correct {
-    :number(number) if allowances.tolerance_at(rules, place) is some(amount) =>
-      :near(number, amount)
+    :number(number)
+      if allowances.tolerance_at(rules, place) is some(amount)
+        and Band.around(number, amount) is some(band) => :near(band)
     :null | :bool(_) | :number(_) | :text(_) => :exactly(correct)
     :list(items) => {
       expected =
@@ -89,8 +90,7 @@ pub fn Expected.accepts(self, part: read Tree?) -> Bool {
     :exactly(:number(correct)) =>
       part is some(:number(number)) and numbers.are_equal(correct, number)
     :exactly(correct) => part is some(value) and value == correct
-    :near(correct, amount) =>
-      part is some(:number(number)) and numbers.are_within(correct, number, amount)
+    :near(band) => part is some(:number(number)) and band.has(number)
     :list(expected) => part is some(:list(items))
       and expected.size == items.size
       and find_mismatch(expected, items) is none

@@ -65,9 +65,26 @@ fn parsed(source: Str) -> Number {
 // 1 equals 1.0, and 0 equals -0.
 pub fn are_equal(a: Number, b: Number) -> Bool { a == b or a.compare(b) == 0 }
 
-// A number that Exact can't read is only within reach of its equals.
-pub fn are_within(a: Number, b: Number, tolerance: Exact) -> Bool {
-  if are_equal(a, b) { return true }
-  (some(first), some(second)) = (Exact.read(a), Exact.read(b)) else return false
-  first.is_at_most(second.plus(tolerance)) and second.is_at_most(first.plus(tolerance))
+// The numbers that are within a tolerance of a center. `low` and `high` are its ends, rounded.
+pub type Band { pub readonly center: Number, pub readonly tolerance: Exact, low: F64, high: F64 }
+
+// Returns none if Exact can't read the center.
+pub fn Band.around(center: Number, tolerance: Exact) -> Band? {
+  value = try Exact.read(center)
+  low = rounded(value.plus(tolerance.times(-1)).number())
+  Band { center, tolerance, low, high: rounded(value.plus(tolerance).number()) }
+}
+
+pub fn Band.has(self, number: Number) -> Bool {
+  // Pairing an unordered list asks this very often. Rounding keeps numbers in order, so floats
+  // settle it unless the number rounds to one of the ends.
+  value = rounded(number)
+  if value != @low and value != @high { return @low < value < @high }
+
+  (some(center), some(exact)) = (Exact.read(@center), Exact.read(number)) else return false
+  center.is_at_most(exact.plus(@tolerance)) and exact.is_at_most(center.plus(@tolerance))
+}
+
+fn rounded(number: Number) -> F64 {
+  number.float() else if number.source.starts_with("-") { -F64.infinity() } else { F64.infinity() }
 }

@@ -10,7 +10,7 @@ fn row(id: Int) -> Row {
 }
 
 // With no assertions, every wrong answer needs a suggestion, which is the most work.
-fn time(title: Str, rows: List<Row>, allowed: [Allowance]) {
+fn time<T: Json + Equal + Copy + Owned>(title: Str, rows: List<T>, allowed: [Allowance]) {
   start = Clock.monotonic()
   report = strength.measure(rows, allowed, _ => {})
   if report.score() != 0.0 or not report.suggestions.all(suggestion => suggestion.holds(rows)) {
@@ -32,4 +32,8 @@ fn main() {
   time("in order", rows, [])
   time("any order, with a tolerance", rows, [:any_order("$"), :within("$", 1.0)])
   time("any order, all alike", List.filled(size, row(1)), [:any_order("$")])
+  time("overlapping tolerances", List.filled_by(size, at => at), [
+    :any_order("$"),
+    :within("$", 1.0),
+  ])
 }
