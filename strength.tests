@@ -260,3 +260,8 @@ test "a refusal names each assertion and its output" {
   expect "{Refusal.rejects_original(alarms)}"
     == `"a" rejects correct output 0, and "b" rejects correct output 2`
 }
+
+test "a long example is cut off between characters" {
+  lines = "{measure("é".repeat(100), _ => {})}".lines().map(line => copy line)
+  expect lines.has(`    catches: nudge $ to "` + "é".repeat(54) + "… (and 1 more)")
+}

@@ -5,6 +5,9 @@ part of reports
 // A wrong answer is shown beside its damage if its JSON is at most this many bytes.
 const short_answer = 40
 
+// A nudge to a long text quotes all of it, so an example is cut off after this many bytes.
+const longest_example = 120
+
 pub Report<T: Json + Owned> is Shown {
   fn text(self) -> Text { @summary() }
 }
@@ -26,10 +29,11 @@ pub fn Report.summary<T: Json + Owned>(self, max_rows: Size = 20) -> Text {
 
 fn Report.headline(self) -> Text {
   wrong = @caught() + @accepted.size
+  noun = if wrong == 1 { "wrong answer" } else { "wrong answers" }
   scored = if wrong == 0 {
     "No damage gave a wrong answer."
   } else {
-    "Caught {@caught()} of {wrong.with_noun("wrong answer", "wrong answers")} ({@caught() * 100 / wrong}%)."
+    "Caught {@caught()} of {wrong} {noun} ({@caught() * 100 / wrong}%)."
   }
 
   unchanged = @parts.sum(part => part.tally.unchanged)
@@ -57,13 +61,17 @@ fn Report.suggestion_rows<T: Json + Owned>(self, suggestion: Suggestion) -> Text
   for kind in Kind.all {
     alike = suggestion.catches.filter(damage => damage.kind() == kind)
     example = alike.first() else continue
-    text.add("\n    catches: {example}")
+    text.add("\n    catches: {clipped("{example}")}")
     answer = json.encode(@wrong_answer(example))
     if answer.size <= short_answer { text.add(", giving {answer}") }
     if alike.size > 1 { text.add(" (and {alike.size - 1} more)") }
   }
 
   text
+}
+
+fn clipped(text: Str) -> Text {
+  if text.size <= longest_example { text } else { "{text.first_bytes(longest_example)}…" }
 }
 
 // An untested record is usual, and says nothing of its fields, so only innermost parts are listed.
