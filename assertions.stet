@@ -20,8 +20,12 @@ pub fn Assertion.holds(self, whole: Tree) -> Bool {
   }
 }
 
-// Returns a small assertion that rejects `answer`, which has to be one that `expected` rejects.
-pub fn against(expected: Expected, answer: Tree) -> Assertion { narrow(expected, answer, Place {}) }
+// Returns a small assertion that rejects `answer`.
+pub fn against(expected: Expected, answer: Tree) -> Assertion {
+  require not expected.accepts(answer)
+
+  narrow(expected, answer, Place {})
+}
 
 fn narrow(expected: Expected, part: read Tree?, place: Place) -> Assertion {
   match expected {

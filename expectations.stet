@@ -26,6 +26,7 @@ pub data Judged { usual: Box<Expected>, correct: Tree, is_acceptable: fn(Tree, T
 
 pub fn from_output(whole: Tree, rules: [Rule]) -> Expected { for_part(whole, Place {}, rules) }
 
+// allow(may-not-terminate): it walks down the output, which is only as deep as JSON's reader allows.
 fn for_part(part: read Tree?, place: Place, rules: [Rule]) -> Expected {
   here = rules.filter(rule => rule.pattern.names(place))
   correct = part else return loosened(:absent, :null, here)

@@ -27,6 +27,7 @@ pub fn Place.child(self, step: Step) -> Place { Place { steps: @steps + [step] }
 // Returns the part of `whole` that's at this place, or none if it has no such part.
 pub fn Place.find(self, whole: Tree) -> read Tree? { follow(whole, @steps) }
 
+// allow(may-not-terminate): each call takes one step, and an output is only as deep as JSON's reader allows.
 fn follow(tree: Tree, steps: [Step]) -> read Tree? {
   [step, ..] = steps else return tree
   follow(try child_of(tree, step), steps[1..])
@@ -44,6 +45,7 @@ pub fn Place.change(self, edit whole: Tree, change: fn(edit Tree)) {
   change_at(edit whole, @steps, change)
 }
 
+// allow(may-not-terminate): each call takes one step, as in `follow`.
 fn change_at(edit tree: Tree, steps: [Step], change: fn(edit Tree)) {
   [step, ..] = steps else return change(edit tree)
   match step {

@@ -10,6 +10,9 @@ pub fn score<T: Json + Equal + Copy + Owned>(
   subject: Subject<T>,
   passes: fn(T) -> Bool,
 ) -> Report<T> {
+  claim every damage in result.accepted { subject.is_wrong(damage) }
+  claim result.accepted.size == result.parts.sum(part => part.tally.accepted)
+
   var parts = List<Part>(), accepted = List<Damage>()
   for place in places.all_in(subject.tree) {
     parts.push(Part { place, tally: score_part(subject, place, edit accepted, passes) })
@@ -24,6 +27,9 @@ fn score_part<T: Json + Equal + Copy + Owned>(
   edit accepted: List<Damage>,
   passes: fn(T) -> Bool,
 ) -> Tally {
+  claim accepted.size == (old accepted).size + result.accepted
+  claim every damage in accepted { (old accepted).has(damage) or subject.is_wrong(damage) }
+
   var tally = Tally {}, seen = Set<Fingerprint>()
   for damage in subject.propose(place) {
     match subject.screen(damage) {

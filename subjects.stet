@@ -66,8 +66,19 @@ fn Subject.other_cases<T: Json + Owned>(self, place: Place) -> List<Text> {
 
 pub type Screening<T: Owned> = impossible | unchanged | allowed | wrong(T)
 
+pub spec fn Subject.is_wrong<T: Json + Equal + Owned>(self, damage: Damage) -> Bool {
+  @damaged(damage) is some(answer)
+    and answer != @output
+    and tree_of(answer) is some(tree)
+    and not @expected.accepts(tree)
+}
+
 // Decides whether some damage gives a wrong answer, which is all that a test is scored on.
 pub fn Subject.screen<T: Json + Equal + Owned>(self, damage: Damage) -> Screening<T> {
+  // Nothing that equals the correct output, or is acceptable, is called wrong, and all else is.
+  claim (result is :wrong(_)) == @is_wrong(damage)
+  claim if result is :wrong(answer) { identical(@damaged(damage), some(answer)) }
+
   damaged = @damaged(damage) else return :impossible
 
   // The trees can't decide this, since reading fills in defaults, and a Set has no order.

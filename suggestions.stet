@@ -1,6 +1,6 @@
 // Suggests assertions that would catch the damage that a test accepted.
 
-import json { Json }
+import json { Json, Tree }
 import ./assertions { Assertion }
 import ./damages { Damage }
 import ./subjects { Subject }
@@ -16,28 +16,50 @@ pub fn Suggestion.holds<T: Json>(self, answer: T) -> Bool {
   subjects.tree_of(answer) is some(tree) and @assertion.holds(tree)
 }
 
+// It passes on the correct output, and rejects all the damage that it names.
+internal spec fn Suggestion.is_sound<T: Json + Owned>(self, subject: Subject<T>) -> Bool {
+  @assertion.holds(subject.tree)
+    and every damage in @catches { rejects(@assertion, subject, damage) }
+}
+
+spec fn rejects<T: Json + Owned>(
+  assertion: Assertion,
+  subject: Subject<T>,
+  damage: Damage,
+) -> Bool {
+  subject.damaged(damage) is some(answer)
+    and subjects.tree_of(answer) is some(tree)
+    and not assertion.holds(tree)
+}
+
 // Returns a suggestion for each of the wrong answers. Those that need the same one share it.
 pub fn suggest<T: Json + Owned>(subject: Subject<T>, accepted: [Damage]) -> List<Suggestion> {
+  claim every suggestion in result { suggestion.is_sound(subject) }
+  claim every damage in accepted { result.any(suggestion => suggestion.catches.has(damage)) }
+
   var suggestions = List<Suggestion>()
   for damage in accepted {
-    assertion = assertion_against(subject, damage)
-    if suggestions.find_where(each => each.assertion == assertion) is some(at) {
-      suggestions[at].catches.push(damage)
-    } else {
-      suggestions.push(Suggestion { assertion, catches: [damage] })
+    invariant every suggestion in suggestions { suggestion.is_sound(subject) }
+
+    answer = answer_tree(subject, damage)
+    needed = assertions.against(subject.expected, answer)
+    at = suggestions.find_where(each => each.assertion == needed) else {
+      suggestions.push(Suggestion { assertion: needed, catches: [] })
+      suggestions.size - 1
     }
+
+    assertion = suggestions[at].assertion
+    if assertion.holds(answer) or not assertion.holds(subject.tree) {
+      panic("a suggestion doesn't tell the damage from the correct output")
+    }
+
+    suggestions[at].catches.push(damage)
   }
 
   suggestions
 }
 
-fn assertion_against<T: Json + Owned>(subject: Subject<T>, damage: Damage) -> Assertion {
+fn answer_tree<T: Json + Owned>(subject: Subject<T>, damage: Damage) -> Tree {
   answer = subject.damaged(damage) else panic("accepted damage fits the output's type")
-  tree = subjects.tree_of(answer) else panic("accepted damage has been read as a tree before")
-  assertion = assertions.against(subject.expected, tree)
-  if assertion.holds(tree) or not assertion.holds(subject.tree) {
-    panic("a suggestion doesn't tell the damage from the correct output")
-  }
-
-  assertion
+  subjects.tree_of(answer) else panic("accepted damage has been read as a tree before")
 }
