@@ -16,3 +16,22 @@ pub fn measure_order(outputs: [List<Int>], allowed: [Allowance]) -> List<Report<
     (_, numbers) => strength.check("in order", numbers.is_sorted()),
   )
 }
+
+// The other claims are about the package's insides. These say the same of what a user is given.
+pub fn measure_one(output: List<Int>, allowed: [Allowance]) -> Report<List<Int>> {
+  claim if succeeds {
+    every damage in result.accepted { result.wrong_answer(damage) != output }
+  }
+
+  claim if succeeds {
+    every suggestion in result.suggestions { suggestion.holds(output) }
+  }
+
+  claim if succeeds {
+    every suggestion in result.suggestions {
+      every damage in suggestion.catches { not suggestion.holds(result.wrong_answer(damage)) }
+    }
+  }
+
+  strength.measure(output, allowed, numbers => strength.check("in order", numbers.is_sorted()))
+}

@@ -30,20 +30,35 @@ pub fn Part.status(self) -> Status {
   if @tally.caught > 0 { :guarded } else if @tally.allowed > 0 { :exempt } else { :untested }
 }
 
-pub type Report<T: Owned> {
+pub type Report<T: Json + Equal + Owned> {
   subject: Subject<T>,
   pub readonly parts: List<Part>,  // Every part of the output, in the order that it's written.
   pub readonly accepted: List<Damage>,  // All the wrong answers that passed the assertions.
   pub readonly suggestions: List<Suggestion>,  // Between them, these catch all of those.
 }
+  claim every damage in @accepted { @subject.is_wrong(damage) }
+  claim @accepted.size == @parts.sum(part => part.tally.accepted)
+  claim every suggestion in @suggestions { suggestion.is_sound(@subject) }
+  claim every damage in @accepted {
+    @suggestions.any(suggestion => suggestion.catches.has(damage))
+  }
+  claim every suggestion in @suggestions {
+    every damage in suggestion.catches { @accepted.has(damage) }
+  }
 
-internal fn Report.new<T: Json + Owned>(
+internal fn Report.new(
   take subject: Subject<T>,
   take parts: List<Part>,
   take accepted: List<Damage>,
 ) -> Report<T> {
+  proved require every damage in accepted { subject.is_wrong(damage) }
+  proved require accepted.size == parts.sum(part => part.tally.accepted)
+
   Report { suggestions: suggestions.suggest(subject, accepted), subject, parts, accepted }
 }
+
+// Returns the correct output that was measured.
+pub fn Report.output(self) -> read T { @subject.output }
 
 // Returns how many wrong answers the assertions rejected.
 pub fn Report.caught(self) -> Int { @parts.sum(part => part.tally.caught) }
@@ -67,7 +82,7 @@ pub fn Report.unused_patterns(self) -> List<Text> {
 
 // Returns the whole output as the assertions saw it. A report holds only the changes, since a copy
 // for each would be far larger.
-pub fn Report.wrong_answer<T: Json + Owned>(self, damage: Damage) -> T {
+pub fn Report.wrong_answer(self, damage: Damage) -> T {
   require @accepted.has(damage)
 
   @subject.damaged(damage) else panic("accepted damage fits the output's type")

@@ -10,8 +10,7 @@ pub fn score<T: Json + Equal + Copy + Owned>(
   subject: Subject<T>,
   passes: fn(T) -> Bool,
 ) -> Report<T> {
-  claim every damage in result.accepted { subject.is_wrong(damage) }
-  claim result.accepted.size == result.parts.sum(part => part.tally.accepted)
+  claim identical(result.output(), subject.output)
 
   var parts = List<Part>(), accepted = List<Damage>()
   for place in places.all_in(subject.tree) {

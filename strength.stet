@@ -16,7 +16,7 @@ import ./suggestions
 
 pub type Allowance = allowances.Allowance
 pub type BadAllowance = allowances.BadAllowance
-pub type Report<T: Owned> = reports.Report<T>
+pub type Report<T: Json + Equal + Owned> = reports.Report<T>
 pub type Suggestion = suggestions.Suggestion
 pub type Part = reports.Part
 pub type Status = reports.Status
@@ -79,6 +79,11 @@ pub fn measure_all<T: Json + Equal + Copy + Owned, E>(
   allowed: [Allowance] = [],
   assertions: fn(Size, T) fails Rejected | E,
 ) -> List<Report<T>> fails Refusal | BadAllowance | E {
+  claim if succeeds { result.size == outputs.size }
+  claim if succeeds {
+    every index, report in result { identical(report.output(), outputs[index]) }
+  }
+
   alarms = false_alarms(outputs, assertions)
   if not alarms.is_empty() { fail Refusal.rejects_original(alarms) }
 

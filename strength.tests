@@ -5,11 +5,11 @@ import ./helpers { tree }
 
 const one_two_three: List<Int> = [1, 2, 3]
 
-fn wrong_answers<T: Json + Owned>(report: Report<T>) -> List<T> {
+fn wrong_answers<T: Json + Equal + Owned>(report: Report<T>) -> List<T> {
   report.accepted.map(damage => report.wrong_answer(damage))
 }
 
-fn statuses<T: Owned>(report: Report<T>) -> List<Text> {
+fn statuses<T: Json + Equal + Owned>(report: Report<T>) -> List<Text> {
   report.parts.map(part => "{part.place} {part.status()}")
 }
 
@@ -181,7 +181,9 @@ test "a variant is nudged to each of its other cases" {
   expect Month.all.all(due => due == :may or answers.has(Bill { ..bill, due }))
 }
 
-fn suggested<T: Owned>(report: Report<T>) -> List<Text> { report.suggestions.map(each => "{each}") }
+fn suggested<T: Json + Equal + Owned>(report: Report<T>) -> List<Text> {
+  report.suggestions.map(each => "{each}")
+}
 
 test "a test that adopts the suggestions catches everything" {
   report = measure(one_two_three, numbers => check("in order", numbers.is_sorted()))

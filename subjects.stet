@@ -9,16 +9,19 @@ import ./places { Place }
 
 // A correct output. Its tree is known to read back as that output, so whatever differs after some
 // damage is due to the damage.
-pub type Subject<T: Owned> {
+pub type Subject<T: Json + Equal + Owned> {
   pub readonly output: T,
   pub readonly tree: Tree,
   text: Text,
   pub readonly rules: List<Rule>,
   pub readonly expected: Expected,
 }
+  claim identical(tree_of(@output), some(@tree))
 
 // Returns none if the output doesn't read back from its JSON as an equal value.
 pub fn Subject.of<T: Json + Equal + Copy + Owned>(output: T, rules: [Rule]) -> Subject<T>? {
+  claim if result is some(subject) { identical(subject.output, output) }
+
   text = json.encode_deep(output) catch _ { return none }
   if json.try_decode<T>(text) != some(output) { return none }
   tree = try tree_of(output)
@@ -39,11 +42,11 @@ fn implied_rules<T: Json + Equal + Owned>(output: T, tree: Tree) -> List<Rule> {
 }
 
 // Returns the damaged output, or none if its type can't hold that.
-pub fn Subject.damaged<T: Json + Owned>(self, damage: Damage) -> T? {
+pub fn Subject.damaged(self, damage: Damage) -> T? {
   json.try_decode<T>(damages.apply(damage, @tree).json())
 }
 
-pub fn Subject.propose<T: Json + Owned>(self, place: Place) -> List<Damage> {
+pub fn Subject.propose(self, place: Place) -> List<Damage> {
   damages.propose(@tree, place, allowances.tolerance_at(@rules, place))
     + @other_cases(place).map(name => Damage { place, change: :nudge(:text(name)) })
 }
@@ -51,7 +54,7 @@ pub fn Subject.propose<T: Json + Owned>(self, place: Place) -> List<Damage> {
 // A variant's case is written as its name, which no typo turns into another. Only the reader knows
 // the others, and it lists them when it's given a wrong one, as in "must be paid, open or late".
 // These are only guesses, and one that isn't a case is screened out as impossible.
-fn Subject.other_cases<T: Json + Owned>(self, place: Place) -> List<Text> {
+fn Subject.other_cases(self, place: Place) -> List<Text> {
   some(:text(current)) = place.find(@tree) else return []
   misspelled = damages.apply(Damage { place, change: :nudge(:text("{current} ")) }, @tree)
   _ = json.decode<T>(misspelled.json()) catch error {
@@ -66,7 +69,7 @@ fn Subject.other_cases<T: Json + Owned>(self, place: Place) -> List<Text> {
 
 pub type Screening<T: Owned> = impossible | unchanged | allowed | wrong(T)
 
-pub spec fn Subject.is_wrong<T: Json + Equal + Owned>(self, damage: Damage) -> Bool {
+pub spec fn Subject.is_wrong(self, damage: Damage) -> Bool {
   @damaged(damage) is some(answer)
     and answer != @output
     and tree_of(answer) is some(tree)
@@ -74,7 +77,7 @@ pub spec fn Subject.is_wrong<T: Json + Equal + Owned>(self, damage: Damage) -> B
 }
 
 // Decides whether some damage gives a wrong answer, which is all that a test is scored on.
-pub fn Subject.screen<T: Json + Equal + Owned>(self, damage: Damage) -> Screening<T> {
+pub fn Subject.screen(self, damage: Damage) -> Screening<T> {
   // Nothing that equals the correct output, or is acceptable, is called wrong, and all else is.
   claim (result is :wrong(_)) == @is_wrong(damage)
   claim if result is :wrong(answer) { identical(@damaged(damage), some(answer)) }
@@ -94,7 +97,7 @@ pub fn tree_of<T: Json>(value: T) -> Tree? { json.try_decode<Tree>(json.encode(v
 // usually short however long they are.
 pub data Fingerprint { start: Size, middle: List<u8>, shared_end: Size }
 
-pub fn Subject.fingerprint<T: Json + Owned>(self, answer: T) -> Fingerprint {
+pub fn Subject.fingerprint(self, answer: T) -> Fingerprint {
   text = json.encode(answer)
   shorter = min(text.size, @text.size)
   var start = 0, shared_end = 0

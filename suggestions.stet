@@ -17,12 +17,12 @@ pub fn Suggestion.holds<T: Json>(self, answer: T) -> Bool {
 }
 
 // It passes on the correct output, and rejects all the damage that it names.
-internal spec fn Suggestion.is_sound<T: Json + Owned>(self, subject: Subject<T>) -> Bool {
+internal spec fn Suggestion.is_sound<T: Json + Equal + Owned>(self, subject: Subject<T>) -> Bool {
   @assertion.holds(subject.tree)
     and every damage in @catches { rejects(@assertion, subject, damage) }
 }
 
-spec fn rejects<T: Json + Owned>(
+spec fn rejects<T: Json + Equal + Owned>(
   assertion: Assertion,
   subject: Subject<T>,
   damage: Damage,
@@ -33,9 +33,15 @@ spec fn rejects<T: Json + Owned>(
 }
 
 // Returns a suggestion for each of the wrong answers. Those that need the same one share it.
-pub fn suggest<T: Json + Owned>(subject: Subject<T>, accepted: [Damage]) -> List<Suggestion> {
+pub fn suggest<T: Json + Equal + Owned>(
+  subject: Subject<T>,
+  accepted: [Damage],
+) -> List<Suggestion> {
   claim every suggestion in result { suggestion.is_sound(subject) }
   claim every damage in accepted { result.any(suggestion => suggestion.catches.has(damage)) }
+  claim every suggestion in result {
+    every damage in suggestion.catches { accepted.has(damage) }
+  }
 
   var suggestions = List<Suggestion>()
   for damage in accepted {
@@ -59,7 +65,7 @@ pub fn suggest<T: Json + Owned>(subject: Subject<T>, accepted: [Damage]) -> List
   suggestions
 }
 
-fn answer_tree<T: Json + Owned>(subject: Subject<T>, damage: Damage) -> Tree {
+fn answer_tree<T: Json + Equal + Owned>(subject: Subject<T>, damage: Damage) -> Tree {
   answer = subject.damaged(damage) else panic("accepted damage fits the output's type")
   subjects.tree_of(answer) else panic("accepted damage has been read as a tree before")
 }

@@ -8,12 +8,12 @@ const short_answer = 40
 // A nudge to a long text quotes all of it, so an example is cut off after this many bytes.
 const longest_example = 120
 
-pub Report<T: Json + Owned> is Shown {
+pub Report<T: Json + Equal + Owned> is Shown {
   fn text(self) -> Text { @summary() }
 }
 
 // Lists at most `max_rows` parts or suggestions in each section, and counts the rest.
-pub fn Report.summary<T: Json + Owned>(self, max_rows: Size = 20) -> Text {
+pub fn Report.summary(self, max_rows: Size = 20) -> Text {
   unguarded = @unguarded()
   width = unguarded.first_items(max_rows).map(part => "{part.place}".char_count()).max() else 0
   sections = [
@@ -56,7 +56,7 @@ fn part_row(part: Part, width: Int) -> Text {
 }
 
 // Gives one example of each kind of damage that the suggestion catches.
-fn Report.suggestion_rows<T: Json + Owned>(self, suggestion: Suggestion) -> Text {
+fn Report.suggestion_rows(self, suggestion: Suggestion) -> Text {
   var text = "{suggestion}"
   for kind in Kind.all {
     alike = suggestion.catches.filter(damage => damage.kind() == kind)
