@@ -3,6 +3,7 @@
 ## Open questions about the spec
 - **Should an assertion that panics count as catching the damage?** In a real test it would. But a package can't contain a panic in a test without that test's consent, so here it ends the measurement. An assertion that fails does count.
 - **Is a wrong answer that the output's type can't hold worth counting?** No code could return it, so it's taken to count neither for nor against the test.
+- **Should every assertion that rejects an original be named?** Only the first for each output is, since a failed check skips the later ones, which may rely on it.
 
 ## Rules that must always hold
 1. Damage that equals my correct output never counts against my test.
@@ -11,3 +12,18 @@
 4. No suggested assertion rejects a difference that I declared acceptable.
 5. If one of my assertions rejects a correct output, I'm told so, and nothing is scored.
 6. Every wrong answer that my assertions accepted is reported, with a suggestion that catches it, and nothing that they rejected is.
+
+## Other rules
+- A failure that isn't from `check`, on a correct output, is passed on as it is.
+- An output is refused if it doesn't read back from its JSON as an equal value, as with a skipped field, a NaN, or a Tree over 100 levels deep. The assertions would otherwise be given differences that no damage made.
+- Damage equals the original if the type's `==` says so. If it only respells a number in a Tree, as 0 for 0.0, it's counted as allowed.
+- Damage changes one part at a time, and is the same on every run. Two changes to one part that give the same answer count once.
+- Dropping, duplicating or swapping items counts toward their list, and swapping fields toward their object.
+- A text is one part, however long. A field that's left out of the JSON, as a none is, isn't a part, and no damage fills it in.
+- A number's small step is one in its last digit, but no finer than its sixth significant digit, or its hundredths if those come later. With a tolerance, there are also steps just past that.
+- A number of over 5,000 digits, or with an exponent beyond 5,000, isn't nudged and gets no tolerance.
+- A variant's other cases are taken from the JSON reader's error message. If that doesn't list them, the report names the value as one that couldn't be damaged.
+- Allowances add up: an answer is acceptable if any of those at a part accepts it, and the widest tolerance applies. A tolerance includes its ends, in exact decimals.
+- `:anything` lets a field be missing or appear, but doesn't let a list change its size. `:any_order` doesn't reach the lists inside its list.
+- A Set, or a Map whose keys aren't text, may come in any order without being declared so.
+- A malformed pattern, or a tolerance that's negative or not finite, is refused. A pattern that names no part is only pointed out, since one list of allowances may serve many outputs.
