@@ -267,3 +267,10 @@ test "a long example is cut off between characters" {
   lines = "{measure("é".repeat(100), _ => {})}".lines().map(line => copy line)
   expect lines.has(`    catches: nudge $ to "` + "é".repeat(54) + "… (and 1 more)")
 }
+
+test "a failure says what to mend" {
+  expect "{Rejected { assertion: "is even" }}" == `the assertion "is even" doesn't hold`
+  expect "{BadAllowance.pattern("id")}" == `"id" isn't a pattern such as $.lines[*].id`
+  expect "{BadAllowance.tolerance("$")}".starts_with("the tolerance for $ has to be finite")
+  expect "{Refusal.unsupported_output(2)}".starts_with("output 2 doesn't read back")
+}
