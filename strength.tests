@@ -218,6 +218,15 @@ test "no suggestion depends on the order of a Set or a Map" {
     .has(each("$.bins contains 2", "$.prices contains [1, 5]", "$.history[0] == 7"))
 }
 
+test "a list keeps its order, even if it begins with equal items that are written differently" {
+  expect wrong_answers(measure<List<F64>>([0.0, -0.0, 1.0], _ => {})).has([0.0, 1.0, 0.0])
+
+  (up, down, other) = (Set.of([1, 2]), Set.of([2, 1]), Set.of([3]))
+  report = measure<List<Set<Int>>>([up, down, other], _ => {})
+  expect wrong_answers(report).has([up, other, down])
+  expect report.parts.all(part => part.tally.allowed == 0)
+}
+
 test "a report is written with its map, its suggestions and their examples" {
   report = measure(one_two_three, numbers => check("in order", numbers.is_sorted()))
   expect report.summary(max_rows: 2) == """

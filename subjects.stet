@@ -29,22 +29,34 @@ pub fn Subject.of<T: Json + Equal + Copy + Owned>(output: T, rules: [Rule]) -> S
   Subject { output, tree, text, rules, expected }
 }
 
-// A Set, or a Map whose keys aren't text, is written as a list. It's found by swapping two of its
-// items, and is given any order, so that no suggestion names a position in it.
+// A Set, or a Map whose keys aren't text, is written as a list. It's given any order, so that no
+// suggestion names a position in it.
 fn implied_rules<T: Json + Equal + Owned>(output: T, tree: Tree) -> List<Rule> {
-  places.all_in(tree).filter_map(place => {
-    some(:list(items)) = place.find(tree) else return none
-    at = try items.find_where(item => item != items[0])
-    swapped = damages.apply(Damage { place, change: :swap_with_next(at - 1) }, tree)
-    if json.try_decode<T>(swapped.json()) != some(output) { return none }
-    Rule { source: "{place}", pattern: Pattern.only(place), leeway: :any_order }
-  })
+  places.all_in(tree)
+    .filter(place => ignores_order(output, tree, place))
+    .map(place => Rule { source: "{place}", pattern: Pattern.only(place), leeway: :any_order })
+}
+
+// Finds out by swapping two unequal items. Equal ones may be written differently, as 0 and -0 are,
+// so it first sees whether one can stand in for the other.
+fn ignores_order<T: Json + Equal + Owned>(output: T, tree: Tree, place: Place) -> Bool {
+  some(:list(items)) = place.find(tree) else return false
+  for at in 0..items.size - 1 {
+    if items[at] != items[at + 1]
+        and changed<T>(tree, Damage { place: copy place, change: :copy_over_next(at) }) != some(output) {
+      return changed<T>(tree, Damage { place, change: :swap_with_next(at) }) == some(output)
+    }
+  }
+
+  false
+}
+
+fn changed<T: Json + Owned>(tree: Tree, damage: Damage) -> T? {
+  json.try_decode<T>(damages.apply(damage, tree).json())
 }
 
 // Returns the damaged output, or none if its type can't hold that.
-pub fn Subject.damaged(self, damage: Damage) -> T? {
-  json.try_decode<T>(damages.apply(damage, @tree).json())
-}
+pub fn Subject.damaged(self, damage: Damage) -> T? { changed<T>(@tree, damage) }
 
 pub fn Subject.propose(self, place: Place) -> List<Damage> {
   damages.propose(@tree, place, allowances.tolerance_at(@rules, place))
