@@ -1,6 +1,8 @@
 import json { Sample }
+import random
 import ./allowances { Allowance }
 import ./helpers { tree }
+import ./tests/cases { Case }
 
 fn accepts(correct: Str, allowed: [Allowance], other: Str) -> Bool {
   from_output(tree(correct), allowed.map(allowances.parse)).accepts(tree(other))
@@ -43,6 +45,17 @@ test "a function adds to what's acceptable, and sees a missing field as null" {
   expect not accepts(`{"a":12345}`, allowed, `{"a":12347}`)
 }
 
+fn is_text(_correct: Tree, other: Tree) -> Bool { other is :text(_) }
+
+test "two functions at one part each add to what's acceptable" {
+  var allowed: List<Allowance> = [:when("$.*", is_short), :when(each("$.a", "$.*"), is_text)]
+  if each(false, true) { allowed.reverse() }
+
+  correct = each(`{"a":12345}`, "\{}")
+  expect accepts(correct, allowed, `{"a":7}`) and accepts(correct, allowed, `{"a":"a long text"}`)
+  expect not accepts(correct, allowed, `{"a":12346}`)
+}
+
 test "any order still counts each item, and doesn't reach the lists inside" {
   allowed: List<Allowance> = [:any_order("$")]
   expect accepts("[1,1,[2,3]]", allowed, "[[2,3],1,1]")
@@ -53,4 +66,16 @@ test "an item takes its allowances with it when it moves" {
   allowed: List<Allowance> = [:any_order("$"), :within("$[0]", 1.0)]
   expect accepts("[1,2]", allowed, "[2,0]")
   expect not accepts("[1,2]", allowed, "[3,1]")
+}
+
+test "an answer is acceptable just when the model says so" (seed: u64) {
+  var rng = random.new(seed)
+  for _ in 0..5 {
+    case = Case.draw(edit rng)
+    expected = from_output(case.correct, case.allowances().map(allowances.parse))
+    for _ in 0..10 {
+      answer = case.draw_answer(edit rng, slip: 0.05)
+      expect expected.accepts(answer) == case.accepts(answer)
+    }
+  }
 }

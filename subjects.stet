@@ -43,7 +43,8 @@ fn ignores_order<T: Json + Equal + Owned>(output: T, tree: Tree, place: Place) -
   some(:list(items)) = place.find(tree) else return false
   for at in 0..items.size - 1 {
     if items[at] != items[at + 1]
-        and changed<T>(tree, Damage { place: copy place, change: :copy_over_next(at) }) != some(output) {
+        and changed<T>(tree, Damage { place: copy place, change: :copy_over_next(at) })
+          != some(output) {
       return changed<T>(tree, Damage { place, change: :swap_with_next(at) }) == some(output)
     }
   }
