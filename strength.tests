@@ -145,6 +145,12 @@ test "allowed damage never reaches the assertions" {
   expect report.parts.map(part => part.tally.allowed) == [0, 5, 1, 2]
 }
 
+test "the allowances apply to every output" {
+  found = measure_all([10, 20, 30], [:within("$", 1.0)], (_, _) => {})
+  expect found.map(wrong_answers)
+    == [[0, 12, 8, -10, 100], [0, 22, 18, -20, 200], [0, 32, 28, -30, 300]]
+}
+
 test "a pattern that names nothing is pointed out" {
   report = measure(reading, [:anything("$.id"), :anything("$.di")], _ => {})
   expect report.unused_patterns() == ["$.di"]

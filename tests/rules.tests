@@ -130,7 +130,7 @@ test "the rules hold for JSON of any shape" (
   expect_sound_suggestions(report, correct)
 }
 
-fn expect_sound_suggestions<T: Json + Equal + Owned>(report: Report<T>, correct: T) {
+pub fn expect_sound_suggestions<T: Json + Equal + Owned>(report: Report<T>, correct: T) {
   for suggestion in report.suggestions {
     expect suggestion.holds(correct) and not suggestion.catches.is_empty()
     expect suggestion.catches.all(damage => not suggestion.holds(report.wrong_answer(damage)))
