@@ -119,6 +119,19 @@ test "an output that JSON can't carry is refused" {
   expect measure(deep, _ => {}) fails :unsupported_output(0)
 }
 
+type Sum is Json = number(Int) | plus(Sum, Sum)
+
+test "a type that contains itself is measured, unless the value is too deep" {
+  var sum = Sum.plus(:number(1), :number(2))
+  report = measure(sum, _ => {})
+  expect wrong_answers(report).has(:plus(:number(2), :number(1)))
+  expect "{report}".contains("swap $.plus[0] and $.plus[1]")
+
+  for _ in 0..200 { sum = :plus(sum, :number(0)) }
+  expect measure(sum, _ => {}) fails :unsupported_output(0)
+  expect not report.suggestions[0].holds(sum)
+}
+
 data Reading is Json { id: Text, place: Text, degrees: F64, note: Text? = none }
 
 const reading = Reading { id: "r-17", place: "Oslo", degrees: 0.3 }

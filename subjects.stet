@@ -22,7 +22,7 @@ pub type Subject<T: Json + Equal + Owned> {
 pub fn Subject.of<T: Json + Equal + Copy + Owned>(output: T, rules: [Rule]) -> Subject<T>? {
   claim if result is some(subject) { identical(subject.output, output) }
 
-  text = json.encode_deep(output) catch _ { return none }
+  text = try text_of(output)
   if json.try_decode<T>(text) != some(output) { return none }
   tree = try tree_of(output)
   expected = expectations.from_output(tree, rules + implied_rules(output, tree))
@@ -103,15 +103,20 @@ pub fn Subject.screen(self, damage: Damage) -> Screening<T> {
   if @expected.accepts(tree) { :allowed } else { :wrong(damaged) }
 }
 
-// Returns none for a value that's nested too deeply for JSON's reader.
-pub fn tree_of<T: Json>(value: T) -> Tree? { json.try_decode<Tree>(json.encode(value)) }
+// These return none for a value that's nested too deeply for JSON's reader. With `json.encode`, a
+// type that contains itself couldn't be measured at all.
+pub fn text_of<T: Json>(value: T) -> Text? {
+  json.encode_deep(value) catch _ { return none }
+}
+
+pub fn tree_of<T: Json>(value: T) -> Tree? { json.try_decode<Tree>(try text_of(value)) }
 
 // Tells answers apart by the stretch of their JSON that differs from the correct output's, which is
 // usually short however long they are.
 pub data Fingerprint { start: Size, middle: List<u8>, shared_end: Size }
 
 pub fn Subject.fingerprint(self, answer: T) -> Fingerprint {
-  text = json.encode(answer)
+  text = text_of(answer) else panic("a wrong answer has been written before")
   shorter = min(text.size, @text.size)
   var start = 0, shared_end = 0
   while start < shorter and text[start] == @text[start] { start += 1 }

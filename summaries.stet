@@ -62,8 +62,10 @@ fn Report.suggestion_rows(self, suggestion: Suggestion) -> Text {
     alike = suggestion.catches.filter(damage => damage.kind() == kind)
     example = alike.first() else continue
     text.add("\n    catches: {clipped("{example}")}")
-    answer = json.encode(@wrong_answer(example))
-    if answer.size <= short_answer { text.add(", giving {answer}") }
+    if subjects.text_of(@wrong_answer(example)) is some(answer) and answer.size <= short_answer {
+      text.add(", giving {answer}")
+    }
+
     if alike.size > 1 { text.add(" (and {alike.size - 1} more)") }
   }
 

@@ -5,7 +5,9 @@ import json { Tree }
 // Returns the answers that damage to `part`, or to anything inside it, has to give. The numbers are
 // small and whole, and the texts have at most one letter.
 pub fn plain_damage(part: Tree) -> List<Tree> {
-  if part is :null { return [json.from_int(0), :text(""), :bool(false), :list([])] }
+  if part is :null {
+    return [json.from_int(0), :text(""), :bool(false), :list([])]
+  }
 
   changed: List<Tree> = match part {
     :null => []

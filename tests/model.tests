@@ -73,9 +73,10 @@ pub fn is_acceptable(correct: read Tree?, other: read Tree?, leaves: [Leave]) ->
       a == b or here.any(each => each is :within(amount) and (a - b).abs() <= amount)
     }
     :list(items) => given is :list(others) and can_pair(items, 0, others, leaves)
-    :object(fields) => given is :object(others) and Set.of(fields.names + others.names).all(name => {
-      is_acceptable(wanted.get(name), given.get(name), inside(leaves, :field(name)))
-    })
+    :object(fields) => given is :object(others)
+      and Set.of(fields.names + others.names).all(name => {
+        is_acceptable(wanted.get(name), given.get(name), inside(leaves, :field(name)))
+      })
     :null | :bool(_) | :text(_) => given == wanted
   }
 }
