@@ -2,7 +2,9 @@
 // assertions. These are the ones in the README's first example.
 
 import ./scoring
-import ./strength { Allowance, Report }
+import ./strength { Allowance, Damage, Report }
+import ./subjects { text_of }
+import ./places
 
 pub fn measure_order(outputs: [List<Int>], allowed: [Allowance]) -> List<Report<List<Int>>> {
   // If an assertion rejects a correct output, that's the failure, and nothing is scored.
@@ -34,4 +36,112 @@ pub fn measure_one(output: List<Int>, allowed: [Allowance]) -> Report<List<Int>>
   }
 
   strength.measure(output, allowed, numbers => strength.check("in order", numbers.is_sorted()))
+}
+
+// Stands for any assertions at all on lists of Ints, by listing the answers that they reject for
+// each output.
+pub fn measure_against(
+  outputs: [List<Int>],
+  allowed: [Allowance],
+  rejected: [(Size, List<Int>)],
+) -> List<Report<List<Int>>> {
+  // The assertions are blamed just when they reject a correct output, and then nothing is scored.
+  spec is_false_alarm = any index, output in outputs { rejected.has((index, output)) }
+
+  claim (fails strength.Refusal.rejects_original(_)) == is_false_alarm
+  claim if is_false_alarm { scoring.score never called }
+
+  claim if succeeds { result.map(report => report.output()) == outputs }
+
+  // Nothing that they reject is reported.
+  claim if succeeds {
+    every index, report in result {
+      every damage in report.accepted { not rejected.has((index, report.wrong_answer(damage))) }
+    }
+  }
+
+  // Every wrong answer that's proposed is reported, unless they reject it.
+  claim if succeeds {
+    every index, report in result {
+      every place in places.all_in(report.subject.tree) {
+        every damage in report.subject.propose(place) {
+          is_reported_or_rejected(report, damage, index, rejected)
+        }
+      }
+    }
+  }
+
+  reports = strength.measure_all(outputs, allowed, (index, answer) => {
+    strength.check("isn't rejected", not rejected.has((index, copy answer)))
+  })
+
+  prove every index, report in reports {
+    every place in places.all_in(report.subject.tree) {
+      every damage in report.subject.propose(place) {
+        is_reported_or_rejected(report, damage, index, rejected)
+      }
+    }
+  } by {
+    settled_by_value(report, damage, index, rejected)
+  }
+
+  reports
+}
+
+spec fn is_reported_or_rejected(
+  report: Report<List<Int>>,
+  damage: Damage,
+  index: Size,
+  rejected: [(Size, List<Int>)],
+) -> Bool {
+  opaque
+
+  if report.subject.is_wrong(damage) and report.subject.damaged(damage) is some(answer) {
+    rejected.has((index, answer))
+      or any listed in report.accepted { report.subject.damaged(listed) == answer }
+  } else {
+    true
+  }
+}
+
+// Scoring tells answers apart by their JSON, and no two lists of Ints share that.
+proof fn settled_by_value(
+  report: Report<List<Int>>,
+  damage: Damage,
+  index: Size,
+  rejected: [(Size, List<Int>)],
+) {
+  spec subject = report.subject
+
+  require if subject.is_wrong(damage) {
+    subject.is_settled(
+      subject.json_after(damage),
+      report.accepted,
+      answer => not rejected.has((index, answer)),
+    )
+  } else {
+    true
+  }
+
+  claim is_reported_or_rejected(report, damage, index, rejected)
+
+  prove every twin: Damage {
+    if subject.is_wrong(damage)
+        and subject.is_wrong(twin)
+        and subject.json_after(twin) == subject.json_after(damage) {
+      subject.damaged(twin) == subject.damaged(damage)
+    }
+  } by {
+    if subject.damaged(twin) is some(a) and subject.damaged(damage) is some(b) {
+      json_tells_apart(a, b)
+    }
+  }
+}
+
+proof fn json_tells_apart(a: List<Int>, b: List<Int>) {
+  claim if text_of(a) is some(first)
+      and text_of(b) is some(second)
+      and first.bytes == second.bytes {
+    a == b
+  }
 }

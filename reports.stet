@@ -31,7 +31,7 @@ pub fn Part.status(self) -> Status {
 }
 
 pub type Report<T: Json + Equal + Owned> {
-  subject: Subject<T>,
+  internal readonly subject: Subject<T>,
   pub readonly parts: List<Part>,  // Every part of the output, in the order that it's written.
   pub readonly accepted: List<Damage>,  // All the wrong answers that passed the assertions.
   pub readonly suggestions: List<Suggestion>,  // Between them, these catch all of those.

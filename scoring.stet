@@ -10,27 +10,47 @@ pub fn score<T: Json + Equal + Copy + Owned>(
   subject: Subject<T>,
   passes: fn(T) -> Bool,
 ) -> Report<T> {
-  claim identical(result.output(), subject.output)
+  claim identical(result.subject, subject)
+  claim every damage in result.accepted { subject.gets_verdict(damage, passes, true) }
+  claim every place in places.all_in(subject.tree) {
+    subject.are_settled(subject.propose(place), result.accepted, passes)
+  }
 
   var parts = List<Part>(), accepted = List<Damage>()
-  for place in places.all_in(subject.tree) {
-    parts.push(Part { place, tally: score_part(subject, place, edit accepted, passes) })
+  all = places.all_in(subject.tree)
+  for done, place in all {
+    invariant every damage in accepted { subject.gets_verdict(damage, passes, true) }
+    invariant every earlier in all[..done] {
+      subject.are_settled(subject.propose(earlier), accepted, passes)
+    }
+
+    (tally, passed) = score_part(subject, subject.propose(place), passes)
+    parts.push(Part { place, tally })
+    accepted.append(passed)
   }
 
   Report.new(subject, parts, accepted)
 }
 
+// Returns the counts for one part's damage, and the damage that passed.
 fn score_part<T: Json + Equal + Copy + Owned>(
   subject: Subject<T>,
-  place: Place,
-  edit accepted: List<Damage>,
+  proposed: [Damage],
   passes: fn(T) -> Bool,
-) -> Tally {
-  claim accepted.size == (old accepted).size + result.accepted
-  claim every damage in accepted { (old accepted).has(damage) or subject.is_wrong(damage) }
+) -> (Tally, List<Damage>) {
+  claim result.0.accepted == result.1.size
+  claim every damage in result.1 { subject.is_wrong(damage) }
+  claim every damage in result.1 { subject.gets_verdict(damage, passes, true) }
+  claim subject.are_settled(proposed, result.1, passes)
 
-  var tally = Tally {}, seen = Set<Fingerprint>()
-  for damage in subject.propose(place) {
+  var tally = Tally {}, accepted = List<Damage>(), seen = Set<Fingerprint>()
+  for done, damage in proposed {
+    invariant every print in seen {
+      subject.is_settled(subject.restored(print), accepted, passes)
+    }
+
+    invariant subject.are_settled(proposed[..done], accepted, passes)
+
     match subject.screen(damage) {
       :impossible => tally.impossible += 1
       :unchanged => tally.unchanged += 1
@@ -49,5 +69,5 @@ fn score_part<T: Json + Equal + Copy + Owned>(
     }
   }
 
-  tally
+  (tally, accepted)
 }

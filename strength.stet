@@ -84,6 +84,28 @@ pub fn measure_all<T: Json + Equal + Copy + Owned, E>(
     every index, report in result { identical(report.output(), outputs[index]) }
   }
 
+  // A report lists nothing that the assertions reject, and leaves out no wrong answer that they
+  // pass.
+  claim if succeeds {
+    every index, report in result {
+      every damage in report.accepted {
+        report.subject.gets_verdict(damage, answer => passes(index, answer, assertions), true)
+      }
+    }
+  }
+
+  claim if succeeds {
+    every index, report in result {
+      every place in places.all_in(report.subject.tree) {
+        report.subject.are_settled(
+          report.subject.propose(place),
+          report.accepted,
+          answer => passes(index, answer, assertions),
+        )
+      }
+    }
+  }
+
   alarms = false_alarms(outputs, assertions)
   if not alarms.is_empty() { fail Refusal.rejects_original(alarms) }
 

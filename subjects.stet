@@ -89,6 +89,46 @@ pub spec fn Subject.is_wrong(self, damage: Damage) -> Bool {
     and not @expected.accepts(tree)
 }
 
+// Returns the JSON of the answer that some damage gives.
+pub spec fn Subject.json_after(self, damage: Damage) -> [u8] {
+  if @damaged(damage) is some(answer) and text_of(answer) is some(text) { text.bytes } else { [] }
+}
+
+// Whether the damage gives a wrong answer, of which `passes` says `verdict`.
+pub spec fn Subject.gets_verdict(
+  self,
+  damage: Damage,
+  passes: fn(T) -> Bool,
+  verdict: Bool,
+) -> Bool {
+  @is_wrong(damage) and @damaged(damage) is some(answer) and passes(answer) == verdict
+}
+
+// Whether the answer with this JSON is either listed, or was rejected by `passes`.
+pub spec fn Subject.is_settled(
+  self,
+  answer: [u8],
+  listed: [Damage],
+  passes: fn(T) -> Bool,
+) -> Bool {
+  any damage: Damage {
+    @is_wrong(damage)
+      and @json_after(damage) == answer
+      and (listed.has(damage) or @gets_verdict(damage, passes, false))
+  }
+}
+
+pub spec fn Subject.are_settled(
+  self,
+  proposed: [Damage],
+  listed: [Damage],
+  passes: fn(T) -> Bool,
+) -> Bool {
+  every damage in proposed {
+    if @is_wrong(damage) { @is_settled(@json_after(damage), listed, passes) }
+  }
+}
+
 // Decides whether some damage gives a wrong answer, which is all that a test is scored on.
 pub fn Subject.screen(self, damage: Damage) -> Screening<T> {
   // Nothing that equals the correct output, or is acceptable, is called wrong, and all else is.
@@ -115,7 +155,16 @@ pub fn tree_of<T: Json>(value: T) -> Tree? { json.try_decode<Tree>(try text_of(v
 // usually short however long they are.
 pub data Fingerprint { start: Size, middle: List<u8>, shared_end: Size }
 
+// Returns the JSON that a fingerprint was taken from.
+pub spec fn Subject.restored(self, print: Fingerprint) -> [u8] {
+  if print.start + print.shared_end > @text.size { return [] }
+  @text.bytes[..print.start] + print.middle + @text.bytes[@text.size - print.shared_end..]
+}
+
 pub fn Subject.fingerprint(self, answer: T) -> Fingerprint {
+  // Nothing is lost, so two answers can't be taken for one.
+  claim text_of(answer) is some(text) and text.bytes == @restored(result)
+
   text = text_of(answer) else panic("a wrong answer has been written before")
   shorter = min(text.size, @text.size)
   var start = 0, shared_end = 0
