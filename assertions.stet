@@ -3,6 +3,7 @@
 
 import json { Tree }
 import ./expectations { Expected, Members }
+import ./pairing
 import ./places { Place }
 
 pub type Condition = matches(Expected) | has_size(Size) | has_at_least(Size, Expected) | is_object
@@ -59,7 +60,7 @@ fn narrow_object(members: Members, object: Tree, place: Place) -> Assertion {
 
 // Names the item that an unordered list lacks. If tolerances overlap, it may not lack any one.
 fn shortage(wanted: [Expected], items: [Tree]) -> Condition {
-  lacking = wanted[expectations.find_unpaired(wanted, items) else panic("some item is left over")]
+  lacking = wanted[pairing.find_unpaired(wanted, items) else panic("some item is left over")]
   count = wanted.count(each => each == lacking)
   if items.count(item => lacking.accepts(item)) < count { return :has_at_least(count, lacking) }
   :matches(:unordered(wanted))

@@ -1,6 +1,8 @@
 // Describes all the answers that are as good as a correct output, once its allowances are applied.
 // Both scoring and suggesting read this one description, so they agree on what's acceptable.
 
+part proofs/expectations
+
 import json { Fields, Number, Tree }
 import ./allowances { Rule }
 import ./numbers { Band }
@@ -18,16 +20,23 @@ pub type Expected =
   | object(Members)
   | judged(Judged)
 
-// `others` is for any field that isn't named.
-pub data Members { named: Map<Text, Expected>, others: Box<Expected> }
+// `others` is for any field that isn't named, and never insists on one.
+pub type Members { pub readonly named: Map<Text, Expected>, pub readonly others: Box<Expected> }
+  claim @others.admits(none)
 
 // A part that may either meet `usual`, or be accepted by the user's function.
 pub data Judged { usual: Box<Expected>, correct: Tree, is_acceptable: fn(Tree, Tree) -> Bool }
 
-pub fn from_output(whole: Tree, rules: [Rule]) -> Expected { for_part(whole, Place {}, rules) }
+pub fn from_output(whole: Tree, rules: [Rule]) -> Expected {
+  claim result.admits(whole)
+
+  for_part(whole, Place {}, rules)
+}
 
 // allow(may-not-terminate): it walks down the output, which is only as deep as JSON's reader allows.
 fn for_part(part: read Tree?, place: Place, rules: [Rule]) -> Expected {
+  claim result.admits(part)
+
   here = rules.filter(rule => rule.pattern.names(place))
   correct = part else return loosened(:absent, :null, here)
   usual: Expected = match correct {
@@ -36,15 +45,25 @@ fn for_part(part: read Tree?, place: Place, rules: [Rule]) -> Expected {
         and Band.around(number, amount) is some(band) => :near(band)
     :null | :bool(_) | :number(_) | :text(_) => :exactly(correct)
     :list(items) => {
-      expected =
-        List.filled_by(items.size, at => for_part(items[at], place.child(:item(at)), rules))
+      var expected = List<Expected>()
+      for at, item in items {
+        invariant expected.size == at and every done in 0..at { expected[done].admits(items[done]) }
+
+        expected.push(for_part(item, place.child(:item(at)), rules))
+      }
+
+      proof pairing.in_order_pairs(expected, items)
       if here.any(rule => rule.leeway is :any_order) {
         :unordered(expected)
       } else {
         :list(expected)
       }
     }
-    :object(fields) => :object(members(correct, fields.names, place, rules))
+    :object(fields) => {
+      inside = members(correct, fields.names, place, rules)
+      proof admits_by_fields(inside, correct)
+      :object(inside)
+    }
   }
 
   loosened(usual, correct, here)
@@ -52,8 +71,13 @@ fn for_part(part: read Tree?, place: Place, rules: [Rule]) -> Expected {
 
 // A rule may be about a field that the correct output lacks, as it does an optional that's none.
 fn members(object: Tree, present: [Text], place: Place, rules: [Rule]) -> Members {
+  proved require object is :object(fields) and present == fields.names
+  claim every name: Text { result.admits_field(name, object) }
+
   var names = Set.of(present), for_every_field = List<Rule>()
   for rule in rules {
+    invariant every name in present { names.has(name) }
+
     match rule.pattern.selector_inside(place) else continue {
       :only(:field(name)) => _ = names.add(name)
       :every_field => for_every_field.push(rule)
@@ -63,6 +87,9 @@ fn members(object: Tree, present: [Text], place: Place, rules: [Rule]) -> Member
 
   var named = Map<Text, Expected>()
   for name in names {
+    invariant every each in names { _rest.has(each) or named.has(each) }
+    invariant every each, field in named { field.admits(object.get(each)) }
+
     named[name] = for_part(object.get(name), place.child(:field(name)), rules)
   }
 
@@ -70,6 +97,10 @@ fn members(object: Tree, present: [Text], place: Place, rules: [Rule]) -> Member
 }
 
 fn loosened(take usual: Expected, correct: Tree, rules: [Rule]) -> Expected {
+  claim every part: Tree? {
+    if (old usual).admits(part) { result.admits(part) }
+  }
+
   var expected = usual
   for rule in rules {
     match rule.leeway {
@@ -83,8 +114,44 @@ fn loosened(take usual: Expected, correct: Tree, rules: [Rule]) -> Expected {
   expected
 }
 
+// What `accepts` means, with no search. `part` is none if it's missing.
+pub spec fn Expected.admits(self, part: Tree?) -> Bool {
+  match self {
+    :anything => true
+    :absent => part is none
+    :exactly(:number(correct)) =>
+      part is some(:number(number)) and numbers.are_equal(correct, number)
+    :exactly(correct) => part is some(value) and value == correct
+    :near(band) => part is some(:number(number)) and band.holds(number)
+    :list(expected) => part is some(:list(items))
+      and expected.size == items.size
+      and every at in 0..expected.size { expected[at].admits(items[at]) }
+    :unordered(expected) => part is some(:list(items))
+      and expected.size == items.size
+      and any partners: List<Size> {
+        pairing.is_pairing(partners, expected.size)
+          and every at in 0..expected.size { expected[at].admits(items[partners[at]]) }
+      }
+    :object(expected) => part is some(object)
+      and object is :object(_)
+      and (every name, field in expected.named { field.admits(object.get(name)) })
+      and every name: Text {
+        expected.named.has(name) or expected.others.admits(object.get(name))
+      }
+    :judged(judged) => judged.usual.admits(part)
+      or verdict(judged.is_acceptable, judged.correct, part else :null) == true
+  }
+}
+
+// To a proof, this is none if the user's function doesn't return.
+pub fn verdict(take is_acceptable: fn(Tree, Tree) -> Bool, correct: Tree, other: Tree) -> Bool? {
+  is_acceptable(correct, other)
+}
+
 // `part` is none if it's missing.
 pub fn Expected.accepts(self, part: read Tree?) -> Bool {
+  claim result == @admits(part)
+
   match self {
     :anything => true
     :absent => part is none
@@ -97,9 +164,20 @@ pub fn Expected.accepts(self, part: read Tree?) -> Bool {
       and find_mismatch(expected, items) is none
     :unordered(expected) => part is some(:list(items))
       and expected.size == items.size
-      and find_unpaired(expected, items) is none
-    :object(expected) =>
-      part is some(object) and object is :object(_) and expected.first_wrong(object) is none
+      and pairing.find_unpaired(expected, items) is none
+    :object(expected) => {
+      object = part else return false
+      proof admits_by_fields(expected, object)
+      wrong = expected.first_wrong(object)
+      prove if wrong is some(name) { not expected.admits_field(name, object) }
+      prove if wrong is not none {
+        not every name: Text { expected.admits_field(name, object) }
+      }
+
+      prove if wrong is not none { not Expected.object(expected).admits(object) }
+      prove if wrong is not none { not @admits(object) }
+      object is :object(_) and wrong is none
+    }
     :judged(judged) =>
       judged.usual.accepts(part) or judged.is_acceptable(judged.correct, part else :null)
   }
@@ -108,6 +186,10 @@ pub fn Expected.accepts(self, part: read Tree?) -> Bool {
 // Returns the index of the first item that isn't as expected.
 pub fn find_mismatch(expected: [Expected], items: [Tree]) -> Size? {
   require expected.size == items.size
+  claim match result {
+    some(at) => at < items.size and not expected[at].admits(items[at])
+    none => every at in 0..items.size { expected[at].admits(items[at]) }
+  }
 
   for index, item in items {
     if not expected[index].accepts(item) { return index }
@@ -116,20 +198,46 @@ pub fn find_mismatch(expected: [Expected], items: [Tree]) -> Size? {
   none
 }
 
-// Returns the index of an expected item that's left over when they're paired with `items`.
-pub fn find_unpaired(expected: [Expected], items: [Tree]) -> Size? {
-  require expected.size == items.size
-
-  pairing.find_unpaired(items.size, (left, right) => expected[left].accepts(items[right]))
-}
-
 // Returns the name of a field that's wrong, missing or unwanted. Any other value than an object is
 // taken to have no fields.
 pub fn Members.first_wrong(self, object: Tree) -> Text? {
+  claim if result is some(name) { not @admits_field(name, object) }
+  claim if result is none {
+    every name: Text { @admits_field(name, object) }
+  }
+
   for name, expected in @named {
-    if not expected.accepts(object.get(name)) { return name }
+    invariant every done: Text {
+      if @named.has(done) and not _rest.has(done) { @admits_field(done, object) }
+    }
+
+    if not @accepts_field(name, expected, object) { return name }
   }
 
   :object(fields) = object else return none
-  fields.names.first_where(name => not @named.has(name) and not @others.accepts(object.get(name)))
+  for at, name in fields.names {
+    invariant every done in fields.names[..at] { @admits_field(done, object) }
+
+    if not @named.has(name) and not @accepts_field(name, @others, object) { return name }
+  }
+
+  none
+}
+
+fn Members.accepts_field(self, name: Str, expected: Expected, object: Tree) -> Bool {
+  proved require identical(expected, @field(name))
+  claim result == @admits_field(name, object)
+
+  expected.accepts(object.get(name))
+}
+
+// What's expected of the field with this name.
+pub spec fn Members.field(self, name: Str) -> Expected {
+  if @named.get(name) is some(expected) { expected } else { @others }
+}
+
+pub spec fn Members.admits_field(self, name: Str, object: Tree) -> Bool {
+  opaque
+
+  @field(name).admits(object.get(name))
 }

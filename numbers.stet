@@ -75,7 +75,16 @@ pub fn Band.around(center: Number, tolerance: Exact) -> Band? {
   Band { center, tolerance, low, high: rounded(value.plus(tolerance).number()) }
 }
 
+// What `has` answers, for a proof, to which `verdict` is none if the arithmetic doesn't return.
+pub spec fn Band.holds(self, number: Number) -> Bool {
+  number == @center or @verdict(number) == true
+}
+
+fn Band.verdict(self, number: Number) -> Bool? { @has(number) }
+
 pub fn Band.has(self, number: Number) -> Bool {
+  if number == @center { return true }
+
   // Pairing an unordered list asks this very often. Rounding keeps numbers in order, so floats
   // settle it unless the number rounds to one of the ends.
   value = rounded(number)

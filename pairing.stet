@@ -1,17 +1,56 @@
-// Pairs the items of two lists whose order doesn't matter. With a tolerance, an item may fit
-// several others, so taking the first that fits isn't enough, and earlier choices have to be
-// undone.
+// Pairs the items of a list with those that are expected of it, where their order doesn't matter.
+// With a tolerance, an item may fit several, so taking the first that fits isn't enough, and
+// earlier choices have to be undone. The expected items are called left, and the list's own right.
 
-// Returns a left item that has to go without a partner, or none if each can have its own. Both
-// sides have `size` items.
-pub fn find_unpaired(size: Size, fits: fn(Size, Size) -> Bool) -> Size? {
+part proofs/pairing
+
+import json { Tree }
+import ./expectations { Expected }
+
+// Whether this gives each of `size` left items a right one of its own.
+pub spec fn is_pairing(partners: [Size], size: Int) -> Bool {
+  partners.size == size
+    and (every left in 0..size { partners[left] < size })
+    and every left in 0..size {
+      every other in 0..left { partners[other] != partners[left] }
+    }
+}
+
+// Returns a left item that has to go without a partner, or none if each can have its own.
+pub fn find_unpaired(expected: [Expected], items: [Tree]) -> Size? {
+  require expected.size == items.size
+  claim (result is none) == can_pair(expected, items)
+  claim if result is some(left) { left < expected.size }
+
   // Most damage leaves most items where they were.
-  var owners: List<Size?> = List.filled_by(size, at => if fits(at, at) { some(at) } else { none })
-  unpaired = List.filled_by(size, at => at).filter(at => owners[at] is none)
-  for left in unpaired {
-    if not make_room(left, edit owners, fits) { return left }
+  var owners = List<Size?>(), unpaired = List<Size>()
+  for at, item in items {
+    invariant owners.size == at and every right in 0..at {
+      owners[right] is none
+        or (owners[right] == some(right) and expected[right].admits(items[right]))
+    }
+
+    invariant every left in unpaired { left < at and owners[left] is none }
+    invariant every left in 0..at { owners[left] is not none or unpaired.has(left) }
+    invariant every j in 0..unpaired.size {
+      every i in 0..j { unpaired[i] < unpaired[j] }
+    }
+
+    fits = expected[at].accepts(item)
+    owners.push(if fits { at } else { none })
+    if not fits { unpaired.push(at) }
   }
 
+  for done, left in unpaired {
+    invariant is_partial(owners, expected, items)
+    invariant every other: Size {
+      if other < items.size { owners.has(some(other)) == not unpaired[done..].has(other) }
+    }
+
+    if not make_room(left, edit owners, expected, items) { return left }
+  }
+
+  proof full_pairing(owners, expected, items)
   none
 }
 
@@ -22,36 +61,104 @@ data Handover { right: Size, to_seeker: Size }
 
 // Searches breadth first for a chain of items that can each move to another partner, so that
 // `newcomer` gets one too. `owners` has the left partner of each right item.
-fn make_room(newcomer: Size, edit owners: List<Size?>, fits: fn(Size, Size) -> Bool) -> Bool {
+fn make_room(
+  newcomer: Size,
+  edit owners: List<Size?>,
+  expected: [Expected],
+  items: [Tree],
+) -> Bool {
+  proved require is_partial(owners, expected, items)
+  proved require newcomer < items.size and not owners.has(some(newcomer))
+  claim is_partial(owners, expected, items)
+  claim if result { gains(old owners, owners, newcomer) } else { not can_pair(expected, items) }
+
   var seekers: List<Seeker> = [Seeker { left: newcomer, gives_up: none }]
   var is_reached = List.filled(owners.size, false)
   free = List.filled_by(owners.size, at => at).filter(at => owners[at] is none)
 
-  // Each right item adds at most one seeker.
-  for turn in 0..=owners.size {
-    left = seekers.get(turn)?.left else break
-    if free.first_where(right => fits(left, right)) is some(right) {
-      hand_over(Handover { right, to_seeker: turn }, seekers, edit owners)
-      return true
+  var turn = 0
+  while turn < seekers.size {
+    invariant 0 <= turn <= seekers.size and is_reached.size == owners.size
+    invariant is_search(seekers, newcomer, owners, expected, items)
+    invariant are_marked(is_reached, seekers, owners)
+    invariant every earlier in 0..turn {
+      is_exhausted(seekers[earlier].left, is_reached, expected, items)
+    }
+
+    // Each right item adds at most one seeker.
+    decreases seekers.size - turn + is_reached.count(each => not each)
+
+    left = seekers[turn].left
+    for done, right in free {
+      invariant every tried in free[..done] { not expected[left].admits(items[tried]) }
+
+      if expected[left].accepts(items[right]) {
+        hand_over(Handover { right, to_seeker: turn }, seekers, edit owners, expected, items)
+        return true
+      }
+    }
+
+    prove every right in 0..owners.size {
+      if owners[right] is none { not expected[left].admits(items[right]) }
     }
 
     for right, owner in owners {
-      if owner is some(rival) and not is_reached[right] and fits(left, right) {
+      invariant turn < seekers.size
+        and is_reached.size == owners.size
+        and seekers[turn].left == left
+      invariant is_search(seekers, newcomer, owners, expected, items)
+      invariant are_marked(is_reached, seekers, owners)
+      invariant every earlier in 0..turn {
+        is_exhausted(seekers[earlier].left, is_reached, expected, items)
+      }
+
+      invariant every tried in 0..right {
+        is_reached[tried] or not expected[left].admits(items[tried])
+      }
+
+      if owner is some(rival) and not is_reached[right] and expected[left].accepts(items[right]) {
         is_reached[right] = true
         seekers.push(Seeker { left: rival, gives_up: Handover { right, to_seeker: turn } })
       }
     }
+
+    turn += 1
   }
 
+  proof too_few_partners(seekers, is_reached, newcomer, owners, expected, items)
   false
 }
 
-fn hand_over(handover: Handover, seekers: [Seeker], edit owners: List<Size?>) {
-  var next = some(handover)
-  for turn in reverse 0..=handover.to_seeker {
-    if next is some(Handover { right, to_seeker }) and to_seeker == turn {
-      owners[right] = seekers[turn].left
-      next = seekers[turn].gives_up
+// Gives a free item to a seeker, who passes on the one that it had, and so on back to the first.
+fn hand_over(
+  handover: Handover,
+  seekers: [Seeker],
+  edit owners: List<Size?>,
+  expected: [Expected],
+  items: [Tree],
+) {
+  proved require is_partial(owners, expected, items) and handover.to_seeker < seekers.size
+  proved require is_search(seekers, seekers[0].left, owners, expected, items)
+  proved require handover.right < items.size and owners[handover.right] is none
+  proved require seekers[handover.to_seeker].left < expected.size
+    and expected[seekers[handover.to_seeker].left].admits(items[handover.right])
+  claim is_partial(owners, expected, items) and gains(old owners, owners, seekers[0].left)
+
+  var next = handover
+  while seekers[next.to_seeker].gives_up is some(given_up) {
+    invariant is_partial(owners, expected, items) and next.to_seeker < seekers.size
+    invariant every left: Size { owners.has(some(left)) == (old owners).has(some(left)) }
+    invariant next.right < items.size and owners[next.right] is none
+    invariant expected[seekers[next.to_seeker].left].admits(items[next.right])
+    invariant every at in 0..=next.to_seeker {
+      if seekers[at].gives_up is some(held) { owners[held.right] == some(seekers[at].left) }
     }
+
+    decreases next.to_seeker
+
+    owners.swap(next.right, given_up.right)
+    next = given_up
   }
+
+  owners[next.right] = seekers[0].left
 }
