@@ -1,68 +1,164 @@
 // Small assertions about one part of an output. Each is a piece of what's expected of the whole, so
 // it passes on every acceptable answer.
 
+must only panic explicitly
+
 import json { Tree }
 import ./expectations { Expected, Members }
 import ./pairing
-import ./places { Place }
+import ./places { Place, Step }
+import ./unreachable { unreachable }
 
 pub type Condition = matches(Expected) | has_size(Size) | has_at_least(Size, Expected) | is_object
 
 pub data Assertion { place: Place, condition: Condition }
 
+// What `holds` means. `part` is none if it's missing.
+spec fn Condition.is_met(self, part: Tree?) -> Bool {
+  match self {
+    :matches(expected) => expected.admits(part)
+    :has_size(size) => part is some(:list(items)) and items.size == size
+    :has_at_least(count, expected) =>
+      part is some(:list(items)) and items.count(item => expected.admits(item)) >= count
+    :is_object => part is some(:object(_))
+  }
+}
+
+pub spec fn Assertion.is_met(self, part: Tree?) -> Bool {
+  @condition.is_met(places.part_at(part, @place.steps))
+}
+
+// Whether this passes every answer that's acceptable.
+pub spec fn Assertion.allows_all(self, expected: Expected) -> Bool {
+  every part: Tree? {
+    if expected.admits(part) { @is_met(part) }
+  }
+}
+
 pub fn Assertion.holds(self, whole: Tree) -> Bool {
+  claim result == @is_met(whole)
+
   part = @place.find(whole)
   match @condition {
     :matches(expected) => expected.accepts(part)
     :has_size(size) => part is some(:list(items)) and items.size == size
     :has_at_least(count, expected) =>
-      part is some(:list(items)) and items.count(item => expected.accepts(item)) >= count
+      part is some(:list(items)) and count_accepted(expected, items) >= count
     :is_object => part is some(:object(_))
   }
 }
 
-// Returns a small assertion that rejects `answer`.
-pub fn against(expected: Expected, answer: Tree) -> Assertion {
-  require not expected.accepts(answer)
+fn count_accepted(expected: Expected, items: [Tree]) -> Int {
+  claim result == items.count(item => expected.admits(item))
 
-  narrow(expected, answer, Place {})
+  items.count(item => expected.accepts(item))
 }
 
-fn narrow(expected: Expected, part: read Tree?, place: Place) -> Assertion {
+// Whether this asks for several of one item. That rests on `==` between what's expected of them,
+// which isn't proved to mean that they accept the same, since a user's function may tell 0.0
+// from -0.0.
+pub fn Assertion.counts_repeats(self) -> Bool {
+  @condition is :has_at_least(count, _) and count > 1
+}
+
+// Returns a small assertion that tells `answer` from `correct`.
+pub fn against(expected: Expected, correct: Tree, answer: Tree) -> Assertion {
+  proved require expected.admits(correct) and not expected.admits(answer)
+  claim result.is_met(correct) and not result.is_met(answer)
+  claim result.counts_repeats() or result.allows_all(expected)
+
+  small = narrow(expected, answer)
+  if small.counts_repeats() and not small.holds(correct) { return of_whole(:matches(expected)) }
+  small
+}
+
+fn of_whole(take condition: Condition) -> Assertion { Assertion { place: Place {}, condition } }
+
+// Turns an assertion about a part into the same one about the list or object that holds it.
+fn Assertion.inside(take self, step: Step) -> Assertion {
+  claim every part: Tree? {
+    result.is_met(part) == (old self).is_met(places.child_at(part, step))
+  }
+
+  claim result.counts_repeats() == (old self).counts_repeats()
+
+  Assertion { place: Place { steps: [step] + @place.steps }, condition: take @condition }
+}
+
+// The assertion's place starts at `part`.
+fn narrow(expected: Expected, part: read Tree?) -> Assertion {
+  proved require not expected.admits(part)
+  claim not result.is_met(part)
+  claim result.counts_repeats() or result.allows_all(expected)
+
   match expected {
     :list(wanted) | :unordered(wanted) => {
-      some(:list(items)) = part else return Assertion { place, condition: :has_size(wanted.size) }
-      if items.size != wanted.size {
-        return Assertion { place, condition: :has_size(wanted.size) }
-      }
+      some(:list(items)) = part else return of_whole(:has_size(wanted.size))
+      if items.size != wanted.size { return of_whole(:has_size(wanted.size)) }
+      if expected is :unordered(_) { return of_whole(shortage(wanted, items)) }
 
-      if expected is :unordered(_) {
-        return Assertion { place, condition: shortage(wanted, items) }
-      }
-
-      at = expectations.find_mismatch(wanted, items) else panic("some item is wrong")
-      narrow(wanted[at], items[at], place.child(:item(at)))
+      at = expectations.find_mismatch(wanted, items) else unreachable()
+      narrow(wanted[at], items[at]).inside(:item(at))
     }
-    :object(members) => narrow_object(members, part else :null, place)
-    :anything | :absent | :exactly(_) | :near(_) | :judged(_) => Assertion {
-      place,
-      condition: :matches(expected),
-    }
+    :object(members) => narrow_object(members, part)
+    :anything | :absent | :exactly(_) | :near(_) | :judged(_) => of_whole(:matches(expected))
   }
 }
 
 // If the whole object is gone, this still asserts one of its fields. That field often needs the
 // same assertion, which then serves for both.
-fn narrow_object(members: Members, object: Tree, place: Place) -> Assertion {
-  name = members.first_wrong(object) else return Assertion { place, condition: :is_object }
-  narrow(members.named.get(name) else members.others, object.get(name), place.child(:field(name)))
+fn narrow_object(members: Members, part: read Tree?) -> Assertion {
+  proved require not Expected.object(members).admits(part)
+  claim not result.is_met(part)
+  claim result.counts_repeats() or result.allows_all(:object(members))
+
+  object = part else :null
+  proof expectations.admits_by_fields(members, object)
+  name = members.first_wrong(object) else return of_whole(:is_object)
+  narrow_field(members, name, object)
+}
+
+fn narrow_field(members: Members, name: Str, object: Tree) -> Assertion {
+  proved require not members.admits_field(name, object)
+  claim not result.is_met(object)
+  claim if object is :null { not result.is_met(none) }
+  claim result.counts_repeats() or result.allows_all(:object(members))
+
+  proof unfold members.admits_field(name, object)
+  prove every other: Tree? {
+    if Expected.object(members).admits(other) {
+      members.field(name).admits(places.child_at(other, :field(name)))
+    }
+  } by {
+    if other is some(whole) {
+      expectations.admits_by_fields(members, whole)
+      prove members.admits_field(name, whole)
+      unfold members.admits_field(name, whole)
+    }
+  }
+
+  field = members.field(name)
+  part = object.get(name)
+  prove not members.field(name).admits(object.get(name))
+  prove not field.admits(object.get(name))
+  prove not field.admits(part)
+  narrow(field, part).inside(:field(name))
 }
 
 // Names the item that an unordered list lacks. If tolerances overlap, it may not lack any one.
 fn shortage(wanted: [Expected], items: [Tree]) -> Condition {
-  lacking = wanted[pairing.find_unpaired(wanted, items) else panic("some item is left over")]
+  proved require wanted.size == items.size and not pairing.can_pair(wanted, items)
+  claim every part: Tree? {
+    if part is some(:list(given)) and identical(given, items) { not result.is_met(part) }
+  }
+
+  claim (result is :has_at_least(count, _) and count > 1) or every part: Tree? {
+    if part is some(:list(others)) and pairing.can_pair(wanted, others) { result.is_met(part) }
+  }
+
+  lacking = wanted[pairing.find_unpaired(wanted, items) else unreachable()]
   count = wanted.count(each => each == lacking)
-  if items.count(item => lacking.accepts(item)) < count { return :has_at_least(count, lacking) }
+  if count_accepted(lacking, items) < count { return :has_at_least(count, lacking) }
   :matches(:unordered(wanted))
 }
 

@@ -5,7 +5,7 @@ fn is_text(_correct: Tree, other: Tree) -> Bool { other is :text(_) }
 
 fn suggested(correct: Str, allowed: [Allowance], answer: Str) -> Text {
   expected = expectations.from_output(tree(correct), allowed.map(allowances.parse))
-  assertion = against(expected, tree(answer))
+  assertion = against(expected, tree(correct), tree(answer))
   expect assertion.holds(tree(correct)) and not assertion.holds(tree(answer))
   "{assertion}"
 }

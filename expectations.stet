@@ -232,9 +232,7 @@ fn Members.accepts_field(self, name: Str, expected: Expected, object: Tree) -> B
 }
 
 // What's expected of the field with this name.
-pub spec fn Members.field(self, name: Str) -> Expected {
-  if @named.get(name) is some(expected) { expected } else { @others }
-}
+pub fn Members.field(self, name: Str) -> read Expected { @named.get(name) else @others }
 
 pub spec fn Members.admits_field(self, name: Str, object: Tree) -> Bool {
   opaque

@@ -24,11 +24,28 @@ fn step_text(step: Step) -> Text {
 
 pub fn Place.child(self, step: Step) -> Place { Place { steps: @steps + [step] } }
 
+// What `find` and `child_of` mean. Nothing is inside a part that's missing.
+pub spec fn part_at(part: Tree?, steps: [Step]) -> Tree? {
+  if steps.is_empty() or part is none {
+    part
+  } else {
+    part_at(child_at(part, steps[0]), steps[1..])
+  }
+}
+
+pub spec fn child_at(part: Tree?, step: Step) -> Tree? { child_of(try part, step) }
+
 // Returns the part of `whole` that's at this place, or none if it has no such part.
-pub fn Place.find(self, whole: Tree) -> read Tree? { follow(whole, @steps) }
+pub fn Place.find(self, whole: Tree) -> read Tree? {
+  claim identical(result, part_at(whole, @steps))
+
+  follow(whole, @steps)
+}
 
 // allow(may-not-terminate): each call takes one step, and an output is only as deep as JSON's reader allows.
 fn follow(tree: Tree, steps: [Step]) -> read Tree? {
+  claim identical(result, part_at(tree, steps))
+
   [step, ..] = steps else return tree
   follow(try child_of(tree, step), steps[1..])
 }

@@ -26,7 +26,9 @@ pub fn measure_one(output: List<Int>, allowed: [Allowance]) -> Report<List<Int>>
   }
 
   claim if succeeds {
-    every suggestion in result.suggestions { suggestion.holds(output) }
+    every suggestion in result.suggestions {
+      if suggestion.holds(output) returns passes { passes }
+    }
   }
 
   claim if succeeds {

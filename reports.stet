@@ -39,6 +39,7 @@ pub type Report<T: Json + Equal + Owned> {
   claim every damage in @accepted { @subject.is_wrong(damage) }
   claim @accepted.size == @parts.sum(part => part.tally.accepted)
   claim every suggestion in @suggestions { suggestion.is_sound(@subject) }
+  claim every suggestion in @suggestions { suggestion.is_fair(@subject.expected) }
   claim every damage in @accepted {
     @suggestions.any(suggestion => suggestion.catches.has(damage))
   }

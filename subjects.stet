@@ -17,6 +17,7 @@ pub type Subject<T: Json + Equal + Owned> {
   pub readonly expected: Expected,
 }
   claim identical(tree_of(@output), some(@tree))
+  claim @expected.admits(@tree)
 
 // Returns none if the output doesn't read back from its JSON as an equal value.
 pub fn Subject.of<T: Json + Equal + Copy + Owned>(output: T, rules: [Rule]) -> Subject<T>? {
@@ -86,7 +87,7 @@ pub spec fn Subject.is_wrong(self, damage: Damage) -> Bool {
   @damaged(damage) is some(answer)
     and answer != @output
     and tree_of(answer) is some(tree)
-    and not @expected.accepts(tree)
+    and not @expected.admits(tree)
 }
 
 // Returns the JSON of the answer that some damage gives.

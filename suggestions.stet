@@ -1,9 +1,13 @@
 // Suggests assertions that would catch the damage that a test accepted.
 
+must only panic explicitly
+
 import json { Json, Tree }
 import ./assertions { Assertion }
 import ./damages { Damage }
+import ./expectations { Expected }
 import ./subjects { Subject }
+import ./unreachable { unreachable }
 
 pub type Suggestion { assertion: Assertion, pub readonly catches: List<Damage> }
 
@@ -18,8 +22,13 @@ pub fn Suggestion.holds<T: Json>(self, answer: T) -> Bool {
 
 // It passes on the correct output, and rejects all the damage that it names.
 internal spec fn Suggestion.is_sound<T: Json + Equal + Owned>(self, subject: Subject<T>) -> Bool {
-  @assertion.holds(subject.tree)
+  @assertion.is_met(subject.tree)
     and every damage in @catches { rejects(@assertion, subject, damage) }
+}
+
+// It passes every answer that's acceptable. That isn't proved if it asks for several of one item.
+internal spec fn Suggestion.is_fair(self, expected: Expected) -> Bool {
+  @assertion.counts_repeats() or @assertion.allows_all(expected)
 }
 
 spec fn rejects<T: Json + Equal + Owned>(
@@ -29,7 +38,7 @@ spec fn rejects<T: Json + Equal + Owned>(
 ) -> Bool {
   subject.damaged(damage) is some(answer)
     and subjects.tree_of(answer) is some(tree)
-    and not assertion.holds(tree)
+    and not assertion.is_met(tree)
 }
 
 // Returns a suggestion for each of the wrong answers. Those that need the same one share it.
@@ -37,7 +46,9 @@ pub fn suggest<T: Json + Equal + Owned>(
   subject: Subject<T>,
   accepted: [Damage],
 ) -> List<Suggestion> {
+  proved require every damage in accepted { subject.is_wrong(damage) }
   claim every suggestion in result { suggestion.is_sound(subject) }
+  claim every suggestion in result { suggestion.is_fair(subject.expected) }
   claim every damage in accepted { result.any(suggestion => suggestion.catches.has(damage)) }
   claim every suggestion in result {
     every damage in suggestion.catches { accepted.has(damage) }
@@ -46,26 +57,21 @@ pub fn suggest<T: Json + Equal + Owned>(
   var suggestions = List<Suggestion>()
   for damage in accepted {
     invariant every suggestion in suggestions { suggestion.is_sound(subject) }
+    invariant every suggestion in suggestions { suggestion.is_fair(subject.expected) }
 
-    answer = answer_tree(subject, damage)
-    needed = assertions.against(subject.expected, answer)
-    at = suggestions.find_where(each => each.assertion == needed) else {
+    answer = subjects.tree_of(subject.damaged(damage) else unreachable()) else unreachable()
+    needed = assertions.against(subject.expected, subject.tree, answer)
+
+    // Equal assertions may not behave alike, for the reason that `counts_repeats` gives.
+    at = suggestions.find_where(
+      each => each.assertion == needed and not each.assertion.holds(answer)
+    ) else {
       suggestions.push(Suggestion { assertion: needed, catches: [] })
       suggestions.size - 1
-    }
-
-    assertion = suggestions[at].assertion
-    if assertion.holds(answer) or not assertion.holds(subject.tree) {
-      panic("a suggestion doesn't tell the damage from the correct output")
     }
 
     suggestions[at].catches.push(damage)
   }
 
   suggestions
-}
-
-fn answer_tree<T: Json + Equal + Owned>(subject: Subject<T>, damage: Damage) -> Tree {
-  answer = subject.damaged(damage) else panic("accepted damage fits the output's type")
-  subjects.tree_of(answer) else panic("accepted damage has been read as a tree before")
 }
