@@ -55,6 +55,16 @@ fn tolerance(amount: F64) -> Exact? {
 
 // Returns the widest tolerance that applies at a place.
 pub fn tolerance_at(rules: [Rule], place: Place) -> Exact? {
+  // There's one just if some `:within` covers the place, and it's one of those.
+  // - That it's the widest is only tested.
+  claim (result is none)
+    == not rules.any(each => each.leeway is :within(_) and each.pattern.covers(place))
+  claim if result is some(amount) {
+    any each in rules {
+      identical(each.leeway, :within(amount)) and each.pattern.covers(place)
+    }
+  }
+
   var widest: Exact? = none
   for each_rule in rules {
     :within(amount) = each_rule.leeway else continue

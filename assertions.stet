@@ -190,6 +190,6 @@ fn describe(expected: Expected) -> Text {
       if members.others is not :absent { fields.push("any other: {describe(members.others)}") }
       "\{{fields.join(", ")}}"
     }
-    :judged(judged) => "({describe(judged.usual)}, or what {judged.is_acceptable} accepts for it)"
+    :judged(judged) => "({describe(judged.usual)}, or what {judged.judge} accepts for it)"
   }
 }

@@ -4,10 +4,11 @@
 part proofs/expectations
 
 import json { Fields, Number, Tree }
+import ./acceptable { excuses, is_acceptable, is_alike, is_excused, picks }
 import ./allowances { Rule }
 import ./numbers { Band }
 import ./pairing
-import ./places { Place }
+import ./places { Place, Step }
 
 // What one part may hold.
 pub type Expected =
@@ -25,10 +26,20 @@ pub type Members { pub readonly named: Map<Text, Expected>, pub readonly others:
   claim @others.admits(none)
 
 // A part that may either meet `usual`, or be accepted by the user's function.
-pub data Judged { usual: Box<Expected>, correct: Tree, is_acceptable: fn(Tree, Tree) -> Bool }
+pub data Judged { usual: Box<Expected>, correct: Tree, judge: fn(Tree, Tree) -> Bool }
+
+// Whether `expected` admits just what's acceptable in place of `correct`.
+spec fn stands_for(expected: Expected, correct: Tree?, steps: [Step], rules: [Rule]) -> Bool {
+  every other: Tree? {
+    expected.admits(other) == is_acceptable(correct, other, steps, rules)
+  }
+}
 
 pub fn from_output(whole: Tree, rules: [Rule]) -> Expected {
   claim result.admits(whole)
+  claim every other: Tree? {
+    result.admits(other) == is_acceptable(whole, other, [], rules)
+  }
 
   for_part(whole, Place {}, rules)
 }
@@ -36,8 +47,16 @@ pub fn from_output(whole: Tree, rules: [Rule]) -> Expected {
 // allow(may-not-terminate): it walks down the output, which is only as deep as JSON's reader allows.
 fn for_part(part: read Tree?, place: Place, rules: [Rule]) -> Expected {
   claim result.admits(part)
+  claim stands_for(result, part, place.steps, rules)
 
   here = rules.filter(rule => rule.pattern.names(place))
+  prove every other: Tree? {
+    (any rule in here { excuses(rule, part else :null, other) })
+      == is_excused(part else :null, other, place.steps, rules)
+  }
+
+  prove here.any(rule => rule.leeway is :any_order) == acceptable.has_any_order(place.steps, rules)
+
   correct = part else return loosened(:absent, :null, here)
   usual: Expected = match correct {
     :number(number)
@@ -48,11 +67,15 @@ fn for_part(part: read Tree?, place: Place, rules: [Rule]) -> Expected {
       var expected = List<Expected>()
       for at, item in items {
         invariant expected.size == at and every done in 0..at { expected[done].admits(items[done]) }
+        invariant every done in 0..at {
+          stands_for(expected[done], items[done], place.steps + [Step.item(done)], rules)
+        }
 
         expected.push(for_part(item, place.child(:item(at)), rules))
       }
 
       proof pairing.in_order_pairs(expected, items)
+      proof list_is_like(expected, correct, place.steps, rules)
       if here.any(rule => rule.leeway is :any_order) {
         :unordered(expected)
       } else {
@@ -62,10 +85,12 @@ fn for_part(part: read Tree?, place: Place, rules: [Rule]) -> Expected {
     :object(fields) => {
       inside = members(correct, fields.names, place, rules)
       proof admits_by_fields(inside, correct)
+      proof object_is_like(inside, correct, place.steps, rules)
       :object(inside)
     }
   }
 
+  prove is_like(usual, correct, place.steps, rules)
   loosened(usual, correct, here)
 }
 
@@ -73,10 +98,19 @@ fn for_part(part: read Tree?, place: Place, rules: [Rule]) -> Expected {
 fn members(object: Tree, present: [Text], place: Place, rules: [Rule]) -> Members {
   proved require object is :object(fields) and present == fields.names
   claim every name: Text { result.admits_field(name, object) }
+  claim every name: Text {
+    stands_for(result.field(name), object.get(name), place.steps + [Step.field(name)], rules)
+  }
 
   var names = Set.of(present), for_every_field = List<Rule>()
-  for rule in rules {
+  for done, rule in rules {
     invariant every name in present { names.has(name) }
+    invariant every name: Text {
+      names.has(name) or every other: Tree? {
+        (any each in for_every_field { excuses(each, :null, other) })
+          == is_excused(:null, other, place.steps + [Step.field(name)], rules[..done])
+      }
+    }
 
     match rule.pattern.selector_inside(place) else continue {
       :only(:field(name)) => _ = names.add(name)
@@ -89,6 +123,9 @@ fn members(object: Tree, present: [Text], place: Place, rules: [Rule]) -> Member
   for name in names {
     invariant every each in names { _rest.has(each) or named.has(each) }
     invariant every each, field in named { field.admits(object.get(each)) }
+    invariant every each, field in named {
+      stands_for(field, object.get(each), place.steps + [Step.field(each)], rules)
+    }
 
     named[name] = for_part(object.get(name), place.child(:field(name)), rules)
   }
@@ -98,15 +135,20 @@ fn members(object: Tree, present: [Text], place: Place, rules: [Rule]) -> Member
 
 fn loosened(take usual: Expected, correct: Tree, rules: [Rule]) -> Expected {
   claim every part: Tree? {
-    if (old usual).admits(part) { result.admits(part) }
+    result.admits(part)
+      == ((old usual).admits(part) or any rule in rules { excuses(rule, correct, part) })
   }
 
   var expected = usual
-  for rule in rules {
+  for done, rule in rules {
+    invariant every part: Tree? {
+      expected.admits(part)
+        == ((old usual).admits(part) or any each in rules[..done] { excuses(each, correct, part) })
+    }
+
     match rule.leeway {
       :anything => return :anything
-      :when(is_acceptable) =>
-        expected = :judged(Judged { usual: Box.of(expected), correct, is_acceptable })
+      :when(judge) => expected = :judged(Judged { usual: Box.of(expected), correct, judge })
       :any_order | :within(_) => {}
     }
   }
@@ -138,14 +180,14 @@ pub spec fn Expected.admits(self, part: Tree?) -> Bool {
       and every name: Text {
         expected.named.has(name) or expected.others.admits(object.get(name))
       }
-    :judged(judged) => judged.usual.admits(part)
-      or verdict(judged.is_acceptable, judged.correct, part else :null) == true
+    :judged(judged) =>
+      judged.usual.admits(part) or verdict(judged.judge, judged.correct, part else :null) == true
   }
 }
 
 // To a proof, this is none if the user's function doesn't return.
-pub fn verdict(take is_acceptable: fn(Tree, Tree) -> Bool, correct: Tree, other: Tree) -> Bool? {
-  is_acceptable(correct, other)
+pub fn verdict(take judge: fn(Tree, Tree) -> Bool, correct: Tree, other: Tree) -> Bool? {
+  judge(correct, other)
 }
 
 // `part` is none if it's missing.
@@ -178,8 +220,7 @@ pub fn Expected.accepts(self, part: read Tree?) -> Bool {
       prove if wrong is not none { not @admits(object) }
       object is :object(_) and wrong is none
     }
-    :judged(judged) =>
-      judged.usual.accepts(part) or judged.is_acceptable(judged.correct, part else :null)
+    :judged(judged) => judged.usual.accepts(part) or judged.judge(judged.correct, part else :null)
   }
 }
 

@@ -2,6 +2,7 @@
 // every item of a list and .* for every field of an object.
 
 import json
+import ./acceptable { picks }
 import ./places { Place, Step }
 
 pub type Selector = only(Step) | every_item | every_field
@@ -55,20 +56,34 @@ fn quoted_size(source: Str) -> Int? {
   none
 }
 
-pub fn Pattern.names(self, place: Place) -> Bool { selects_all(@selectors, place.steps) }
+pub fn Pattern.names(self, place: Place) -> Bool {
+  claim result == picks(@selectors, place.steps)
+
+  selects_all(@selectors, place.steps)
+}
 
 // Whether this names the place, or a part that the place is inside.
 pub fn Pattern.covers(self, place: Place) -> Bool {
+  claim result
+    == (@selectors.size <= place.steps.size and picks(@selectors, place.steps[..@selectors.size]))
+
   selects_all(@selectors, place.steps.first_items(@selectors.size))
 }
 
 // Returns the last selector, if this names parts that are directly inside the place.
 pub fn Pattern.selector_inside(self, place: Place) -> Selector? {
+  claim every name: Text {
+    picks(@selectors, place.steps + [Step.field(name)])
+      == (result is some(:every_field) or result == some(Selector.only(:field(name))))
+  }
+
   last = try @selectors.last()
   if selects_all(@selectors[..@selectors.size - 1], place.steps) { last } else { none }
 }
 
 fn selects_all(selectors: [Selector], steps: [Step]) -> Bool {
+  claim result == picks(selectors, steps)
+
   if selectors.size != steps.size { return false }
   for index, step in steps {
     if not selects(selectors[index], step) { return false }

@@ -55,6 +55,26 @@ pub fn measure_against(
 
   claim if succeeds { result.map(report => report.output()) == outputs }
 
+  // Nothing that was declared acceptable is reported, or rejected by a suggestion.
+  // - That leaves out a suggestion that asks for several of one item.
+  claim if succeeds {
+    every report in result {
+      every damage in report.accepted { not report.subject.allows(report.wrong_answer(damage)) }
+    }
+  }
+
+  claim if succeeds {
+    every report in result {
+      every suggestion in report.suggestions {
+        every answer: List<Int> {
+          if report.subject.allows(answer) and suggestion.holds(answer) returns passes {
+            passes or suggestion.counts_repeats()
+          }
+        }
+      }
+    }
+  }
+
   // Nothing that they reject is reported.
   claim if succeeds {
     every index, report in result {

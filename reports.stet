@@ -37,6 +37,9 @@ pub type Report<T: Json + Equal + Owned> {
   pub readonly suggestions: List<Suggestion>,  // Between them, these catch all of those.
 }
   claim every damage in @accepted { @subject.is_wrong(damage) }
+  claim every damage in @accepted {
+    @subject.damaged(damage) is some(answer) and not @subject.allows(answer)
+  }
   claim @accepted.size == @parts.sum(part => part.tally.accepted)
   claim every suggestion in @suggestions { suggestion.is_sound(@subject) }
   claim every suggestion in @suggestions { suggestion.is_fair(@subject.expected) }

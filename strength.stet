@@ -84,6 +84,15 @@ pub fn measure_all<T: Json + Equal + Copy + Owned, E>(
     every index, report in result { identical(report.output(), outputs[index]) }
   }
 
+  // Every output is measured under all of the allowances.
+  claim if succeeds {
+    every report in result {
+      report.subject.rules.size == allowed.size and every at, allowance in allowed {
+        identical(report.subject.rules[at], allowances.parse(allowance))
+      }
+    }
+  }
+
   // A report lists nothing that the assertions reject, and leaves out no wrong answer that they
   // pass.
   claim if succeeds {
@@ -110,16 +119,25 @@ pub fn measure_all<T: Json + Equal + Copy + Owned, E>(
   if not alarms.is_empty() { fail Refusal.rejects_original(alarms) }
 
   rules = allowed.map(allowances.parse)
+  prove rules.size == allowed.size
+    and every at, allowance in allowed { identical(rules[at], allowances.parse(allowance)) }
+
   var subjects = List<Subject<T>>()
   for index, output in outputs {
+    invariant every subject in subjects { identical(subject.rules, rules) }
+
     subjects.push(Subject.of(output, rules) else fail Refusal.unsupported_output(index))
   }
 
   var scored = List<Report<T>>()
   for index, subject in subjects {
+    invariant scored.size == index
+      and every at, report in scored { identical(report.subject, subjects[at]) }
+
     scored.push(scoring.score(subject, answer => passes(index, answer, assertions)))
   }
 
+  prove every report in scored { identical(report.subject.rules, rules) }
   scored
 }
 

@@ -1,6 +1,7 @@
 // Carries damage between a correct output's own type and the tree that it's done to.
 
 import json { Json, Tree }
+import ./acceptable
 import ./allowances { Rule }
 import ./damages { Damage }
 import ./expectations { Expected }
@@ -14,20 +15,27 @@ pub type Subject<T: Json + Equal + Owned> {
   pub readonly tree: Tree,
   text: Text,
   pub readonly rules: List<Rule>,
+  implied: List<Rule>,  // These give each Set any order.
   pub readonly expected: Expected,
 }
   claim identical(tree_of(@output), some(@tree))
   claim @expected.admits(@tree)
+  claim every other: Tree? {
+    @expected.admits(other) == acceptable.is_acceptable(@tree, other, [], @rules + @implied)
+  }
 
 // Returns none if the output doesn't read back from its JSON as an equal value.
 pub fn Subject.of<T: Json + Equal + Copy + Owned>(output: T, rules: [Rule]) -> Subject<T>? {
-  claim if result is some(subject) { identical(subject.output, output) }
+  claim if result is some(subject) {
+    identical(subject.output, output) and identical(subject.rules, rules)
+  }
 
   text = try text_of(output)
   if json.try_decode<T>(text) != some(output) { return none }
   tree = try tree_of(output)
-  expected = expectations.from_output(tree, rules + implied_rules(output, tree))
-  Subject { output, tree, text, rules, expected }
+  implied = implied_rules(output, tree)
+  expected = expectations.from_output(tree, rules + implied)
+  Subject { output, tree, text, rules, implied, expected }
 }
 
 // A Set, or a Map whose keys aren't text, is written as a list. It's given any order, so that no
@@ -83,6 +91,11 @@ fn Subject.other_cases(self, place: Place) -> List<Text> {
 
 pub type Screening<T: Owned> = impossible | unchanged | allowed | wrong(T)
 
+// Whether the user has declared this answer acceptable, in the words of ./acceptable.
+pub spec fn Subject.allows(self, answer: T) -> Bool {
+  tree_of(answer) is some(tree) and acceptable.is_acceptable(@tree, tree, [], @rules + @implied)
+}
+
 pub spec fn Subject.is_wrong(self, damage: Damage) -> Bool {
   @damaged(damage) is some(answer)
     and answer != @output
@@ -134,6 +147,7 @@ pub spec fn Subject.are_settled(
 pub fn Subject.screen(self, damage: Damage) -> Screening<T> {
   // Nothing that equals the correct output, or is acceptable, is called wrong, and all else is.
   claim (result is :wrong(_)) == @is_wrong(damage)
+  claim if result is :wrong(answer) { answer != @output and not @allows(answer) }
   claim if result is :wrong(answer) { identical(@damaged(damage), some(answer)) }
 
   damaged = @damaged(damage) else return :impossible

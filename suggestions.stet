@@ -28,8 +28,10 @@ internal spec fn Suggestion.is_sound<T: Json + Equal + Owned>(self, subject: Sub
 
 // It passes every answer that's acceptable. That isn't proved if it asks for several of one item.
 internal spec fn Suggestion.is_fair(self, expected: Expected) -> Bool {
-  @assertion.counts_repeats() or @assertion.allows_all(expected)
+  @counts_repeats() or @assertion.allows_all(expected)
 }
+
+internal spec fn Suggestion.counts_repeats(self) -> Bool { @assertion.counts_repeats() }
 
 spec fn rejects<T: Json + Equal + Owned>(
   assertion: Assertion,

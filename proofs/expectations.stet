@@ -29,3 +29,43 @@ pub proof fn admits_by_fields(wanted: Members, object: Tree) {
     every name, _ in wanted.named { wanted.admits_field(name, object) }
   }
 }
+
+// Whether `usual` admits just what's acceptable without an `:anything` or a `:when` at this part.
+spec fn is_like(usual: Expected, correct: Tree, steps: [Step], rules: [Rule]) -> Bool {
+  not usual.admits(none) and every other: Tree {
+    usual.admits(other) == is_alike(correct, other, steps, rules)
+  }
+}
+
+proof fn object_is_like(wanted: Members, correct: Tree, steps: [Step], rules: [Rule]) {
+  require correct is :object(_)
+  require every name: Text {
+    stands_for(wanted.field(name), correct.get(name), steps + [Step.field(name)], rules)
+  }
+
+  claim is_like(:object(wanted), correct, steps, rules)
+
+  prove every other: Tree {
+    Expected.object(wanted).admits(other) == is_alike(correct, other, steps, rules)
+  } by {
+    admits_by_fields(wanted, other)
+    prove every name: Text {
+      wanted.admits_field(name, other)
+        == is_acceptable(correct.get(name), other.get(name), steps + [Step.field(name)], rules)
+    } by {
+      unfold wanted.admits_field(name, other)
+    }
+  }
+}
+
+proof fn list_is_like(wanted: List<Expected>, correct: Tree, steps: [Step], rules: [Rule]) {
+  require correct is :list(items) and items.size == wanted.size and every at in 0..items.size {
+    stands_for(wanted[at], items[at], steps + [Step.item(at)], rules)
+  }
+
+  claim if acceptable.has_any_order(steps, rules) {
+    is_like(:unordered(wanted), correct, steps, rules)
+  } else {
+    is_like(:list(wanted), correct, steps, rules)
+  }
+}
