@@ -124,25 +124,8 @@ fn narrow_field(members: Members, name: Str, object: Tree) -> Assertion {
   claim if object is :null { not result.is_met(none) }
   claim result.counts_repeats() or result.allows_all(:object(members))
 
-  proof unfold members.admits_field(name, object)
-  prove every other: Tree? {
-    if Expected.object(members).admits(other) {
-      members.field(name).admits(places.child_at(other, :field(name)))
-    }
-  } by {
-    if other is some(whole) {
-      expectations.admits_by_fields(members, whole)
-      prove members.admits_field(name, whole)
-      unfold members.admits_field(name, whole)
-    }
-  }
-
-  field = members.field(name)
-  part = object.get(name)
   prove not members.field(name).admits(object.get(name))
-  prove not field.admits(object.get(name))
-  prove not field.admits(part)
-  narrow(field, part).inside(:field(name))
+  narrow(members.field(name), object.get(name)).inside(:field(name))
 }
 
 // Names the item that an unordered list lacks. If tolerances overlap, it may not lack any one.

@@ -140,12 +140,7 @@ fn loosened(take usual: Expected, correct: Tree, rules: [Rule]) -> Expected {
   }
 
   var expected = usual
-  for done, rule in rules {
-    invariant every part: Tree? {
-      expected.admits(part)
-        == ((old usual).admits(part) or any each in rules[..done] { excuses(each, correct, part) })
-    }
-
+  for rule in rules {
     match rule.leeway {
       :anything => return :anything
       :when(judge) => expected = :judged(Judged { usual: Box.of(expected), correct, judge })
@@ -211,13 +206,7 @@ pub fn Expected.accepts(self, part: read Tree?) -> Bool {
       object = part else return false
       proof admits_by_fields(expected, object)
       wrong = expected.first_wrong(object)
-      prove if wrong is some(name) { not expected.admits_field(name, object) }
-      prove if wrong is not none {
-        not every name: Text { expected.admits_field(name, object) }
-      }
-
       prove if wrong is not none { not Expected.object(expected).admits(object) }
-      prove if wrong is not none { not @admits(object) }
       object is :object(_) and wrong is none
     }
     :judged(judged) => judged.usual.accepts(part) or judged.judge(judged.correct, part else :null)
@@ -265,6 +254,7 @@ pub fn Members.first_wrong(self, object: Tree) -> Text? {
   none
 }
 
+// The caller has looked `expected` up already.
 fn Members.accepts_field(self, name: Str, expected: Expected, object: Tree) -> Bool {
   proved require identical(expected, @field(name))
   claim result == @admits_field(name, object)

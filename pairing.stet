@@ -30,8 +30,6 @@ pub fn find_unpaired(expected: [Expected], items: [Tree]) -> Size? {
         or (owners[right] == some(right) and expected[right].admits(items[right]))
     }
 
-    invariant every left in unpaired { left < at and owners[left] is none }
-    invariant every left in 0..at { owners[left] is not none or unpaired.has(left) }
     invariant every j in 0..unpaired.size {
       every i in 0..j { unpaired[i] < unpaired[j] }
     }
@@ -42,7 +40,6 @@ pub fn find_unpaired(expected: [Expected], items: [Tree]) -> Size? {
   }
 
   for done, left in unpaired {
-    invariant is_partial(owners, expected, items)
     invariant every other: Size {
       if other < items.size { owners.has(some(other)) == not unpaired[done..].has(other) }
     }
@@ -78,9 +75,9 @@ fn make_room(
 
   var turn = 0
   while turn < seekers.size {
-    invariant 0 <= turn <= seekers.size and is_reached.size == owners.size
+    // Each seeker could take a partner from a later one, so a free item for any of them ends the
+    // search.
     invariant is_search(seekers, newcomer, owners, expected, items)
-    invariant are_marked(is_reached, seekers, owners)
     invariant every earlier in 0..turn {
       is_exhausted(seekers[earlier].left, is_reached, expected, items)
     }
@@ -98,19 +95,9 @@ fn make_room(
       }
     }
 
-    prove every right in 0..owners.size {
-      if owners[right] is none { not expected[left].admits(items[right]) }
-    }
-
     for right, owner in owners {
-      invariant turn < seekers.size
-        and is_reached.size == owners.size
-        and seekers[turn].left == left
       invariant is_search(seekers, newcomer, owners, expected, items)
       invariant are_marked(is_reached, seekers, owners)
-      invariant every earlier in 0..turn {
-        is_exhausted(seekers[earlier].left, is_reached, expected, items)
-      }
 
       invariant every tried in 0..right {
         is_reached[tried] or not expected[left].admits(items[tried])
@@ -146,7 +133,7 @@ fn hand_over(
 
   var next = handover
   while seekers[next.to_seeker].gives_up is some(given_up) {
-    invariant is_partial(owners, expected, items) and next.to_seeker < seekers.size
+    // Each swap moves the free item one step along the chain, and leaves nobody without a partner.
     invariant every left: Size { owners.has(some(left)) == (old owners).has(some(left)) }
     invariant next.right < items.size and owners[next.right] is none
     invariant expected[seekers[next.to_seeker].left].admits(items[next.right])

@@ -135,15 +135,12 @@ proof fn settled_by_value(
 ) {
   spec subject = report.subject
 
-  require if subject.is_wrong(damage) {
-    subject.is_settled(
+  require not subject.is_wrong(damage)
+    or subject.is_settled(
       subject.json_after(damage),
       report.accepted,
       answer => not rejected.has((index, answer)),
     )
-  } else {
-    true
-  }
 
   claim is_reported_or_rejected(report, damage, index, rejected)
 
@@ -155,6 +152,9 @@ proof fn settled_by_value(
     }
   } by {
     if subject.damaged(twin) is some(a) and subject.damaged(damage) is some(b) {
+      // A wrong answer has been written as JSON, so these aren't the empty stand-ins.
+      prove text_of(a) is some(first) and first.bytes == subject.json_after(twin)
+      prove text_of(b) is some(second) and second.bytes == subject.json_after(damage)
       json_tells_apart(a, b)
     }
   }

@@ -96,6 +96,7 @@ pub spec fn Subject.allows(self, answer: T) -> Bool {
   tree_of(answer) is some(tree) and acceptable.is_acceptable(@tree, tree, [], @rules + @implied)
 }
 
+// Whether the damage gives an answer that's neither the correct output nor acceptable.
 pub spec fn Subject.is_wrong(self, damage: Damage) -> Bool {
   @damaged(damage) is some(answer)
     and answer != @output
@@ -132,6 +133,7 @@ pub spec fn Subject.is_settled(
   }
 }
 
+// Whether that's true of each wrong answer that this damage gives.
 pub spec fn Subject.are_settled(
   self,
   proposed: [Damage],

@@ -58,9 +58,6 @@ pub fn suggest<T: Json + Equal + Owned>(
 
   var suggestions = List<Suggestion>()
   for damage in accepted {
-    invariant every suggestion in suggestions { suggestion.is_sound(subject) }
-    invariant every suggestion in suggestions { suggestion.is_fair(subject.expected) }
-
     answer = subjects.tree_of(subject.damaged(damage) else unreachable()) else unreachable()
     needed = assertions.against(subject.expected, subject.tree, answer)
 

@@ -7,26 +7,6 @@ pub proof fn admits_by_fields(wanted: Members, object: Tree) {
 
   prove every name, field in wanted.named {
     wanted.admits_field(name, object) == field.admits(object.get(name))
-  } by {
-    prove identical(wanted.field(name), field)
-    unfold wanted.admits_field(name, object)
-  }
-
-  prove every name: Text {
-    wanted.named.has(name)
-      or wanted.admits_field(name, object) == wanted.others.admits(object.get(name))
-  } by {
-    unfold wanted.admits_field(name, object)
-  }
-
-  prove if every name, _ in wanted.named { wanted.admits_field(name, object) } {
-    every name: Text {
-      not wanted.named.has(name) or wanted.admits_field(name, object)
-    }
-  }
-
-  prove if every name: Text { wanted.admits_field(name, object) } {
-    every name, _ in wanted.named { wanted.admits_field(name, object) }
   }
 }
 
@@ -49,12 +29,6 @@ proof fn object_is_like(wanted: Members, correct: Tree, steps: [Step], rules: [R
     Expected.object(wanted).admits(other) == is_alike(correct, other, steps, rules)
   } by {
     admits_by_fields(wanted, other)
-    prove every name: Text {
-      wanted.admits_field(name, other)
-        == is_acceptable(correct.get(name), other.get(name), steps + [Step.field(name)], rules)
-    } by {
-      unfold wanted.admits_field(name, other)
-    }
   }
 }
 

@@ -114,6 +114,8 @@ proof fn too_few_partners(
   } by {
     lefts = seekers.map(seeker => seeker.left)
     held = seekers[1..].map(seeker => seeker.gives_up?.right else 0)
+
+    // In a pairing, each seeker's partner would be one that a seeker holds now.
     prove every left in lefts { held.has(partners[left]) }
     pigeonhole(lefts, left => partners[left], held)
   }
