@@ -84,6 +84,21 @@ test "assertions that reject correct outputs are reported before anything is sco
   expect seen == [4, -2, 3]
 }
 
+test "every output that's rejected is named, however late it comes" (verdicts: List<Bool>) {
+  outputs = verdicts + List.filled(20, true) + [false]
+  var runs = 0, named = List<Int>()
+  _ = measure_all(outputs, (_, passes) => {
+    runs += 1
+    check("passes", passes)
+  }) catch Refusal.rejects_original(alarms) {
+    named = alarms.map(alarm => Int(alarm.output))
+    []
+  }
+
+  expect named == List.filled_by(outputs.size, at => Int(at)).filter(at => not outputs[at])
+  expect runs == outputs.size
+}
+
 test "each output is judged by its own index" {
   inputs = [2, 3]
   found =
@@ -169,6 +184,13 @@ test "a pattern that names nothing is pointed out" {
   expect report.unused_patterns() == ["$.di"]
 }
 
+test "a pattern is unused just if it names no part, at any depth" {
+  patterns = ["$.a[0].b[*]", "$.a[0].c", "$.a[1]", "$.*[*].*[0]", "$.a[0].b[0].*"]
+  allowed = patterns.map(pattern => Allowance.any_order(pattern))
+  expect measure(tree(`{"a":[{"b":[1]}]}`), allowed, _ => {}).unused_patterns()
+    == ["$.a[0].c", "$.a[1]", "$.a[0].b[0].*"]
+}
+
 test "a malformed allowance is refused" {
   expect measure(reading, [:anything("id")], _ => {}) fails BadAllowance.pattern("id")
 
@@ -179,6 +201,12 @@ test "a malformed allowance is refused" {
 test "a test that's looser than the declared tolerance is found out" {
   report = measure(100, [:within("$", 3.0)], number => check("is close", 95 <= number <= 105))
   expect wrong_answers(report) == [104, 96]
+}
+
+test "a number deep inside a tolerance is nudged just past it too" {
+  allowed: List<Allowance> = [:within(each("$", "$.a[*]", "$.a[0].b[0]"), 3.0)]
+  report = measure(tree(`{"a":[{"b":[100]}]}`), allowed, _ => {})
+  expect wrong_answers(report).has(tree(each(`{"a":[{"b":[104]}]}`, `{"a":[{"b":[96]}]}`)))
 }
 
 test "a swap doesn't count where any order is allowed" {
@@ -198,6 +226,12 @@ test "a variant is nudged to each of its other cases" {
   expect statuses(report) == ["$ untested", "$.payment partly_guarded", "$.due unguarded"]
   expect answers.has(Bill { ..bill, payment: :late })
   expect Month.all.all(due => due == :may or answers.has(Bill { ..bill, due }))
+}
+
+test "a variant deep inside an output is nudged to its other cases too" {
+  bill = Bill { payment: :open, due: none }
+  report = measure<List<List<List<Bill>>>>([[[bill]]], _ => {})
+  expect wrong_answers(report).has([[[Bill { ..bill, payment: each(Payment.paid, :late) }]]])
 }
 
 fn suggested<T: Json + Equal + Owned>(report: Report<T>) -> List<Text> {
