@@ -4,6 +4,7 @@
 - **Should an assertion that panics count as catching the damage?** In a real test it would. But a package can't contain a panic in a test without that test's consent, so here it ends the measurement. An assertion that fails does count.
 - **Is a wrong answer that the output's type can't hold worth counting?** No code could return it, so it's taken to count neither for nor against the test.
 - **Should every assertion that rejects an original be named?** Only the first for each output is, since a failed check skips the later ones, which may rely on it.
+- **Does rule 4 cover answers that the package can't tell apart, or can't read?** It's taken not to, in two corners. A suggestion rejects any answer that's over 100 levels deep, even if the deep part was declared `:anything`, since JSON's reader stops there. And two `:when` functions that are `==` are taken to accept the same, though one that's bound to 0.0 could differ from one that's bound to -0.0.
 
 ## Rules that must always hold
 1. Damage that equals my correct output never counts against my test.
@@ -25,5 +26,5 @@
 - A variant's other cases are taken from the JSON reader's error message. If that doesn't list them, the report names the value as one that couldn't be damaged.
 - Allowances add up: an answer is acceptable if any of those at a part accepts it, and the widest tolerance applies. A tolerance includes its ends, in exact decimals.
 - `:anything` lets a field be missing or appear, but doesn't let a list change its size. `:any_order` doesn't reach the lists inside its list.
-- A Set, or a Map whose keys aren't text, may come in any order without being declared so.
+- A Set, or a Map whose keys aren't text, may come in any order without being declared so, wherever it lies.
 - A malformed pattern, or a tolerance that's negative or not finite, is refused. A pattern that names no part is only pointed out, since one list of allowances may serve many outputs.

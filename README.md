@@ -90,11 +90,13 @@ A pattern may have `[2]`, `[*]` for every item, `.*` for every field, and `["odd
 Each part gets about four wrong answers, and each is a whole copy, so the time grows with the square of the output's size. An optimized build takes about 0.4 s for 500 parts, and 30 s for 5,000. An unordered list with tolerances takes a few times as long, and more if many of its numbers are within reach of each other.
 
 ## What's proved
-The proofs are checked for lists of Ints and for the types in the demo and test/large.stet, with their assertions.
-- No damage that a report lists as accepted equals the correct output, or is one that the allowances accept. Which answers they accept is only tested.
-- Each accepted damage is named by a suggestion, and the map's counts of accepted damage add up to the list of it.
-- If `check` rejects a correct output, the call fails and nothing is scored. This is proved for the first example's assertion, on any lists.
+The proofs are checked for lists of Ints, and for the types in the demo and test/large.stet. They hold for any allowances, and for calls that return. Those that mention your assertions take them to give the same verdict on the same answer, and on lists of Ints they cover any that `check` such a verdict.
+- **No damage that's listed as accepted equals your output, or is one that you declared acceptable.** Every output of `measure_all` gets all of the allowances. acceptable.stet says what they accept, at any depth, and the search through unordered lists is proved to agree. Reading a pattern's text, comparing numbers, picking the widest tolerance and finding the Sets in an output are only tested.
+- **A report agrees with your assertions.** It lists nothing that they reject, and leaves out no wrong answer that was proposed and that they pass. The map's counts of accepted damage add up to that list. What damage is proposed, to which parts, and the other counts are only tested.
+- **Each accepted damage is named by a suggestion, which rejects it and passes your output.** Nothing checks this at run time, and the panics in the code that picks a suggestion are proved out of reach.
+- **No suggestion rejects an answer that you declared acceptable,** if JSON can carry that answer. For one that says "at least 2 times" or more, this is only tested.
+- **The call fails with `:rejects_original` just when `check` rejects a correct output,** and then nothing is scored. This is proved for lists of Ints. Which outputs and assertions it names is only tested.
 
-**Checked on every call:** each suggestion passes on the correct output, and rejects all the damage that it names. It's proved that no report skips this check.
+It isn't proved that a measurement ends, that the rest of the code never panics, or that a valid output isn't refused. Those are **only tested**, as is the text of reports and suggestions.
 
-**Only tested,** on examples and against a plain model in tests/rules.tests: what damage is tried, that just the damage which passed is listed, the counts of the rest, that no suggestion rejects an allowed difference, and the report's text.
+The tests compare the package with plain models that share none of its code. tests/model.tests says what's acceptable, and tests/by_hand.tests what damage has to be tried. Both run on drawn outputs with nested lists, missing fields and every kind of allowance, and on a very deep, a wide and a long one.
