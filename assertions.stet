@@ -124,8 +124,14 @@ fn narrow_field(members: Members, name: Str, object: Tree) -> Assertion {
   claim if object is :null { not result.is_met(none) }
   claim result.counts_repeats() or result.allows_all(:object(members))
 
+  field = members.field(name)
+  part = object.get(name)
+
+  // These carry the fact from the spec's lookups to the code's, one at a time.
   prove not members.field(name).admits(object.get(name))
-  narrow(members.field(name), object.get(name)).inside(:field(name))
+  prove not field.admits(object.get(name))
+  prove not field.admits(part)
+  narrow(field, part).inside(:field(name))
 }
 
 // Names the item that an unordered list lacks. If tolerances overlap, it may not lack any one.

@@ -3,7 +3,7 @@
 
 import ./scoring
 import ./strength { Allowance, Damage, Report }
-import ./subjects { text_of }
+import ./subjects { Subject, text_of }
 import ./places
 
 pub fn measure_order(outputs: [List<Int>], allowed: [Allowance]) -> List<Report<List<Int>>> {
@@ -151,11 +151,23 @@ proof fn settled_by_value(
       subject.damaged(twin) == subject.damaged(damage)
     }
   } by {
-    if subject.damaged(twin) is some(a) and subject.damaged(damage) is some(b) {
-      // A wrong answer has been written as JSON, so these aren't the empty stand-ins.
-      prove text_of(a) is some(first) and first.bytes == subject.json_after(twin)
-      prove text_of(b) is some(second) and second.bytes == subject.json_after(damage)
+    same_json_is_same_answer(subject, twin, damage)
+  }
+}
+
+proof fn same_json_is_same_answer(subject: Subject<List<Int>>, twin: Damage, damage: Damage) {
+  require subject.is_wrong(twin), subject.is_wrong(damage)
+  require subject.json_after(twin) == subject.json_after(damage)
+  claim subject.damaged(twin) == subject.damaged(damage)
+
+  if subject.damaged(twin) is some(a) and subject.damaged(damage) is some(b) {
+    // A wrong answer has been written as JSON, so these aren't the empty stand-ins.
+    if text_of(a) is some(first) and text_of(b) is some(second) {
+      prove first.bytes == second.bytes
       json_tells_apart(a, b)
+      prove a == b
+    } else {
+      prove false
     }
   }
 }

@@ -6,7 +6,7 @@
 pub module
 
 import json { Json }
-import ./allowances
+import ./allowances { Rule }
 import ./damages
 import ./places
 import ./reports
@@ -122,13 +122,7 @@ pub fn measure_all<T: Json + Equal + Copy + Owned, E>(
   prove rules.size == allowed.size
     and every at, allowance in allowed { identical(rules[at], allowances.parse(allowance)) }
 
-  var subjects = List<Subject<T>>()
-  for index, output in outputs {
-    invariant every subject in subjects { identical(subject.rules, rules) }
-
-    subjects.push(Subject.of(output, rules) else fail Refusal.unsupported_output(index))
-  }
-
+  subjects = subjects_of(outputs, rules)
   var scored = List<Report<T>>()
   for index, subject in subjects {
     invariant scored.size == index
@@ -141,10 +135,38 @@ pub fn measure_all<T: Json + Equal + Copy + Owned, E>(
   scored
 }
 
+fn subjects_of<T: Json + Equal + Copy + Owned>(outputs: [T], rules: [Rule]) -> List<Subject<T>>
+    fails Refusal {
+  claim never fails Refusal.rejects_original(_)
+  claim if succeeds { result.size == outputs.size }
+  claim if succeeds {
+    every at, subject in result {
+      identical(subject.output, outputs[at]) and identical(subject.rules, rules)
+    }
+  }
+
+  var subjects = List<Subject<T>>()
+  for index, output in outputs {
+    invariant subjects.size == index and every at, subject in subjects {
+      identical(subject.output, outputs[at]) and identical(subject.rules, rules)
+    }
+
+    subjects.push(Subject.of(output, rules) else fail Refusal.unsupported_output(index))
+  }
+
+  subjects
+}
+
 fn false_alarms<T, E>(outputs: [T], assertions: fn(Size, T) fails Rejected | E) -> List<FalseAlarm>
     fails E {
+  claim if succeeds {
+    result.is_empty() == every index, output in outputs { passes(index, output, assertions) }
+  }
+
   var alarms = List<FalseAlarm>()
   for index, output in outputs {
+    invariant alarms.is_empty() == every at in 0..index { passes(at, outputs[at], assertions) }
+
     assertions(index, output) catch Rejected { assertion } {
       alarms.push(FalseAlarm { output: index, assertion })
     }
