@@ -127,10 +127,8 @@ fn narrow_field(members: Members, name: Str, object: Tree) -> Assertion {
   field = members.field(name)
   part = object.get(name)
 
-  // These carry the fact from the spec's lookups to the code's, one at a time.
+  // The proof of the call below needs this step, and the two names above.
   prove not members.field(name).admits(object.get(name))
-  prove not field.admits(object.get(name))
-  prove not field.admits(part)
   narrow(field, part).inside(:field(name))
 }
 

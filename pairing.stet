@@ -96,7 +96,6 @@ fn make_room(
     }
 
     for right, owner in owners {
-      invariant is_search(seekers, newcomer, owners, expected, items)
       invariant are_marked(is_reached, seekers, owners)
 
       invariant every tried in 0..right {

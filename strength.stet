@@ -147,10 +147,6 @@ fn subjects_of<T: Json + Equal + Copy + Owned>(outputs: [T], rules: [Rule]) -> L
 
   var subjects = List<Subject<T>>()
   for index, output in outputs {
-    invariant subjects.size == index and every at, subject in subjects {
-      identical(subject.output, outputs[at]) and identical(subject.rules, rules)
-    }
-
     subjects.push(Subject.of(output, rules) else fail Refusal.unsupported_output(index))
   }
 
@@ -165,8 +161,6 @@ fn false_alarms<T, E>(outputs: [T], assertions: fn(Size, T) fails Rejected | E) 
 
   var alarms = List<FalseAlarm>()
   for index, output in outputs {
-    invariant alarms.is_empty() == every at in 0..index { passes(at, outputs[at], assertions) }
-
     assertions(index, output) catch Rejected { assertion } {
       alarms.push(FalseAlarm { output: index, assertion })
     }
