@@ -62,7 +62,7 @@ pub fn Assertion.counts_repeats(self) -> Bool {
 }
 
 // Returns a small assertion that tells `answer` from `correct`.
-pub fn against(expected: Expected, correct: Tree, answer: Tree) -> Assertion {
+internal fn against(expected: Expected, correct: Tree, answer: Tree) -> Assertion {
   proved require expected.admits(correct) and not expected.admits(answer)
   claim result.is_met(correct) and not result.is_met(answer)
   claim result.counts_repeats() or result.allows_all(expected)

@@ -44,7 +44,7 @@ spec fn rejects<T: Json + Equal + Owned>(
 }
 
 // Returns a suggestion for each of the wrong answers. Those that need the same one share it.
-pub fn suggest<T: Json + Equal + Owned>(
+internal fn suggest<T: Json + Equal + Owned>(
   subject: Subject<T>,
   accepted: [Damage],
 ) -> List<Suggestion> {
