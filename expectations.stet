@@ -57,6 +57,14 @@ fn for_part(part: read Tree?, place: Place, rules: [Rule]) -> Expected {
 
   prove here.any(rule => rule.leeway is :any_order) == acceptable.has_any_order(place.steps, rules)
 
+  // This step and the last keep the search short in a user's program.
+  prove if part is none {
+    every other: Tree? {
+      is_acceptable(part, other, place.steps, rules)
+        == (other is none or is_excused(:null, other, place.steps, rules))
+    }
+  }
+
   correct = part else return loosened(:absent, :null, here)
   usual: Expected = match correct {
     :number(number)
@@ -91,7 +99,16 @@ fn for_part(part: read Tree?, place: Place, rules: [Rule]) -> Expected {
   }
 
   prove is_like(usual, correct, place.steps, rules)
-  loosened(usual, correct, here)
+  whole = loosened(usual, correct, here)
+
+  // This is the claim, with `stands_for` written out.
+  prove every other: Tree? {
+    whole.admits(other) == is_acceptable(part, other, place.steps, rules)
+  } by {
+    unfold is_acceptable(part, other, place.steps, rules)
+  }
+
+  whole
 }
 
 // A rule may be about a field that the correct output lacks, as it does an optional that's none.
@@ -204,9 +221,8 @@ pub fn Expected.accepts(self, part: read Tree?) -> Bool {
       and pairing.find_unpaired(expected, items) is none
     :object(expected) => {
       object = part else return false
-      proof admits_by_fields(expected, object)
+      proof object_admits_by_fields(self, part)
       wrong = expected.first_wrong(object)
-      prove if wrong is not none { not Expected.object(expected).admits(object) }
       object is :object(_) and wrong is none
     }
     :judged(judged) => judged.usual.accepts(part) or judged.judge(judged.correct, part else :null)

@@ -57,7 +57,14 @@ internal fn suggest<T: Json + Equal + Owned>(
   }
 
   var suggestions = List<Suggestion>()
-  for damage in accepted {
+  for done, damage in accepted {
+    // A user's program may prove this function for its own types, and these keep that search short.
+    invariant every each in suggestions { each.is_sound(subject) }
+    invariant every each in suggestions { each.is_fair(subject.expected) }
+    invariant every earlier in accepted[..done] {
+      suggestions.any(each => each.catches.has(earlier))
+    }
+
     answer = subjects.tree_of(subject.damaged(damage) else unreachable()) else unreachable()
     needed = assertions.against(subject.expected, subject.tree, answer)
 

@@ -10,6 +10,16 @@ pub proof fn admits_by_fields(wanted: Members, object: Tree) {
   }
 }
 
+// The same, in the terms that `accepts` has, where the search is otherwise long and easily lost.
+proof fn object_admits_by_fields(expected: Expected, part: Tree?) {
+  claim if expected is :object(wanted) and part is some(object) {
+    expected.admits(part)
+      == (object is :object(_) and every name: Text { wanted.admits_field(name, object) })
+  }
+
+  if expected is :object(wanted) and part is some(object) { admits_by_fields(wanted, object) }
+}
+
 // Whether `usual` admits just what's acceptable without an `:anything` or a `:when` at this part.
 spec fn is_like(usual: Expected, correct: Tree, steps: [Step], rules: [Rule]) -> Bool {
   not usual.admits(none) and every other: Tree {

@@ -75,7 +75,7 @@ spec fn is_exhausted(left: Size, is_reached: [Bool], expected: [Expected], items
 }
 
 proof fn full_pairing(owners: [Size?], expected: [Expected], items: [Tree]) {
-  require is_partial(owners, expected, items)
+  require items.size <= Size.max_items(), is_partial(owners, expected, items)
   require every left in 0..items.size { owners.has(some(left)) }
   claim can_pair(expected, items)
 
@@ -122,6 +122,7 @@ proof fn too_few_partners(
 }
 
 pub proof fn in_order_pairs(expected: [Expected], items: [Tree]) {
+  require items.size <= Size.max_items()
   require expected.size == items.size, every at in 0..items.size { expected[at].admits(items[at]) }
   claim can_pair(expected, items)
 
