@@ -44,10 +44,11 @@ pub fn from_output(whole: Tree, rules: [Rule]) -> Expected {
   for_part(whole, Place {}, rules)
 }
 
-// allow(may-not-terminate): it walks down the output, which is only as deep as JSON's reader allows.
+// allow(deep-input): it walks down the output, which is only as deep as JSON's reader allows.
 fn for_part(part: read Tree?, place: Place, rules: [Rule]) -> Expected {
   claim result.admits(part)
   claim stands_for(result, part, place.steps, rules)
+  decreases (if part is some(tree) { tree.weight() } else { 0 }, 1)
 
   here = rules.filter(rule => rule.pattern.names(place))
   prove every other: Tree? {
@@ -118,6 +119,8 @@ fn members(object: Tree, present: [Text], place: Place, rules: [Rule]) -> Member
   claim every name: Text {
     stands_for(result.field(name), object.get(name), place.steps + [Step.field(name)], rules)
   }
+
+  decreases (object.weight(), 0)
 
   var names = Set.of(present), for_every_field = List<Rule>()
   for done, rule in rules {

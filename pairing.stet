@@ -73,8 +73,8 @@ fn make_room(
   var is_reached = List.filled(owners.size, false)
   free = List.filled_by(owners.size, at => at).filter(at => owners[at] is none)
 
-  var turn = 0
-  while turn < seekers.size {
+  // Each right item adds at most one seeker.
+  for turn in 0..owners.size + 1 {
     // Each seeker could take a partner from a later one, so a free item for any of them ends the
     // search.
     invariant is_search(seekers, newcomer, owners, expected, items)
@@ -82,9 +82,10 @@ fn make_room(
       is_exhausted(seekers[earlier].left, is_reached, expected, items)
     }
 
-    // Each right item adds at most one seeker.
-    decreases seekers.size - turn + is_reached.count(each => not each)
+    invariant turn <= seekers.size
+    invariant seekers.size + is_reached.count(each => not each) == owners.size + 1
 
+    if turn == seekers.size { break }
     left = seekers[turn].left
     for done, right in free {
       invariant every tried in free[..done] { not expected[left].admits(items[tried]) }
@@ -97,6 +98,7 @@ fn make_room(
 
     for right, owner in owners {
       invariant are_marked(is_reached, seekers, owners)
+      invariant seekers.size + is_reached.count(each => not each) == owners.size + 1
 
       invariant every tried in 0..right {
         is_reached[tried] or not expected[left].admits(items[tried])
@@ -107,8 +109,6 @@ fn make_room(
         seekers.push(Seeker { left: rival, gives_up: Handover { right, to_seeker: turn } })
       }
     }
-
-    turn += 1
   }
 
   proof too_few_partners(seekers, is_reached, newcomer, owners, expected, items)
@@ -131,7 +131,7 @@ fn hand_over(
   claim is_partial(owners, expected, items) and gains(old owners, owners, seekers[0].left)
 
   var next = handover
-  while seekers[next.to_seeker].gives_up is some(given_up) {
+  for turn in reverse 1..handover.to_seeker + 1 {
     // Each swap moves the free item one step along the chain, and leaves nobody without a partner.
     invariant every left: Size { owners.has(some(left)) == (old owners).has(some(left)) }
     invariant next.right < items.size and owners[next.right] is none
@@ -140,10 +140,12 @@ fn hand_over(
       if seekers[at].gives_up is some(held) { owners[held.right] == some(seekers[at].left) }
     }
 
-    decreases next.to_seeker
+    invariant next.to_seeker < turn
 
-    owners.swap(next.right, given_up.right)
-    next = given_up
+    if turn == next.to_seeker and seekers[turn].gives_up is some(given_up) {
+      owners.swap(next.right, given_up.right)
+      next = given_up
+    }
   }
 
   owners[next.right] = seekers[0].left

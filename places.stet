@@ -62,8 +62,10 @@ pub fn Place.change(self, edit whole: Tree, change: fn(edit Tree)) {
   change_at(edit whole, @steps, change)
 }
 
-// allow(may-not-terminate): each call takes one step, as in `follow`.
+// allow(deep-input): each call takes one step, as in `follow`.
 fn change_at(edit tree: Tree, steps: [Step], change: fn(edit Tree)) {
+  decreases steps.size
+
   [step, ..] = steps else return change(edit tree)
   match step {
     :field(name) => {
