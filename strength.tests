@@ -251,6 +251,26 @@ test "a test that adopts the suggestions catches everything" {
   expect again.score() == 1.0 and again.suggestions.is_empty()
 }
 
+fn is_not_number(_correct: Tree, other: Tree) -> Bool { other is not :number(_) }
+
+fn panics_on_lists(correct: Tree, other: Tree) -> Bool {
+  if other is :list(_) { panic("this isn't meant for lists") }
+  is_not_number(correct, other)
+}
+
+// No damage compares "x" with [7]. Only the suggestion does, as it looks for "x" in the whole list.
+test "a report never has a suggestion that panics on the correct output" {
+  output = tree(`{"a":["x","y",[7],"z"],"b":[1,2,3,4]}`)
+  report = measure(output, [:any_order("$.a"), :when("$.a[0]", is_not_number)], _ => {})
+  expect suggested(report).has(`$.a contains ("x", or what is_not_number accepts for it)`)
+  expect report.suggestions.all(suggestion => suggestion.holds(output))
+
+  // So with a function that panics there, it's the measurement that ends.
+  sim.allow_panics(1)
+  risky: List<Allowance> = [:any_order("$.a"), :when("$.a[0]", panics_on_lists)]
+  expect tasks.isolated(() => measure(output, risky, _ => {}).accepted.size) fails _
+}
+
 data Retry is Json { attempts: Int = 3 }
 
 test "a suggestion rejects what the assertions saw, with its defaults filled in" {
