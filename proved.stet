@@ -25,9 +25,10 @@ pub fn measure_one(output: List<Int>, allowed: [Allowance]) -> Report<List<Int>>
     every damage in result.accepted { result.wrong_answer(damage) != output }
   }
 
+  // Running a suggestion on the correct output gives an answer, and that's a pass.
   claim if succeeds {
     every suggestion in result.suggestions {
-      if suggestion.holds(output) returns passes { passes }
+      suggestion.holds(output) returns _ and suggestion.holds(output)
     }
   }
 
