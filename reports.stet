@@ -42,6 +42,7 @@ pub type Report<T: Json + Equal + Owned> {
   }
   claim @accepted.size == @parts.sum(part => part.tally.accepted)
   claim every suggestion in @suggestions { suggestion.is_sound(@subject) }
+  claim every suggestion in @suggestions { suggestion.gives_answer(@subject.tree) }
   claim every suggestion in @suggestions { suggestion.is_fair(@subject.expected) }
   claim every damage in @accepted {
     @suggestions.any(suggestion => suggestion.catches.has(damage))

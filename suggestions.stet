@@ -26,6 +26,11 @@ internal spec fn Suggestion.is_sound<T: Json + Equal + Owned>(self, subject: Sub
     and every damage in @catches { rejects(@assertion, subject, damage) }
 }
 
+// Running it on the correct output neither panics nor goes on forever.
+internal spec fn Suggestion.gives_answer(self, correct: Tree) -> Bool {
+  @assertion.holds(correct) returns _
+}
+
 // It passes every answer that's acceptable. That isn't proved if it asks for several of one item.
 internal spec fn Suggestion.is_fair(self, expected: Expected) -> Bool {
   @counts_repeats() or @assertion.allows_all(expected)
@@ -50,6 +55,7 @@ internal fn suggest<T: Json + Equal + Owned>(
 ) -> List<Suggestion> {
   proved require every damage in accepted { subject.is_wrong(damage) }
   claim every suggestion in result { suggestion.is_sound(subject) }
+  claim every suggestion in result { suggestion.gives_answer(subject.tree) }
   claim every suggestion in result { suggestion.is_fair(subject.expected) }
   claim every damage in accepted { result.any(suggestion => suggestion.catches.has(damage)) }
   claim every suggestion in result {
@@ -60,6 +66,7 @@ internal fn suggest<T: Json + Equal + Owned>(
   for done, damage in accepted {
     // A user's program may prove this function for its own types, and these keep that search short.
     invariant every each in suggestions { each.is_sound(subject) }
+    invariant every each in suggestions { each.gives_answer(subject.tree) }
     invariant every each in suggestions { each.is_fair(subject.expected) }
     invariant every earlier in accepted[..done] {
       suggestions.any(each => each.catches.has(earlier))
@@ -72,6 +79,9 @@ internal fn suggest<T: Json + Equal + Owned>(
     at = suggestions.find_where(
       each => each.assertion == needed and not each.assertion.holds(answer)
     ) else {
+      // It's proved to pass if it returns, but it may give a `:when` function values that no damage
+      // did. Running it here shows that it returns, so it can't panic later in the user's test.
+      if not needed.holds(subject.tree) { unreachable() }
       suggestions.push(Suggestion { assertion: needed, catches: [] })
       suggestions.size - 1
     }
