@@ -44,7 +44,7 @@ pub fn from_output(whole: Tree, rules: [Rule]) -> Expected {
   for_part(whole, Place {}, rules)
 }
 
-// allow(deep-input): it walks down the output, which is only as deep as JSON's reader allows.
+// allow(may-not-terminate): it walks down the output, which is only as deep as JSON's reader allows.
 fn for_part(part: read Tree?, place: Place, rules: [Rule]) -> Expected {
   claim result.admits(part)
   claim stands_for(result, part, place.steps, rules)
