@@ -1,20 +1,21 @@
 # Notes
 
 ## Open questions about the spec
-- **Should an assertion that panics count as catching the damage?** In a real test it would. But a package can't contain a panic in a test without that test's consent, so here it ends the measurement. An assertion that fails does count.
-- **Is a wrong answer that the output's type can't hold worth counting?** No code could return it, so it's taken to count neither for nor against the test.
-- **Should every assertion that rejects an original be named?** Only the first for each output is, since a failed check skips the later ones, which may rely on it.
-- **Does rule 4 cover answers that the package can't tell apart, or can't read?** It's taken not to, in two corners. A suggestion rejects any answer that's over 100 levels deep, even if the deep part was declared `:anything`, since JSON's reader stops there. And two `:when` functions that are `==` are taken to accept the same, though one that's bound to 0.0 could differ from one that's bound to -0.0.
+- **Should a program that says `must not panic` be able to call the meter?** Rule 7 is taken not to cover it. That line rules out walking or comparing a recursive value, which JSON's trees are, so it would take a rewrite.
 
 ## Rules that must always hold
 1. Damage that equals my correct output never counts against my test.
 2. Damage that I declared acceptable never counts against my test.
-3. Every suggested assertion passes on my correct output, and rejects all the damage that it names.
-4. No suggested assertion rejects a difference that I declared acceptable.
+3. Running a suggestion on my correct output always gives an answer, and that answer is a pass. It rejects all the damage that it names.
+4. No suggested assertion rejects a difference that I declared acceptable. This has two accepted limits. A suggestion rejects any answer that's over 100 levels deep, even if the deep part was declared `:anything`. And two `:when` functions that are `==` are taken to accept the same, though one that's bound to 0.0 could differ from one that's bound to -0.0.
 5. If one of my assertions rejects a correct output, I'm told so, and nothing is scored.
 6. Every wrong answer that my assertions accepted is reported, with a suggestion that catches it, and nothing that they rejected is.
+7. Calling the package never stops my program from being proved or released.
 
 ## Other rules
+- An assertion that panics ends the measurement, and so does a `:when` function that panics.
+- Damage that the output's type can't hold counts for nothing.
+- Only the first assertion that rejects each correct output is named.
 - A failure that isn't from `check`, on a correct output, is passed on as it is.
 - An output is refused if it doesn't read back from its JSON as an equal value, as with a skipped field, a NaN, or a Tree over 100 levels deep. The assertions would otherwise be given differences that no damage made.
 - Damage equals the original if the type's `==` says so. If it only respells a number in a Tree, as 0 for 0.0, it's counted as allowed.

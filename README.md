@@ -76,7 +76,7 @@ test "the assertions leave nothing unguarded" {
   expect report.unguarded().is_empty()
 }
 ```
-A pattern may have `[2]`, `[*]` for every item, `.*` for every field, and `["odd name"]`. `:within` covers every number inside its part. The function for `:when` may be given any JSON, and gets null for a missing field.
+A pattern may have `[2]`, `[*]` for every item, `.*` for every field, and `["odd name"]`. `:within` covers every number inside its part. The function for `:when` may be given any JSON, and gets null for a missing field. It mustn't panic either.
 
 ## The report
 | | |
@@ -86,6 +86,8 @@ A pattern may have `[2]`, `[*]` for every item, `.*` for every field, and `["odd
 | `suggestions` | Each prints as an assertion, lists the damage that it `catches`, and is run by `holds(answer)` |
 | `score()` | The share of wrong answers that were caught, or none if there were none |
 | `unused_patterns()` | The allowances that name no part of this output |
+
+A suggestion rejects any answer that's over 100 levels deep, even if the deep part was declared `:anything`.
 
 Each part gets about four wrong answers, and each is a whole copy, so the time grows with the square of the output's size. An optimized build takes about 0.4 s for 500 parts, and 30 s for 5,000. An unordered list with tolerances takes a few times as long, and more if many of its numbers are within reach of each other.
 

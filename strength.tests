@@ -84,6 +84,13 @@ test "assertions that reject correct outputs are reported before anything is sco
   expect seen == [4, -2, 3]
 }
 
+test "only the first assertion that rejects an output is named" {
+  expect measure(-3, number => {
+    check("is positive", number > 0)
+    check("is even", number % 2 == 0)
+  }) fails :rejects_original([FalseAlarm { output: 0, assertion: "is positive" }])
+}
+
 test "every output that's rejected is named, however late it comes" (verdicts: List<Bool>) {
   outputs = verdicts + List.filled(20, true) + [false]
   var runs = 0, named = List<Int>()
@@ -120,6 +127,13 @@ test "a panic catches damage if the assertion is isolated" {
   expect report.caught() == 1 and not wrong_answers(report).has([])
 }
 
+test "a panic in an assertion ends the measurement" {
+  sim.allow_panics(1)
+  expect tasks.isolated(
+    () => measure(one_two_three, numbers => { _ = numbers[0] }).caught()
+  ) fails _
+}
+
 data Cached { name: Text, hits: Int = 0 }
 Cached is Json { skip hits }
 
@@ -132,6 +146,14 @@ test "an output that JSON can't carry is refused" {
   expect measure(deep, answer => check("exact", answer == deep)).score() == 1.0
   deep = :list([deep])
   expect measure(deep, _ => {}) fails :unsupported_output(0)
+}
+
+test "a suggestion rejects an answer that's over 100 levels deep, even where anything goes" {
+  report = measure(tree("[0]"), [:anything("$[0]")], _ => {})
+  deepest = tree("[".repeat(100) + "]".repeat(100))
+  expect suggested(report) == ["$ has 1 item"]
+  expect report.suggestions[0].holds(deepest)
+  expect not report.suggestions[0].holds(Tree.list([deepest]))
 }
 
 type Sum is Json = number(Int) | plus(Sum, Sum)
