@@ -91,14 +91,18 @@ A suggestion rejects any answer that's over 100 levels deep, even if the deep pa
 
 Each part gets about four wrong answers, and each is a whole copy, so the time grows with the square of the output's size. An optimized build takes about 0.4 s for 500 parts, and 30 s for 5,000. An unordered list with tolerances takes a few times as long, and more if many of its numbers are within reach of each other.
 
+## Releasing a program that measures
+You can measure in your tests or in the program itself, and it takes no proofs of yours to release it. If one of your own claims is about code that measures, or you say `must terminate`, then `stet prove` checks some of the package's claims again for your types. That takes about half a minute the first time. Code that says `must not panic` can't call the meter, which walks its trees by recursion.
+
 ## What's proved
 The proofs are checked for lists of Ints, and for the types in the demo and test/large.stet. They hold for any allowances, and for calls that return. Those that mention your assertions take them to give the same verdict on the same answer, and on lists of Ints they cover any that `check` such a verdict.
 - **No damage that's listed as accepted equals your output, or is one that you declared acceptable.** Every output of `measure_all` gets all of the allowances. acceptable.stet says what they accept, at any depth, and the search through unordered lists is proved to agree. Reading a pattern's text, comparing numbers, picking the widest tolerance and finding the Sets in an output are only tested.
 - **A report agrees with your assertions.** It lists nothing that they reject, and leaves out no wrong answer that was proposed and that they pass. The map's counts of accepted damage add up to that list. What damage is proposed, to which parts, and the other counts are only tested.
-- **Each accepted damage is named by a suggestion, which rejects it and passes your output.** Nothing checks this at run time, and the panics in the code that picks a suggestion are proved out of reach.
+- **Each accepted damage is named by a suggestion, which rejects it.** Nothing checks this at run time, and the panics in the code that picks a suggestion are proved out of reach.
+- **Running a suggestion on your output always gives an answer, and that's a pass.** That the answer is a pass is proved outright. That there is one is checked on every call: the proof rests on the measurement having run each suggestion on your output once.
 - **No suggestion rejects an answer that you declared acceptable,** if JSON can carry that answer. For one that says "at least 2 times" or more, this is only tested.
 - **The call fails with `:rejects_original` just when `check` rejects a correct output,** and then nothing is scored. This is proved for lists of Ints. Which outputs and assertions it names is only tested.
 
-It isn't proved that a measurement ends, that the rest of the code never panics, or that a valid output isn't refused. Those are **only tested**, as is the text of reports and suggestions.
+It isn't proved here that a measurement ends, that the rest of the code never panics, or that a valid output isn't refused. Those are **only tested**, as is the text of reports and suggestions. So is releasing: the scripts in test/ and slow/ add the package to new projects, with outputs of many types, and prove and release them.
 
 The tests compare the package with plain models that share none of its code. tests/model.tests says what's acceptable, and tests/by_hand.tests what damage has to be tried. Both run on drawn outputs with nested lists, missing fields and every kind of allowance, and on a very deep, a wide and a long one.
