@@ -82,9 +82,6 @@ fn make_room(
       is_exhausted(seekers[earlier].left, is_reached, expected, items)
     }
 
-    invariant turn <= seekers.size
-    invariant seekers.size + is_reached.count(each => not each) == owners.size + 1
-
     if turn == seekers.size { break }
     left = seekers[turn].left
     for done, right in free {

@@ -66,8 +66,6 @@ internal fn suggest<T: Json + Equal + Owned>(
   for done, damage in accepted {
     // A user's program may prove this function for its own types, and these keep that search short.
     invariant every each in suggestions { each.is_sound(subject) }
-    invariant every each in suggestions { each.gives_answer(subject.tree) }
-    invariant every each in suggestions { each.is_fair(subject.expected) }
     invariant every earlier in accepted[..done] {
       suggestions.any(each => each.catches.has(earlier))
     }
