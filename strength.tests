@@ -148,6 +148,31 @@ test "an output that JSON can't carry is refused" {
   expect measure(deep, _ => {}) fails :unsupported_output(0)
 }
 
+data Envelope is Json { id: Int, body: json.RawJson }
+data Letter is Json { id: Int, rest: json.Unknown }
+
+// Every damaged copy would respell it, so a check of that part alone would seem to guard the id
+// too.
+test "an output is refused if it keeps JSON in a spelling that damage would lose" {
+  envelope = json.decode<Envelope>(`{"id":1,"body":"caf\u00e9"}`)
+  expect measure(
+    envelope,
+    answer => check("has its body", answer.body == envelope.body),
+  ) fails :unsupported_output(0)
+
+  letter = json.decode<Letter>(`{"id":1,"to":{"city": "Oslo"}}`)
+  expect measure(
+    letter,
+    answer => check("has the rest", answer.rest == letter.rest),
+  ) fails :unsupported_output(0)
+}
+
+test "JSON that's kept as it was written is measured, once a Tree has respelled it" {
+  envelope = json.decode<Envelope>(tree(`{"id":1,"body":["caf\u00e9", 1.50]}`).json())
+  report = measure(envelope, answer => check("has its body", answer.body == envelope.body))
+  expect statuses(report).has("$.id unguarded") and suggested(report) == ["$.id == 1"]
+}
+
 test "a suggestion rejects an answer that's over 100 levels deep, even where anything goes" {
   report = measure(tree("[0]"), [:anything("$[0]")], _ => {})
   deepest = tree("[".repeat(100) + "]".repeat(100))
