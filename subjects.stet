@@ -19,6 +19,7 @@ pub type Subject<T: Json + Equal + Owned> {
   pub readonly expected: Expected,
 }
   claim identical(tree_of(@output), some(@tree))
+  claim value_of<T>(@tree) == some(@output)
   claim @expected.admits(@tree)
   claim every other: Tree? {
     @expected.admits(other) == acceptable.is_acceptable(@tree, other, [], @rules + @implied)
@@ -62,7 +63,7 @@ fn ignores_order<T: Json + Equal + Owned>(output: T, tree: Tree, place: Place) -
 }
 
 fn changed<T: Json + Owned>(tree: Tree, damage: Damage) -> T? {
-  json.try_decode<T>(damages.apply(damage, tree).json())
+  value_of<T>(damages.apply(damage, tree))
 }
 
 // Returns the damaged output, or none if its type can't hold that.
@@ -167,6 +168,8 @@ pub fn text_of<T: Json>(value: T) -> Text? {
 }
 
 pub fn tree_of<T: Json>(value: T) -> Tree? { json.try_decode<Tree>(try text_of(value)) }
+
+fn value_of<T: Json + Owned>(tree: Tree) -> T? { json.try_decode<T>(tree.json()) }
 
 // Tells answers apart by the stretch of their JSON that differs from the correct output's, which is
 // usually short however long they are.
