@@ -17,7 +17,7 @@
 - Damage that the output's type can't hold counts for nothing.
 - Only the first assertion that rejects each correct output is named.
 - A failure that isn't from `check`, on a correct output, is passed on as it is.
-- An output is refused if it doesn't read back from its JSON as an equal value, as with a skipped field, a NaN, or a Tree over 100 levels deep. The assertions would otherwise be given differences that no damage made.
+- An output is refused if it doesn't read back from its JSON as an equal value, as with a skipped field, a NaN, a Tree over 100 levels deep, or a RawJson or json.Unknown that isn't spelled as a Tree would write it. The assertions would otherwise be given differences that no damage made.
 - Damage equals the original if the type's `==` says so. If it only respells a number in a Tree, as 0 for 0.0, it's counted as allowed.
 - Damage changes one part at a time, and is the same on every run. Two changes to one part that give the same answer count once.
 - Dropping, duplicating or swapping items counts toward their list, and swapping fields toward their object.

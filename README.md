@@ -35,6 +35,8 @@ demo/main.stet does the same for an invoice, and then adopts the suggestions.
 ## Outputs and assertions
 An output is a value of any type that has `==` and is `Json`, or a `json.Tree`. Its parts are named as in its JSON, with `$` for the whole. `measure_all(outputs, (index, answer) => …)` returns a report for each of several.
 
+An output is refused if it doesn't read back from its JSON as an equal value. A `json.RawJson` or `json.Unknown` that keeps needless spaces or escapes doesn't, so read such an output from `json.decode<Tree>(source).json()`.
+
 Assertions reject an answer by failing, through `check` or in any other way. If they reject a correct output, the call fails and nothing is scored.
 
 **An assertion mustn't panic,** and it will be given empty lists. So check a list's size before you index it, or use `get`. If you can't, wrap it in `tasks.isolated`, which turns a panic into a failure (in a test, call `sim.allow_panics` too).

@@ -54,7 +54,7 @@ Refusal is Shown {
         .join(", and ")
       :unsupported_output(index) =>
         "output {index} doesn't read back from its JSON as an equal value. It may have a skipped "
-          + "field or a NaN, or be nested too deeply"
+          + "field, a NaN or raw JSON with needless spaces or escapes, or be nested too deeply"
     }
   }
 }

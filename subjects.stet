@@ -32,8 +32,8 @@ pub fn Subject.of<T: Json + Equal + Copy + Owned>(output: T, rules: [Rule]) -> S
   }
 
   text = try text_of(output)
-  if json.try_decode<T>(text) != some(output) { return none }
   tree = try tree_of(output)
+  if value_of<T>(tree) != some(output) { return none }
   implied = implied_rules(output, tree)
   expected = expectations.from_output(tree, rules + implied)
   Subject { output, tree, text, rules, implied, expected }
