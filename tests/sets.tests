@@ -57,3 +57,14 @@ test "a Set keeps its freedom of order however deep it lies" {
     suggestion => "{suggestion}" == "${".folders[0]".repeat(depth)}.tags contains 2"
   )
 }
+
+data Trie is Json { next: Map<u8, Trie> = Map() }
+
+test "a Map that's nested 30 deep is measured, and not searched for hours" {
+  var trie = Trie {}
+  for _ in 0..30 {
+    trie = Trie { next: Map.of_pairs([(u8(1), trie), (u8(2), Trie {})]) }
+  }
+
+  expect strength.measure(trie, answer => strength.check("exact", answer == trie)).score() == 1.0
+}
