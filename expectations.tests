@@ -1,5 +1,5 @@
 import json { Sample }
-import random
+import random { Rng }
 import ./allowances { Allowance }
 import ./helpers { tree }
 import ./tests/cases { Case }
@@ -78,4 +78,31 @@ test "an answer is acceptable just when the model says so" (seed: u64) {
       expect expected.accepts(answer) == case.accepts(answer)
     }
   }
+}
+
+// Puts a value at a drawn position among a few small numbers.
+fn among_numbers(edit rng: Rng, take value: Tree) -> List<Tree> {
+  var items = List.filled_by(rng.below(4), _ => json.from_int(rng.below(3)))
+  items.insert(rng.below(items.size + 1), value)
+  items
+}
+
+// A search that compares any part twice at each level wouldn't end.
+test "unordered lists are judged at any depth, however their items move" (
+  seed: u64,
+  is_acceptable: Bool,
+  is_shuffled: Bool,
+) {
+  var rng = random.new(seed), allowed: List<Allowance> = [:within("$", 1.0)]
+  var correct = tree(`"a"`), other = tree(if is_acceptable { `"a"` } else { `"b"` })
+  for depth in 0..100 {
+    allowed.push(:any_order("$" + "[*]".repeat(depth)))
+    var items = among_numbers(edit rng, correct)
+    correct = :list(copy items)
+    items = items.map(item => if item is :number(_) { copy item } else { copy other })
+    if is_shuffled { rng.shuffle(edit items) }
+    other = :list(items)
+  }
+
+  expect from_output(correct, allowed.map(allowances.parse)).accepts(other) == is_acceptable
 }
