@@ -23,8 +23,9 @@ pub fn find_unpaired(expected: [Expected], items: [Tree]) -> Size? {
   claim if result is some(left) { left < expected.size }
 
   // Most damage leaves most items where they were.
+  fits_in_place = List.filled_by(items.size, at => expected[at].accepts(items[at]))
   var owners = List<Size?>(), unpaired = List<Size>()
-  for at, item in items {
+  for at, fits in fits_in_place {
     invariant owners.size == at and every right in 0..at {
       owners[right] is none
         or (owners[right] == some(right) and expected[right].admits(items[right]))
@@ -34,7 +35,6 @@ pub fn find_unpaired(expected: [Expected], items: [Tree]) -> Size? {
       every i in 0..j { unpaired[i] < unpaired[j] }
     }
 
-    fits = expected[at].accepts(item)
     owners.push(if fits { at } else { none })
     if not fits { unpaired.push(at) }
   }
@@ -44,7 +44,7 @@ pub fn find_unpaired(expected: [Expected], items: [Tree]) -> Size? {
       if other < items.size { owners.has(some(other)) == not unpaired[done..].has(other) }
     }
 
-    if not make_room(left, edit owners, expected, items) { return left }
+    if not make_room(left, edit owners, fits_in_place, expected, items) { return left }
   }
 
   proof full_pairing(owners, expected, items)
@@ -61,10 +61,11 @@ data Handover { right: Size, to_seeker: Size }
 fn make_room(
   newcomer: Size,
   edit owners: List<Size?>,
+  fits_in_place: [Bool],
   expected: [Expected],
   items: [Tree],
 ) -> Bool {
-  proved require is_partial(owners, expected, items)
+  proved require is_partial(owners, expected, items), are_in_place(fits_in_place, expected, items)
   proved require newcomer < items.size and not owners.has(some(newcomer))
   claim is_partial(owners, expected, items)
   claim if result { gains(old owners, owners, newcomer) } else { not can_pair(expected, items) }
@@ -87,7 +88,7 @@ fn make_room(
     for done, right in free {
       invariant every tried in free[..done] { not expected[left].admits(items[tried]) }
 
-      if expected[left].accepts(items[right]) {
+      if can_take(left, right, fits_in_place, expected, items) {
         hand_over(Handover { right, to_seeker: turn }, seekers, edit owners, expected, items)
         return true
       }
@@ -101,7 +102,9 @@ fn make_room(
         is_reached[tried] or not expected[left].admits(items[tried])
       }
 
-      if owner is some(rival) and not is_reached[right] and expected[left].accepts(items[right]) {
+      if owner is some(rival)
+          and not is_reached[right]
+          and can_take(left, right, fits_in_place, expected, items) {
         is_reached[right] = true
         seekers.push(Seeker { left: rival, gives_up: Handover { right, to_seeker: turn } })
       }
@@ -110,6 +113,22 @@ fn make_room(
 
   proof too_few_partners(seekers, is_reached, newcomer, owners, expected, items)
   false
+}
+
+// Items that are at the same position have been compared already. Doing that again would double the
+// time for each unordered list that they lie in.
+fn can_take(
+  left: Size,
+  right: Size,
+  fits_in_place: [Bool],
+  expected: [Expected],
+  items: [Tree],
+) -> Bool {
+  proved require are_in_place(fits_in_place, expected, items)
+  require left < expected.size, right < items.size
+  claim result == expected[left].admits(items[right])
+
+  if left == right { fits_in_place[left] } else { expected[left].accepts(items[right]) }
 }
 
 // Gives a free item to a seeker, who passes on the one that it had, and so on back to the first.

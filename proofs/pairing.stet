@@ -9,6 +9,13 @@ pub spec fn can_pair(expected: [Expected], items: [Tree]) -> Bool {
   }
 }
 
+// These say whether each left item fits the right one at its own position.
+spec fn are_in_place(fits: [Bool], expected: [Expected], items: [Tree]) -> Bool {
+  fits.size == items.size
+    and expected.size == items.size
+    and every at in 0..items.size { fits[at] == expected[at].admits(items[at]) }
+}
+
 // Each right item is free, or belongs to a left one that it fits and that has no other.
 spec fn is_partial(owners: [Size?], expected: [Expected], items: [Tree]) -> Bool {
   owners.size == items.size
