@@ -262,6 +262,30 @@ test "a swap doesn't count where any order is allowed" {
   expect not report.accepted.any(damage => damage.kind() == :swap)
 }
 
+test "a tolerance covers an integer that JSON writes in quotes" {
+  report = measure<i128>(123, [:within("$", 5.0)], total => check("is close", 118 <= total <= 128))
+  expect wrong_answers(report) == []
+}
+
+test "allowances cover a list of bytes, which JSON writes as one text" {
+  pixel: [u8; 3] = [1, 2, 3]
+  expect not wrong_answers(measure(pixel, [:within("$", 1.0)], _ => {})).has([1, 2, 4])
+
+  report = measure(pixel, [:any_order("$")], _ => {})
+  expect report.suggestions.all(suggestion => suggestion.holds<[u8; 3]>([3, 1, 2]))
+}
+
+data Queue { waiting: Int = 0 }
+Queue is Json { omits_defaults = true }
+
+test "a tolerance covers a field's default, which JSON may leave out" {
+  report = measure(Queue { waiting: 1 }, [:within("$", 1.0)], answer => {
+    check("is close", 0 <= answer.waiting <= 2)
+  })
+
+  expect wrong_answers(report) == []
+}
+
 type Payment = paid | open | late
 type Month = jan | feb | mar | apr | may | jun | jul | aug | sep | oct | nov | dec
 data Bill is Json { payment: Payment, due: Month? }
