@@ -1,0 +1,93 @@
+// The same few numbers, in each sort of type that can hold them. JSON writes some of these as
+// texts, and leaves some out, but a user who measures one only sees the numbers.
+
+import json { Json, QuotedInt, Tree }
+import random
+import strength
+import ./model { Leave }
+
+type Small = Int where 0 <= it <= 4
+type Few = List<Small> where it.size <= 3
+type Halves = Int where 0 <= it <= 4
+data Trial { correct: Few, any_order: Bool, halves: Halves?, seed: u64 }
+
+fn Trial.leaves(self) -> List<Leave> {
+  var leaves = List<Leave>()
+  if @any_order { leaves.push(Leave { path: [], leeway: :any_order }) }
+  if @halves is some(halves) {
+    leaves.push(Leave { path: [], leeway: :within(F64(halves) / 2.0) })
+  }
+
+  leaves
+}
+
+fn Trial.accepts(self, other: [F64]) -> Bool {
+  correct = Tree.list(@correct.map(number => json.from_int(number)))
+  model.is_acceptable(correct, Tree.list(other.map(json.from_float)), @leaves())
+}
+
+fn Trial.expect_allowances_to_hold<T: Json + Equal + Copy + Owned>(
+  self,
+  hold: fn([Small]) -> T,
+  numbers: fn(T) -> List<F64>,
+) {
+  output = hold(@correct)
+  report = strength.measure(output, @leaves().map(leave => leave.allowance()), _ => {})
+  wrong = report.accepted.map(damage => numbers(report.wrong_answer(damage)))
+  expect wrong.filter(answer => @accepts(answer)) == []
+
+  // Nothing more is let off than was declared.
+  strict = strength.measure(output, _ => {})
+  expect strict.accepted
+      .map(damage => numbers(strict.wrong_answer(damage)))
+      .filter(answer => not @accepts(answer) and not wrong.has(answer))
+    == []
+
+  var rng = random.new(@seed)
+  for _ in 0..10 {
+    var other: List<Small> =
+      @correct.map(number => Small((number + rng.between(-2, 2)).clamp(0, 4)))
+    rng.shuffle(edit other)
+    if @accepts(other.map(number => F64(number))) {
+      expect report.suggestions.all(suggestion => suggestion.holds(hold(other)))
+    }
+  }
+}
+
+test "allowances hold for plain numbers" (trial: Trial) {
+  trial.expect_allowances_to_hold<List<Int>>(
+    all => all.map(n => Int(n)),
+    all => all.map(n => F64(n)),
+  )
+  trial.expect_allowances_to_hold<List<F32>>(
+    all => all.map(n => F32(n)),
+    all => all.map(n => F64(n)),
+  )
+}
+
+test "allowances hold for integers in quotes" (trial: Trial) {
+  trial.expect_allowances_to_hold<List<i128>>(
+    all => all.map(n => i128(n)),
+    all => all.map(n => F64(Int(n))),
+  )
+  trial.expect_allowances_to_hold<List<QuotedInt>>(
+    all => all.map(n => QuotedInt(n)),
+    all => all.map(n => F64(Int(n))),
+  )
+}
+
+test "allowances hold for bytes" (trial: Trial) {
+  trial.expect_allowances_to_hold<List<u8>>(all => all.map(n => u8(n)), all => all.map(n => F64(n)))
+}
+
+data Count { value: Int = 0 }
+Count is Json { omits_defaults = true }
+
+// The correct output has to have the field, or it isn't a part. NOTES.md has the open question.
+test "allowances hold for a field that's left out when it's zero" (drawn: Trial) {
+  trial = Trial { ..drawn, correct: drawn.correct.filter(number => number != 0) }
+  trial.expect_allowances_to_hold<List<Count>>(
+    all => all.map(value => Count { value }),
+    all => all.map(count => F64(count.value)),
+  )
+}
