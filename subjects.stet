@@ -5,8 +5,9 @@ import ./acceptable
 import ./allowances { Rule }
 import ./damages { Damage }
 import ./expectations { Expected }
-import ./patterns { Pattern }
+import ./implications
 import ./places { Place }
+import ./probes
 
 // A correct output. Its tree is known to read back as that output, so whatever differs after some
 // damage is due to the damage.
@@ -34,60 +35,17 @@ pub fn Subject.of<T: Json + Equal + Copy + Owned>(output: T, rules: [Rule]) -> S
   text = try text_of(output)
   tree = try tree_of(output)
   if value_of<T>(tree) != some(output) { return none }
-  implied = implied_rules(output, tree)
+  implied = implications.rules_for(output, tree)
   expected = expectations.from_output(tree, rules + implied)
   Subject { output, tree, text, rules, implied, expected }
 }
 
-// A Set, or a Map whose keys aren't text, is written as a list. It's given any order, so that no
-// suggestion names a position in it.
-fn implied_rules<T: Json + Equal + Owned>(output: T, tree: Tree) -> List<Rule> {
-  places.all_in(tree)
-    .filter(place => ignores_order(output, tree, place))
-    .map(place => Rule { source: "{place}", pattern: Pattern.only(place), leeway: :any_order })
-}
-
-// Finds out by swapping two unequal items. Equal ones may be written differently, as 0 and -0 are,
-// so it first sees whether one can stand in for the other.
-fn ignores_order<T: Json + Equal + Owned>(output: T, tree: Tree, place: Place) -> Bool {
-  some(:list(items)) = place.find(tree) else return false
-  for at in 0..items.size - 1 {
-    if items[at] != items[at + 1]
-        and changed<T>(tree, Damage { place: copy place, change: :copy_over_next(at) })
-          != some(output) {
-      return changed<T>(tree, Damage { place, change: :swap_with_next(at) }) == some(output)
-    }
-  }
-
-  false
-}
-
-fn changed<T: Json + Owned>(tree: Tree, damage: Damage) -> T? {
-  value_of<T>(damages.apply(damage, tree))
-}
-
 // Returns the damaged output, or none if its type can't hold that.
-pub fn Subject.damaged(self, damage: Damage) -> T? { changed<T>(@tree, damage) }
+pub fn Subject.damaged(self, damage: Damage) -> T? { value_of<T>(damages.apply(damage, @tree)) }
 
 pub fn Subject.propose(self, place: Place) -> List<Damage> {
   damages.propose(@tree, place, allowances.tolerance_at(@rules, place))
-    + @other_cases(place).map(name => Damage { place, change: :nudge(:text(name)) })
-}
-
-// A variant's case is written as its name, which no typo turns into another. Only the reader knows
-// the others, and it lists them when it's given a wrong one, as in "must be paid, open or late".
-// These are only guesses, and one that isn't a case is screened out as impossible.
-fn Subject.other_cases(self, place: Place) -> List<Text> {
-  some(:text(current)) = place.find(@tree) else return []
-  misspelled = damages.apply(Damage { place, change: :nudge(:text("{current} ")) }, @tree)
-  _ = json.decode<T>(misspelled.json()) catch error {
-    reason = "{error.reason}"
-    listed = (reason.strip_prefix("must be ") else return []).replace(" or ", ", ")
-    names: List<Text> = listed.split_text(", ").map(name => copy name)
-    return if names.has(current) { names.filter(name => name != current) } else { [] }
-  }
-
-  []
+    + probes.other_cases<T>(@tree, place).map(name => Damage { place, change: :nudge(:text(name)) })
 }
 
 pub type Screening<T: Owned> = impossible | unchanged | allowed | wrong(T)
@@ -169,7 +127,7 @@ pub fn text_of<T: Json>(value: T) -> Text? {
 
 pub fn tree_of<T: Json>(value: T) -> Tree? { json.try_decode<Tree>(try text_of(value)) }
 
-fn value_of<T: Json + Owned>(tree: Tree) -> T? { json.try_decode<T>(tree.json()) }
+pub fn value_of<T: Json + Owned>(tree: Tree) -> T? { json.try_decode<T>(tree.json()) }
 
 // Tells answers apart by the stretch of their JSON that differs from the correct output's, which is
 // usually short however long they are.
