@@ -2,6 +2,7 @@
 
 ## Open questions about the spec
 - **Should a program that says `must not panic` be able to call the meter?** Rule 7 is taken not to cover it. That line rules out walking or comparing a recursive value, which JSON's trees are, so it would take a rewrite.
+- **Should a tolerance be refused on a type that says `omits_defaults`?** Its JSON hides the default, so rules 2 and 4 have two gaps there. If the correct output holds the default, a suggestion may reject a number that's near it. And a default that's neither 0 nor one of the number's nudges is taken to be outside the tolerance. Refusing would also turn away the many such outputs that are measured correctly.
 
 ## Rules that must always hold
 1. Damage that equals my correct output never counts against my test.
@@ -28,4 +29,5 @@
 - Allowances add up: an answer is acceptable if any of those at a part accepts it, and the widest tolerance applies. A tolerance includes its ends, in exact decimals.
 - `:anything` lets a field be missing or appear, but doesn't let a list change its size. `:any_order` doesn't reach the lists inside its list.
 - A Set, or a Map whose keys aren't text, may come in any order without being declared so, wherever it lies.
+- An integer that JSON writes in quotes, as it does an i128, is a number to `:within`. A list of bytes is a list of numbers to `:within` and `:any_order`, but it's one part, so no pattern names a single byte. Those two allowances do nothing to any other text, such as a Moment.
 - A malformed pattern, or a tolerance that's negative or not finite, is refused. A pattern that names no part is only pointed out, since one list of allowances may serve many outputs.

@@ -16,7 +16,7 @@ pub type Subject<T: Json + Equal + Owned> {
   pub readonly tree: Tree,
   text: Text,
   pub readonly rules: List<Rule>,
-  implied: List<Rule>,  // These give each Set any order.
+  implied: List<Rule>,  // These follow from the output's type, as a Set's freedom of order does.
   pub readonly expected: Expected,
 }
   claim identical(tree_of(@output), some(@tree))
@@ -35,7 +35,7 @@ pub fn Subject.of<T: Json + Equal + Copy + Owned>(output: T, rules: [Rule]) -> S
   text = try text_of(output)
   tree = try tree_of(output)
   if value_of<T>(tree) != some(output) { return none }
-  implied = implications.rules_for(output, tree)
+  implied = implications.rules_for(output, tree, rules)
   expected = expectations.from_output(tree, rules + implied)
   Subject { output, tree, text, rules, implied, expected }
 }
