@@ -286,6 +286,24 @@ test "a tolerance covers a field's default, which JSON may leave out" {
   expect wrong_answers(report) == []
 }
 
+test "a test that takes any small i128 doesn't get a perfect score" {
+  report = measure<i128>(5, total => check("isn't too large", total <= 5))
+  expect wrong_answers(report) == [0, 4, -5]
+}
+
+test "a test of sorted bytes is found to accept a list that has lost its end" {
+  report = measure<List<u8>>([1, 2], bytes => {
+    check("begins with 1, and is in order", bytes.first() == 1 and bytes.is_sorted())
+  })
+
+  expect wrong_answers(report).has([1])
+}
+
+test "a test that lets a large float be a third off doesn't get a perfect score" {
+  report = measure(F32(3.0e9), size => check("is close", 2.0e9 <= size <= 4.0e9))
+  expect wrong_answers(report) == [3.00001e9, 2.99999e9]
+}
+
 type Payment = paid | open | late
 type Month = jan | feb | mar | apr | may | jun | jul | aug | sep | oct | nov | dec
 data Bill is Json { payment: Payment, due: Month? }
