@@ -91,3 +91,46 @@ test "allowances hold for a field that's left out when it's zero" (drawn: Trial)
     all => all.map(count => F64(count.value)),
   )
 }
+
+fn wrong_answers<T: Json + Equal + Copy + Owned>(output: T) -> List<T> {
+  report = strength.measure(output, _ => {})
+  report.accepted.map(damage => report.wrong_answer(damage))
+}
+
+test "an integer in quotes gets all the damage that a plain one does" (number: Int) {
+  long = wrong_answers(i128(number))
+  quoted = wrong_answers(QuotedInt(number))
+  expect wrong_answers(number).all(wrong => long.has(i128(wrong)) and quoted.has(QuotedInt(wrong)))
+}
+
+test "bytes are dropped, duplicated, swapped, blanked and nudged" (bytes: List<u8>) {
+  if bytes.is_empty() { return }
+  wrong = wrong_answers(bytes)
+  last = bytes.size - 1
+  expect wrong.has([]) and wrong.has(bytes[1..]) and wrong.has(bytes[..last])
+  expect wrong.has(bytes[..1] + bytes) and wrong.has(bytes + bytes[last..])
+  expect wrong.any(each => each.sorted() == bytes.sorted()) == bytes.any(byte => byte != bytes[0])
+  expect wrong.any(each => {
+    each.size == bytes.size
+      and each[..last] == bytes[..last]
+      and (Int(each[last]) - bytes[last]).abs() == 1
+  })
+}
+
+type Digits = Int where 1 <= it <= 99_999_999
+
+fn expect_near_misses(value: F64, wrong: [F64]) {
+  expect wrong.any(each => value < each <= value * 1.1)
+  expect wrong.any(each => value * 0.9 <= each < value)
+}
+
+// With two digits or more, one in the last is less than a tenth of the whole.
+test "a float of any size is nudged a little each way" (digits: Digits) {
+  for exponent in -25..=25 {
+    source = "{digits}1e{exponent}"
+    double = source.to_float() else panic("it's a number")
+    single = source.to_f32() else panic("it's a number")
+    expect_near_misses(double, wrong_answers(double))
+    expect_near_misses(single, wrong_answers(single).map(each => F64(each)))
+  }
+}
