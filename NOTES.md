@@ -22,12 +22,13 @@
 - Damage equals the original if the type's `==` says so. If it only respells a number in a Tree, as 0 for 0.0, it's counted as allowed.
 - Damage changes one part at a time, and is the same on every run. Two changes to one part that give the same answer count once.
 - Dropping, duplicating or swapping items counts toward their list, and swapping fields toward their object.
-- A text is one part, however long. A field that's left out of the JSON, as a none is, isn't a part, and no damage fills it in.
-- A number's small step is one in its last digit, but no finer than its sixth significant digit, or its hundredths if those come later. With a tolerance, there are also steps just past that.
+- A text is one part, however long, and so is a list of bytes. Bytes are dropped and duplicated only at the ends, and swapped and nudged in a place or two. A report calls those changes nudges, and shows them in base64.
+- A field that's left out of the JSON, as a none is, isn't a part, and no damage fills it in.
+- A number's small step is one in its last digit, but no finer than its sixth significant digit, or its hundredths if those come later. A float that's too large to feel that step also gets one in its sixth digit. With a tolerance, there are also steps just past that.
 - A number of over 5,000 digits, or with an exponent beyond 5,000, isn't nudged and gets no tolerance.
 - A variant's other cases are taken from the JSON reader's error message. If that doesn't list them, the report names the value as one that couldn't be damaged.
 - Allowances add up: an answer is acceptable if any of those at a part accepts it, and the widest tolerance applies. A tolerance includes its ends, in exact decimals.
 - `:anything` lets a field be missing or appear, but doesn't let a list change its size. `:any_order` doesn't reach the lists inside its list.
 - A Set, or a Map whose keys aren't text, may come in any order without being declared so, wherever it lies.
-- An integer that JSON writes in quotes, as it does an i128, is a number to `:within`. A list of bytes is a list of numbers to `:within` and `:any_order`, but it's one part, so no pattern names a single byte. Those two allowances do nothing to any other text, such as a Moment.
+- An integer that JSON writes in quotes, as it does an i128, is a number to `:within`. A list of bytes is a list of numbers to `:within` and `:any_order`, but no pattern names a single byte. Those two allowances do nothing to any other text, such as a Moment.
 - A malformed pattern, or a tolerance that's negative or not finite, is refused. A pattern that names no part is only pointed out, since one list of allowances may serve many outputs.

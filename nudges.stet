@@ -17,7 +17,7 @@ pub fn near_misses(part: Tree, tolerance: Exact? = none) -> List<Tree> {
 // a test is looser than it was declared to be.
 fn near_numbers(number: Number, tolerance: Exact?) -> List<Number> {
   value = Exact.read(number) else return []
-  scale = step_scale(value, has_exponent: number.source.lower_ascii().has('e'))
+  scale = step_scale(number, value)
   var steps: List<Exact> = [numbers.power_of_ten(scale)]
   if tolerance is some(amount) { steps.extend([amount.next_above(scale), amount.times(2)]) }
 
@@ -32,9 +32,27 @@ fn near_numbers(number: Number, tolerance: Exact?) -> List<Number> {
 
 // The step is one in the last digit. But a float's last digits are rounding noise, so it goes no
 // further than the sixth significant digit, or the hundredths if those come later.
-fn step_scale(value: Exact, has_exponent: Bool) -> Int {
-  sixth_digit = value.leading_scale() - 5
-  max(value.scale, if has_exponent { sixth_digit } else { min(sixth_digit, -2) })
+fn step_scale(number: Number, value: Exact) -> Int {
+  has_exponent = number.source.lower_ascii().has('e')
+  max(value.scale, if has_exponent { sixth_digit(value) } else { min(sixth_digit(value), -2) })
+}
+
+fn sixth_digit(value: Exact) -> Int { value.leading_scale() - 5 }
+
+// The numbers that are off by the small step, and those that are off by one in the sixth digit.
+pub data Neighbors { fine: List<Tree>, coarse: List<Tree> }
+
+// Returns none unless the sixth digit is the larger step.
+pub fn neighbors(number: Number) -> Neighbors? {
+  value = try Exact.read(number)
+  (fine, coarse) = (step_scale(number, value), sixth_digit(value))
+  if coarse <= fine { return none }
+  Neighbors { fine: either_side(value, fine), coarse: either_side(value, coarse) }
+}
+
+fn either_side(value: Exact, scale: Int) -> List<Tree> {
+  step = numbers.power_of_ten(scale)
+  [:number(value.plus(step).number()), :number(value.plus(step.times(-1)).number())]
 }
 
 // These have lost their end, gained a space, changed case or got a typo. A typo keeps a digit a

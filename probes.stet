@@ -56,6 +56,16 @@ pub fn omits_any<T: Json + Equal + Owned>(tree: Tree, place: Place, values: [Tre
     and place.find(written) is none
 }
 
+// Whether any of these numbers is read as the one that's there already.
+pub fn rounds_away_any<T: Json + Equal + Owned>(
+  output: T,
+  tree: Tree,
+  place: Place,
+  values: [Tree],
+) -> Bool {
+  values.any(value => changed<T>(tree, place, :nudge(value)) == some(output))
+}
+
 // A variant's case is written as its name, which no typo turns into another. Only the reader knows
 // the others, and it lists them when it's given a wrong one, as in "must be paid, open or late".
 // These are only guesses, and one that isn't a case is screened out as impossible.

@@ -4,10 +4,10 @@ import json { Json, Tree }
 import ./acceptable
 import ./allowances { Rule }
 import ./damages { Damage }
+import ./disguises
 import ./expectations { Expected }
 import ./implications
 import ./places { Place }
-import ./probes
 
 // A correct output. Its tree is known to read back as that output, so whatever differs after some
 // damage is due to the damage.
@@ -44,8 +44,9 @@ pub fn Subject.of<T: Json + Equal + Copy + Owned>(output: T, rules: [Rule]) -> S
 pub fn Subject.damaged(self, damage: Damage) -> T? { value_of<T>(damages.apply(damage, @tree)) }
 
 pub fn Subject.propose(self, place: Place) -> List<Damage> {
-  damages.propose(@tree, place, allowances.tolerance_at(@rules, place))
-    + probes.other_cases<T>(@tree, place).map(name => Damage { place, change: :nudge(:text(name)) })
+  tolerance = allowances.tolerance_at(@rules, place)
+  damages.propose(@tree, place, tolerance)
+    + disguises.changes(@output, @tree, place, tolerance).map(change => Damage { place, change })
 }
 
 pub type Screening<T: Owned> = impossible | unchanged | allowed | wrong(T)

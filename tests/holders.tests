@@ -119,18 +119,21 @@ test "bytes are dropped, duplicated, swapped, blanked and nudged" (bytes: List<u
 
 type Digits = Int where 1 <= it <= 99_999_999
 
-fn expect_near_misses(value: F64, wrong: [F64]) {
-  expect wrong.any(each => value < each <= value * 1.1)
-  expect wrong.any(each => value * 0.9 <= each < value)
+// One in the last digit is under a tenth of the whole, unless it's the only digit, as in 5e+24.
+fn expect_near_misses(value: F64, written: Str, wrong: [F64]) {
+  (digits, _) = written.cut('e')
+  is_one_digit = digits.skip(0, ascii_set("0.")) == digits.size - 1
+  reach = if is_one_digit { value } else { value / 10.0 }
+  expect wrong.any(each => value < each <= value + reach)
+  expect wrong.any(each => value - reach <= each < value)
 }
 
-// With two digits or more, one in the last is less than a tenth of the whole.
 test "a float of any size is nudged a little each way" (digits: Digits) {
   for exponent in -25..=25 {
     source = "{digits}1e{exponent}"
     double = source.to_float() else panic("it's a number")
     single = source.to_f32() else panic("it's a number")
-    expect_near_misses(double, wrong_answers(double))
-    expect_near_misses(single, wrong_answers(single).map(each => F64(each)))
+    expect_near_misses(double, json.encode(double), wrong_answers(double))
+    expect_near_misses(single, json.encode(single), wrong_answers(single).map(each => F64(each)))
   }
 }

@@ -1,0 +1,54 @@
+// Proposes the damage that a part's JSON gives no hint of, because its type disguises it.
+
+import codec
+import json { Json, Tree }
+import ./damages { Change }
+import ./nudges
+import ./numbers { Exact }
+import ./places { Place }
+import ./probes
+
+pub fn changes<T: Json + Equal + Owned>(
+  output: T,
+  tree: Tree,
+  place: Place,
+  tolerance: Exact?,
+) -> List<Change> {
+  if probes.quoted_number(output, tree, place) is some(number) {
+    near = nudges.near_misses(:number(number), tolerance)
+    return [Change.blank(json.from_int(0))] + near.map(Change.nudge)
+  }
+
+  if probes.bytes<T>(tree, place) is some(bytes) {
+    return damaged_bytes(bytes).map(each => Change.nudge(:text(codec.base64(each))))
+  }
+
+  coarse_nudges(output, tree, place)
+    + probes.other_cases<T>(tree, place).map(name => Change.nudge(:text(name)))
+}
+
+// Bytes are one part, however many there are, so each kind of damage is tried in just a few places.
+fn damaged_bytes(bytes: [u8]) -> List<List<u8>> {
+  if bytes.is_empty() { return [] }
+  last = bytes.size - 1
+  var all: List<List<u8>> = [bytes[1..], bytes[..last], bytes[..1] + bytes, bytes + bytes[last..]]
+  if bytes.find_where(byte => byte != bytes[0]) is some(at) {
+    var swapped = copy bytes
+    swapped.swap(at - 1, at)
+    all.push(swapped)
+  }
+
+  for step in [1, -1] {
+    if u8.of(Int(bytes[last]) + step) is some(nudged) { all.push(bytes[..last] + [nudged]) }
+  }
+
+  all
+}
+
+// A large float is written with more digits than it holds, so a small step may be rounded away.
+fn coarse_nudges<T: Json + Equal + Owned>(output: T, tree: Tree, place: Place) -> List<Change> {
+  some(:number(number)) = place.find(tree) else return []
+  near = nudges.neighbors(number) else return []
+  if not probes.rounds_away_any(output, tree, place, near.fine) { return [] }
+  near.coarse.map(Change.nudge)
+}
