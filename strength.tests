@@ -317,6 +317,16 @@ test "a variant is nudged to each of its other cases" {
   expect Month.all.all(due => due == :may or answers.has(Bill { ..bill, due }))
 }
 
+type Delivery is Json = arrived | delayed(Int)
+
+test "a test that only looks inside one case is found to accept another" {
+  report = measure(Delivery.delayed(2), answer => {
+    if answer is :delayed(days) { check("is two days late", days == 2) }
+  })
+
+  expect wrong_answers(report) == [:arrived]
+}
+
 test "a variant deep inside an output is nudged to its other cases too" {
   bill = Bill { payment: :open, due: none }
   report = measure<List<List<List<Bill>>>>([[[bill]]], _ => {})
