@@ -26,7 +26,7 @@
 - A field that's left out of the JSON, as a none is, isn't a part, and no damage fills it in.
 - A number's small step is one in its last digit, but no finer than its sixth significant digit, or its hundredths if those come later. A float that's too large to feel that step also gets one in its sixth digit. With a tolerance, there are also steps just past that.
 - A number of over 5,000 digits, or with an exponent beyond 5,000, isn't nudged and gets no tolerance.
-- A variant's other cases are taken from the JSON reader's error message. If that doesn't list them, the report names the value as one that couldn't be damaged.
+- A variant's other cases are taken from the JSON reader's error message. That lists only the first 11 if there are over 12, and none if there's a json.Unknown case. A case that holds a value is tried with the current one or a blank, and is left out if neither fits.
 - Allowances add up: an answer is acceptable if any of those at a part accepts it, and the widest tolerance applies. A tolerance includes its ends, in exact decimals.
 - `:anything` lets a field be missing or appear, but doesn't let a list change its size. `:any_order` doesn't reach the lists inside its list.
 - A Set, or a Map whose keys aren't text, may come in any order without being declared so, wherever it lies.

@@ -66,13 +66,41 @@ pub fn rounds_away_any<T: Json + Equal + Owned>(
   values.any(value => changed<T>(tree, place, :nudge(value)) == some(output))
 }
 
-// A variant's case is written as its name, which no typo turns into another. Only the reader knows
-// the others, and it lists them when it's given a wrong one, as in "must be paid, open or late".
-// These are only guesses, and one that isn't a case is screened out as impossible.
+// Whether the type can hold this value at the place.
+pub fn fits<T: Json + Owned>(tree: Tree, place: Place, value: Tree) -> Bool {
+  changed<T>(tree, place, :nudge(value)) is not none
+}
+
+// A variant's case is written as its name, or as {"name": values}, and no typo turns one into
+// another. Only the reader knows the others, and it lists them when it's given a wrong one. These
+// are only guesses, since a message of the user's own may look like that list.
 pub fn other_cases<T: Json + Owned>(tree: Tree, place: Place) -> List<Text> {
-  some(:text(current)) = place.find(tree) else return []
+  current: Text = match place.find(tree) {
+    some(:text(name)) => name
+    some(:object(fields)) if fields.names is [name] => name
+    else => return []
+  }
+
   reason = complaint<T>(tree, place, :nudge(:text("{current} "))) else return []
-  listed = (reason.strip_prefix("must be ") else return []).replace(" or ", ", ")
-  names: List<Text> = listed.split_text(", ").map(name => copy name)
-  if names.has(current) { names.filter(name => name != current) } else { [] }
+  names = names_in(reason.strip_prefix("must be ") else return [])
+  is_cut_short = reason.ends_with(" others")
+  if names.has(current) or is_cut_short { names.filter(name => name != current) } else { [] }
+}
+
+// Reads a list such as `paid, "due soon" or late`.
+fn names_in(list: Str) -> List<Text> {
+  var names = List<Text>()
+  for at, stretch in list.split('"').list() {
+    if at % 2 == 1 {
+      names.push(stretch)
+      continue
+    }
+
+    plain = stretch.replace(" or ", ", ")
+    for name in plain.split_text(", ") {
+      if not name.is_empty() { names.push(name) }
+    }
+  }
+
+  names
 }
