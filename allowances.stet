@@ -35,6 +35,16 @@ pub type Leeway = anything | any_order | within(Exact) | when(fn(Tree, Tree) -> 
 pub data Rule { source: Text, pattern: Pattern, leeway: Leeway }
 
 pub fn parse(allowance: Allowance) -> Rule fails BadAllowance {
+  // The other claims take a rule for what the user declared, so it has to be of the same sort.
+  claim if succeeds {
+    match allowance {
+      :anything(_) => result.leeway is :anything
+      :any_order(_) => result.leeway is :any_order
+      :within(_, _) => result.leeway is :within(_)
+      :when(_, judge) => identical(result.leeway, :when(judge))
+    }
+  }
+
   match allowance {
     :anything(source) => rule(source, :anything)
     :any_order(source) => rule(source, :any_order)

@@ -98,7 +98,7 @@ fn narrow(expected: Expected, part: read Tree?) -> Assertion {
       if expected is :unordered(_) { return of_whole(shortage(wanted, items)) }
 
       at = expectations.find_mismatch(wanted, items) else unreachable()
-      narrow(wanted[at], items[at]).inside(:item(at))
+      narrow(wanted.get(at) else unreachable(), items.get(at)).inside(:item(at))
     }
     :object(members) => narrow_object(members, part)
     :anything | :absent | :exactly(_) | :near(_) | :judged(_) => of_whole(:matches(expected))
@@ -134,7 +134,8 @@ fn narrow_field(members: Members, name: Str, object: Tree) -> Assertion {
 
 // Names the item that an unordered list lacks. If tolerances overlap, it may not lack any one.
 fn shortage(wanted: [Expected], items: [Tree]) -> Condition {
-  proved require wanted.size == items.size and not pairing.can_pair(wanted, items)
+  require wanted.size == items.size
+  proved require not pairing.can_pair(wanted, items)
   claim every part: Tree? {
     if part is some(:list(given)) and identical(given, items) { not result.is_met(part) }
   }
@@ -143,7 +144,8 @@ fn shortage(wanted: [Expected], items: [Tree]) -> Condition {
     if part is some(:list(others)) and pairing.can_pair(wanted, others) { result.is_met(part) }
   }
 
-  lacking = wanted[pairing.find_unpaired(wanted, items) else unreachable()]
+  at = pairing.find_unpaired(wanted, items) else unreachable()
+  lacking = wanted.get(at) else unreachable()
   count = wanted.count(each => each == lacking)
   if count_accepted(lacking, items) < count { return :has_at_least(count, lacking) }
   :matches(:unordered(wanted))

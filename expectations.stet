@@ -150,7 +150,12 @@ fn members(object: Tree, present: [Text], place: Place, rules: [Rule]) -> Member
     named[name] = for_part(object.get(name), place.child(:field(name)), rules)
   }
 
-  Members { named, others: Box.of(loosened(:absent, :null, for_every_field)) }
+  all = Members { named, others: Box.of(loosened(:absent, :null, for_every_field)) }
+
+  // These keep the search short in a user's program.
+  prove every name: Text { all.named.has(name) or object.get(name) is none }
+  prove every name: Text { all.field(name).admits(object.get(name)) }
+  all
 }
 
 fn loosened(take usual: Expected, correct: Tree, rules: [Rule]) -> Expected {

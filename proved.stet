@@ -1,6 +1,7 @@
 // This file is only here for its proofs, which need a particular type of output and particular
 // assertions. These are the ones in the README's first example.
 
+import ./allowances
 import ./scoring
 import ./strength { Allowance, Damage, Report }
 import ./subjects { Subject, text_of }
@@ -23,6 +24,28 @@ pub fn measure_order(outputs: [List<Int>], allowed: [Allowance]) -> List<Report<
 pub fn measure_one(output: List<Int>, allowed: [Allowance]) -> Report<List<Int>> {
   claim if succeeds {
     every damage in result.accepted { result.wrong_answer(damage) != output }
+  }
+
+  // `measure` passes on the output, all of the allowances and the assertions.
+  claim if succeeds { result.output() == output }
+  claim if succeeds {
+    result.subject.rules.size == allowed.size and every at, allowance in allowed {
+      identical(result.subject.rules[at], allowances.parse(allowance))
+    }
+  }
+
+  claim if succeeds {
+    every damage in result.accepted { result.wrong_answer(damage).is_sorted() }
+  }
+
+  claim if succeeds {
+    every place in places.all_in(result.subject.tree) {
+      result.subject.are_settled(
+        result.subject.propose(place),
+        result.accepted,
+        numbers => numbers.is_sorted(),
+      )
+    }
   }
 
   // Running a suggestion on the correct output gives an answer, and that's a pass.

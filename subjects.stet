@@ -44,6 +44,10 @@ pub fn Subject.of<T: Json + Equal + Copy + Owned>(output: T, rules: [Rule]) -> S
 pub fn Subject.damaged(self, damage: Damage) -> T? { value_of<T>(damages.apply(damage, @tree)) }
 
 pub fn Subject.propose(self, place: Place) -> List<Damage> {
+  // The map counts this damage toward its part. Having a claim also keeps the searches of other
+  // proofs out of this function.
+  claim every damage in result { damage.place == place }
+
   tolerance = allowances.tolerance_at(@rules, place)
   damages.propose(@tree, place, tolerance)
     + disguises.changes(@output, @tree, place, tolerance).map(change => Damage { place, change })
