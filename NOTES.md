@@ -1,8 +1,10 @@
 # Notes
 
 ## Open questions about the spec
-- **Should a program that says `must not panic` be able to call the meter?** Rule 7 is taken not to cover it. That line rules out walking or comparing a recursive value, which JSON's trees are, so it would take a rewrite.
+- **Should a program that says `must not panic` be able to call the meter?** Rule 7 is taken not to cover it. That line rules out walking or comparing a recursive value, which JSON's trees are, so it would take a rewrite. Such a program can still measure in its tests.
 - **Should a tolerance be refused on a type that says `omits_defaults`?** Its JSON hides the default, so rules 2 and 4 have two gaps there. If the correct output holds the default, a suggestion may reject a number that's near it. And a default that's neither 0 nor one of the number's nudges is taken to be outside the tolerance. Refusing would also turn away the many such outputs that are measured correctly.
+- **Should a number that's too long for a tolerance be refused?** It gets none, so blanking 1e-6000 to 0 counts against a test that allowed 1, which breaks rule 2. Only raw JSON or a Tree can hold such a number.
+- **Should damage fill in what's missing?** A none stays none and an empty list stays empty, so a test that never checks either can score 100%. The spec's five kinds of damage add nothing new, and the type doesn't say what could go there.
 
 ## Rules that must always hold
 1. Damage that equals my correct output never counts against my test.

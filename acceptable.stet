@@ -1,6 +1,6 @@
 // Says which answers a user has declared acceptable, straight from the rules in NOTES.md. Only
-// claims use this. It shares the arithmetic on numbers with the code that it judges, and nothing
-// else.
+// claims use this. It shares the arithmetic on numbers and the choice of a tolerance with the code
+// that it judges, and nothing else.
 
 import json { Number, Tree }
 import ./allowances { Rule }
