@@ -99,7 +99,7 @@ You can measure in your tests or in the program itself, and it takes no proofs o
 ## What's proved
 The proofs are checked for lists of Ints, and for the types in the demo and test/large.stet. They hold for any allowances, and for calls that return. Those that mention your assertions take them to give the same verdict on the same answer, and on lists of Ints they cover any that `check` such a verdict.
 - **No damage that's listed as accepted equals your output, or is one that you declared acceptable.** Every output gets all of the allowances, which for `measure` is proved on lists of Ints. acceptable.stet says what they accept, at any depth, and the search through unordered lists is proved to agree. Reading a pattern's text or a tolerance's amount, comparing numbers and picking the widest tolerance are only tested. So is all that JSON hides: finding the Sets in an output, and applying allowances to bytes, to integers in quotes and to defaults that are left out.
-- **The tree that's damaged reads back as your output,** since any other output is refused. That a damage changes only its own part is only tested.
+- **The JSON that's damaged reads back as your output.** That's checked on every call, and any other output is refused. That a damage changes only its own part is only tested.
 - **A report agrees with your assertions.** It lists nothing that they reject, and leaves out no wrong answer that was proposed and that they pass. The map's counts of accepted damage add up to that list. What damage is proposed, to which parts, and the other counts are only tested.
 - **Each accepted damage is named by a suggestion, which rejects it.** Nothing checks this at run time, and the panics in the code that picks a suggestion are proved out of reach.
 - **Running a suggestion on your output always gives an answer, and that's a pass.** That the answer is a pass is proved outright. That there is one is checked on every call: the proof rests on the measurement having run each suggestion on your output once.
