@@ -65,7 +65,7 @@ pub fn draw_leaves(edit rng: Rng, correct: Tree) -> List<Leave> {
   leaves
 }
 
-fn draw_leeway(edit rng: Rng) -> Leeway {
+pub fn draw_leeway(edit rng: Rng) -> Leeway {
   match rng.below(12) {
     0 => :anything
     1..=5 => :any_order

@@ -83,9 +83,7 @@ test "allowances hold for bytes" (trial: Trial) {
 data Count { value: Int = 0 }
 Count is Json { omits_defaults = true }
 
-// The correct output has to have the field, or it isn't a part. NOTES.md has the open question.
-test "allowances hold for a field that's left out when it's zero" (drawn: Trial) {
-  trial = Trial { ..drawn, correct: drawn.correct.filter(number => number != 0) }
+test "allowances hold for a field that's left out when it's zero" (trial: Trial) {
   trial.expect_allowances_to_hold<List<Count>>(
     all => all.map(value => Count { value }),
     all => all.map(count => F64(count.value)),

@@ -14,9 +14,10 @@ pub type Leeway = anything | any_order | within(F64) | when(Judge)
 // An allowance, with the part of its pattern that's still to be followed.
 pub data Leave { path: List<Selector>, leeway: Leeway }
 
-pub fn Leave.allowance(self) -> Allowance {
-  pattern = "$" + @path.map(selector_text).join("")
-  match @leeway {
+pub fn Leave.allowance(self) -> Allowance { @leeway.at("$" + @path.map(selector_text).join("")) }
+
+pub fn Leeway.at(self, pattern: Str) -> Allowance {
+  match self {
     :anything => :anything(pattern)
     :any_order => :any_order(pattern)
     :within(amount) => :within(pattern, amount)
