@@ -2,7 +2,6 @@
 
 ## Open questions about the spec
 - **Should a program that says `must not panic` be able to call the meter?** Rule 7 is taken not to cover it. That line rules out walking or comparing a recursive value, which JSON's trees are, so it would take a rewrite. Such a program can still measure in its tests.
-- **Should a tolerance be refused on a type that says `omits_defaults`?** Its JSON hides the default, so rules 2 and 4 have two gaps there. If the correct output holds the default, a suggestion may reject a number that's near it. And a default that's neither 0 nor one of the number's nudges is taken to be outside the tolerance. Refusing would also turn away the many such outputs that are measured correctly.
 - **Should a number that's too long for a tolerance be refused?** It gets none, so blanking 1e-6000 to 0 counts against a test that allowed 1, which breaks rule 2. Only raw JSON or a Tree can hold such a number.
 - **Should damage fill in what's missing?** A none stays none and an empty list stays empty, so a test that never checks either can score 100%. The spec's five kinds of damage add nothing new, and the type doesn't say what could go there.
 
@@ -14,6 +13,7 @@
 5. If one of my assertions rejects a correct output, I'm told so, and nothing is scored.
 6. Every wrong answer that my assertions accepted is reported, with a suggestion that catches it, and nothing that they rejected is.
 7. Calling the package never stops my program from being proved or released.
+8. Whether my type omits its defaults makes no difference to what counts against my test, or to what a suggestion accepts. The accepted limit is a type that can't say what it left out, as README.md describes.
 
 ## Other rules
 - An assertion that panics ends the measurement, and so does a `:when` function that panics.
@@ -25,7 +25,8 @@
 - Damage changes one part at a time, and is the same on every run. Two changes to one part that give the same answer count once.
 - Dropping, duplicating or swapping items counts toward their list, and swapping fields toward their object.
 - A text is one part, however long, and so is a list of bytes. Bytes are dropped and duplicated only at the ends, and swapped and nudged in a place or two. A report calls those changes nudges, and shows them in base64.
-- A field that's left out of the JSON, as a none is, isn't a part, and no damage fills it in.
+- A none that's left out of the JSON isn't a part, and no damage fills it in.
+- A default that's left out is shown in a report's examples as if it were written. If it's an empty list or Map, it counts toward the limit of 100 levels.
 - A number's small step is one in its last digit, but no finer than its sixth significant digit, or its hundredths if those come later. A float that's too large to feel that step also gets one in its sixth digit. With a tolerance, there are also steps just past that.
 - A number of over 5,000 digits, or with an exponent beyond 5,000, isn't nudged and gets no tolerance.
 - A variant's other cases are taken from the JSON reader's error message. That lists only the first 11 if there are over 12, and none if there's a json.Unknown case. A case that holds a value is tried with the current one or a blank, and is left out if neither fits.

@@ -35,6 +35,8 @@ demo/main.stet does the same for an invoice, and then adopts the suggestions.
 ## Outputs and assertions
 An output is a value of any type that has `==` and is `Json`, or a `json.Tree`. Its parts are named as in its JSON, with `$` for the whole. `measure_all(outputs, (index, answer) => …)` returns a report for each of several.
 
+A field that `omits_defaults` leaves out is measured just as if it were written. It's a part, a pattern can name it, a `:when` function gets its value, and `holds` reads an answer in the same way. The exception is a type that can't say what it left out, because it has its own `put_to` or its stand-in is a Tree or raw JSON. Inside one, a left-out field isn't a part, and a tolerance may miss its default, so use `:when` for such a field.
+
 An output is refused if it doesn't read back from its JSON as an equal value. A `json.RawJson` or `json.Unknown` that keeps needless spaces or escapes doesn't, so read such an output from `json.decode<Tree>(source).json()`.
 
 Assertions reject an answer by failing, through `check` or in any other way. If they reject a correct output, the call fails and nothing is scored.
@@ -78,7 +80,7 @@ test "the assertions leave nothing unguarded" {
   expect report.unguarded().is_empty()
 }
 ```
-A pattern may have `[2]`, `[*]` for every item, `.*` for every field, and `["odd name"]`. `:within` covers every number inside its part, even an i128 or a byte. With `omits_defaults` it may miss a default that JSON leaves out, so use `:when` for such a field. The function for `:when` may be given any JSON, and gets null for a missing field. It mustn't panic either.
+A pattern may have `[2]`, `[*]` for every item, `.*` for every field, and `["odd name"]`. `:within` covers every number inside its part, even an i128 or a byte. The function for `:when` may be given any JSON, and gets null for a missing field. It mustn't panic either.
 
 ## The report
 | | |
@@ -98,7 +100,7 @@ You can measure in your tests or in the program itself, and it takes no proofs o
 
 ## What's proved
 The proofs are checked for lists of Ints, and for the types in the demo and test/large.stet. They hold for any allowances, and for calls that return. Those that mention your assertions take them to give the same verdict on the same answer, and on lists of Ints they cover any that `check` such a verdict.
-- **No damage that's listed as accepted equals your output, or is one that you declared acceptable.** Every output gets all of the allowances, which for `measure` is proved on lists of Ints. acceptable.stet says what they accept, at any depth, and the search through unordered lists is proved to agree. Reading a pattern's text or a tolerance's amount, comparing numbers and picking the widest tolerance are only tested. So is all that JSON hides: finding the Sets in an output, and applying allowances to bytes, to integers in quotes and to defaults that are left out.
+- **No damage that's listed as accepted equals your output, or is one that you declared acceptable.** Every output gets all of the allowances, which for `measure` is proved on lists of Ints. acceptable.stet says what they accept, at any depth, and the search through unordered lists is proved to agree. Reading a pattern's text or a tolerance's amount, comparing numbers and picking the widest tolerance are only tested. So is all that JSON hides: finding the Sets in an output, writing in the defaults that are left out, and applying allowances to bytes and to integers in quotes.
 - **The JSON that's damaged reads back as your output.** That's checked on every call, and any other output is refused. That a damage changes only its own part is only tested.
 - **A report agrees with your assertions.** It lists nothing that they reject, and leaves out no wrong answer that was proposed and that they pass. The map's counts of accepted damage add up to that list. What damage is proposed, to which parts, and the other counts are only tested.
 - **Each accepted damage is named by a suggestion, which rejects it.** Nothing checks this at run time, and the panics in the code that picks a suggestion are proved out of reach.
@@ -108,4 +110,4 @@ The proofs are checked for lists of Ints, and for the types in the demo and test
 
 It isn't proved here that a measurement ends, that the rest of the code never panics, or that a valid output isn't refused. Those are **only tested**, as is the text of reports and suggestions. So is releasing: the scripts in test/ and slow/ add the package to new projects, with outputs of many types, and prove and release them.
 
-The tests compare the package with plain models that share none of its code. tests/model.tests says what's acceptable, and tests/by_hand.tests what damage has to be tried. Both run on drawn outputs with nested lists, missing fields and every kind of allowance, and on a very deep, a wide and a long one. tests/holders.tests and tests/variants.tests do the same for types that their JSON disguises.
+The tests compare the package with plain models that share none of its code. tests/model.tests says what's acceptable, and tests/by_hand.tests what damage has to be tried. Both run on drawn outputs with nested lists, missing fields and every kind of allowance, and on a very deep, a wide and a long one. tests/holders.tests and tests/variants.tests do the same for types that their JSON disguises, and tests/twins.tests measures each of many types with and without `omits_defaults`.

@@ -41,8 +41,9 @@ fn leeways_at<T: Json + Equal + Owned>(
   [Leeway.when(within_tolerance(amount, _, _))] + for_default<T>(tree, place, number, amount)
 }
 
-// A field may be missing if that stands for a default that's within its tolerance. A default can
-// only be guessed, so this tries the numbers that damage will.
+// A field may be missing if that stands for a default that's within its tolerance. That only
+// happens where ./defaults can't see, so the default has to be guessed, from the numbers that
+// damage will try.
 fn for_default<T: Json + Equal + Owned>(
   tree: Tree,
   place: Place,

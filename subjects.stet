@@ -4,6 +4,7 @@ import json { Json, Tree }
 import ./acceptable
 import ./allowances { Rule }
 import ./damages { Damage }
+import ./defaults
 import ./disguises
 import ./expectations { Expected }
 import ./implications
@@ -130,7 +131,10 @@ pub fn text_of<T: Json>(value: T) -> Text? {
   json.encode_deep(value) catch _ { return none }
 }
 
-pub fn tree_of<T: Json>(value: T) -> Tree? { json.try_decode<Tree>(try text_of(value)) }
+// The tree has the defaults that the text leaves out.
+pub fn tree_of<T: Json>(value: T) -> Tree? {
+  defaults.restored<T>(try json.try_decode<Tree>(try text_of(value)))
+}
 
 pub fn value_of<T: Json + Owned>(tree: Tree) -> T? { json.try_decode<T>(tree.json()) }
 

@@ -62,7 +62,8 @@ fn Report.suggestion_rows(self, suggestion: Suggestion) -> Text {
     alike = suggestion.catches.filter(damage => damage.kind() == kind)
     example = alike.first() else continue
     text.add("\n    catches: {clipped("{example}")}")
-    if subjects.text_of(@wrong_answer(example)) is some(answer) and answer.size <= short_answer {
+    if subjects.tree_of(@wrong_answer(example))?.json() is some(answer)
+        and answer.size <= short_answer {
       text.add(", giving {answer}")
     }
 

@@ -1,5 +1,6 @@
 // A field that's left out because it holds its default is measured as if it were written.
 
+import format
 import json { Json }
 import strength { Allowance, Report, check }
 
@@ -35,17 +36,26 @@ test "a suggestion accepts a default that's within its tolerance" {
   expect suggested(report) == ["$.retries is 47 ± 5"] and report.suggestions[0].holds(Job {})
 }
 
-test "a field that's left out is a part" {
-  points: List<Point> = [Point { x: 0, y: 5 }, Point { x: 1, y: 5 }]
-  report = strength.measure(points, [:within("$", 1.0)], answer => {
-    check("has two points", answer.size == 2)
-    for at, point in answer {
-      check("is close", (point.x - points[at].x).abs() <= 1 and (point.y - points[at].y).abs() <= 1)
-    }
-  })
+fn check_points(correct: [Point], answer: [Point]) {
+  check("has two points", answer.size == 2)
+  for at, point in answer {
+    check("is close", (point.x - correct[at].x).abs() <= 1 and (point.y - correct[at].y).abs() <= 1)
+  }
+}
 
+test "a field that's left out is a part" {
+  points = [Point { x: 0, y: 5 }, Point { x: 1, y: 5 }]
+  report = strength.measure(points, [:within("$", 1.0)], answer => check_points(points, answer))
   expect report.caught() == 19 and report.accepted.is_empty()
   expect report.parts.any(part => "{part.place}" == "$[0].x")
+
+  // Unlike an array, a List can also lose or repeat either point, or be empty.
+  listed = strength.measure<List<Point>>(
+    points,
+    [:within("$", 1.0)],
+    answer => check_points(points, answer),
+  )
+  expect listed.caught() == 19 + 5 and listed.accepted.is_empty()
 }
 
 test "a suggestion gives a left-out field its tolerance" {
@@ -77,4 +87,51 @@ test "a pattern names a left-out field, and a function is given its value" {
   expect report.accepted.all(
     damage => report.wrong_answer(damage).retries < report.output().retries
   )
+}
+
+data Folder<omits> { folders: List<Folder<omits>> = [] }
+Folder<omits> is Json { omits_defaults = omits == 1 }
+
+fn nested<omits>(depth: Int) -> Folder<omits> {
+  var folder = Folder<omits> {}
+  for _ in 1..depth { folder = Folder<omits> { folders: [folder] } }
+  folder
+}
+
+fn expect_depth_limit<omits>() {
+  report = strength.measure(nested<omits>(50), _ => {})
+  expect report.parts.size == 100
+  expect strength.measure([nested<omits>(50)], _ => {}) fails :unsupported_output(0)
+}
+
+test "an empty list that's left out counts toward the limit of 100 levels" {
+  expect_depth_limit<0>()
+  expect_depth_limit<1>()
+}
+
+// Its JSON is written by hand, so nothing says what that leaves out.
+type Sealed { job: Job }
+
+Sealed is Json {
+  fn put_to(self, edit out: json.Out, depth: format.Levels) { put(@job, edit out, depth) }
+
+  fn get_from<I: format.Reader of json.In>(edit input: I, depth: format.Levels) -> Sealed? {
+    Sealed { job: try get<Job, I>(edit input, depth) }
+  }
+}
+
+fn put<T: Json>(value: T, edit out: json.Out, depth: format.Levels) {
+  value.put_to(edit out, depth)
+}
+
+fn get<T: Json, I: format.Reader of json.In>(edit input: I, depth: format.Levels) -> T? {
+  T.get_from(edit input, depth)
+}
+
+test "where a type can't say what it left out, a default that's among the nudges is still allowed" {
+  expect strength.measure(Sealed { job: Job {} }, _ => {}).parts.size == 1
+
+  report = strength.measure(Sealed { job: Job { retries: 49 } }, [:within("$", 1.0)], _ => {})
+  expect not report.accepted.any(damage => report.wrong_answer(damage).job.retries == 50)
+  expect report.suggestions.all(each => each.holds(Sealed { job: Job {} }))
 }

@@ -75,6 +75,10 @@ Pair<omits> is Json { omits_defaults = omits == 1 }
 type Named<omits> is Json = nothing | one(Pair<omits>) | two(Int, Pair<omits>)
 type Untagged<omits> = number(Int) | one(Pair<omits>) | many(List<Pair<omits>>)
 Untagged<omits> is Json { tag = :untagged }
+type Table<omits> = rows(List<List<Middle<omits>>>) | by_name(Map<Text, Pair<omits>>)
+Table<omits> is Json { tag = :untagged }
+type Keyed<omits> = pairs(Map<Int, Pair<omits>>) | one(Open<omits>)
+Keyed<omits> is Json { tag = :untagged }
 
 // It doesn't omit anything itself.
 data Holders<omits> is Json {
@@ -88,7 +92,6 @@ data Holders<omits> is Json {
   by_name: Map<Text, Pair<omits>> = Map(),
   by_pair: Map<Pair<omits>, Pair<omits>> = Map(),
   named: List<Named<omits>> = [],
-  untagged: List<Untagged<omits>> = [],
   inside: List<Holders<omits>> = [],
 }
 
@@ -199,11 +202,18 @@ test "a record that omits its defaults may lie inside anything" (seed: u64) {
     """
       \{"maybe":{pair},"boxed":{pair},"frozen":{pair},"array":[{pair}],"tuple":[1,{pair}],
       "set":[{pair}],"queue":[{pair}],"by_name":\{"a":{pair}},"by_pair":[[{pair},{pair}]],
-      "named":["nothing",\{"one":{pair}},\{"two":[1,{pair}]}],"untagged":[1,{pair},[{pair}]],
+      "named":["nothing",\{"one":{pair}},\{"two":[1,{pair}]}],
       "inside":[\{"maybe":{pair}}]}
       """,
     seed,
   )
+}
+
+test "it may lie inside a case that's only known by its sort of value" (seed: u64) {
+  pair = `{"a":2,"b":1}`
+  expect_twins<List<Untagged<0>>, List<Untagged<1>>>("[1,{pair},[{pair}]]", seed)
+  expect_twins<List<Table<0>>, List<Table<1>>>(`[[[{"c":4}]],{"x":{"a":2}}]`, seed)
+  expect_twins<List<Keyed<0>>, List<Keyed<1>>>(`[[[1,{"a":2}]],{"a":2,"x":{}}]`, seed)
 }
 
 test "it may share its object with tags, other records and unknown fields" (seed: u64) {
