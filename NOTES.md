@@ -2,14 +2,13 @@
 
 ## Open questions about the spec
 - **Should a program that says `must not panic` be able to call the meter?** Rule 7 is taken not to cover it. That line rules out walking or comparing a recursive value, which JSON's trees are, so it would take a rewrite. Such a program can still measure in its tests.
-- **Should a number that's too long for a tolerance be refused?** It gets none, so blanking 1e-6000 to 0 counts against a test that allowed 1, which breaks rule 2. Only raw JSON or a Tree can hold such a number.
 - **Should damage fill in what's missing?** A none stays none and an empty list stays empty, so a test that never checks either can score 100%. The spec's five kinds of damage add nothing new, and the type doesn't say what could go there.
 
 ## Rules that must always hold
 1. Damage that equals my correct output never counts against my test.
 2. Damage that I declared acceptable never counts against my test.
 3. Running a suggestion on my correct output always gives an answer, and that answer is a pass. It rejects all the damage that it names.
-4. No suggested assertion rejects a difference that I declared acceptable. This has two accepted limits. A suggestion rejects any answer that's over 100 levels deep, even if the deep part was declared `:anything`. And two `:when` functions that are `==` are taken to accept the same, though one that's bound to 0.0 could differ from one that's bound to -0.0.
+4. No suggested assertion rejects a difference that I declared acceptable. This has three accepted limits. A suggestion rejects any answer that's over 100 levels deep, even if the deep part was declared `:anything`. It may reject one that holds a number that's too long for a tolerance. And two `:when` functions that are `==` are taken to accept the same, though one that's bound to 0.0 could differ from one that's bound to -0.0.
 5. If one of my assertions rejects a correct output, I'm told so, and nothing is scored.
 6. Every wrong answer that my assertions accepted is reported, with a suggestion that catches it, and nothing that they rejected is.
 7. Calling the package never stops my program from being proved or released.
@@ -28,7 +27,7 @@
 - A none that's left out of the JSON isn't a part, and no damage fills it in.
 - A default that's left out is shown in a report's examples as if it were written. If it's an empty list or Map, it counts toward the limit of 100 levels.
 - A number's small step is one in its last digit, but no finer than its sixth significant digit, or its hundredths if those come later. A float that's too large to feel that step also gets one in its sixth digit. With a tolerance, there are also steps just past that.
-- A number of over 5,000 digits, or with an exponent beyond 5,000, isn't nudged and gets no tolerance.
+- A number of over 5,000 digits, or with an exponent beyond 5,000, isn't nudged. If a tolerance covers one in a correct output, the call is refused, even if the tolerance is 0 or the part is also `:anything`. Only the first such part is named.
 - A variant's other cases are taken from the JSON reader's error message. That lists only the first 11 if there are over 12, and none if there's a json.Unknown case. A case that holds a value is tried with the current one or a blank, and is left out if neither fits.
 - Allowances add up: an answer is acceptable if any of those at a part accepts it, and the widest tolerance applies. A tolerance includes its ends, in exact decimals.
 - `:anything` lets a field be missing or appear, but doesn't let a list change its size. `:any_order` doesn't reach the lists inside its list.

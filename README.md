@@ -80,7 +80,7 @@ test "the assertions leave nothing unguarded" {
   expect report.unguarded().is_empty()
 }
 ```
-A pattern may have `[2]`, `[*]` for every item, `.*` for every field, and `["odd name"]`. `:within` covers every number inside its part, even an i128 or a byte. The function for `:when` may be given any JSON, and gets null for a missing field. It mustn't panic either.
+A pattern may have `[2]`, `[*]` for every item, `.*` for every field, and `["odd name"]`. `:within` covers every number inside its part, even an i128 or a byte. But a number of over 5,000 digits, or with an exponent beyond 5,000, is too long for a tolerance. If one in a correct output is covered, the call fails and names that part. The function for `:when` may be given any JSON, and gets null for a missing field. It mustn't panic either.
 
 ## The report
 | | |
@@ -91,7 +91,7 @@ A pattern may have `[2]`, `[*]` for every item, `.*` for every field, and `["odd
 | `score()` | The share of wrong answers that were caught, or none if there were none |
 | `unused_patterns()` | The allowances that name no part of this output |
 
-A suggestion rejects any answer that's over 100 levels deep, even if the deep part was declared `:anything`.
+A suggestion rejects any answer that's over 100 levels deep, even if the deep part was declared `:anything`. It may also reject an acceptable answer that holds a number that's too long for a tolerance.
 
 Each part gets about four wrong answers, and each is a whole copy, so the time grows with the square of the output's size. An optimized build takes about 0.4 s for 500 parts, and 30 s for 5,000. An unordered list with tolerances takes a few times as long, and more if many of its numbers are within reach of each other.
 

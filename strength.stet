@@ -44,7 +44,10 @@ pub fn check(assertion: Str, holds: Bool) fails Rejected {
 pub data FalseAlarm { output: Size, assertion: Text }
 
 // Why nothing was scored.
-pub type Refusal = rejects_original(List<FalseAlarm>) | unsupported_output(Size)
+pub type Refusal =
+  | rejects_original(List<FalseAlarm>)
+  | unsupported_output(Size)
+  | too_long_for_tolerance(output: Size, place: Place)
 
 Refusal is Shown {
   fn text(self) -> Text {
@@ -55,6 +58,9 @@ Refusal is Shown {
       :unsupported_output(index) =>
         "output {index} doesn't read back from its JSON as an equal value. It may have a skipped "
           + "field, a NaN or raw JSON with needless spaces or escapes, or be nested too deeply"
+      :too_long_for_tolerance(index, place) =>
+        "the number at {place} in output {index} has too many digits, or too large an exponent, "
+          + "for a tolerance. Narrow the tolerance's pattern so that it doesn't cover that part"
     }
   }
 }
@@ -147,7 +153,9 @@ fn subjects_of<T: Json + Equal + Copy + Owned>(outputs: [T], rules: [Rule]) -> L
 
   var subjects = List<Subject<T>>()
   for index, output in outputs {
-    subjects.push(Subject.of(output, rules) else fail Refusal.unsupported_output(index))
+    subject = Subject.of(output, rules) else fail Refusal.unsupported_output(index)
+    if subject.find_too_long() is some(place) { fail Refusal.too_long_for_tolerance(index, place) }
+    subjects.push(subject)
   }
 
   subjects

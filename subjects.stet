@@ -8,7 +8,9 @@ import ./defaults
 import ./disguises
 import ./expectations { Expected }
 import ./implications
+import ./numbers { Exact }
 import ./places { Place }
+import ./probes
 
 // A correct output. Its tree is known to read back as that output, so whatever differs after some
 // damage is due to the damage.
@@ -39,6 +41,21 @@ pub fn Subject.of<T: Json + Equal + Copy + Owned>(output: T, rules: [Rule]) -> S
   implied = implications.rules_for(output, tree, rules)
   expected = expectations.from_output(tree, rules + implied)
   Subject { output, tree, text, rules, implied, expected }
+}
+
+// Returns the first number that a tolerance covers, but that's too long to get one.
+pub fn Subject.find_too_long(self) -> Place? {
+  for place in places.all_in(@tree) {
+    if allowances.tolerance_at(@rules, place) is none { continue }
+    number = match place.find(@tree) {
+      some(:number(plain)) => plain
+      else => probes.quoted_number(@output, @tree, place) else continue
+    }
+
+    if Exact.read(number) is none { return place }
+  }
+
+  none
 }
 
 // Returns the damaged output, or none if its type can't hold that.

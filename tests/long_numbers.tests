@@ -73,6 +73,10 @@ test "a long number in quotes is refused too, and a text that spells one isn't" 
 test "no output is scored if a later one is refused" {
   var runs = 0
   outputs = [tree("1"), tree("1e-6000")]
-  expect strength.measure_all(outputs, [:within("$", 1.0)], (_, _) => runs += 1) fails _
+  expect strength.measure_all(
+    outputs,
+    [:within("$", 1.0)],
+    (_, _) => runs += 1,
+  ) fails :too_long_for_tolerance(1, _)
   expect runs == outputs.size
 }
