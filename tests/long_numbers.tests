@@ -80,3 +80,16 @@ test "no output is scored if a later one is refused" {
   ) fails :too_long_for_tolerance(1, _)
   expect runs == outputs.size
 }
+
+fn wrong_answers(output: Tree, allowed: [Allowance]) -> List<Tree> {
+  report = strength.measure(output, allowed, _ => {})
+  report.accepted.map(damage => report.wrong_answer(damage))
+}
+
+test "a number that damage makes too long is still within its tolerance" {
+  expect not wrong_answers(tree("9".repeat(5000)), [:within("$", 1.0)])
+    .has(tree("1" + "0".repeat(5000)))
+
+  expect not wrong_answers(tree("[1,1e-6000]"), [:within("$[0]", 1.0), :anything("$[1]")])
+    .has(tree("[1e-6000,1]"))
+}
