@@ -15,3 +15,20 @@ test "a band agrees with integer arithmetic, even where floats can't tell number
   expect is_within("{center}{scale}", "{tolerance}{scale}", "{i128(center) + offset}{scale}")
     == (Int(offset).abs() <= tolerance)
 }
+
+test "a number of any length is on the right side of a band's end" (center: i8, tolerance: u8) {
+  (low, high) = (Int(center) - tolerance, Int(center) + tolerance)
+  (zeros, nines) = ("0".repeat(6000), "9".repeat(6000))
+  end = each(low, high)
+  sign = if end < 0 or (end == 0 and each(false, true)) { -1 } else { 1 }
+  minus = if sign < 0 { "-" } else { "" }
+  expect is_within("{center}", "{tolerance}", "{end}.{zeros}")
+
+  // Each of these is a hair's breadth from the end, so it's inside just if the next integer is.
+  further = if end == 0 { each("1e-6000", "1e-{nines[..30]}") } else { "{end.abs()}.{zeros}1" }
+  expect is_within("{center}", "{tolerance}", minus + further) == (low <= end + sign <= high)
+  if end != 0 {
+    nearer = "{end.abs() - 1}.{nines}"
+    expect is_within("{center}", "{tolerance}", minus + nearer) == (low <= end - sign <= high)
+  }
+}
