@@ -2,7 +2,7 @@
 // within 0.01 of 0.3.
 
 import big { Integer }
-import decimal
+import decimal { Unbounded }
 import json { Number }
 
 // This is `units` times ten to the power of `scale`.
@@ -65,14 +65,18 @@ fn parsed(source: Str) -> Number {
 // 1 equals 1.0, and 0 equals -0.
 pub fn are_equal(a: Number, b: Number) -> Bool { a == b or a.compare(b) == 0 }
 
-// The numbers that are within a tolerance of a center. `low` and `high` are its ends, rounded.
-pub type Band { pub readonly center: Number, pub readonly tolerance: Exact, low: F64, high: F64 }
+// The numbers that are within a tolerance of a center.
+pub type Band { pub readonly center: Number, pub readonly tolerance: Exact, low: End, high: End }
+
+type End { exact: Unbounded, rounded: F64 }
+
+fn End.new(number: Number) -> End { End { exact: unbounded(number), rounded: rounded(number) } }
 
 // Returns none if Exact can't read the center.
 pub fn Band.around(center: Number, tolerance: Exact) -> Band? {
   value = try Exact.read(center)
-  low = rounded(value.plus(tolerance.times(-1)).number())
-  Band { center, tolerance, low, high: rounded(value.plus(tolerance).number()) }
+  low = End(value.plus(tolerance.times(-1)).number())
+  Band { center, tolerance, low, high: End(value.plus(tolerance).number()) }
 }
 
 // What `has` answers, for a proof, to which `verdict` is none if the arithmetic doesn't return.
@@ -88,10 +92,17 @@ pub fn Band.has(self, number: Number) -> Bool {
   // Pairing an unordered list asks this very often. Rounding keeps numbers in order, so floats
   // settle it unless the number rounds to one of the ends.
   value = rounded(number)
-  if value != @low and value != @high { return @low < value < @high }
+  if value != @low.rounded and value != @high.rounded {
+    return @low.rounded < value < @high.rounded
+  }
 
-  (some(center), some(exact)) = (Exact.read(@center), Exact.read(number)) else return false
-  center.is_at_most(exact.plus(@tolerance)) and exact.is_at_most(center.plus(@tolerance))
+  exact = unbounded(number)
+  @low.exact.compare(exact) <= 0 and exact.compare(@high.exact) <= 0
+}
+
+// Unlike an Exact, this holds a number of any length, since it's only compared.
+fn unbounded(number: Number) -> Unbounded {
+  Unbounded.read(number.source) else panic("it's written as JSON writes it")
 }
 
 fn rounded(number: Number) -> F64 {
