@@ -350,6 +350,22 @@ test "a test that adopts the suggestions catches everything" {
   expect again.score() == 1.0 and again.suggestions.is_empty()
 }
 
+test "a suggestion gives an integer in quotes its tolerance, as it does an Int" {
+  expect suggested(measure<i128>(100, [:within("$", 5.0)], _ => {})) == ["$ is 100 ± 5"]
+
+  allowed: List<Allowance> = [:when("$", same_but_for_case), :within("$", 5.0)]
+  expect suggested(measure<i128>(100, allowed, _ => {}))
+    == ["$ is (100 ± 5, or what same_but_for_case accepts for it)"]
+}
+
+test "a suggestion gives bytes the tolerance and the freedom of order that were declared" {
+  (near, unordered) = (Allowance.within("$", 1.0), Allowance.any_order("$"))
+  expect suggested(measure<List<u8>>([9, 2], [near], _ => {})) == ["$ is [9 ± 1, 2 ± 1]"]
+  expect suggested(measure<List<u8>>([9, 2], [unordered], _ => {})) == ["$ is [9, 2] in any order"]
+  expect suggested(measure<List<u8>>([9, 2], [near, unordered], _ => {}))
+    == ["$ is [9 ± 1, 2 ± 1] in any order"]
+}
+
 fn is_not_number(_correct: Tree, other: Tree) -> Bool { other is not :number(_) }
 
 fn panics_on_lists(correct: Tree, other: Tree) -> Bool {

@@ -134,4 +134,5 @@ test "where a type can't say what it left out, a default that's among the nudges
   report = strength.measure(Sealed { job: Job { retries: 49 } }, [:within("$", 1.0)], _ => {})
   expect not report.accepted.any(damage => report.wrong_answer(damage).job.retries == 50)
   expect report.suggestions.all(each => each.holds(Sealed { job: Job {} }))
+  expect suggested(report) == ["$.retries is (49 ± 1, or absent)"]
 }
