@@ -26,6 +26,8 @@ fn Trial.accepts(self, other: [F64]) -> Bool {
   model.is_acceptable(correct, Tree.list(other.map(json.from_float)), @leaves())
 }
 
+fn is_about_size(suggestion: Str) -> Bool { suggestion.starts_with("$ has ") }
+
 fn Trial.expect_allowances_to_hold<T: Json + Equal + Copy + Owned>(
   self,
   hold: fn([Small]) -> T,
@@ -35,6 +37,15 @@ fn Trial.expect_allowances_to_hold<T: Json + Equal + Copy + Owned>(
   report = strength.measure(output, @leaves().map(leave => leave.allowance()), _ => {})
   wrong = report.accepted.map(damage => numbers(report.wrong_answer(damage)))
   expect wrong.filter(answer => @accepts(answer)) == []
+
+  // No function was declared, so a suggestion names none. One about a number shows its tolerance.
+  for suggestion in report.suggestions {
+    text = "{suggestion}"
+    expect not text.contains("accepts")
+    if @halves is some(halves) and not @correct.is_empty() and not is_about_size(text) {
+      expect text.contains(" ± {F64(halves) / 2.0}")
+    }
+  }
 
   // Nothing more is let off than was declared.
   strict = strength.measure(output, _ => {})
