@@ -32,5 +32,5 @@
 - Allowances add up: an answer is acceptable if any of those at a part accepts it, and the widest tolerance applies. A tolerance includes its ends, in exact decimals.
 - `:anything` lets a field be missing or appear, but doesn't let a list change its size. `:any_order` doesn't reach the lists inside its list.
 - A Set, or a Map whose keys aren't text, may come in any order without being declared so, wherever it lies.
-- An integer that JSON writes in quotes, as it does an i128, is a number to `:within`. A list of bytes is a list of numbers to `:within` and `:any_order`, but no pattern names a single byte. Those two allowances do nothing to any other text, such as a Moment.
+- An integer that JSON writes in quotes, as it does an i128, is a number to `:within`. A list of bytes is a list of numbers to `:within` and `:any_order`, but no pattern names a single byte. A suggestion shows what they allow as it would for plain numbers, as in `100 ± 5` or `[9, 2] in any order`. Those two allowances do nothing to any other text, such as a Moment.
 - A malformed pattern, or a tolerance that's negative or not finite, is refused. A pattern that names no part is only pointed out, since one list of allowances may serve many outputs.

@@ -1,6 +1,7 @@
 // The differences from a correct output that a user declares acceptable.
 
 import json { Tree }
+import ./judges { Judge }
 import ./numbers { Exact }
 import ./patterns { Pattern }
 import ./places { Place }
@@ -29,7 +30,7 @@ BadAllowance is Shown {
   }
 }
 
-pub type Leeway = anything | any_order | within(Exact) | when(fn(Tree, Tree) -> Bool)
+pub type Leeway = anything | any_order | within(Exact) | when(Judge)
 
 // An allowance that has been parsed.
 pub data Rule { source: Text, pattern: Pattern, leeway: Leeway }
@@ -41,7 +42,7 @@ pub fn parse(allowance: Allowance) -> Rule fails BadAllowance {
       :anything(_) => result.leeway is :anything
       :any_order(_) => result.leeway is :any_order
       :within(_, _) => result.leeway is :within(_)
-      :when(_, judge) => identical(result.leeway, :when(judge))
+      :when(_, is_acceptable) => identical(result.leeway, :when(:declared(is_acceptable)))
     }
   }
 
@@ -49,7 +50,7 @@ pub fn parse(allowance: Allowance) -> Rule fails BadAllowance {
     :anything(source) => rule(source, :anything)
     :any_order(source) => rule(source, :any_order)
     :within(source, amount) => rule(source, :within(tolerance(amount) else fail :tolerance(source)))
-    :when(source, is_acceptable) => rule(source, :when(is_acceptable))
+    :when(source, is_acceptable) => rule(source, :when(:declared(is_acceptable)))
   }
 }
 

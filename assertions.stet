@@ -171,7 +171,7 @@ fn describe(expected: Expected) -> Text {
     :anything => "anything"
     :absent => "absent"
     :exactly(value) => value.json()
-    :near(band) => "{band.center.source} ± {band.tolerance.number().source}"
+    :near(band) => band.tolerance.around(band.center)
     :list(items) => "[{items.map(describe).join(", ")}]"
     :unordered(items) => "[{items.map(describe).join(", ")}] in any order"
     :object(members) => {
@@ -179,6 +179,6 @@ fn describe(expected: Expected) -> Text {
       if members.others is not :absent { fields.push("any other: {describe(members.others)}") }
       "\{{fields.join(", ")}}"
     }
-    :judged(judged) => "({describe(judged.usual)}, or what {judged.judge} accepts for it)"
+    :judged(judged) => judged.judge.describe(judged.correct, describe(judged.usual))
   }
 }

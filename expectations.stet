@@ -6,6 +6,7 @@ part proofs/expectations
 import json { Fields, Number, Tree }
 import ./acceptable { excuses, is_acceptable, is_alike, is_excused, picks }
 import ./allowances { Rule }
+import ./judges { Judge }
 import ./numbers { Band }
 import ./pairing
 import ./places { Place, Step }
@@ -25,8 +26,8 @@ pub type Expected =
 pub type Members { pub readonly named: Map<Text, Expected>, pub readonly others: Box<Expected> }
   claim @others.admits(none)
 
-// A part that may either meet `usual`, or be accepted by the user's function.
-pub data Judged { usual: Box<Expected>, correct: Tree, judge: fn(Tree, Tree) -> Bool }
+// A part that may either meet `usual`, or be accepted by `judge`.
+pub data Judged { usual: Box<Expected>, correct: Tree, judge: Judge }
 
 // Whether `expected` admits just what's acceptable in place of `correct`.
 spec fn stands_for(expected: Expected, correct: Tree?, steps: [Step], rules: [Rule]) -> Bool {
@@ -206,9 +207,7 @@ pub spec fn Expected.admits(self, part: Tree?) -> Bool {
 }
 
 // To a proof, this is none if the user's function doesn't return.
-pub fn verdict(take judge: fn(Tree, Tree) -> Bool, correct: Tree, other: Tree) -> Bool? {
-  judge(correct, other)
-}
+pub fn verdict(judge: Judge, correct: Tree, other: Tree) -> Bool? { judge.accepts(correct, other) }
 
 // `part` is none if it's missing.
 pub fn Expected.accepts(self, part: read Tree?) -> Bool {
@@ -233,7 +232,8 @@ pub fn Expected.accepts(self, part: read Tree?) -> Bool {
       wrong = expected.first_wrong(object)
       object is :object(_) and wrong is none
     }
-    :judged(judged) => judged.usual.accepts(part) or judged.judge(judged.correct, part else :null)
+    :judged(judged) =>
+      judged.usual.accepts(part) or judged.judge.accepts(judged.correct, part else :null)
   }
 }
 

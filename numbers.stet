@@ -58,6 +58,9 @@ pub fn Exact.number(self) -> Number {
   parsed("{sign}{padded[..point]}.{padded[point..]}")
 }
 
+// Writes this as the tolerance of a number, as in "100 ± 5".
+pub fn Exact.around(self, center: Number) -> Text { "{center.source} ± {@number().source}" }
+
 fn parsed(source: Str) -> Number {
   Number.of(source) else panic("it's written as JSON writes it")
 }

@@ -4,7 +4,7 @@ import ./expectations { Judged }
 fn unpaired(size: Size, take fits: fn(Tree, Tree) -> Bool) -> Size? {
   items = List.filled_by(size, at => json.from_int(at))
   expected = items.map(correct => {
-    Expected.judged(Judged { usual: Box.of(Expected.absent), correct, judge: copy fits })
+    Expected.judged(Judged { usual: Box.of(Expected.absent), correct, judge: :declared(copy fits) })
   })
 
   find_unpaired(expected, items)

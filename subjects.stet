@@ -26,7 +26,7 @@ pub type Subject<T: Json + Equal + Owned> {
   claim value_of<T>(@tree) == some(@output)
   claim @expected.admits(@tree)
   claim every other: Tree? {
-    @expected.admits(other) == acceptable.is_acceptable(@tree, other, [], @rules + @implied)
+    @expected.admits(other) == acceptable.is_acceptable(@tree, other, [], @implied + @rules)
   }
 
 // Returns none if the output doesn't read back from its JSON as an equal value.
@@ -39,7 +39,9 @@ pub fn Subject.of<T: Json + Equal + Copy + Owned>(output: T, rules: [Rule]) -> S
   tree = try tree_of(output)
   if value_of<T>(tree) != some(output) { return none }
   implied = implications.rules_for(output, tree, rules)
-  expected = expectations.from_output(tree, rules + implied)
+
+  // The implied rules come first, since a suggestion describes a `:when` in addition to those.
+  expected = expectations.from_output(tree, implied + rules)
   Subject { output, tree, text, rules, implied, expected }
 }
 
@@ -75,7 +77,7 @@ pub type Screening<T: Owned> = impossible | unchanged | allowed | wrong(T)
 
 // Whether the user has declared this answer acceptable, in the words of ./acceptable.
 pub spec fn Subject.allows(self, answer: T) -> Bool {
-  tree_of(answer) is some(tree) and acceptable.is_acceptable(@tree, tree, [], @rules + @implied)
+  tree_of(answer) is some(tree) and acceptable.is_acceptable(@tree, tree, [], @implied + @rules)
 }
 
 // Whether the damage gives an answer that's neither the correct output nor acceptable.
