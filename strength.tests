@@ -275,6 +275,20 @@ test "allowances cover a list of bytes, which JSON writes as one text" {
   expect report.suggestions.all(suggestion => suggestion.holds<[u8; 3]>([3, 1, 2]))
 }
 
+data Address is Json { zip: Text, floor: Int }
+
+test "a tolerance does nothing to a text that spells a number" {
+  report = measure(Address { zip: "10115", floor: 3 }, [:within("$", 1.0)], _ => {})
+  expect wrong_answers(report).has(Address { zip: "10116", floor: 3 })
+}
+
+data Upload is Json { tags: List<Int>, hash: List<u8> }
+
+test "freeing the order of one list doesn't free another of bytes" {
+  report = measure(Upload { tags: [1, 2], hash: [1, 2] }, [:any_order("$.tags")], _ => {})
+  expect wrong_answers(report).has(Upload { tags: [1, 2], hash: [2, 1] })
+}
+
 data Queue { waiting: Int = 0 }
 Queue is Json { omits_defaults = true }
 
@@ -356,6 +370,12 @@ test "a suggestion gives an integer in quotes its tolerance, as it does an Int" 
   allowed: List<Allowance> = [:when("$", same_but_for_case), :within("$", 5.0)]
   expect suggested(measure<i128>(100, allowed, _ => {}))
     == ["$ is (100 ± 5, or what same_but_for_case accepts for it)"]
+}
+
+test "a test of an integer in quotes that's looser than its tolerance is found out" {
+  report = measure<i128>(100, [:within("$", 5.0)], total => check("is close", 92 <= total <= 108))
+  expect report.caught() == 6 and wrong_answers(report) == [106, 94]
+  expect suggested(report) == ["$ is 100 ± 5"]
 }
 
 test "a suggestion gives bytes the tolerance and the freedom of order that were declared" {

@@ -1,9 +1,10 @@
 // The same few numbers, in each sort of type that can hold them. JSON writes some of these as
 // texts, and leaves some out, but a user who measures one only sees the numbers.
 
+import codec
 import json { Json, QuotedInt, Tree }
 import random
-import strength
+import strength { Allowance }
 import ./model { Leave }
 
 type Small = Int where 0 <= it <= 4
@@ -101,8 +102,8 @@ test "allowances hold for a field that's left out when it's zero" (trial: Trial)
   )
 }
 
-fn wrong_answers<T: Json + Equal + Copy + Owned>(output: T) -> List<T> {
-  report = strength.measure(output, _ => {})
+fn wrong_answers<T: Json + Equal + Copy + Owned>(output: T, allowed: [Allowance] = []) -> List<T> {
+  report = strength.measure(output, allowed, _ => {})
   report.accepted.map(damage => report.wrong_answer(damage))
 }
 
@@ -110,6 +111,51 @@ test "an integer in quotes gets all the damage that a plain one does" (number: I
   long = wrong_answers(i128(number))
   quoted = wrong_answers(QuotedInt(number))
   expect wrong_answers(number).all(wrong => long.has(i128(wrong)) and quoted.has(QuotedInt(wrong)))
+}
+
+test "an integer in quotes is nudged to the first one past each end of its tolerance" (
+  number: Int,
+  halves: u8,
+) {
+  allowed: List<Allowance> = [:within("$", F64(halves) / 2.0)]
+  step = each(1, -1) * (Int(halves) / 2 + 1)
+  expect wrong_answers(i128(number), allowed).has(i128(number) + step)
+  if number.checked_add(step) is some(past) {
+    expect wrong_answers(QuotedInt(number), allowed).has(QuotedInt(past))
+  }
+}
+
+test "allowances for numbers do nothing to a text, whatever it spells" (trial: Trial, number: Int) {
+  text = each("{number}", "{number}.5", codec.base64(trial.correct.map(each => u8(each))))
+  expect wrong_answers(text, trial.leaves().map(leave => leave.allowance())) == wrong_answers(text)
+}
+
+data Neighbors is Json {
+  plain: List<Int>,
+  quoted: List<i128>,
+  bytes: List<u8>,
+  more_bytes: List<u8>,
+}
+
+test "allowances do nothing outside the part that they name" (trial: Trial) {
+  bytes = trial.correct.map(number => u8(number))
+  output = Neighbors {
+    plain: trial.correct.map(number => Int(number)),
+    quoted: trial.correct.map(number => i128(number)),
+    bytes,
+    more_bytes: bytes,
+  }
+
+  name = each("plain", "quoted", "bytes")
+  allowed = trial.leaves().map(leave => leave.leeway.at("$.{name}"))
+  expect damage_beside(name, output, allowed) == damage_beside(name, output, [])
+}
+
+// Returns what's wrong for the other fields than the one with this name.
+fn damage_beside(name: Str, output: Neighbors, allowed: [Allowance]) -> List<strength.Damage> {
+  strength.measure(output, allowed, _ => {}).accepted.filter(damage => {
+    damage.place.steps.first() is some(:field(field)) and field != name
+  })
 }
 
 test "bytes are dropped, duplicated, swapped, blanked and nudged" (bytes: List<u8>) {
