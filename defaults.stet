@@ -16,13 +16,17 @@ const omits_any<T: Json>: Bool = layout_of<T>.types.any(
 pub fn restored<T: Json>(take written: Tree) -> Tree? {
   if not omits_any<T> { return written }
   var tree = written
-  restore(layout_of<T>, layout_of<T>.root, edit tree)
-  if tree.is_within(json.max_size, json.Options {}.max_depth) { tree } else { none }
+  restore(layout_of<T>, layout_of<T>.root, edit tree) catch TooDeep {} { return none }
+
+  // An empty list that's written in may lie one level too deep.
+  json.try_decode<Tree>(tree.json())
 }
 
 // This leaves a tree alone if it isn't the sort of value that `written` describes, as a none isn't.
-// allow(may-not-terminate): it walks down the tree, which is only as deep as JSON's reader allows.
 fn restore(layout: Layout, written: Written, edit tree: Tree) {
+  // No tree reaches this. Each of its 100 levels takes one call, or two for an untagged case.
+  max_depth format.all_levels
+
   match beneath(layout, written) {
     :list(item, _) | :slice(item, _) | :array(item, _, _) | :set(item) => {
       :list(items) = edit tree else return
@@ -48,12 +52,21 @@ fn restore(layout: Layout, written: Written, edit tree: Tree) {
 
 // Looks through the types that are written as the one that they hold.
 fn beneath(layout: Layout, written: Written) -> read Written {
-  match written {
-    :optional(inner) | :boxed(inner) | :frozen(inner) | :flat(inner) => beneath(layout, inner)
-    :named(at) => match layout.types[at].laid {
-      :wrapper(inner, _, _) | :stand_in(inner, _) | :cells(inner, _, _) => beneath(layout, inner)
-      else => written
+  var inner: read Written = unboxed(written)
+  for _ in layout.types {
+    :named(at) = inner else break
+    match layout.types[at].laid {
+      :wrapper(held, _, _) | :stand_in(held, _) | :cells(held, _, _) => inner = unboxed(held)
+      else => break
     }
+  }
+
+  inner
+}
+
+fn unboxed(written: Written) -> read Written {
+  match written {
+    :optional(inner) | :boxed(inner) | :frozen(inner) | :flat(inner) => unboxed(inner)
     else => written
   }
 }
@@ -90,7 +103,7 @@ fn restore_object(layout: Layout, written: Written, edit tree: Tree) {
   }
 
   var rest = replace(edit tree, start)
-  for member in contents.members {
+  for (_, member) in contents.members {
     var value = rest.remove(member.name) else left_out(layout, member) else continue
     restore(layout, member.value, edit value)
     _ = tree.put(member.name, value)
@@ -105,36 +118,39 @@ fn restore_object(layout: Layout, written: Written, edit tree: Tree) {
 
 // What one object is written from. Records and tagged variants may be flattened into it.
 data Contents {
-  leading: List<Str>,  // The tags and the version, which come first.
-  members: List<read Member> = [],
-  cases: List<read Written> = [],  // What its variants hold, whose members follow the record's own.
-  entries: read Written? = none,   // The values of a flattened Map, which come last.
+  leading: List<Str>,                      // The tags and the version, which come first.
+  members: List<(Int, read Member)> = [],  // Each has the number of cases that it's inside.
+  entries: read Written? = none,           // The values of a flattened Map, which come last.
 }
 
 fn contents_of(layout: Layout, written: Written, object: Tree) -> Contents {
   from layout, written
 
   var contents = Contents { leading: [format.version_member] }
-  contents.add(layout, written, object)
-  while not contents.cases.is_empty() { contents.add(layout, contents.cases.remove(0), object) }
+  contents.add(layout, written, object, 0)
+
+  // A case's members follow those of the record that holds its variant.
+  contents.members.sort_by_int(((cases, _)) => cases)
   contents
 }
 
-fn Contents.add(edit self, layout: Layout, written: Written, object: Tree) {
+fn Contents.add(edit self, layout: Layout, written: Written, object: Tree, cases: Int) {
   from layout, written
+  max_depth format.all_levels  // That would take as many types, each flattened into the next.
 
   match beneath(layout, written) {
     :map(_, value, _, _) => @entries = value
     :named(at) => match layout.types[at].laid {
       :record(record) => for member in record.members {
-        if member.role is :value { @members.push(member) }
-        if member.role is :flat { @add(layout, member.value, object) }
+        if member.role is :value { @members.push((cases, member)) }
+        if member.role is :flat { @add(layout, member.value, object, cases) }
       }
-      :variant(Variant { tag: some(tag), cases, .. }) => {
+      :variant(variant) if variant.tag is some(tag) => {
         name = object.get(tag)?.as_text()
-        case = cases.first_where(each => each.role is not :keeps and each.name == name) else return
+        case = variant.cases.first_where(each => each.role is not :keeps and each.name == name)
+          else return
         @leading.push(tag)
-        for value in case.values { @cases.push(value) }
+        for value in case.values { @add(layout, value, object, cases + 1) }
       }
       else => {}
     }

@@ -9,6 +9,9 @@ fn row(id: Int) -> Row {
   Row { id, name: "row {id}", weight: F64(id) + 0.25, is_urgent: id % 2 == 0 }
 }
 
+data Sparse { id: Int, name: Text = "row", weight: F64 = 0.25, is_urgent: Bool = false }
+Sparse is Json { omits_defaults = true }
+
 // With no assertions, every wrong answer needs a suggestion, which is the most work.
 fn time<T: Json + Equal + Copy + Owned>(title: Str, rows: List<T>, allowed: [Allowance]) {
   start = Clock.monotonic()
@@ -30,6 +33,7 @@ fn main() {
 
   rows = List.filled_by(size, row)
   time("in order", rows, [])
+  time("defaults left out", List.filled_by(size, id => Sparse { id }), [])
   time("any order, with a tolerance", rows, [:any_order("$"), :within("$", 1.0)])
   time("any order, all alike", List.filled(size, row(1)), [:any_order("$")])
   time("overlapping tolerances", List.filled_by(size, at => at), [

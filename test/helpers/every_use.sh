@@ -2,6 +2,7 @@
 
 # One output of each sort that the README permits, each on a line of its own.
 every_sort='Order { payment: :late(2), lines: [Line { sku: "a", note: none }], bins: Map() }
+List.filled(2, Job { retries: 47 })
 Sum.plus(:number(1), :number(2))
 json.decode<Tree>("[1.5,null]")
 7
@@ -21,6 +22,8 @@ type Payment = paid | open | late(Int)
 type Sum is Json = number(Int) | plus(Sum, Sum)
 data Line { sku: Text, qty: u8 = 1, weight: F64 = 0.5, note: Text? }
 data Order is Json { payment: Payment, lines: List<Line>, bins: Map<Int, Set<Text>> }
+data Job { retries: Int = 50, total: i128 = 0, steps: List<Job> = [] }
+Job is Json { omits_defaults = true }
 
 fn is_text(_correct: Tree, other: Tree) -> Bool { other is :text(_) }
 
