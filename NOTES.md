@@ -1,8 +1,7 @@
 # Notes
 
 ## Open questions about the spec
-- **Should a program that says `must not panic` be able to call the meter?** Rule 7 is taken not to cover it. That line rules out walking or comparing a recursive value, which JSON's trees are, so it would take a rewrite. Such a program can still measure in its tests.
-- **Should damage fill in what's missing?** A none stays none and an empty list stays empty, so a test that never checks either can score 100%. The spec's five kinds of damage add nothing new, and the type doesn't say what could go there.
+None.
 
 ## Rules that must always hold
 1. Damage that equals my correct output never counts against my test.
@@ -11,7 +10,7 @@
 4. No suggested assertion rejects a difference that I declared acceptable. This has three accepted limits. A suggestion rejects any answer that's over 100 levels deep, even if the deep part was declared `:anything`. It may reject one that holds a number that's too long for a tolerance. And two `:when` functions that are `==` are taken to accept the same, though one that's bound to 0.0 could differ from one that's bound to -0.0.
 5. If one of my assertions rejects a correct output, I'm told so, and nothing is scored.
 6. Every wrong answer that my assertions accepted is reported, with a suggestion that catches it, and nothing that they rejected is.
-7. Calling the package never stops my program from being proved or released.
+7. Calling the package never stops my program from being proved or released. The accepted limit is that code which says `must not panic` can't call the meter.
 8. Whether my type omits its defaults makes no difference to what counts against my test, or to what a suggestion accepts. The accepted limit is a type that can't say what it left out, as README.md describes.
 
 ## Other rules

@@ -51,6 +51,8 @@ Assertions reject an answer by failing, through `check` or in any other way. If 
 | Blank | 0, "", false, [], {} and null |
 | Nudge | Numbers by a small step, a sign or a factor of ten. Texts by a character or its case. Bools, and a variant's other cases |
 
+**No damage fills in a none or an empty list,** so a test that ignores one can score 100%. To find that out, also measure an output that has something there.
+
 ## Allowed differences
 ```stet
 import json { Json, Tree }
@@ -93,14 +95,14 @@ A pattern may have `[2]`, `[*]` for every item, `.*` for every field, and `["odd
 
 A suggestion rejects any answer that's over 100 levels deep, even if the deep part was declared `:anything`. It may also reject an acceptable answer that holds a number that's too long for a tolerance.
 
-Each part gets about four wrong answers, and each is a whole copy, so the time grows with the square of the output's size. An optimized build takes about 0.4 s for 500 parts, and 30 s for 5,000. An unordered list with tolerances takes a few times as long, and more if many of its numbers are within reach of each other.
+Each part gets about four wrong answers, and each is a whole copy, so the time grows with the square of the output's size. An optimized build takes about 0.4 s for 500 parts, and 30 s for 5,000. A type that omits its defaults takes about twice as long. An unordered list with tolerances takes a few times as long, and more if many of its numbers are within reach of each other.
 
 ## Releasing a program that measures
 You can measure in your tests or in the program itself, and it takes no proofs of yours to release it. If one of your own claims is about code that measures, or you say `must terminate`, then `stet prove` checks some of the package's claims again for your types. That takes about half a minute the first time. Code that says `must not panic` can't call the meter, which walks its trees by recursion.
 
 ## What's proved
 The proofs are checked for lists of Ints, and for the types in the demo and test/large.stet. They hold for any allowances, and for calls that return. Those that mention your assertions take them to give the same verdict on the same answer, and on lists of Ints they cover any that `check` such a verdict.
-- **No damage that's listed as accepted equals your output, or is one that you declared acceptable.** Every output gets all of the allowances, which for `measure` is proved on lists of Ints. acceptable.stet says what they accept, at any depth, and the search through unordered lists is proved to agree. Reading a pattern's text or a tolerance's amount, comparing numbers and picking the widest tolerance are only tested. So is all that JSON hides: finding the Sets in an output, writing in the defaults that are left out, and applying allowances to bytes and to integers in quotes.
+- **No damage that's listed as accepted equals your output, or is one that you declared acceptable.** Every output gets all of the allowances, which for `measure` is proved on lists of Ints. acceptable.stet says what they accept, at any depth, and the search through unordered lists is proved to agree. Reading a pattern's text or a tolerance's amount, comparing numbers, picking the widest tolerance and refusing a number that's too long for one are only tested. So is all that JSON hides: finding the Sets in an output, writing in the defaults that are left out, and applying allowances to bytes and to integers in quotes.
 - **The JSON that's damaged reads back as your output.** That's checked on every call, and any other output is refused. That a damage changes only its own part is only tested.
 - **A report agrees with your assertions.** It lists nothing that they reject, and leaves out no wrong answer that was proposed and that they pass. The map's counts of accepted damage add up to that list. What damage is proposed, to which parts, and the other counts are only tested.
 - **Each accepted damage is named by a suggestion, which rejects it.** Nothing checks this at run time, and the panics in the code that picks a suggestion are proved out of reach.
