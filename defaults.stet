@@ -2,11 +2,9 @@
 // rest of the package sees what it would if the type didn't. The type's layout says what they hold.
 // It stops at a type that writes its JSON by hand, so nothing inside one is restored.
 
-import decimal
-import format { Layout, Member, Scalar, TimeUnit, Variant, Written }
+import format { Layout, Member, Variant, Written }
 import json { Json, Tree }
-
-const layout_of<T: Json>: Layout = format.layout<T, json.Format>
+import ./shapes { beneath, contents_of, layout_of }
 
 const omits_any<T: Json>: Bool = layout_of<T>.types.any(
   each => each.laid is :record(record) and record.members.any(member => member.omits_default)
@@ -47,27 +45,6 @@ fn restore(layout: Layout, written: Written, edit tree: Tree) {
       else => {}
     }
     else => {}
-  }
-}
-
-// Looks through the types that are written as the one that they hold.
-fn beneath(layout: Layout, written: Written) -> read Written {
-  var inner: read Written = unboxed(written)
-  for _ in layout.types {
-    :named(at) = inner else break
-    match layout.types[at].laid {
-      :wrapper(held, _, _) | :stand_in(held, _) | :cells(held, _, _) => inner = unboxed(held)
-      else => break
-    }
-  }
-
-  inner
-}
-
-fn unboxed(written: Written) -> read Written {
-  match written {
-    :optional(inner) | :boxed(inner) | :frozen(inner) | :flat(inner) => unboxed(inner)
-    else => written
   }
 }
 
@@ -116,73 +93,16 @@ fn restore_object(layout: Layout, written: Written, edit tree: Tree) {
   })
 }
 
-// What one object is written from. Records and tagged variants may be flattened into it.
-data Contents {
-  leading: List<Str>,                      // The tags and the version, which come first.
-  members: List<(Int, read Member)> = [],  // Each has the number of cases that it's inside.
-  entries: read Written? = none,           // The values of a flattened Map, which come last.
-}
-
-fn contents_of(layout: Layout, written: Written, object: Tree) -> Contents {
-  from layout, written
-
-  var contents = Contents { leading: [format.version_member] }
-  contents.add(layout, written, object, 0)
-
-  // A case's members follow those of the record that holds its variant.
-  contents.members.sort_by_int(((cases, _)) => cases)
-  contents
-}
-
-fn Contents.add(edit self, layout: Layout, written: Written, object: Tree, cases: Int) {
-  from layout, written
-  max_depth format.all_levels  // That would take as many types, each flattened into the next.
-
-  match beneath(layout, written) {
-    :map(_, value, _, _) => @entries = value
-    :named(at) => match layout.types[at].laid {
-      :record(record) => for member in record.members {
-        if member.role is :value { @members.push((cases, member)) }
-        if member.role is :flat { @add(layout, member.value, object, cases) }
-      }
-      :variant(variant) if variant.tag is some(tag) => {
-        name = object.get(tag)?.as_text()
-        case = variant.cases.first_where(each => each.role is not :keeps and each.name == name)
-          else return
-        @leading.push(tag)
-        for value in case.values { @add(layout, value, object, cases + 1) }
-      }
-      else => {}
-    }
-    else => {}
-  }
-}
-
 // Returns what a member holds if it's missing, or none if that wouldn't be written either way.
 fn left_out(layout: Layout, member: Member) -> Tree? {
   if not member.omits_default { return none }
-  written = beneath(layout, member.value)
-  if member.default is some(single) { return json.try_decode<Tree>(json_of(single, written)) }
+  if member.default is some(single) { return shapes.tree_of(layout, single, member.value) }
 
   // Any other default is only left out if it's empty.
-  match written {
+  match beneath(layout, member.value) {
     :list(_, _) | :slice(_, _) | :set(_) | :map(_, _, _, :pairs) => Tree.list([])
     :map(_, _, _, :object) => json.from_members([])
     :bytes | :byte_borrow | :ascii => Tree.text("")
     else => none
-  }
-}
-
-fn json_of(single: Scalar, written: Written) -> Text {
-  match single {
-    :bool(value) => json.encode(value)
-    :int(value) => json.encode(value)
-    :uint(value) => json.encode(value)
-    :float(value) => json.encode(value)
-    :text(value) => json.encode(value)
-    :moment(value) => json.encode(value)
-    :duration(micros) => TimeUnit.milliseconds.count_text(micros)
-    :decimal(micros, _) if written is :seconds => TimeUnit.seconds.count_text(micros)
-    :decimal(units, places) => decimal.text(units, places)
   }
 }
