@@ -49,7 +49,7 @@ Damage is Shown {
 
 // Some of these may change nothing, as a swap of equal items does, or not fit the output's type.
 pub fn propose(whole: Tree, place: Place, tolerance: Exact? = none) -> List<Damage> {
-  part = place.find(whole) else panic("the place is in the output")
+  part = place.find(whole) else :null  // A part that's missing is a none.
   var changes = List<Change>()
   if place.steps.last() is some(:field(_)) { changes.push(:drop_field) }
   if part is :list(items) { changes.append(list_changes(items.size)) }
@@ -110,8 +110,7 @@ pub fn apply(damage: Damage, whole: Tree) -> Tree {
   match damage.change {
     :drop_field => {
       [.., :field(name)] = place.steps else panic("only a field is dropped by its name")
-      parent = Place { steps: place.steps[..place.steps.size - 1] }
-      parent.change(edit damaged, (edit object) => { _ = object.remove(name) })
+      place.parent().change(edit damaged, (edit object) => { _ = object.remove(name) })
     }
     :drop_item(at) => change_list(edit damaged, place, (edit items) => { _ = items.remove(at) })
     :repeat_item(at) =>
@@ -122,7 +121,7 @@ pub fn apply(damage: Damage, whole: Tree) -> Tree {
     :reverse_items => change_list(edit damaged, place, (edit items) => items.reverse())
     :swap_fields(a, b) =>
       place.change(edit damaged, (edit object) => swap_fields(edit object, a, b))
-    :blank(value) | :nudge(value) => place.change(edit damaged, (edit part) => part = value)
+    :blank(value) | :nudge(value) => place.put(edit damaged, value)
   }
 
   damaged

@@ -113,7 +113,7 @@ fn for_part(part: read Tree?, place: Place, rules: [Rule]) -> Expected {
   whole
 }
 
-// A rule may be about a field that the correct output lacks, as it does an optional that's none.
+// A rule may be about a field that the correct output lacks, as a Map lacks most keys.
 fn members(object: Tree, present: [Text], place: Place, rules: [Rule]) -> Members {
   proved require object is :object(fields) and present == fields.names
   claim every name: Text { result.admits_field(name, object) }

@@ -24,6 +24,12 @@ fn step_text(step: Step) -> Text {
 
 pub fn Place.child(self, step: Step) -> Place { Place { steps: @steps + [step] } }
 
+pub fn Place.parent(self) -> Place {
+  require not @steps.is_empty()
+
+  Place { steps: @steps[..@steps.size - 1] }
+}
+
 // What `find` and `child_of` mean. Nothing is inside a part that's missing.
 pub spec fn part_at(part: Tree?, steps: [Step]) -> Tree? {
   if steps.is_empty() or part is none {
@@ -60,6 +66,12 @@ pub fn child_of(tree: Tree, step: Step) -> read Tree? {
 // Changes the part of `whole` that's at this place, which has to exist.
 pub fn Place.change(self, edit whole: Tree, change: fn(edit Tree)) {
   change_at(edit whole, @steps, change)
+}
+
+// Replaces the part of `whole` that's at this place. If it's a field, it may be missing.
+pub fn Place.put(self, edit whole: Tree, value: Tree) {
+  [.., :field(name)] = @steps else return @change(edit whole, (edit part) => part = value)
+  @parent().change(edit whole, (edit object) => { _ = object.put(name, value) })
 }
 
 // allow(deep-input): each call takes one step, as in `follow`.

@@ -4,6 +4,7 @@
 import codec
 import json { Json, Number, Tree }
 import ./damages { Change, Damage }
+import ./defaults
 import ./places { Place }
 import ./subjects
 
@@ -14,7 +15,7 @@ fn changed<T: Json + Owned>(tree: Tree, place: Place, change: Change) -> T? {
 // Returns the reason that the reader gives for refusing a change, or none if it doesn't.
 fn complaint<T: Json + Owned>(tree: Tree, place: Place, change: Change) -> Text? {
   damaged = damages.apply(Damage { place, change }, tree)
-  _ = json.decode<T>(damaged.json()) catch error { return "{error.reason}" }
+  _ = json.decode<T>(try defaults.source<T>(damaged)) catch error { return "{error.reason}" }
   none
 }
 

@@ -5,7 +5,6 @@ import ./allowances
 import ./scoring
 import ./strength { Allowance, Damage, Report }
 import ./subjects { Subject, text_of }
-import ./places
 
 pub fn measure_order(outputs: [List<Int>], allowed: [Allowance]) -> List<Report<List<Int>>> {
   // If an assertion rejects a correct output, that's the failure, and nothing is scored.
@@ -39,7 +38,7 @@ pub fn measure_one(output: List<Int>, allowed: [Allowance]) -> Report<List<Int>>
   }
 
   claim if succeeds {
-    every place in places.all_in(result.subject.tree) {
+    every place in result.subject.parts {
       result.subject.are_settled(
         result.subject.propose(place),
         result.accepted,
@@ -109,7 +108,7 @@ pub fn measure_against(
   // Every wrong answer that's proposed is reported, unless they reject it.
   claim if succeeds {
     every index, report in result {
-      every place in places.all_in(report.subject.tree) {
+      every place in report.subject.parts {
         every damage in report.subject.propose(place) {
           is_reported_or_rejected(report, damage, index, rejected)
         }
@@ -122,7 +121,7 @@ pub fn measure_against(
   })
 
   prove every index, report in reports {
-    every place in places.all_in(report.subject.tree) {
+    every place in report.subject.parts {
       every damage in report.subject.propose(place) {
         is_reported_or_rejected(report, damage, index, rejected)
       }

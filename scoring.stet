@@ -2,7 +2,6 @@
 
 import json { Json }
 import ./damages { Damage }
-import ./places { Place }
 import ./reports { Part, Report, Tally }
 import ./subjects { Fingerprint, Subject }
 
@@ -12,15 +11,14 @@ pub fn score<T: Json + Equal + Copy + Owned>(
 ) -> Report<T> {
   claim identical(result.subject, subject)
   claim every damage in result.accepted { subject.gets_verdict(damage, passes, true) }
-  claim every place in places.all_in(subject.tree) {
+  claim every place in subject.parts {
     subject.are_settled(subject.propose(place), result.accepted, passes)
   }
 
   var parts = List<Part>(), accepted = List<Damage>()
-  all = places.all_in(subject.tree)
-  for done, place in all {
+  for done, place in subject.parts {
     invariant every damage in accepted { subject.gets_verdict(damage, passes, true) }
-    invariant every earlier in all[..done] {
+    invariant every earlier in subject.parts[..done] {
       subject.are_settled(subject.propose(earlier), accepted, passes)
     }
 

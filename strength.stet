@@ -111,7 +111,7 @@ pub fn measure_all<T: Json + Equal + Copy + Owned, E>(
 
   claim if succeeds {
     every index, report in result {
-      every place in places.all_in(report.subject.tree) {
+      every place in report.subject.parts {
         report.subject.are_settled(
           report.subject.propose(place),
           report.accepted,

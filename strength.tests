@@ -213,11 +213,13 @@ test "allowed damage never reaches the assertions" {
     runs += 1
     check("place", answer.place.lower_ascii() == "oslo")
     check("degrees", 0.2 <= answer.degrees <= 0.4)
+    check("note", answer.note is none)
   })
 
   expect report.score() == 1.0 and runs == report.caught() + 1
-  expect statuses(report) == ["$ guarded", "$.id exempt", "$.place guarded", "$.degrees guarded"]
-  expect report.parts.map(part => part.tally.allowed) == [0, 5, 1, 2]
+  expect statuses(report)
+    == ["$ guarded", "$.id exempt", "$.place guarded", "$.degrees guarded", "$.note guarded"]
+  expect report.parts.map(part => part.tally.allowed) == [0, 5, 1, 2, 0]
 }
 
 test "the allowances apply to every output" {

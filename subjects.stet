@@ -17,6 +17,7 @@ import ./probes
 pub type Subject<T: Json + Equal + Owned> {
   pub readonly output: T,
   pub readonly tree: Tree,
+  pub readonly parts: List<Place>,  // These include the nones that the tree leaves out.
   text: Text,
   pub readonly rules: List<Rule>,
   implied: List<Rule>,  // These follow from the output's type, as a Set's freedom of order does.
@@ -38,11 +39,12 @@ pub fn Subject.of<T: Json + Equal + Copy + Owned>(output: T, rules: [Rule]) -> S
   text = try text_of(output)
   tree = try tree_of(output)
   if value_of<T>(tree) != some(output) { return none }
+  parts = places.all_in(try defaults.outline<T>(tree))
   implied = implications.rules_for(output, tree, rules)
 
   // The implied rules come first, since a suggestion describes a `:when` in addition to those.
   expected = expectations.from_output(tree, implied + rules)
-  Subject { output, tree, text, rules, implied, expected }
+  Subject { output, tree, parts, text, rules, implied, expected }
 }
 
 // Returns the first number that a tolerance covers, but that's too long to get one.
@@ -150,12 +152,14 @@ pub fn text_of<T: Json>(value: T) -> Text? {
   json.encode_deep(value) catch _ { return none }
 }
 
-// The tree has the defaults that the text leaves out.
+// The tree has the nones and defaults that the text leaves out.
 pub fn tree_of<T: Json>(value: T) -> Tree? {
   defaults.restored<T>(try json.try_decode<Tree>(try text_of(value)))
 }
 
-pub fn value_of<T: Json + Owned>(tree: Tree) -> T? { json.try_decode<T>(tree.json()) }
+pub fn value_of<T: Json + Owned>(tree: Tree) -> T? {
+  json.try_decode<T>(try defaults.source<T>(tree))
+}
 
 // Tells answers apart by the stretch of their JSON that differs from the correct output's, which is
 // usually short however long they are.

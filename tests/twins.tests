@@ -154,7 +154,7 @@ fn draw_allowances(edit rng: Rng, parts: [strength.Part]) -> List<Allowance> {
 }
 
 // `source` has values that aren't the defaults.
-fn expect_twins<Written: Json + Equal + Copy + Owned, Omitted: Json + Equal + Copy + Owned>(
+pub fn expect_twins<Written: Json + Equal + Copy + Owned, Omitted: Json + Equal + Copy + Owned>(
   source: Str,
   seed: u64,
 ) {
