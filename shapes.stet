@@ -1,10 +1,106 @@
 // Reads a type's layout, which says what each part of its JSON stands for.
 
 import decimal
-import format { Layout, Member, Scalar, TimeUnit, Written }
+import format { Layout, Member, Scalar, TimeUnit, Variant, Written }
 import json { Json, Tree }
+import ./places { Place, Step }
 
 pub const layout_of<T: Json>: Layout = format.layout<T, json.Format>
+
+// Returns the type of the part at a place, as it's declared.
+pub fn declared_at(layout: Layout, whole: Tree, place: Place) -> Written {
+  var written = layout.root, part: read Tree = whole
+  for step in place.steps {
+    written = inside(layout, resolved(layout, written, part), part, step) else return :anything
+    part = places.child_of(part, step) else break  // Only the last can be missing, as a none.
+  }
+
+  written
+}
+
+// Returns none if there's no type to go by.
+fn inside(layout: Layout, written: Written, part: Tree, step: Step) -> Written? {
+  match (written, step) {
+    (:list(item, _) | :slice(item, _) | :array(item, _, _) | :set(item), _) => item
+    (:map(key, value, _, :pairs), _) => Written.tuple([key, value])
+    (:map(_, value, _, :object), _) => value
+    (:tuple(parts), :item(at)) => parts[at]
+    (:named(at), :field(name)) => {
+      if layout.types[at].laid is :variant(variant) and variant.tag is none {
+        case = try variant.cases.first_where(each => each.role is not :keeps and each.name == name)
+        return held_by(case.values)
+      }
+
+      contents = contents_of(layout, written, part)
+      (_, member) = contents.members.first_where(((_, each)) => each.name == name)
+        else return if contents.leading.has(name) { none } else { try contents.entries }
+      member.value
+    }
+    else => none
+  }
+}
+
+// Several values of one case are written as a list.
+pub fn held_by(values: [Written]) -> Written {
+  if values is [only] { only } else { :tuple(values) }
+}
+
+// Whether this is any JSON, or a type that writes its JSON by hand.
+pub fn is_untyped(layout: Layout, written: Written) -> Bool {
+  match written {
+    :anything | :by_hand(_) | :unknown | :json_text(_) | :table(_) | :place(_) => true
+    :named(at) => layout.types[at].laid is :by_hand | :store(_)
+    else => false
+  }
+}
+
+// Looks through wrappers, and through an untagged variant to the case that `part` is.
+pub fn resolved(layout: Layout, written: Written, part: Tree) -> read Written {
+  from layout, written
+
+  held = beneath(layout, written)
+  if held is :named(at)
+      and layout.types[at].laid is :variant(variant)
+      and variant.is_untagged
+      and untagged_case(layout, variant, part) is some(case) {
+    return beneath(layout, variant.cases[case].values[0])
+  }
+
+  held
+}
+
+// Returns the position of the case that's written as this sort of value.
+pub fn untagged_case(layout: Layout, variant: Variant, part: Tree) -> Size? {
+  variant.cases.find_where(case => is_sort_of(layout, case.values[0], part))
+    else variant.cases.find_where(case => is_untyped(layout, beneath(layout, case.values[0])))
+}
+
+// Whether a type is known to be written as the sort of value that `part` is.
+pub fn is_sort_of(layout: Layout, written: Written, part: Tree) -> Bool {
+  match beneath_cells(layout, written) {
+    :bool => part is :bool(_)
+    :int | :within(_, _) | :uint | :decimal(_) | :float | :f32 | :duration | :seconds =>
+      part is :number(_)
+    :char | :text | :str | :ascii | :bytes | :byte_borrow | :byte_array(_) | :moment =>
+      part is :text(_)
+    :by_hand("json.QuotedInt") => part is :text(_)
+    :list(_, _) | :slice(_, _) | :array(_, _, _) | :set(_) | :tuple(_) | :map(_, _, _, :pairs) =>
+      part is :list(_)
+    :map(_, _, _, _) => part is :object(_)
+    :named(at) => match layout.types[at].laid {
+      :text(_) => part is :text(_)
+      :record(_) => part is :object(_)
+      :variant(variant) if variant.tag is not none => part is :object(_)
+      :variant(variant) => variant.cases.any(case => match part {
+        :text(_) => case.role is :keeps or case.values.is_empty()
+        :object(_) => not case.values.is_empty()
+        else => false
+      })
+      else => false
+    }
+    else => false
+  }
+}
 
 // Looks through the types that are written as the one that they hold.
 pub fn beneath(layout: Layout, written: Written) -> read Written {
@@ -18,6 +114,17 @@ pub fn beneath(layout: Layout, written: Written) -> read Written {
   }
 
   inner
+}
+
+fn beneath_cells(layout: Layout, written: Written) -> read Written {
+  from layout, written
+
+  held = beneath(layout, written)
+  if held is :named(at) and layout.types[at].laid is :cells(cell, _, _) {
+    return beneath(layout, cell)
+  }
+
+  held
 }
 
 fn unboxed(written: Written) -> read Written {
@@ -71,12 +178,7 @@ fn Contents.add(edit self, layout: Layout, written: Written, object: Tree, cases
 
 // Returns the JSON of a default, or of the cell that a case is written as.
 pub fn tree_of(layout: Layout, single: Scalar, written: Written) -> Tree? {
-  var held = beneath(layout, written)
-  if held is :named(at) and layout.types[at].laid is :cells(cell, _, _) {
-    held = beneath(layout, cell)
-  }
-
-  json.try_decode<Tree>(json_of(single, held))
+  json.try_decode<Tree>(json_of(single, beneath_cells(layout, written)))
 }
 
 fn json_of(single: Scalar, written: Written) -> Text {
