@@ -5,7 +5,7 @@ import ./nudges
 import ./numbers { Exact }
 import ./places { Place }
 
-pub type Kind = drop | duplicate | swap | blank | nudge
+pub type Kind = drop | duplicate | swap | blank | nudge | fill
 
 // A change to one part. Dropping, repeating or moving an item is a change to its list.
 pub type Change =
@@ -18,6 +18,7 @@ pub type Change =
   | swap_fields(Text, Text)
   | blank(Tree)
   | nudge(Tree)
+  | fill(Tree)
 
 pub data Damage { place: Place, change: Change }
 
@@ -28,6 +29,7 @@ pub fn Damage.kind(self) -> Kind {
     :swap_with_next(_) | :reverse_items | :swap_fields(_, _) => :swap
     :blank(_) => :blank
     :nudge(_) => :nudge
+    :fill(_) => :fill
   }
 }
 
@@ -43,6 +45,7 @@ Damage is Shown {
       :swap_fields(a, b) => "swap {@place.child(:field(a))} and {@place.child(:field(b))}"
       :blank(value) => "blank {@place} to {value.json()}"
       :nudge(value) => "nudge {@place} to {value.json()}"
+      :fill(value) => "fill {@place} with {value.json()}"
     }
   }
 }
@@ -121,7 +124,7 @@ pub fn apply(damage: Damage, whole: Tree) -> Tree {
     :reverse_items => change_list(edit damaged, place, (edit items) => items.reverse())
     :swap_fields(a, b) =>
       place.change(edit damaged, (edit object) => swap_fields(edit object, a, b))
-    :blank(value) | :nudge(value) => place.put(edit damaged, value)
+    :blank(value) | :nudge(value) | :fill(value) => place.put(edit damaged, value)
   }
 
   damaged

@@ -145,7 +145,9 @@ pub fn contents_of(layout: Layout, written: Written, object: Tree) -> Contents {
   from layout, written
 
   var contents = Contents { leading: [format.version_member] }
-  contents.add(layout, written, object, 0)
+  contents.add(layout, written, object, 0) catch TooDeep {} {
+    panic("no type is flattened that many times")
+  }
 
   // A case's members follow those of the record that holds its variant.
   contents.members.sort_by_int(((cases, _)) => cases)

@@ -7,6 +7,7 @@ import ./damages { Damage }
 import ./defaults
 import ./disguises
 import ./expectations { Expected }
+import ./fills
 import ./implications
 import ./numbers { Exact }
 import ./places { Place }
@@ -73,6 +74,14 @@ pub fn Subject.propose(self, place: Place) -> List<Damage> {
   tolerance = allowances.tolerance_at(@rules, place)
   damages.propose(@tree, place, tolerance)
     + disguises.changes(@output, @tree, place, tolerance).map(change => Damage { place, change })
+    + @fills(place)
+}
+
+fn Subject.fills(self, place: Place) -> List<Damage> {
+  claim every damage in result { damage.place == place }
+
+  change = fills.change<T>(@tree, place) else return []
+  [Damage { place, change }]
 }
 
 pub type Screening<T: Owned> = impossible | unchanged | allowed | wrong(T)

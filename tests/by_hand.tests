@@ -6,7 +6,7 @@ import json { Tree }
 // small and whole, and the texts have at most one letter.
 pub fn plain_damage(part: Tree) -> List<Tree> {
   if part is :null {
-    return [json.from_int(0), :text(""), :bool(false), :list([])]
+    return [json.from_int(0), :text(""), :bool(false), :list([]), json.from_int(1)]
   }
 
   changed: List<Tree> = match part {

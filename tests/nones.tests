@@ -1,16 +1,9 @@
 // A none that's left out of the JSON is measured as one that's written as null.
 
 import json { Json, Tree }
-import strength { Report, check }
+import strength { check }
+import ./fills { accepted, suggested }
 import ./twins { expect_twins }
-
-fn accepted<T: Json + Equal + Owned>(report: Report<T>) -> List<Text> {
-  report.accepted.map(damage => "{damage}")
-}
-
-fn suggested<T: Json + Equal + Owned>(report: Report<T>) -> List<Text> {
-  report.suggestions.map(each => "{each}")
-}
 
 data Reply is Json { error: Text?, total: Int }
 
