@@ -16,11 +16,11 @@ fn main() {
 }
 ```
 ```text
-Caught 9 of 26 wrong answers (34%).
+Caught 9 of 27 wrong answers (33%).
 Not counted: 0 unchanged, 0 allowed, 4 impossible for the type.
 
 Unguarded parts:
-  $  accepts 9 of 12
+  $  accepts 10 of 13
   and 3 more
 
 Suggested assertions:
@@ -28,6 +28,7 @@ Suggested assertions:
     catches: drop $[0], giving [2,3] (and 2 more)
     catches: duplicate $[0], giving [1,1,2,3] (and 2 more)
     catches: blank $ to [], giving []
+    catches: add 4 to $, giving [1,2,3,4]
   and 3 more
 ```
 demo/main.stet does the same for an invoice, and then adopts the suggestions.

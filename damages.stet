@@ -1,5 +1,6 @@
 // Proposes the ways that each part of an output could plausibly go wrong.
 
+import codec
 import json { Fields, Tree }
 import ./nudges
 import ./numbers { Exact }
@@ -7,7 +8,7 @@ import ./places { Place }
 
 pub type Kind = drop | duplicate | swap | blank | nudge | fill
 
-// A change to one part. Dropping, repeating or moving an item is a change to its list.
+// A change to one part. Dropping, repeating, moving or adding an item is a change to its list.
 pub type Change =
   | drop_field
   | drop_item(Size)
@@ -19,6 +20,10 @@ pub type Change =
   | blank(Tree)
   | nudge(Tree)
   | fill(Tree)
+  | add_item(Tree)
+  | add_entry(key: Tree, value: Tree)
+  | add_byte(u8)
+  | add_letter(Text)  // To a list of Ascii, which is written as a text.
 
 pub data Damage { place: Place, change: Change }
 
@@ -29,7 +34,7 @@ pub fn Damage.kind(self) -> Kind {
     :swap_with_next(_) | :reverse_items | :swap_fields(_, _) => :swap
     :blank(_) => :blank
     :nudge(_) => :nudge
-    :fill(_) => :fill
+    :fill(_) | :add_item(_) | :add_entry(_, _) | :add_byte(_) | :add_letter(_) => :fill
   }
 }
 
@@ -46,6 +51,10 @@ Damage is Shown {
       :blank(value) => "blank {@place} to {value.json()}"
       :nudge(value) => "nudge {@place} to {value.json()}"
       :fill(value) => "fill {@place} with {value.json()}"
+      :add_item(item) => "add {item.json()} to {@place}"
+      :add_entry(key, value) => "add {key.json()}: {value.json()} to {@place}"
+      :add_byte(byte) => "add {byte} to {@place}"
+      :add_letter(letter) => "add {json.quote(letter)} to {@place}"
     }
   }
 }
@@ -125,6 +134,14 @@ pub fn apply(damage: Damage, whole: Tree) -> Tree {
     :swap_fields(a, b) =>
       place.change(edit damaged, (edit object) => swap_fields(edit object, a, b))
     :blank(value) | :nudge(value) | :fill(value) => place.put(edit damaged, value)
+    :add_item(item) => change_list(edit damaged, place, (edit items) => items.push(item))
+    :add_entry(key, value) =>
+      place.change(edit damaged, (edit map) => add_entry(edit map, key, value))
+    :add_byte(byte) => change_text(edit damaged, place, (edit text) => {
+      bytes = codec.from_base64(text) else panic("bytes are written in base64")
+      text = codec.base64(bytes + [byte])
+    })
+    :add_letter(letter) => change_text(edit damaged, place, (edit text) => text.add(letter))
   }
 
   damaged
@@ -135,6 +152,19 @@ fn change_list(edit whole: Tree, place: Place, change: fn(edit List<Tree>)) {
     :list(items) = edit part else panic("only a list has items")
     change(edit items)
   })
+}
+
+fn change_text(edit whole: Tree, place: Place, change: fn(edit Text)) {
+  place.change(edit whole, (edit part) => {
+    :text(text) = edit part else panic("the part is written as a text")
+    change(edit text)
+  })
+}
+
+// A Map is written as an object or as a list of pairs.
+fn add_entry(edit map: Tree, key: Tree, value: Tree) {
+  if edit map is :list(pairs) { return pairs.push(:list([key, value])) }
+  _ = map.put(key.as_text() else panic("an object's key is a text"), value)
 }
 
 fn swap_fields(edit object: Tree, a: Str, b: Str) {

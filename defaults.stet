@@ -120,7 +120,7 @@ fn restore_object(layout: Layout, written: Written, purpose: Purpose, edit tree:
 
   :object(others) = edit rest else panic("it's still an object")
   others.edit_each((name, edit value) => {
-    if contents.entries is some(entry) { restore(layout, entry, purpose, edit value) }
+    if contents.entries() is some(entry) { restore(layout, entry, purpose, edit value) }
     _ = tree.put(name, replace(edit value, :null))
   })
 }

@@ -2,6 +2,7 @@
 // the type's reader makes of that.
 
 import codec
+import format
 import json { Json, Number, Tree }
 import ./damages { Change, Damage }
 import ./defaults
@@ -70,6 +71,30 @@ pub fn rounds_away_any<T: Json + Equal + Owned>(
 // Whether the type can hold this value at the place.
 pub fn fits<T: Json + Owned>(tree: Tree, place: Place, value: Tree) -> Bool {
   changed<T>(tree, place, :nudge(value)) is not none
+}
+
+pub type Growth = adds | repeats | fails_to_fit
+
+// Whether a change that adds to a collection gives it something that it didn't have. A sample's
+// JSON doesn't show that, since it may leave out defaults, or be written otherwise once it's been
+// read.
+pub fn growth<T: Json + Equal + Owned>(
+  output: T,
+  tree: Tree,
+  place: Place,
+  change: Change,
+) -> Growth {
+  answer = changed<T>(tree, place, change) else {
+    is_repeat = complaint<T>(tree, place, change) == format.ReadError.duplicate.describe()
+    return if is_repeat { :repeats } else { :fails_to_fit }
+  }
+
+  if answer == output { return :repeats }
+  some(:list(before)) = place.find(tree) else return :adds
+  grown = subjects.tree_of(answer) else return :fails_to_fit
+  some(:list(after)) = place.find(grown) else return :adds
+  known = Set.of(before.map(item => item.json()))
+  if after.all(item => known.has(item.json())) { :repeats } else { :adds }
 }
 
 // A variant's case is written as its name, or as {"name": values}, and no typo turns one into

@@ -9,7 +9,7 @@ import ./shapes
 // JSON's reader takes no more than this, so a sample needn't be any deeper.
 const deepest = 100
 
-const byte = Written.within(0, 255)
+pub const byte = Written.within(0, 255)
 
 // Returns `count` samples, or fewer if the type runs out.
 pub fn of(layout: Layout, written: Written, count: Size = 1) -> List<Tree> {

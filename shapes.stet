@@ -33,7 +33,7 @@ fn inside(layout: Layout, written: Written, part: Tree, step: Step) -> Written? 
 
       contents = contents_of(layout, written, part)
       (_, member) = contents.members.first_where(((_, each)) => each.name == name)
-        else return if contents.leading.has(name) { none } else { try contents.entries }
+        else return if contents.leading.has(name) { none } else { try contents.entries() }
       member.value
     }
     else => none
@@ -138,7 +138,12 @@ fn unboxed(written: Written) -> read Written {
 pub data Contents {
   leading: List<Str>,                      // The tags and the version, which come first.
   members: List<(Int, read Member)> = [],  // Each has the number of cases that it's inside.
-  entries: read Written? = none,           // The values of a flattened Map, which come last.
+  rest: read Written? = none,              // A flattened Map or an Unknown, which comes last.
+}
+
+// Returns the type of a flattened Map's values.
+pub fn Contents.entries(self) -> read Written? {
+  if @rest is some(:map(_, value, _, _)) { value } else { none }
 }
 
 pub fn contents_of(layout: Layout, written: Written, object: Tree) -> Contents {
@@ -159,11 +164,11 @@ fn Contents.add(edit self, layout: Layout, written: Written, object: Tree, cases
   max_depth format.all_levels  // That would take as many types, each flattened into the next.
 
   match beneath(layout, written) {
-    :map(_, value, _, _) => @entries = value
+    :map(_, _, _, _) | :unknown => @rest = beneath(layout, written)
     :named(at) => match layout.types[at].laid {
       :record(record) => for member in record.members {
         if member.role is :value { @members.push((cases, member)) }
-        if member.role is :flat { @add(layout, member.value, object, cases) }
+        if member.role is :flat | :keeps { @add(layout, member.value, object, cases) }
       }
       :variant(variant) if variant.tag is some(tag) => {
         name = object.get(tag)?.as_text()

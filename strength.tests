@@ -18,7 +18,7 @@ test "a test that only checks the order accepts an empty list" {
   answers = wrong_answers(report)
   expect answers.has([]) and answers.has([1, 3]) and answers.has([1, 2, 2, 3])
   expect answers.all(answer => answer.is_sorted())
-  expect report.parts[0].tally == Tally { caught: 3, accepted: 9, impossible: 1 }
+  expect report.parts[0].tally == Tally { caught: 3, accepted: 10, impossible: 1 }
 }
 
 test "an exact comparison catches everything, and no assertion catches nothing" {
@@ -67,7 +67,7 @@ test "damage that equals the original never reaches the assertions" {
 test "one wrong answer counts once for its part" {
   report = measure<List<Bool>>([true, true], _ => {})
   expect report.accepted.filter(damage => damage.place == Place {}).map(damage => "{damage}")
-    == ["drop $[0]", "duplicate $[0]", "blank $ to []"]
+    == ["drop $[0]", "duplicate $[0]", "blank $ to []", "add false to $"]
 }
 
 test "assertions that reject correct outputs are reported before anything is scored" {
@@ -356,7 +356,7 @@ fn suggested<T: Json + Equal + Owned>(report: Report<T>) -> List<Text> {
 test "a test that adopts the suggestions catches everything" {
   report = measure(one_two_three, numbers => check("in order", numbers.is_sorted()))
   expect suggested(report) == ["$ has 3 items", "$[1] == 2", "$[2] == 3", "$[0] == 1"]
-  expect report.suggestions[0].catches.size == 7
+  expect report.suggestions[0].catches.size == 8
 
   again = measure(one_two_three, numbers => {
     check("in order", numbers.is_sorted())
@@ -440,11 +440,11 @@ test "a list keeps its order, even if it begins with equal items that are writte
 test "a report is written with its map, its suggestions and their examples" {
   report = measure(one_two_three, numbers => check("in order", numbers.is_sorted()))
   expect report.summary(max_rows: 2) == """
-    Caught 9 of 26 wrong answers (34%).
+    Caught 9 of 27 wrong answers (33%).
     Not counted: 0 unchanged, 0 allowed, 4 impossible for the type.
 
     Unguarded parts:
-      $     accepts 9 of 12
+      $     accepts 10 of 13
       $[0]  accepts 3 of 4
       and 2 more
 
@@ -453,6 +453,7 @@ test "a report is written with its map, its suggestions and their examples" {
         catches: drop $[0], giving [2,3] (and 2 more)
         catches: duplicate $[0], giving [1,1,2,3] (and 2 more)
         catches: blank $ to [], giving []
+        catches: add 4 to $, giving [1,2,3,4]
       $[1] == 2
         catches: duplicate $[0] over $[1], giving [1,1,3]
         catches: nudge $[1] to 3, giving [1,3,3] (and 1 more)
@@ -461,7 +462,7 @@ test "a report is written with its map, its suggestions and their examples" {
 }
 
 test "a report says what it couldn't measure" {
-  expect "{measure(List<Int>(), [:anything("$[*].id")], _ => {})}" == """
+  expect "{measure<[Int; 0]>([], [:anything("$[*].id")], _ => {})}" == """
     No damage gave a wrong answer.
     Not counted: 1 unchanged, 0 allowed, 1 impossible for the type.
 

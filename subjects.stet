@@ -80,7 +80,7 @@ pub fn Subject.propose(self, place: Place) -> List<Damage> {
 fn Subject.fills(self, place: Place) -> List<Damage> {
   claim every damage in result { damage.place == place }
 
-  change = fills.change<T>(@tree, place) else return []
+  change = fills.change(@output, @tree, place) else return []
   [Damage { place, change }]
 }
 

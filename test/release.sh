@@ -12,7 +12,7 @@ new_project first_example <<END
 $(readme_example 1)
 END
 expect_released
-expect_output "Caught 9 of 26 wrong answers (34%)."
+expect_output "Caught 9 of 27 wrong answers (33%)."
 
 new_project order <<'END'
 import json { Json }
@@ -28,7 +28,7 @@ fn main() {
 }
 END
 expect_released
-expect_output "Caught 5 of 26 wrong answers (19%)."
+expect_output "Caught 5 of 30 wrong answers (16%)."
 
 new_project folder <<'END'
 import json { Json }
@@ -43,7 +43,7 @@ fn main() {
 }
 END
 expect_released
-expect_output "Caught 4 of 10 wrong answers (40%)."
+expect_output "Caught 4 of 12 wrong answers (33%)."
 
 new_project trees <<'END'
 import json { Tree }
@@ -59,7 +59,7 @@ fn main() {
 }
 END
 expect_released
-expect_output "0 of 23, true" "0 of 1, true"
+expect_output "0 of 24, true" "0 of 2, true"
 
 new_project only_in_tests <<'END'
 fn main() { Console.print("word") }

@@ -25,7 +25,10 @@ pub fn plain_damage(part: Tree) -> List<Tree> {
 }
 
 fn damaged_lists(items: [Tree]) -> List<List<Tree>> {
-  var all: List<List<Tree>> = [[], items.reversed()]
+  var unused = 1
+  while items.has(json.from_int(unused)) { unused += 1 }
+
+  var all: List<List<Tree>> = [[], items.reversed(), items + [json.from_int(unused)]]
   for at, item in items {
     (before, after) = (items[..at], items[at + 1..])
     all.push(before + after)
@@ -43,6 +46,7 @@ fn damaged_lists(items: [Tree]) -> List<List<Tree>> {
 
 fn damaged_objects(object: Tree, names: [Text]) -> List<Tree> {
   var all: List<Tree> = [json.from_members([])]
+  if names.is_empty() { all.push(json.from_members([("x", json.from_int(1))])) }
   for at, name in names {
     var without = copy object
     value = without.remove(name) else panic("it's one of the names")

@@ -49,13 +49,13 @@ test "a field that's left out is a part" {
   expect report.caught() == 19 and report.accepted.is_empty()
   expect report.parts.any(part => "{part.place}" == "$[0].x")
 
-  // Unlike an array, a List can also lose or repeat either point, or be empty.
+  // Unlike an array, a List can also lose or repeat either point, be empty, or get a third.
   listed = strength.measure<List<Point>>(
     points,
     [:within("$", 1.0)],
     answer => check_points(points, answer),
   )
-  expect listed.caught() == 19 + 5 and listed.accepted.is_empty()
+  expect listed.caught() == 19 + 6 and listed.accepted.is_empty()
 }
 
 test "a suggestion gives a left-out field its tolerance" {
