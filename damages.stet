@@ -104,7 +104,7 @@ fn blanks(part: Tree) -> List<Tree> {
   [blank_like(part), :null]
 }
 
-fn blank_like(part: Tree) -> Tree {
+pub fn blank_like(part: Tree) -> Tree {
   match part {
     :null => :null
     :bool(_) => :bool(false)

@@ -7,6 +7,7 @@ import ./nudges
 import ./numbers { Exact }
 import ./places { Place }
 import ./probes
+import ./variants
 
 pub fn changes<T: Json + Equal + Owned>(
   output: T,
@@ -23,22 +24,7 @@ pub fn changes<T: Json + Equal + Owned>(
     return damaged_bytes(bytes).map(each => Change.nudge(:text(codec.base64(each))))
   }
 
-  coarse_nudges(output, tree, place)
-    + probes.other_cases<T>(tree, place).filter_map(name => to_case<T>(tree, place, name))
-}
-
-// If the case needs a value, it gets the one that's there now, or else a blank.
-fn to_case<T: Json + Owned>(tree: Tree, place: Place, name: Str) -> Change? {
-  var values: List<Tree> = [
-    json.from_int(0),
-    :text(""),
-    :bool(false),
-    :list([]),
-    json.from_members([]),
-  ]
-  if place.find(tree) is some(:object(fields)) { values = fields.values + values }
-  forms = [Tree.text(name)] + values.map(value => json.from_members([(name, value)]))
-  Change.nudge(try forms.first_where(form => probes.fits<T>(tree, place, form)))
+  coarse_nudges(output, tree, place) + variants.other_cases<T>(tree, place).map(Change.nudge)
 }
 
 // Bytes are one part, however many there are, so each kind of damage is tried in just a few places.

@@ -97,9 +97,9 @@ pub fn growth<T: Json + Equal + Owned>(
   if after.all(item => known.has(item.json())) { :repeats } else { :adds }
 }
 
-// A variant's case is written as its name, or as {"name": values}, and no typo turns one into
-// another. Only the reader knows the others, and it lists them when it's given a wrong one. These
-// are only guesses, since a message of the user's own may look like that list.
+// Where a layout doesn't show a variant, only the reader knows its other cases, and it lists them
+// when it's given a wrong one. These are only guesses, since a message of the user's own may look
+// like that list.
 pub fn other_cases<T: Json + Owned>(tree: Tree, place: Place) -> List<Text> {
   current: Text = match place.find(tree) {
     some(:text(name)) => name

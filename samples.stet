@@ -16,6 +16,12 @@ pub fn of(layout: Layout, written: Written, count: Size = 1) -> List<Tree> {
   Sampler.new(layout, count).samples(written, count) catch TooDeep {} { [] }
 }
 
+// Returns the sample of one case, unless it has none.
+pub fn of_case(layout: Layout, variant: Variant, case: LaidCase) -> List<Tree> {
+  all = Sampler.new(layout, 1).cases(variant, case, 1) catch TooDeep {} { return [] }
+  copy all.first_items(1)
+}
+
 // `nesting` has the samples so far of each type that contains itself, by its position.
 type Sampler { layout: read Layout, nesting: List<List<Tree>> }
 

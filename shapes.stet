@@ -138,7 +138,12 @@ fn unboxed(written: Written) -> read Written {
 pub data Contents {
   leading: List<Str>,                      // The tags and the version, which come first.
   members: List<(Int, read Member)> = [],  // Each has the number of cases that it's inside.
+  variants: List<read Variant> = [],       // Those that have a tag in this object.
   rest: read Written? = none,              // A flattened Map or an Unknown, which comes last.
+}
+
+pub fn Contents.has(self, name: Str) -> Bool {
+  @leading.has(name) or @members.any(((_, member)) => member.name == name)
 }
 
 // Returns the type of a flattened Map's values.
@@ -171,6 +176,7 @@ fn Contents.add(edit self, layout: Layout, written: Written, object: Tree, cases
         if member.role is :flat | :keeps { @add(layout, member.value, object, cases) }
       }
       :variant(variant) if variant.tag is some(tag) => {
+        @variants.push(variant)
         name = object.get(tag)?.as_text()
         case = variant.cases.first_where(each => each.role is not :keeps and each.name == name)
           else return
