@@ -3,12 +3,25 @@
 import codec
 import format { Written }
 import json { Json, Tree }
+import ./allowances { BadAllowance }
 import ./damages { Change }
 import ./numbers
+import ./patterns { Pattern }
 import ./places { Place }
 import ./probes
 import ./samples
 import ./shapes { layout_of }
+
+// A value of the user's own, to try in place of each part that the pattern names.
+pub data Sample { pattern: Text, value: Tree }
+
+// A sample whose pattern has been parsed.
+pub data OwnFill { source: Text, pattern: Pattern, value: Tree }
+
+pub fn parse(sample: Sample) -> OwnFill fails BadAllowance {
+  pattern = Pattern.parse(sample.pattern) else fail :pattern(sample.pattern)
+  OwnFill { source: sample.pattern, pattern, value: sample.value }
+}
 
 // How a part is filled. An entry's value is always the first sample of its type.
 type Filling = value | item | entry(Written) | byte | letter

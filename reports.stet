@@ -4,6 +4,7 @@ part summaries
 
 import json { Json }
 import ./damages { Damage, Kind }
+import ./patterns { Pattern }
 import ./places { Place }
 import ./subjects { Subject }
 import ./suggestions { Suggestion }
@@ -77,13 +78,14 @@ pub fn Report.score(self) -> F64? {
 // Returns the parts where some wrong answer was accepted.
 pub fn Report.unguarded(self) -> List<Part> { @parts.filter(part => part.tally.accepted > 0) }
 
-// Returns the patterns of the allowances that name no part of this output. Each is either
-// misspelled or meant for an output with more in it.
+// Returns the patterns of the allowances and samples that name no part of this output. Each is
+// either misspelled or meant for an output with more in it.
 pub fn Report.unused_patterns(self) -> List<Text> {
-  @subject.rules
-    .filter(rule => not @parts.any(part => rule.pattern.names(part.place)))
-    .map(rule => rule.source)
+  @subject.rules.filter(rule => not @has_part(rule.pattern)).map(rule => rule.source)
+    + @subject.own_fills.filter(own => not @has_part(own.pattern)).map(own => own.source)
 }
+
+fn Report.has_part(self, pattern: Pattern) -> Bool { @parts.any(part => pattern.names(part.place)) }
 
 // Returns the whole output as the assertions saw it. A report holds only the changes, since a copy
 // for each would be far larger.

@@ -8,6 +8,7 @@ pub module
 import json { Json }
 import ./allowances { Rule }
 import ./damages
+import ./fills { OwnFill }
 import ./places
 import ./reports
 import ./scoring
@@ -16,6 +17,7 @@ import ./suggestions
 
 pub type Allowance = allowances.Allowance
 pub type BadAllowance = allowances.BadAllowance
+pub type Sample = fills.Sample
 pub type Report<T: Json + Equal + Owned> = reports.Report<T>
 pub type Suggestion = suggestions.Suggestion
 pub type Part = reports.Part
@@ -67,13 +69,14 @@ Refusal is Shown {
 
 // Damages `output` in every way that this package knows, and runs `assertions` on each wrong
 // answer. They reject one by failing, with `check` or in any other way. If they fail in another way
-// on `output` itself, that failure is passed on.
+// on `output` itself, that failure is passed on. Each of `samples` is tried as an extra fill.
 pub fn measure<T: Json + Equal + Copy + Owned, E>(
   output: T,
   allowed: [Allowance] = [],
+  samples: [Sample] = [],
   assertions: fn(T) fails Rejected | E,
 ) -> Report<T> fails Refusal | BadAllowance | E {
-  var only = measure_all([output], allowed, (_, answer) => assertions(answer))
+  var only = measure_all([output], allowed, samples, (_, answer) => assertions(answer))
   only.remove(0)
 }
 
@@ -83,6 +86,7 @@ pub fn measure<T: Json + Equal + Copy + Owned, E>(
 pub fn measure_all<T: Json + Equal + Copy + Owned, E>(
   outputs: [T],
   allowed: [Allowance] = [],
+  samples: [Sample] = [],
   assertions: fn(Size, T) fails Rejected | E,
 ) -> List<Report<T>> fails Refusal | BadAllowance | E {
   claim if succeeds { result.size == outputs.size }
@@ -128,7 +132,7 @@ pub fn measure_all<T: Json + Equal + Copy + Owned, E>(
   prove rules.size == allowed.size
     and every at, allowance in allowed { identical(rules[at], allowances.parse(allowance)) }
 
-  subjects = subjects_of(outputs, rules)
+  subjects = subjects_of(outputs, rules, samples.map(fills.parse))
   var scored = List<Report<T>>()
   for index, subject in subjects {
     invariant scored.size == index
@@ -141,8 +145,11 @@ pub fn measure_all<T: Json + Equal + Copy + Owned, E>(
   scored
 }
 
-fn subjects_of<T: Json + Equal + Copy + Owned>(outputs: [T], rules: [Rule]) -> List<Subject<T>>
-    fails Refusal {
+fn subjects_of<T: Json + Equal + Copy + Owned>(
+  outputs: [T],
+  rules: [Rule],
+  own_fills: [OwnFill],
+) -> List<Subject<T>> fails Refusal {
   claim never fails Refusal.rejects_original(_)
   claim if succeeds { result.size == outputs.size }
   claim if succeeds {
@@ -153,7 +160,7 @@ fn subjects_of<T: Json + Equal + Copy + Owned>(outputs: [T], rules: [Rule]) -> L
 
   var subjects = List<Subject<T>>()
   for index, output in outputs {
-    subject = Subject.of(output, rules) else fail Refusal.unsupported_output(index)
+    subject = Subject.of(output, rules, own_fills) else fail Refusal.unsupported_output(index)
     if subject.find_too_long() is some(place) { fail Refusal.too_long_for_tolerance(index, place) }
     subjects.push(subject)
   }

@@ -3,11 +3,11 @@
 import json { Json, Tree }
 import ./acceptable
 import ./allowances { Rule }
-import ./damages { Damage }
+import ./damages { Change, Damage }
 import ./defaults
 import ./disguises
 import ./expectations { Expected }
-import ./fills
+import ./fills { OwnFill }
 import ./implications
 import ./numbers { Exact }
 import ./places { Place }
@@ -21,6 +21,7 @@ pub type Subject<T: Json + Equal + Owned> {
   pub readonly parts: List<Place>,  // These include the nones that the tree leaves out.
   text: Text,
   pub readonly rules: List<Rule>,
+  pub readonly own_fills: List<OwnFill>,
   implied: List<Rule>,  // These follow from the output's type, as a Set's freedom of order does.
   pub readonly expected: Expected,
 }
@@ -32,7 +33,11 @@ pub type Subject<T: Json + Equal + Owned> {
   }
 
 // Returns none if the output doesn't read back from its JSON as an equal value.
-pub fn Subject.of<T: Json + Equal + Copy + Owned>(output: T, rules: [Rule]) -> Subject<T>? {
+pub fn Subject.of<T: Json + Equal + Copy + Owned>(
+  output: T,
+  rules: [Rule],
+  own_fills: [OwnFill] = [],
+) -> Subject<T>? {
   claim if result is some(subject) {
     identical(subject.output, output) and identical(subject.rules, rules)
   }
@@ -45,7 +50,7 @@ pub fn Subject.of<T: Json + Equal + Copy + Owned>(output: T, rules: [Rule]) -> S
 
   // The implied rules come first, since a suggestion describes a `:when` in addition to those.
   expected = expectations.from_output(tree, implied + rules)
-  Subject { output, tree, parts, text, rules, implied, expected }
+  Subject { output, tree, parts, text, rules, own_fills, implied, expected }
 }
 
 // Returns the first number that a tolerance covers, but that's too long to get one.
@@ -72,16 +77,38 @@ pub fn Subject.propose(self, place: Place) -> List<Damage> {
   claim every damage in result { damage.place == place }
 
   tolerance = allowances.tolerance_at(@rules, place)
-  damages.propose(@tree, place, tolerance)
-    + disguises.changes(@output, @tree, place, tolerance).map(change => Damage { place, change })
-    + @fills(place)
+  var changes = disguises.changes(@output, @tree, place, tolerance)
+  if fills.change(@output, @tree, place) is some(fill) { changes.push(fill) }
+  usual = damages.propose(@tree, place, tolerance) + changes.map(change => Damage { place, change })
+  usual + @new_own_fills(place, usual).map(change => Damage { place, change })
 }
 
-fn Subject.fills(self, place: Place) -> List<Damage> {
-  claim every damage in result { damage.place == place }
+fn Subject.own_fills_at(self, place: Place) -> List<Change> {
+  @own_fills.filter(own => own.pattern.names(place)).map(own => Change.fill(own.value))
+}
 
-  change = fills.change(@output, @tree, place) else return []
-  [Damage { place, change }]
+// Leaves out those whose answers the part has already got. Scoring tells answers apart by their
+// JSON, which isn't enough here, since a user may write a Set in any order.
+fn Subject.new_own_fills(self, place: Place, earlier: [Damage]) -> List<Change> {
+  var kept = List<(Change, T?)>()
+  for change in @own_fills_at(place) {
+    answer = @other_answer(Damage { place, change })
+    if answer is none or not kept.any(each => each.1 == answer) { kept.push((change, answer)) }
+  }
+
+  for damage in earlier {
+    if kept.is_empty() { break }
+    answer = @other_answer(damage)
+    if answer is not none { kept.retain(each => each.1 != answer) }
+  }
+
+  kept.map(each => each.0)
+}
+
+// Returns none if the damage is impossible, or leaves the output as it was.
+fn Subject.other_answer(self, damage: Damage) -> T? {
+  answer = try @damaged(damage)
+  if answer == @output { none } else { answer }
 }
 
 pub type Screening<T: Owned> = impossible | unchanged | allowed | wrong(T)
