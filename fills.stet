@@ -29,6 +29,11 @@ type Filling = value | item | entry(Written) | byte | letter
 // `sampled` is the type of the value, the item or the key, and `taken` has those that aren't new.
 data Room { filling: Filling, sampled: Written, taken: List<Tree> = [] }
 
+// Whether the part is a none or a collection.
+pub fn has_room<T: Json + Owned>(tree: Tree, place: Place) -> Bool {
+  room_at<T>(tree, place) is not none
+}
+
 // Returns none unless the part is a none or a collection.
 fn room_at<T: Json + Owned>(tree: Tree, place: Place) -> Room? {
   layout = layout_of<T>

@@ -36,6 +36,7 @@ pub type Report<T: Json + Equal + Owned> {
   pub readonly parts: List<Part>,  // Every part of the output, in the order that it's written.
   pub readonly accepted: List<Damage>,  // All the wrong answers that passed the assertions.
   pub readonly suggestions: List<Suggestion>,  // Between them, these catch all of those.
+  pub readonly unfilled: List<Place>,  // The nones and collections that no fill fitted, in order.
 }
   claim every damage in @accepted { @subject.is_wrong(damage) }
   claim every damage in @accepted {
@@ -51,6 +52,7 @@ pub type Report<T: Json + Equal + Owned> {
   claim every suggestion in @suggestions {
     every damage in suggestion.catches { @accepted.has(damage) }
   }
+  claim every place in @subject.parts { @unfilled.has(place) == @subject.is_left_unfilled(place) }
 
 internal fn Report.new(
   take subject: Subject<T>,
@@ -60,7 +62,13 @@ internal fn Report.new(
   proved require every damage in accepted { subject.is_wrong(damage) }
   proved require accepted.size == parts.sum(part => part.tally.accepted)
 
-  Report { suggestions: suggestions.suggest(subject, accepted), subject, parts, accepted }
+  Report {
+    suggestions: suggestions.suggest(subject, accepted),
+    unfilled: subject.unfilled(),
+    subject,
+    parts,
+    accepted,
+  }
 }
 
 // Returns the correct output that was measured.

@@ -53,8 +53,8 @@ fn Sampler.samples(self, written: Written, count: Size) -> List<Tree> {
       .filled_by(count, at => Char.of(u32(Int('x') + at)))
       .filter_map(letter => Tree.text("{try letter}"))
     :text | :str | :ascii => texts(count)
-    :bytes | :byte_borrow => @samples(:list(byte, :plain), count).map(as_bytes)
-    :byte_array(size) => @samples(:array(byte, size, :plain), count).map(as_bytes)
+    :bytes | :byte_borrow => @samples(:list(copy byte, :plain), count).map(as_bytes)
+    :byte_array(size) => @samples(:array(copy byte, size, :plain), count).map(as_bytes)
     :moment => List.filled_by(count, at => Tree.text(moment(1s * (at + 1))))
     :list(item, _) | :slice(item, _) | :set(item) =>
       collections(@samples(item, count), count).map(items => Tree.list(items))
@@ -63,7 +63,10 @@ fn Sampler.samples(self, written: Written, count: Size) -> List<Tree> {
       combinations(List.filled(size, items.size), count)
         .map(picks => Tree.list(picks.map(at => items[at])))
     }
-    :map(key, value, _, entries) => collections(@samples(:tuple([key, value]), count), count)
+    :map(key, value, _, entries) => collections(
+      @samples(:tuple([copy key, copy value]), count),
+      count,
+    )
       .map(pairs => {
         if entries is :object { as_object(pairs) } else { Tree.list(pairs) }
       })

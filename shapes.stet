@@ -1,7 +1,7 @@
 // Reads a type's layout, which says what each part of its JSON stands for.
 
 import decimal
-import format { Layout, Member, Scalar, TimeUnit, Variant, Written }
+import format { Laid, Layout, Member, Scalar, TimeUnit, Variant, Written }
 import json { Json, Tree }
 import ./places { Place, Step }
 
@@ -38,6 +38,13 @@ fn inside(layout: Layout, written: Written, part: Tree, step: Step) -> Written? 
     }
     else => none
   }
+}
+
+// Returns how a declared type is laid out, or none for a built-in one.
+pub fn laid_out(layout: Layout, written: Written) -> read Laid? {
+  from layout
+
+  if written is :named(at) { layout.types[at].laid } else { none }
 }
 
 // Several values of one case are written as a list.

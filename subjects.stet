@@ -92,7 +92,7 @@ fn Subject.own_fills_at(self, place: Place) -> List<Change> {
 fn Subject.new_own_fills(self, place: Place, earlier: [Damage]) -> List<Change> {
   var kept = List<(Change, T?)>()
   for change in @own_fills_at(place) {
-    answer = @other_answer(Damage { place, change })
+    answer = @other_answer(Damage { place: copy place, change })
     if answer is none or not kept.any(each => each.1 == answer) { kept.push((change, answer)) }
   }
 
@@ -109,6 +109,54 @@ fn Subject.new_own_fills(self, place: Place, earlier: [Damage]) -> List<Change> 
 fn Subject.other_answer(self, damage: Damage) -> T? {
   answer = try @damaged(damage)
   if answer == @output { none } else { answer }
+}
+
+// Returns the nones and collections that no fill fits, unless they may be anything.
+pub fn Subject.unfilled(self) -> List<Place> {
+  claim every place in @parts { result.has(place) == @is_left_unfilled(place) }
+
+  var found = List<Place>()
+  for place in @parts {
+    is_excused = @rules.any(rule => rule.leeway is :anything and rule.pattern.covers(place))
+    if is_excused or not fills.has_room<T>(@tree, place) { continue }
+    if not @fills_at(place).any(change => @fits(Damage { place: copy place, change })) {
+      found.push(place)
+    }
+  }
+
+  found
+}
+
+pub spec fn Subject.is_left_unfilled(self, place: Place) -> Bool {
+  fills.has_room<T>(@tree, place) and not @may_be_anything(place) and not @is_filled(place)
+}
+
+// Whether the part is at or inside one that was declared as anything.
+spec fn Subject.may_be_anything(self, place: Place) -> Bool {
+  any rule in @rules {
+    rule.leeway is :anything
+      and rule.pattern.selectors.size <= place.steps.size
+      and acceptable.picks(rule.pattern.selectors, place.steps[..rule.pattern.selectors.size])
+  }
+}
+
+// Whether some fill for the part gives another answer, which is either wrong or acceptable.
+spec fn Subject.is_filled(self, place: Place) -> Bool {
+  any change in @fills_at(place) {
+    @damaged(Damage { place, change }) is some(answer)
+      and answer != @output
+      and tree_of(answer) is not none
+  }
+}
+
+fn Subject.fills_at(self, place: Place) -> List<Change> {
+  var changes = @own_fills_at(place)
+  if fills.change(@output, @tree, place) is some(fill) { changes.push(fill) }
+  changes
+}
+
+fn Subject.fits(self, damage: Damage) -> Bool {
+  @other_answer(damage) is some(answer) and tree_of(answer) is not none
 }
 
 pub type Screening<T: Owned> = impossible | unchanged | allowed | wrong(T)

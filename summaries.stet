@@ -20,6 +20,7 @@ pub fn Report.summary(self, max_rows: Size = 20) -> Text {
     @headline(),
     section("Unguarded parts", unguarded, max_rows, part => part_row(part, width)),
     section("Suggested assertions", @suggestions, max_rows, each => @suggestion_rows(each)),
+    section("Parts that couldn't be filled", @unfilled, max_rows, place => "{place}"),
     section("Values that couldn't be damaged", @untested_values(), max_rows, place => "{place}"),
     section("Allowances that name no part", @unused_patterns(), max_rows, pattern => pattern),
   ]
@@ -82,7 +83,8 @@ fn Report.untested_values(self) -> List<Place> {
   var found = List<Place>()
   for at, part in @parts {
     has_parts = @parts.get(at + 1) is some(next) and next.place.steps.size > part.place.steps.size
-    if part.status() == :untested and not has_parts { found.push(part.place) }
+    is_listed = @unfilled.has(part.place)
+    if part.status() == :untested and not has_parts and not is_listed { found.push(part.place) }
   }
 
   found

@@ -24,14 +24,13 @@ fn tagged_cases<T: Json + Owned>(
   part: Tree,
 ) -> List<Tree> {
   layout = layout_of<T>
-  if written is :named(at) {
-    match layout.types[at].laid {
-      :cells(_, _, variant) =>
-        return samples.of(layout, written, variant.cases.size).filter(cell => cell != part)
-      :variant(variant) if variant.tag is none => return named_cases<T>(tree, place, variant, part)
-      :variant(_) | :record(_) => return rebuilt_objects<T>(tree, place, written, part)
-      else => {}
-    }
+  match shapes.laid_out(layout, written) {
+    some(:cells(_, _, variant)) =>
+      return samples.of(layout, written, variant.cases.size).filter(cell => cell != part)
+    some(:variant(variant)) if variant.tag is none =>
+      return named_cases<T>(tree, place, variant, part)
+    some(:variant(_) | :record(_)) => return rebuilt_objects<T>(tree, place, written, part)
+    else => {}
   }
 
   names = if tagged_by(layout, tree, place) is some(variant) {
@@ -91,8 +90,7 @@ fn untagged_cases<T: Json + Owned>(
   part: Tree,
 ) -> List<Tree> {
   layout = layout_of<T>
-  :named(at) = written else return []
-  :variant(variant) = layout.types[at].laid else return []
+  some(:variant(variant)) = shapes.laid_out(layout, written) else return []
   if not variant.is_untagged { return [] }
 
   current = shapes.untagged_case(layout, variant, part).map(case => variant.cases[case].name[..])
