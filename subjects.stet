@@ -115,19 +115,35 @@ fn Subject.other_answer(self, damage: Damage) -> T? {
 pub fn Subject.unfilled(self) -> List<Place> {
   claim every place in @parts { result.has(place) == @is_left_unfilled(place) }
 
-  var found = List<Place>()
-  for place in @parts {
-    is_excused = @rules.any(rule => rule.leeway is :anything and rule.pattern.covers(place))
-    if is_excused or not fills.has_room<T>(@tree, place) { continue }
-    if not @fills_at(place).any(change => @fits(Damage { place: copy place, change })) {
-      found.push(place)
-    }
+  @parts.filter(place => @lacks_fill(place))
+}
+
+fn Subject.lacks_fill(self, place: Place) -> Bool {
+  claim result == @is_left_unfilled(place)
+
+  fills.has_room<T>(@tree, place) and not @is_excused(place) and not @takes_fill(place)
+}
+
+fn Subject.is_excused(self, place: Place) -> Bool {
+  claim result == @may_be_anything(place)
+
+  @rules.any(rule => rule.leeway is :anything and rule.pattern.covers(place))
+}
+
+fn Subject.takes_fill(self, place: Place) -> Bool {
+  claim result == @is_filled(place)
+
+  for change in @fills_at(place) {
+    answer = @other_answer(Damage { place: copy place, change }) else continue
+    if tree_of(answer) is not none { return true }
   }
 
-  found
+  false
 }
 
 pub spec fn Subject.is_left_unfilled(self, place: Place) -> Bool {
+  opaque
+
   fills.has_room<T>(@tree, place) and not @may_be_anything(place) and not @is_filled(place)
 }
 
@@ -153,10 +169,6 @@ fn Subject.fills_at(self, place: Place) -> List<Change> {
   var changes = @own_fills_at(place)
   if fills.change(@output, @tree, place) is some(fill) { changes.push(fill) }
   changes
-}
-
-fn Subject.fits(self, damage: Damage) -> Bool {
-  @other_answer(damage) is some(answer) and tree_of(answer) is not none
 }
 
 pub type Screening<T: Owned> = impossible | unchanged | allowed | wrong(T)
