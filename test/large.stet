@@ -12,6 +12,8 @@ fn row(id: Int) -> Row {
 data Sparse { id: Int, name: Text = "row", weight: F64 = 0.25, is_urgent: Bool = false }
 Sparse is Json { omits_defaults = true }
 
+data Hollow is Json { id: Int, note: Text?, limit: Int?, tags: List<Text> = [] }
+
 // With no assertions, every wrong answer needs a suggestion, which is the most work.
 fn time<T: Json + Equal + Copy + Owned>(title: Str, rows: List<T>, allowed: [Allowance]) {
   start = Clock.monotonic()
@@ -34,6 +36,11 @@ fn main() {
   rows = List.filled_by(size, row)
   time("in order", rows, [])
   time("defaults left out", List.filled_by(size, id => Sparse { id }), [])
+  time(
+    "nones and empty lists",
+    List.filled_by(size, id => Hollow { id, note: none, limit: none }),
+    [],
+  )
   time("any order, with a tolerance", rows, [:any_order("$"), :within("$", 1.0)])
   time("any order, all alike", List.filled(size, row(1)), [:any_order("$")])
   time("overlapping tolerances", List.filled_by(size, at => at), [

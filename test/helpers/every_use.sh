@@ -46,11 +46,12 @@ fn measured<T: Json + Equal + Copy + Owned>(output: T) -> Report<T> {
     strength.check("is early", runs < 3)
   })
 
-  again = strength.measure_all([output], allowed, (_, answer) => {
+  samples = [strength.Sample { pattern: "\$.*", value: json.from_int(3) }]
+  again = strength.measure_all([output], allowed, samples, (_, answer) => {
     for suggestion in report.suggestions { strength.check("{suggestion}", suggestion.holds(answer)) }
   })
 
-  for each in again { Console.print("{each} {each.score() else 0.0} {each.unused_patterns()}") }
+  for each in again { Console.print("{each} {each.score() else 0.0} {each.unused_patterns()} {each.unfilled}") }
   for part in report.unguarded() { Console.print("{part.place} {part.status()}") }
   for damage in report.accepted {
     Console.print("{damage} {damage.kind()} {report.wrong_answer(damage) == report.output()}")
