@@ -3,7 +3,7 @@
 // them all. The type's layout says what they hold. It stops at a type that writes its JSON by hand,
 // so nothing inside one is restored.
 
-import format { Layout, Member, Variant, Written }
+import format { Layout, Member, Record, Variant, Written }
 import json { Json, Tree }
 import ./shapes { beneath, contents_of, layout_of }
 
@@ -67,6 +67,8 @@ fn restore(layout: Layout, written: Written, purpose: Purpose, edit tree: Tree) 
     :tuple(parts) => restore_tuple(layout, parts, purpose, edit tree)
     :named(at) => match layout.types[at].laid {
       :variant(variant) if variant.tag is none => restore_case(layout, variant, purpose, edit tree)
+      :record(record) if purpose is not :reading and is_complete(record, tree) =>
+        restore_members(layout, record, purpose, edit tree)
       :variant(_) | :record(_) => restore_object(layout, written, purpose, edit tree)
       else => {}
     }
@@ -95,6 +97,26 @@ fn restore_case(layout: Layout, variant: Variant, purpose: Purpose, edit tree: T
       )
     }
   }
+}
+
+// An object that has just its record's members needn't be rebuilt, which takes far longer.
+fn is_complete(record: Record, tree: Tree) -> Bool {
+  :object(fields) = tree else return false
+  if fields.names.size != record.members.size { return false }
+  for at, member in record.members {
+    if member.role is not :value or member.name != fields.names[at] { return false }
+  }
+
+  true
+}
+
+fn restore_members(layout: Layout, record: Record, purpose: Purpose, edit tree: Tree) {
+  :object(fields) = edit tree else panic("it's complete")
+  var at = 0
+  fields.edit_each((_, edit value) => {
+    restore(layout, record.members[at].value, purpose, edit value)
+    at += 1
+  })
 }
 
 // Each field goes where it would have been written, since parts are listed and swapped in order.
