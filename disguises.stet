@@ -15,6 +15,16 @@ pub fn changes<T: Json + Equal + Owned>(
   place: Place,
   tolerance: Exact?,
 ) -> List<Change> {
+  value_changes(output, tree, place, tolerance)
+    + variants.other_cases<T>(tree, place).map(Change.nudge)
+}
+
+fn value_changes<T: Json + Equal + Owned>(
+  output: T,
+  tree: Tree,
+  place: Place,
+  tolerance: Exact?,
+) -> List<Change> {
   if probes.quoted_number(output, tree, place) is some(number) {
     near = nudges.near_misses(:number(number), tolerance)
     return [Change.blank(json.from_int(0))] + near.map(Change.nudge)
@@ -24,7 +34,7 @@ pub fn changes<T: Json + Equal + Owned>(
     return damaged_bytes(bytes).map(each => Change.nudge(:text(codec.base64(each))))
   }
 
-  coarse_nudges(output, tree, place) + variants.other_cases<T>(tree, place).map(Change.nudge)
+  coarse_nudges(output, tree, place)
 }
 
 // Bytes are one part, however many there are, so each kind of damage is tried in just a few places.

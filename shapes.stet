@@ -80,6 +80,8 @@ pub fn resolved(layout: Layout, written: Written, part: Tree) -> read Written {
 pub fn untagged_case(layout: Layout, variant: Variant, part: Tree) -> Size? {
   variant.cases.find_where(case => is_sort_of(layout, case.values[0], part))
     else variant.cases.find_where(case => is_untyped(layout, beneath(layout, case.values[0])))
+    // An infinity is written as a text.
+    else variant.cases.find_where(case => is_sort_of(layout, case.values[0], json.from_int(0)))
 }
 
 // Whether a type is known to be written as the sort of value that `part` is.
@@ -90,7 +92,6 @@ pub fn is_sort_of(layout: Layout, written: Written, part: Tree) -> Bool {
       part is :number(_)
     :char | :text | :str | :ascii | :bytes | :byte_borrow | :byte_array(_) | :moment =>
       part is :text(_)
-    :by_hand("json.QuotedInt") => part is :text(_)
     :list(_, _) | :slice(_, _) | :array(_, _, _) | :set(_) | :tuple(_) | :map(_, _, _, :pairs) =>
       part is :list(_)
     :map(_, _, _, _) => part is :object(_)

@@ -138,6 +138,19 @@ test "so does every drawn case" (shapes: (Shape, Shape), ids: (Id, Id)) {
   expect_nudges(ids.0, ids.1, id => case_of(id))
 }
 
+type Blob = bytes(List<u8>) | flag(Bool)
+Blob is Json { tag = :untagged }
+type Count = quoted(json.QuotedInt) | flag(Bool)
+Count is Json { tag = :untagged }
+type Ratio = float(F64) | flag(Bool)
+Ratio is Json { tag = :untagged }
+
+test "an untagged case that its JSON disguises is nudged to the others too" {
+  expect nudges<Blob>(`"AQ=="`).has("nudge $ to false")
+  expect nudges<Count>(`"5"`).has("nudge $ to false")
+  expect nudges<Ratio>(`"Infinity"`) == ["nudge $ to false"]
+}
+
 type Open is Json = idle | count(Int) | other(json.Unknown)
 type Message = ping | shape(Inner) | circle(Circle) | other(json.Unknown)
 Message is Json { tag = :member("kind") }
