@@ -14,7 +14,7 @@
 6. Every wrong answer that my assertions accepted is reported, with a suggestion that catches it, and nothing that they rejected is.
 7. Calling the package never stops my program from being proved or released. The accepted limit is that code which says `must not panic` can't call the meter.
 8. Whether my type omits its defaults makes no difference to what counts against my test, or to what a suggestion accepts. The accepted limit is a type that can't say what it left out, as README.md describes.
-9. Every none and every collection in my output is either filled, or declared as anything, or listed as one that couldn't be filled.
+9. Every none and every collection in my output is either filled, or declared as anything, or listed as one that couldn't be filled. The accepted limit is a none that's left out by a type that writes its JSON by hand, which isn't a part.
 
 ## Other rules
 - An assertion that panics ends the measurement, and so does a `:when` function that panics.
@@ -34,7 +34,7 @@
 - A default that's left out is shown in a report's examples as if it were written. If it's an empty list or Map, it counts toward the limit of 100 levels.
 - A number's small step is one in its last digit, but no finer than its sixth significant digit, or its hundredths if those come later. A float that's too large to feel that step also gets one in its sixth digit. With a tolerance, there are also steps just past that.
 - A number of over 5,000 digits, or with an exponent beyond 5,000, isn't nudged. If a tolerance covers one in a correct output, the call is refused, even if the tolerance is 0 or the part is also `:anything`. Only the first such part is named.
-- A variant's case that holds values is tried with the current ones, a blank or samples, whichever fits first, and is left out if none does. If a field names the case, and changing just that field fits, the nudge counts toward that field. Otherwise it counts toward the whole object.
+- If a field names a variant's case, and changing just that field fits, the nudge counts toward that field. Otherwise it counts toward the whole object. A json.Unknown case is reached by a typo in the name, or by "x" from a case that's written as `{"name": values}`.
 - Inside a type that writes its JSON by hand, a variant's other cases are taken from the JSON reader's error message. That lists only the first 11 if there are over 12, and none if there's a json.Unknown case.
 - Allowances add up: an answer is acceptable if any of those at a part accepts it, and the widest tolerance applies. A tolerance includes its ends, in exact decimals.
 - `:anything` lets a field be missing or appear, but doesn't let a list change its size. `:any_order` doesn't reach the lists inside its list.

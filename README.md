@@ -51,8 +51,35 @@ Assertions reject an answer by failing, through `check` or in any other way. If 
 | Swap | Neighboring items, a whole list's order, and fields of the same sort |
 | Blank | 0, "", false, [], {} and null |
 | Nudge | Numbers by a small step, a sign or a factor of ten. Texts by a character or its case. Bools, and a variant's other cases |
+| Fill | A sample in place of each none, and one more item in each collection |
 
-**No damage fills in a none or an empty list,** so a test that ignores one can score 100%. To find that out, also measure an output that has something there.
+A variant is nudged to each of its other cases, however its JSON is tagged. A case that holds values gets the current ones, a blank or samples, whichever fits first, and is left out if none does.
+
+## Fills
+A none is a part, even if the JSON leaves it out. Besides its blanks it gets a sample of its type, as in `fill $.error with "x"`. A list, a set, a map or a list of bytes gets one more item at its end, as in `add 4 to $.ids` or `add "x": 1 to $.counts`. That item or key is varied until it's new, if it can be. A tuple or an array of fixed size doesn't grow.
+
+| Type | Its sample |
+|-|-|
+| A number, a text, a Bool | 1, "x" and true. They vary to 2, "xx", false and so on |
+| A variant | Its first case |
+| A collection | It holds one sample |
+| A record | Its defaults, none for its other optional fields, and samples for the rest |
+| A time, a duration, a type that contains itself | A small value, which is the same on every run |
+
+A tolerance doesn't excuse a number in place of a none, and no allowance on a list's items or order lets it grow.
+
+The package can't guess a value that a `where` will take, such as an email address. So you can give your own samples, to `measure` or `measure_all`. Each is tried as an extra fill, in place of the whole of each part that its pattern names.
+```stet fragment
+samples = [strength.Sample { pattern: "$.backup", value: :text("a@b.c") }]
+report = strength.measure(contact, allowed, samples, check_contact)
+```
+With no allowances, write `samples: samples`. A malformed pattern fails with `BadAllowance.pattern`.
+
+**Fills have limits,** so look at `report.unfilled` before you trust a score. It lists each none and collection that no fill changed, unless it's at or inside a part that you declared `:anything`.
+- A part gets only one of the package's samples, so a test that rejects `"x"` may still accept another text. Nothing inside a sample is damaged in turn.
+- A sample that a `where` refuses isn't replaced by one that fits. One such field keeps its whole record from fitting. The same goes for a type that's read from a text of its own form, such as a Uuid.
+- A set or a map that already has every key can't grow.
+- Untyped JSON has no type to go by, and nor has the inside of a type that writes its JSON by hand. There the sample is 1, and an object gets a field only if it's empty. Inside such a type, a none that's left out isn't a part, so it's neither filled nor listed, and a variant's other cases may be missed.
 
 ## Allowed differences
 ```stet
@@ -92,7 +119,8 @@ A pattern may have `[2]`, `[*]` for every item, `.*` for every field, and `["odd
 | `accepted` | All the damage that passed. `wrong_answer(damage)` returns the output that it gave |
 | `suggestions` | Each prints as an assertion, lists the damage that it `catches`, and is run by `holds(answer)` |
 | `score()` | The share of wrong answers that were caught, or none if there were none |
-| `unused_patterns()` | The allowances that name no part of this output |
+| `unfilled` | The nones and collections that couldn't be filled, in the order of the parts. They don't change the score |
+| `unused_patterns()` | The allowances and samples that name no part of this output |
 
 A suggestion rejects any answer that's over 100 levels deep, even if the deep part was declared `:anything`. It may also reject an acceptable answer that holds a number that's too long for a tolerance.
 
@@ -103,9 +131,10 @@ You can measure in your tests or in the program itself, and it takes no proofs o
 
 ## What's proved
 The proofs are checked for lists of Ints, and for the types in the demo and test/large.stet. They hold for any allowances, and for calls that return. Those that mention your assertions take them to give the same verdict on the same answer, and on lists of Ints they cover any that `check` such a verdict.
-- **No damage that's listed as accepted equals your output, or is one that you declared acceptable.** Every output gets all of the allowances, which for `measure` is proved on lists of Ints. acceptable.stet says what they accept, at any depth, and the search through unordered lists is proved to agree. Reading a pattern's text or a tolerance's amount, comparing numbers, picking the widest tolerance and refusing a number that's too long for one are only tested. So is all that JSON hides: finding the Sets in an output, writing in the defaults that are left out, and applying allowances to bytes and to integers in quotes.
+- **No damage that's listed as accepted equals your output, or is one that you declared acceptable.** That includes fills. Every output gets all of the allowances, which for `measure` is proved on lists of Ints. acceptable.stet says what they accept, at any depth, and the search through unordered lists is proved to agree. Reading a pattern's text or a tolerance's amount, comparing numbers, picking the widest tolerance and refusing a number that's too long for one are only tested. So is all that JSON hides: finding the Sets in an output, writing in the nones and defaults that are left out, and applying allowances to bytes and to integers in quotes.
 - **The JSON that's damaged reads back as your output.** That's checked on every call, and any other output is refused. That a damage changes only its own part is only tested.
 - **A report agrees with your assertions.** It lists nothing that they reject, and leaves out no wrong answer that was proposed and that they pass. The map's counts of accepted damage add up to that list. What damage is proposed, to which parts, and the other counts are only tested.
+- **A none or a collection is listed in `unfilled` just if it isn't declared `:anything`, and none of its fills gives another answer.** Finding the nones and collections, choosing their fills, proposing those with the other damage, and the order of the list are only tested.
 - **Each accepted damage is named by a suggestion, which rejects it.** Nothing checks this at run time, and the panics in the code that picks a suggestion are proved out of reach.
 - **Running a suggestion on your output always gives an answer, and that's a pass.** That the answer is a pass is proved outright. That there is one is checked on every call: the proof rests on the measurement having run each suggestion on your output once.
 - **No suggestion rejects an answer that you declared acceptable,** if JSON can carry that answer. For one that says "at least 2 times" or more, this is only tested.
@@ -113,4 +142,4 @@ The proofs are checked for lists of Ints, and for the types in the demo and test
 
 It isn't proved here that a measurement ends, that the rest of the code never panics, or that a valid output isn't refused. Those are **only tested**, as is the text of reports and suggestions. So is releasing: the scripts in test/ and slow/ add the package to new projects, with outputs of many types, and prove and release them.
 
-The tests compare the package with plain models that share none of its code. tests/model.tests says what's acceptable, and tests/by_hand.tests what damage has to be tried. Both run on drawn outputs with nested lists, missing fields and every kind of allowance, and on a very deep, a wide and a long one. tests/holders.tests and tests/variants.tests do the same for types that their JSON disguises, and tests/twins.tests measures each of many types with and without `omits_defaults`.
+The tests compare the package with plain models that share none of its code. tests/model.tests says what's acceptable, and tests/by_hand.tests what damage has to be tried. Both run on drawn outputs with nested lists, missing fields and every kind of allowance, and on a very deep, a wide and a long one. tests/holders.tests and tests/variants.tests do the same for types that their JSON disguises, and tests/twins.tests measures each of many types with and without `omits_defaults`. tests/unfilled.tests finds the nones and collections of drawn outputs by hand, and checks that each is filled, excused or listed.
