@@ -120,11 +120,11 @@ Sealed is Json {
   }
 }
 
-fn put<T: Json>(value: T, edit out: json.Out, depth: format.Levels) {
+pub fn put<T: Json>(value: T, edit out: json.Out, depth: format.Levels) {
   value.put_to(edit out, depth)
 }
 
-fn get<T: Json, I: format.Reader of json.In>(edit input: I, depth: format.Levels) -> T? {
+pub fn get<T: Json, I: format.Reader of json.In>(edit input: I, depth: format.Levels) -> T? {
   T.get_from(edit input, depth)
 }
 
