@@ -30,6 +30,7 @@
 - An item that's added is the first sample if that's new, whether or not it fits. Otherwise it's the first variation that's new and fits, among twice as many as the collection has items, and ten more. If there's none, a list gets the first sample again, and a set or a map isn't filled.
 - An entry that's added to a Map is shown as `key: value`, even if JSON writes the Map as a list of pairs. A flattened Map's entry counts toward the object that it's flattened into.
 - A sample of an optional is a sample of what it holds, except in a record's field. A date, a time of day and a timestamp get small values, as a moment does. Any other type that's written as its text gets "x", or 1 if it says that it's a number.
+- A record's sample is shown without any default that isn't a single value, though the answer has it.
 - My own samples are tried after a part's other damage. Their patterns that name no part are listed after those of the allowances, in the same list.
 - A default that's left out is shown in a report's examples as if it were written. If it's an empty list or Map, it counts toward the limit of 100 levels.
 - A number's small step is one in its last digit, but no finer than its sixth significant digit, or its hundredths if those come later. A float that's too large to feel that step also gets one in its sixth digit. With a tolerance, there are also steps just past that.
