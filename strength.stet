@@ -76,6 +76,9 @@ pub fn measure<T: Json + Equal + Copy + Owned, E>(
   samples: [Sample] = [],
   assertions: fn(T) fails Rejected | E,
 ) -> Report<T> fails Refusal | BadAllowance | E {
+  // Without this, a user's own claim about the output takes a long search if that's a Map.
+  claim if succeeds { identical(result.output(), output) }
+
   var only = measure_all([output], allowed, samples, (_, answer) => assertions(answer))
   only.remove(0)
 }
