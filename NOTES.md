@@ -1,9 +1,8 @@
 # Notes
 
 ## Open questions about the spec
-- Should a first sample that breaks a type's `where` be varied until it fits? The ticket varies a sample only until it's new. So a none or an empty list of `Int where it >= 10` is listed as a part that couldn't be filled.
-- Does a sample of mine that leaves a part unchanged fill it? I took it not to, so the part is still listed.
-- What does an untagged case that holds a value get? It got nothing before. Now it gets a blank if that fits, and otherwise a sample, as a named case does.
+- Should twins be joined if `[*]` would then reject a right answer? The ticket joins any two, but `$[*] == 1` fails on the correct output [1, 1, 2], and on [1, 1, 1] it rejects what `:anything("$[2]")` allows. Rules 3 and 4 outrank it, so those twins keep their indexes.
+- Does joining go back inward? I took it to make one pass. So if `$[*][0] == 0` and `$[*][1] == 0` only become twins once the outer index is joined, they stay apart.
 
 ## Rules that must always hold
 1. Damage that equals my correct output never counts against my test. That includes a fill.
@@ -15,6 +14,7 @@
 7. Calling the package never stops my program from being proved or released. The accepted limit is that code which says `must not panic` can't call the meter.
 8. Whether my type omits its defaults makes no difference to what counts against my test, or to what a suggestion accepts. The accepted limit is a type that can't say what it left out, as README.md describes.
 9. Every none and every collection in my output is either filled, or declared as anything, or listed as one that couldn't be filled. The accepted limit is a none that's left out by a type that writes its JSON by hand, which isn't a part.
+10. Joining loses nothing: each accepted damage is listed under exactly one suggestion.
 
 ## Other rules
 - An assertion that panics ends the measurement, and so does a `:when` function that panics.
@@ -27,6 +27,9 @@
 - Dropping, duplicating, swapping or adding items counts toward their list, and swapping fields toward their object.
 - A text is one part, however long, and so is a list of bytes. Bytes are dropped and duplicated only at the ends, and swapped and nudged in a place or two. A report calls those changes nudges, and shows them in base64. A byte that's added is shown as a number.
 - A none that's left out of the JSON is measured as a null, even if the type's reader refuses nulls. But in a `T??`, a `Tree?` or a `RawJson?`, null is another value. Such a none gets the same damage, and its suggestion says that it `is absent`.
+- A first sample that doesn't fit isn't varied until it does. So a none or an empty list of `Int where it >= 10` is listed as a part that couldn't be filled.
+- A sample of mine that changes nothing doesn't fill its part, which is still listed.
+- An untagged case that holds a value gets a blank if that fits, and otherwise a sample, as a named case does.
 - An item that's added is the first sample if that's new, whether or not it fits. Otherwise it's the first variation that's new and fits, among twice as many as the collection has items, and ten more. If there's none, a list gets the first sample again, and a set or a map isn't filled.
 - An entry that's added to a Map is shown as `key: value`, even if JSON writes the Map as a list of pairs. A flattened Map's entry counts toward the object that it's flattened into.
 - A sample of an optional is a sample of what it holds, except in a record's field. A date, a time of day and a timestamp get small values, as a moment does. Any other type that's written as its text gets "x", or 1 if it says that it's a number.
@@ -41,4 +44,7 @@
 - `:anything` lets a field be missing or appear, but doesn't let a list change its size. `:any_order` doesn't reach the lists inside its list.
 - A Set, or a Map whose keys aren't text, may come in any order without being declared so, wherever it lies.
 - An integer that JSON writes in quotes, as it does an i128, is a number to `:within`. A list of bytes is a list of numbers to `:within` and `:any_order`, but no pattern names a single byte. A suggestion shows what they allow as it would for plain numbers, as in `100 ± 5` or `[9, 2] in any order`. Those two allowances do nothing to any other text, such as a Moment.
+- Twins are joined all together or not at all. An item that has no such suggestion doesn't stop them, so long as all that's acceptable for it would pass.
+- Where the package can't tell that it would, the twins stay apart. A `:when` function can't be looked into, so one on such an item stops them, unless the twins have the same function for the same value. A number there has to pass without the help of the twins' function. The items of two unordered lists are matched first come, first served.
+- Twins have to write their values alike, so `== 1` and `== 1.0` aren't twins. Anything that JSON writes as a list can be joined, such as a tuple.
 - A malformed pattern, in an allowance or a sample, or a tolerance that's negative or not finite, is refused. A pattern that names no part is only pointed out, since one list of allowances may serve many outputs.
