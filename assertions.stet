@@ -1,17 +1,20 @@
-// Small assertions about one part of an output. Each is a piece of what's expected of the whole, so
-// it passes on every acceptable answer.
+// Small assertions about one part of an output, or about that part of each item in a list. One
+// that `against` makes is a piece of what's expected of the whole, so it passes on every acceptable
+// answer.
 
 must only panic explicitly
 
 import json { Tree }
 import ./expectations { Expected, Members }
 import ./pairing
-import ./places { Place, Step }
+import ./places { Step }
 import ./unreachable { unreachable }
 
 pub type Condition = matches(Expected) | has_size(Size) | has_at_least(Size, Expected) | is_object
 
-pub data Assertion { place: Place, condition: Condition }
+pub type Hop = only(Step) | every_item
+
+pub data Assertion { path: List<Hop>, condition: Condition }
 
 // What `holds` means. `part` is none if it's missing.
 spec fn Condition.is_met(self, part: Tree?) -> Bool {
@@ -24,9 +27,17 @@ spec fn Condition.is_met(self, part: Tree?) -> Bool {
   }
 }
 
-pub spec fn Assertion.is_met(self, part: Tree?) -> Bool {
-  @condition.is_met(places.part_at(part, @place.steps))
+// Nothing is inside a part that's missing.
+spec fn Condition.is_met_along(self, path: [Hop], part: Tree?) -> Bool {
+  [hop, ..] = path else return @is_met(part)
+  match hop {
+    :only(step) => @is_met_along(path[1..], places.child_at(part, step))
+    :every_item => part is some(:list(items))
+      and every item in items { @is_met_along(path[1..], item) }
+  }
 }
+
+pub spec fn Assertion.is_met(self, part: Tree?) -> Bool { @condition.is_met_along(@path, part) }
 
 // Whether this passes every answer that's acceptable.
 pub spec fn Assertion.allows_all(self, expected: Expected) -> Bool {
@@ -38,8 +49,28 @@ pub spec fn Assertion.allows_all(self, expected: Expected) -> Bool {
 pub fn Assertion.holds(self, whole: Tree) -> Bool {
   claim result == @is_met(whole)
 
-  part = @place.find(whole)
-  match @condition {
+  @condition.holds_along(@path, whole)
+}
+
+// allow(deep-input): each call takes one hop, and a path is only as long as the output is deep.
+fn Condition.holds_along(self, path: [Hop], part: read Tree?) -> Bool {
+  claim result == @is_met_along(path, part)
+  decreases path.size
+
+  [hop, ..] = path else return @holds(part)
+  match hop {
+    :only(step) => {
+      outer = part else return @holds_along(path[1..], none)
+      @holds_along(path[1..], places.child_of(outer, step))
+    }
+    :every_item => part is some(:list(items)) and items.all(item => @holds_along(path[1..], item))
+  }
+}
+
+fn Condition.holds(self, part: read Tree?) -> Bool {
+  claim result == @is_met(part)
+
+  match self {
     :matches(expected) => expected.accepts(part)
     :has_size(size) => part is some(:list(items)) and items.size == size
     :has_at_least(count, expected) =>
@@ -72,7 +103,7 @@ internal fn against(expected: Expected, correct: Tree, answer: Tree) -> Assertio
   small
 }
 
-fn of_whole(take condition: Condition) -> Assertion { Assertion { place: Place {}, condition } }
+fn of_whole(take condition: Condition) -> Assertion { Assertion { path: [], condition } }
 
 // Turns an assertion about a part into the same one about the list or object that holds it.
 fn Assertion.inside(take self, step: Step) -> Assertion {
@@ -82,10 +113,10 @@ fn Assertion.inside(take self, step: Step) -> Assertion {
 
   claim result.counts_repeats() == (old self).counts_repeats()
 
-  Assertion { place: Place { steps: [step] + @place.steps }, condition: take @condition }
+  Assertion { path: [Hop.only(step)] + @path, condition: take @condition }
 }
 
-// The assertion's place starts at `part`.
+// The assertion's path starts at `part`.
 fn narrow(expected: Expected, part: read Tree?) -> Assertion {
   proved require not expected.admits(part)
   claim not result.is_met(part)
@@ -153,16 +184,24 @@ fn shortage(wanted: [Expected], items: [Tree]) -> Condition {
 
 Assertion is Shown {
   fn text(self) -> Text {
+    path = "$" + @path.map(hop_text).join("")
     match @condition {
-      :matches(:absent) => "{@place} is absent"
-      :matches(:exactly(value)) => "{@place} == {value.json()}"
-      :matches(expected) => "{@place} is {describe(expected)}"
-      :has_size(size) => "{@place} has {size.with_noun("item", "items")}"
-      :has_at_least(1, expected) => "{@place} contains {describe(expected)}"
+      :matches(:absent) => "{path} is absent"
+      :matches(:exactly(value)) => "{path} == {value.json()}"
+      :matches(expected) => "{path} is {describe(expected)}"
+      :has_size(size) => "{path} has {size.with_noun("item", "items")}"
+      :has_at_least(1, expected) => "{path} contains {describe(expected)}"
       :has_at_least(count, expected) =>
-        "{@place} contains {describe(expected)} at least {count} times"
-      :is_object => "{@place} is an object"
+        "{path} contains {describe(expected)} at least {count} times"
+      :is_object => "{path} is an object"
     }
+  }
+}
+
+fn hop_text(hop: Hop) -> Text {
+  match hop {
+    :only(step) => places.step_text(step)
+    :every_item => "[*]"
   }
 }
 

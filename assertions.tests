@@ -36,3 +36,26 @@ test "an assertion about an unordered list names no position" {
   expect suggested("[1,2]", [unordered, :within("$", 1.0)], "[1,9]")
     == "$ is [1 ± 1, 2 ± 1] in any order"
 }
+
+test "an assertion about every item checks all that the list has, and needs a list" {
+  sevens = Assertion {
+    path: [:only(:field("a")), :every_item],
+    condition: :matches(:exactly(tree("7"))),
+  }
+
+  expect "{sevens}" == "$.a[*] == 7"
+  expect sevens.holds(tree(each(`{"a":[]}`, `{"a":[7]}`, `{"a":[7,7,7.0]}`)))
+  expect not sevens.holds(tree(each(`{"a":[8,7]}`, `{"a":[7,7,8]}`)))
+  expect not sevens.holds(tree(each("\{}", "[]", `{"a":7}`, `{"a":null}`, `{"a":{"b":7}}`)))
+}
+
+test "an assertion about the items of items needs a list in each" {
+  pairs = Assertion {
+    path: [:every_item, :only(:field("a b")), :every_item],
+    condition: :has_size(2),
+  }
+
+  expect "{pairs}" == `$[*]["a b"][*] has 2 items`
+  expect pairs.holds(tree(`[{"a b":[]},{"a b":[[1,2],[3,4]]}]`))
+  expect not pairs.holds(tree(each(`[{"a b":[]},{}]`, `[{"a b":[[1,2],[3]]}]`)))
+}

@@ -14,7 +14,7 @@ Place is Shown {
 // A field whose name has any other character is written in quotes, as in $["unit price"].
 pub const name_characters = ascii_set_where(c => c is 'a'..='z' | 'A'..='Z' | '0'..='9' | '_')
 
-fn step_text(step: Step) -> Text {
+pub fn step_text(step: Step) -> Text {
   match step {
     :item(index) => "[{index}]"
     :field(name) if not name.is_empty() and name.skip(0, name_characters) == name.size => ".{name}"
