@@ -24,6 +24,25 @@ pub fn Judge.accepts(self, correct: Tree, other: Tree) -> Bool {
   }
 }
 
+// Whether this accepts for `correct` all that `other` does for `its_correct`. A user's function
+// can't be looked into, so it's only known to include itself.
+pub fn Judge.includes(self, correct: Tree, other: Judge, its_correct: Tree) -> Bool {
+  match (self, other) {
+    (:quoted(wide), :quoted(narrow)) =>
+      slack(wide, narrow) is some(spare) and accepts_quoted(spare, correct, its_correct)
+    (:bytes(any_order, wide), :bytes(is_unordered, narrow)) => (any_order or not is_unordered)
+      and slack(wide else numbers.zero(), narrow else numbers.zero()) is some(spare)
+      and accepts_bytes(any_order, spare, correct, its_correct)
+    else => self == other and correct == its_correct
+  }
+}
+
+// Returns how far apart two numbers may be, if the narrow tolerance around one is to lie inside the
+// wide one around the other.
+fn slack(wide: Exact, narrow: Exact) -> Exact? {
+  if narrow.is_at_most(wide) { wide.plus(narrow.times(-1)) } else { none }
+}
+
 fn accepts_quoted(tolerance: Exact, correct: Tree, other: Tree) -> Bool {
   (some(center), some(number)) = (unquoted(correct), unquoted(other)) else return false
   is_within(tolerance, center, number)

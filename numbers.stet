@@ -20,6 +20,8 @@ pub fn Exact.read(number: Number) -> Exact? {
   }
 }
 
+pub fn zero() -> Exact { Exact { units: Integer.from_int(0), scale: 0 } }
+
 pub fn power_of_ten(scale: Int) -> Exact { Exact { units: Integer.from_int(1), scale } }
 
 // Returns the power of ten that the first digit stands for.
@@ -102,6 +104,12 @@ pub fn Band.has(self, number: Number) -> Bool {
   exact = unbounded(number)
   @low.exact.compare(exact) <= 0 and exact.compare(@high.exact) <= 0
 }
+
+pub fn Band.includes(self, other: Band) -> Bool {
+  @low.exact.compare(other.low.exact) <= 0 and other.high.exact.compare(@high.exact) <= 0
+}
+
+pub fn Band.is_one_number(self) -> Bool { @low.exact == @high.exact }
 
 // Unlike an Exact, this holds a number of any length, since it's only compared.
 fn unbounded(number: Number) -> Unbounded {
