@@ -1,11 +1,48 @@
-// Compares two descriptions of what a part may hold, to see whether one accepts all that the other
-// does. Where it can't tell, it says no.
+// Tells whether an assertion passes all that's acceptable, by comparing it with the description of
+// each part that it's about. Where it can't tell, it says no.
 
+import ./assertions { Assertion, Condition, Hop }
 import ./expectations { Expected, Judged, Members }
+
+// Whether the assertion passes every answer that `expected` accepts.
+pub fn is_implied(assertion: Assertion, expected: Expected) -> Bool {
+  is_implied_along(assertion.condition, assertion.path, expected)
+}
+
+// allow(deep-input): each call takes one hop, and a path is only as long as the output is deep.
+fn is_implied_along(condition: Condition, path: [Hop], expected: Expected) -> Bool {
+  decreases path.size
+
+  [hop, ..] = path else return is_implied_here(condition, expected)
+  match (hop, expected) {
+    (_, :anything | :judged(_)) => false
+    (:every_item, :list(items) | :unordered(items)) =>
+      items.all(item => is_implied_along(condition, path[1..], item))
+    (:every_item, _) => false
+    (:only(:item(at)), :list(items)) if at < items.size =>
+      is_implied_along(condition, path[1..], items[at])
+    (:only(:item(at)), :unordered(items)) if at < items.size =>
+      items.all(item => is_implied_along(condition, path[1..], item))
+    (:only(:field(name)), :object(members)) =>
+      is_implied_along(condition, path[1..], members.field(name))
+    (:only(_), _) => is_implied_along(condition, path[1..], :absent)
+  }
+}
+
+fn is_implied_here(condition: Condition, expected: Expected) -> Bool {
+  match (condition, expected) {
+    (:matches(wanted), _) => includes(wanted, expected)
+    (:has_size(size), :list(items) | :unordered(items)) => items.size == size
+    (:has_at_least(count, wanted), :list(items) | :unordered(items)) =>
+      items.count(item => includes(wanted, item)) >= count
+    (:is_object, :object(_)) => true
+    else => false
+  }
+}
 
 // Whether `wide` accepts all that `narrow` does.
 // allow(deep-input): it walks down `narrow`, which is only as deep as the output.
-pub fn includes(wide: Expected, narrow: Expected) -> Bool {
+fn includes(wide: Expected, narrow: Expected) -> Bool {
   if wide is :anything or wide == narrow { return true }
   usual = unjudged(wide)
   match narrow {

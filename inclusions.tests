@@ -83,3 +83,46 @@ test "an object includes one whose fields it all includes, present or not" {
   expect first_includes(tree(each(`[{"a":1},{}]`, `[{},{"a":1}]`)), [:anything("$[0].a")])
   expect not first_includes(tree(`[{},{}]`), [:anything("$[0].a"), :anything("$[1].*")])
 }
+
+fn implies(correct: Str, allowed: [Allowance], path: [Hop], condition: Condition) -> Bool {
+  expected = expectations.from_output(tree(correct), allowed.map(allowances.parse))
+  is_implied(Assertion { path, condition }, expected)
+}
+
+fn equals(source: Str) -> Condition { :matches(:exactly(tree(source))) }
+
+test "an assertion about every item is implied only if each item has to meet it" {
+  path: List<Hop> = [:every_item, :only(:field("a"))]
+  same = `[{"a":1,"b":2},{"a":1,"b":3}]`
+  expect implies(same, [:any_order("$"), :anything("$[*].b")], path, equals("1"))
+  expect implies("[]", [], path, equals("1"))
+  expect not implies(each(`[{"a":1},{"a":2}]`, `[{"a":1},{}]`, `{"a":1}`), [], path, equals("1"))
+  expect not implies(same, [:anything(each("$", "$[1]", "$[1].a"))], path, equals("1"))
+  expect not implies(same, [:when(each("$", "$[1]", "$[1].a"), is_text)], path, equals("1"))
+}
+
+test "any item of an unordered list may be at an index" {
+  path: List<Hop> = [:every_item, :only(:item(0))]
+  expect implies("[[1,2],[1,3]]", [], path, equals("1"))
+  expect implies("[[1,2],[1,1]]", [:any_order("$[1]")], path, equals("1"))
+  expect not implies("[[1,2],[1,3]]", [:any_order("$[1]")], path, equals("1"))
+  expect not implies("[[1,2],[]]", [:any_order("$[1]")], path, equals("1"))
+}
+
+test "nothing is inside a part that's missing or of another sort" {
+  path: List<Hop> = [:every_item, :only(:item(0)), :only(:field("a"))]
+  expect implies(`[[{}],[],[7],null]`, [], path, :matches(:absent))
+  expect not implies(`[[{}]]`, [:anything("$[0][0].*")], path, :matches(:absent))
+}
+
+test "a size, an object or an item that's contained is implied by each item's own description" {
+  expect implies("[[1],[2]]", [:anything("$[1][0]")], [:every_item], :has_size(1))
+  expect not implies(each("[[1],[]]", "[[1],1]"), [], [:every_item], :has_size(1))
+  expect implies(`[{},{"a":1}]`, [], [:every_item], :is_object)
+  expect not implies(`[{},[]]`, [], [:every_item], :is_object)
+
+  two_ones = Condition.has_at_least(2, :exactly(tree("1")))
+  expect implies("[[1,1],[1,2,1]]", [:any_order("$[0]")], [:every_item], two_ones)
+  expect not implies("[[1,1],[1,2,2]]", [], [:every_item], two_ones)
+  expect not implies("[[1,1],[1,1]]", [:within("$[1][0]", 1.0)], [:every_item], two_ones)
+}
