@@ -92,6 +92,30 @@ pub fn Assertion.counts_repeats(self) -> Bool {
   @condition is :has_at_least(count, _) and count > 1
 }
 
+// Whether this has no function, float or Map in it, so that one that's `==` is the very same.
+pub fn Condition.is_plain(self) -> Bool {
+  self is :has_size(_) | :is_object | :matches(:absent | :exactly(_))
+}
+
+// Whether the two say the same, and differ only in the index that they have at this depth.
+pub fn Assertion.is_twin(self, other: Assertion, depth: Size) -> Bool {
+  (some(:only(:item(index))), some(:only(:item(its_index)))) =
+    (@path.get(depth), other.path.get(depth)) else return false
+
+  index != its_index
+    and @path[depth + 1..] == other.path[depth + 1..]
+    and @condition == other.condition
+    and @path[..depth] == other.path[..depth]
+}
+
+// Returns this with [*] for its index at this depth, or none if it has no index there.
+pub fn Assertion.widened(self, depth: Size) -> Assertion? {
+  if @path.get(depth) is not some(:only(:item(_))) { return none }
+  var wide = self
+  wide.path[depth] = :every_item
+  wide
+}
+
 // Returns a small assertion that tells `answer` from `correct`.
 internal fn against(expected: Expected, correct: Tree, answer: Tree) -> Assertion {
   proved require expected.admits(correct) and not expected.admits(answer)

@@ -6,6 +6,7 @@ import json { Json, Tree }
 import ./assertions { Assertion }
 import ./damages { Damage }
 import ./expectations { Expected }
+import ./joins { Draft }
 import ./subjects { Subject }
 import ./unreachable { unreachable }
 
@@ -48,7 +49,7 @@ spec fn rejects<T: Json + Equal + Owned>(
     and not assertion.is_met(tree)
 }
 
-// Returns a suggestion for each of the wrong answers. Those that need the same one share it.
+// Lists each of the wrong answers under one suggestion, in the order that they're given.
 internal fn suggest<T: Json + Equal + Owned>(
   subject: Subject<T>,
   accepted: [Damage],
@@ -62,30 +63,38 @@ internal fn suggest<T: Json + Equal + Owned>(
     every damage in suggestion.catches { accepted.has(damage) }
   }
 
-  var suggestions = List<Suggestion>()
-  for done, damage in accepted {
-    // A user's program may prove this function for its own types, and these keep that search short.
-    invariant every each in suggestions { each.is_sound(subject) }
-    invariant every earlier in accepted[..done] {
-      suggestions.any(each => each.catches.has(earlier))
-    }
+  drafts = joins.join(subject, accepted, draft(subject, accepted))
+  var suggestions = drafts.map(each => Suggestion { assertion: each.assertion, catches: [] })
+  for position, damage in accepted {
+    at = drafts.find_where(each => each.catches.has(position)) else unreachable()
+    suggestions[at].catches.push(damage)
+  }
 
+  suggestions
+}
+
+// Returns an assertion about one part for each wrong answer. Those that need the same one share it.
+fn draft<T: Json + Equal + Owned>(subject: Subject<T>, accepted: [Damage]) -> List<Draft> {
+  proved require every damage in accepted { subject.is_wrong(damage) }
+
+  var drafts = List<Draft>()
+  for position, damage in accepted {
     answer = subjects.tree_of(subject.damaged(damage) else unreachable()) else unreachable()
     needed = assertions.against(subject.expected, subject.tree, answer)
 
     // Equal assertions may not behave alike, for the reason that `counts_repeats` gives.
-    at = suggestions.find_where(
+    at = drafts.find_where(
       each => each.assertion == needed and not each.assertion.holds(answer)
     ) else {
       // It's proved to pass if it returns, but it may give a `:when` function values that no damage
       // did. Running it here shows that it returns, so it can't panic later in the user's test.
       if not needed.holds(subject.tree) { unreachable() }
-      suggestions.push(Suggestion { assertion: needed, catches: [] })
-      suggestions.size - 1
+      drafts.push(Draft { assertion: needed, catches: [] })
+      drafts.size - 1
     }
 
-    suggestions[at].catches.push(damage)
+    drafts[at].catches.push(position)
   }
 
-  suggestions
+  drafts
 }

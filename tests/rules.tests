@@ -134,6 +134,7 @@ pub fn expect_sound_suggestions<T: Json + Equal + Owned>(report: Report<T>, corr
   for suggestion in report.suggestions {
     expect suggestion.holds(correct) and not suggestion.catches.is_empty()
     expect suggestion.catches.all(damage => not suggestion.holds(report.wrong_answer(damage)))
+    expect suggestion.catches == report.accepted.filter(damage => suggestion.catches.has(damage))
   }
 
   for damage in report.accepted {
