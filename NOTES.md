@@ -46,5 +46,5 @@
 - An integer that JSON writes in quotes, as it does an i128, is a number to `:within`. A list of bytes is a list of numbers to `:within` and `:any_order`, but no pattern names a single byte. A suggestion shows what they allow as it would for plain numbers, as in `100 ± 5` or `[9, 2] in any order`. Those two allowances do nothing to any other text, such as a Moment.
 - Twins are joined all together or not at all. An item that has no such suggestion doesn't stop them, so long as all that's acceptable for it would pass.
 - Where the package can't tell that it would, the twins stay apart. A `:when` function can't be looked into, so one on such an item stops them, unless the twins have the same function for the same value. A number there has to pass without the help of the twins' function. The items of two unordered lists are matched first come, first served.
-- Twins have to write their values alike, so `== 1` and `== 1.0` aren't twins. Anything that JSON writes as a list can be joined, such as a tuple.
+- Twins have to write their values alike, so `== 1` and `== 1.0` aren't twins. Anything that JSON writes as a list can be joined, such as a tuple, except a Map's key with its value.
 - A malformed pattern, in an allowance or a sample, or a tolerance that's negative or not finite, is refused. A pattern that names no part is only pointed out, since one list of allowances may serve many outputs.

@@ -7,7 +7,7 @@ must only panic explicitly
 import json { Tree }
 import ./expectations { Expected, Members }
 import ./pairing
-import ./places { Step }
+import ./places { Place, Step }
 import ./unreachable { unreachable }
 
 pub type Condition = matches(Expected) | has_size(Size) | has_at_least(Size, Expected) | is_object
@@ -114,6 +114,17 @@ pub fn Assertion.widened(self, depth: Size) -> Assertion? {
   var wide = self
   wide.path[depth] = :every_item
   wide
+}
+
+// Returns the place that the path leads to before its first [*].
+pub fn Assertion.outermost_list(self) -> Place {
+  var steps = List<Step>()
+  for hop in @path {
+    :only(step) = hop else break
+    steps.push(step)
+  }
+
+  Place { steps }
 }
 
 // Returns a small assertion that tells `answer` from `correct`.

@@ -6,6 +6,7 @@ import json { Json }
 import ./assertions { Assertion }
 import ./damages { Damage }
 import ./inclusions
+import ./shapes { layout_of }
 import ./subjects { Subject }
 
 // A suggestion in the making. It names the accepted damage that it catches by position.
@@ -41,6 +42,7 @@ fn join_at<T: Json + Equal + Owned>(
         and can_replace(subject, accepted, joined[earlier].assertion, draft) {
       joined[earlier].catches.extend(draft.catches)
     } else if is_first_twin(drafts, at, depth)
+        and not shapes.is_entry(layout_of<T>, subject.tree, wide.outermost_list())
         and inclusions.is_implied(wide, subject.expected)
         and wide.holds(subject.tree)  // As in ./suggestions, this shows that it returns.
         and can_replace(subject, accepted, wide, draft) {

@@ -95,6 +95,16 @@ test "fields, a map's keys and items that differ aren't joined" {
   expect suggested(sorted) == ["$ has 3 items", "$[1] == 2", "$[2] == 3", "$[0] == 1"]
 }
 
+// JSON writes such a Map as a list of pairs, and with one entry, it shows no freedom of order.
+test "a map's key isn't joined with its value" {
+  expect suggested(measure(Map.of_pairs([(1, 1)]), _ => {}))
+    == ["$ has 1 item", "$[0][0] == 1", "$[0][1] == 1"]
+
+  lists: Map<Int, List<Int>> = Map.of_pairs([(1, [1, 1])])
+  expect suggested(measure(lists, _ => {})).has("$[0][1][*] == 1")
+  expect suggested(measure<List<(Int, Int)>>([(1, 1)], _ => {})).has("$[0][*] == 1")
+}
+
 // Returns the suggestions for a list whose test checks only its size.
 fn for_items(source: Str, allowed: [Allowance] = []) -> List<Text> {
   size = size_of(tree(source))
