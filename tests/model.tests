@@ -14,7 +14,9 @@ pub type Leeway = anything | any_order | within(F64) | when(Judge)
 // An allowance, with the part of its pattern that's still to be followed.
 pub data Leave { path: List<Selector>, leeway: Leeway }
 
-pub fn Leave.allowance(self) -> Allowance { @leeway.at("$" + @path.map(selector_text).join("")) }
+pub fn Leave.allowance(self) -> Allowance { @leeway.at(path_text(@path)) }
+
+pub fn path_text(path: [Selector]) -> Text { "$" + path.map(selector_text).join("") }
 
 pub fn Leeway.at(self, pattern: Str) -> Allowance {
   match self {
