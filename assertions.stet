@@ -4,6 +4,8 @@
 
 must only panic explicitly
 
+part proofs/assertions
+
 import json { Tree }
 import ./expectations { Expected, Members }
 import ./pairing
@@ -17,7 +19,7 @@ pub type Hop = only(Step) | every_item
 pub data Assertion { path: List<Hop>, condition: Condition }
 
 // What `holds` means. `part` is none if it's missing.
-spec fn Condition.is_met(self, part: Tree?) -> Bool {
+pub spec fn Condition.is_met(self, part: Tree?) -> Bool {
   match self {
     :matches(expected) => expected.admits(part)
     :has_size(size) => part is some(:list(items)) and items.size == size
@@ -28,7 +30,7 @@ spec fn Condition.is_met(self, part: Tree?) -> Bool {
 }
 
 // Nothing is inside a part that's missing.
-spec fn Condition.is_met_along(self, path: [Hop], part: Tree?) -> Bool {
+pub spec fn Condition.is_met_along(self, path: [Hop], part: Tree?) -> Bool {
   [hop, ..] = path else return @is_met(part)
   match hop {
     :only(step) => @is_met_along(path[1..], places.child_at(part, step))
@@ -38,6 +40,13 @@ spec fn Condition.is_met_along(self, path: [Hop], part: Tree?) -> Bool {
 }
 
 pub spec fn Assertion.is_met(self, part: Tree?) -> Bool { @condition.is_met_along(@path, part) }
+
+// Whether this fails, and not because a list is too short for an index. Then [*] would fail too.
+pub spec fn Assertion.finds_fault(self, part: Tree?) -> Bool {
+  claim if result { not @is_met(part) }
+
+  @condition.finds_fault_along(@path, part)
+}
 
 // Whether this passes every answer that's acceptable.
 pub spec fn Assertion.allows_all(self, expected: Expected) -> Bool {
@@ -88,9 +97,9 @@ fn count_accepted(expected: Expected, items: [Tree]) -> Int {
 // Whether this asks for several of one item. That rests on `==` between what's expected of them,
 // which isn't proved to mean that they accept the same, since a user's function may tell 0.0
 // from -0.0.
-pub fn Assertion.counts_repeats(self) -> Bool {
-  @condition is :has_at_least(count, _) and count > 1
-}
+pub fn Condition.counts_repeats(self) -> Bool { self is :has_at_least(count, _) and count > 1 }
+
+pub fn Assertion.counts_repeats(self) -> Bool { @condition.counts_repeats() }
 
 // Whether this has no function, float or Map in it, so that one that's `==` is the very same.
 pub fn Condition.is_plain(self) -> Bool {
@@ -110,9 +119,21 @@ pub fn Assertion.is_twin(self, other: Assertion, depth: Size) -> Bool {
 
 // Returns this with [*] for its index at this depth, or none if it has no index there.
 pub fn Assertion.widened(self, depth: Size) -> Assertion? {
+  claim if result is some(wide) {
+    wide.path.has(:every_item) and identical(wide.condition, @condition) and every part: Tree? {
+      if @finds_fault(part) { wide.finds_fault(part) }
+    }
+  }
+
   if @path.get(depth) is not some(:only(:item(_))) { return none }
   var wide = self
   wide.path[depth] = :every_item
+  prove every part: Tree? {
+    if @finds_fault(part) { wide.finds_fault(part) }
+  } by {
+    widening_keeps_fault(@condition, @path, wide.path, part)
+  }
+
   wide
 }
 
@@ -130,7 +151,7 @@ pub fn Assertion.outermost_list(self) -> Place {
 // Returns a small assertion that tells `answer` from `correct`.
 internal fn against(expected: Expected, correct: Tree, answer: Tree) -> Assertion {
   proved require expected.admits(correct) and not expected.admits(answer)
-  claim result.is_met(correct) and not result.is_met(answer)
+  claim result.is_met(correct) and result.finds_fault(answer)
   claim result.counts_repeats() or result.allows_all(expected)
 
   small = narrow(expected, answer)
@@ -138,12 +159,26 @@ internal fn against(expected: Expected, correct: Tree, answer: Tree) -> Assertio
   small
 }
 
-fn of_whole(take condition: Condition) -> Assertion { Assertion { path: [], condition } }
+fn of_whole(take condition: Condition) -> Assertion {
+  claim every part: Tree? {
+    result.is_met(part) == (old condition).is_met(part)
+      and result.finds_fault(part) != result.is_met(part)
+  }
+
+  Assertion { path: [], condition }
+}
 
 // Turns an assertion about a part into the same one about the list or object that holds it.
 fn Assertion.inside(take self, step: Step) -> Assertion {
   claim every part: Tree? {
     result.is_met(part) == (old self).is_met(places.child_at(part, step))
+  }
+
+  claim every part: Tree? {
+    if (old self).finds_fault(places.child_at(part, step))
+        and (step is :field(_) or places.child_at(part, step) is not none) {
+      result.finds_fault(part)
+    }
   }
 
   claim result.counts_repeats() == (old self).counts_repeats()
@@ -154,7 +189,7 @@ fn Assertion.inside(take self, step: Step) -> Assertion {
 // The assertion's path starts at `part`.
 fn narrow(expected: Expected, part: read Tree?) -> Assertion {
   proved require not expected.admits(part)
-  claim not result.is_met(part)
+  claim result.finds_fault(part)
   claim result.counts_repeats() or result.allows_all(expected)
 
   match expected {
@@ -175,7 +210,7 @@ fn narrow(expected: Expected, part: read Tree?) -> Assertion {
 // same assertion, which then serves for both.
 fn narrow_object(members: Members, part: read Tree?) -> Assertion {
   proved require not Expected.object(members).admits(part)
-  claim not result.is_met(part)
+  claim result.finds_fault(part)
   claim result.counts_repeats() or result.allows_all(:object(members))
 
   object = part else :null
@@ -186,8 +221,8 @@ fn narrow_object(members: Members, part: read Tree?) -> Assertion {
 
 fn narrow_field(members: Members, name: Str, object: Tree) -> Assertion {
   proved require not members.admits_field(name, object)
-  claim not result.is_met(object)
-  claim if object is :null { not result.is_met(none) }
+  claim result.finds_fault(object)
+  claim if object is :null { result.finds_fault(none) }
   claim result.counts_repeats() or result.allows_all(:object(members))
 
   field = members.field(name)

@@ -2,9 +2,12 @@
 
 must only panic explicitly
 
-import json { Json }
+part proofs/joins
+
+import json { Json, Tree }
 import ./assertions { Assertion }
 import ./damages { Damage }
+import ./expectations { Expected }
 import ./inclusions
 import ./shapes { layout_of }
 import ./subjects { Subject }
@@ -18,8 +21,14 @@ internal fn join<T: Json + Equal + Owned>(
   accepted: [Damage],
   take drafts: List<Draft>,
 ) -> List<Draft> {
+  proved require every draft in drafts { draft.is_sound(subject, accepted) }
+  claim every draft in result { draft.is_sound(subject, accepted) }
+  claim every at: Size {
+    if is_caught(at, old drafts) { is_caught(at, result) }
+  }
+
   var joined = drafts
-  longest = joined.map(draft => draft.assertion.path.size).max() else 0
+  longest = joined.map(draft => Size(draft.assertion.path.size)).max() else 0
   for depth in reverse 0..longest { joined = join_at(subject, accepted, joined, depth) }
   joined
 }
@@ -31,11 +40,29 @@ fn join_at<T: Json + Equal + Owned>(
   drafts: [Draft],
   depth: Size,
 ) -> List<Draft> {
+  proved require every draft in drafts { draft.is_sound(subject, accepted) }
+  claim every draft in result { draft.is_sound(subject, accepted) }
+  claim every at: Size {
+    if is_caught(at, drafts) { is_caught(at, result) }
+  }
+
   var joined = List<Draft>()
   for at, draft in drafts {
+    invariant every each in joined { each.is_sound(subject, accepted) }
+    invariant every position: Size {
+      if is_caught(position, drafts[..at]) { is_caught(position, joined) }
+    }
+
     wide = draft.assertion.widened(depth) else {
       joined.push(draft)
       continue
+    }
+
+    prove keeps_faults(wide, draft.assertion)
+    prove every each in joined {
+      if each.assertion == wide { keeps_faults(each.assertion, draft.assertion) }
+    } by {
+      equal_keeps_faults(each.assertion, wide, draft.assertion)
     }
 
     if joined.find_where(each => each.assertion == wide) is some(earlier)
@@ -43,8 +70,7 @@ fn join_at<T: Json + Equal + Owned>(
       joined[earlier].catches.extend(draft.catches)
     } else if is_first_twin(drafts, at, depth)
         and not shapes.is_entry(layout_of<T>, subject.tree, wide.outermost_list())
-        and inclusions.is_implied(wide, subject.expected)
-        and wide.holds(subject.tree)  // As in ./suggestions, this shows that it returns.
+        and passes_right_answers(wide, subject.tree, subject.expected)
         and can_replace(subject, accepted, wide, draft) {
       joined.push(Draft { assertion: wide, catches: draft.catches })
     } else {
@@ -62,6 +88,15 @@ fn is_first_twin(drafts: [Draft], at: Size, depth: Size) -> Bool {
     and other > at
 }
 
+// The other items may differ from the twins, or be allowed more.
+fn passes_right_answers(wide: Assertion, correct: Tree, expected: Expected) -> Bool {
+  proved require wide.path.has(:every_item)
+  claim if result { is_safe(wide, correct, expected) }
+
+  // Running it shows that it returns, as in ./suggestions.
+  inclusions.is_implied(wide, expected) and wide.holds(correct)
+}
+
 // Whether `wide` rejects all of the draft's damage. Conditions that are `==` may not behave alike
 // unless they're plain, so then it's run on each wrong answer.
 fn can_replace<T: Json + Equal + Owned>(
@@ -70,10 +105,14 @@ fn can_replace<T: Json + Equal + Owned>(
   wide: Assertion,
   draft: Draft,
 ) -> Bool {
+  proved require draft.is_sound(subject, accepted), keeps_faults(wide, draft.assertion)
+  claim if result {
+    every at in draft.catches { refutes(wide, subject.tree_after(accepted[at])) }
+  }
+
   wide.condition.is_plain() or draft.catches.all(at => {
     accepted.get(at) is some(damage)
-      and subject.damaged(damage) is some(answer)
-      and subjects.tree_of(answer) is some(tree)
-      and not wide.holds(tree)
+      and subject.damaged_tree(damage) is some(answer)
+      and not wide.holds(answer)
   })
 }

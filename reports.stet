@@ -52,6 +52,9 @@ pub type Report<T: Json + Equal + Owned> {
   claim every suggestion in @suggestions {
     every damage in suggestion.catches { @accepted.has(damage) }
   }
+  claim every damage in @accepted {
+    suggestions.times_listed(damage, @suggestions) == @accepted.count(each => each == damage)
+  }
   claim every place in @subject.parts { @unfilled.has(place) == @subject.is_left_unfilled(place) }
 
 internal fn Report.new(

@@ -71,6 +71,20 @@ pub fn Subject.find_too_long(self) -> Place? {
 // Returns the damaged output, or none if its type can't hold that.
 pub fn Subject.damaged(self, damage: Damage) -> T? { value_of<T>(damages.apply(damage, @tree)) }
 
+// Returns the damaged output as an assertion sees it.
+pub fn Subject.damaged_tree(self, damage: Damage) -> Tree? {
+  claim identical(result, @tree_after(damage))
+  claim if @is_wrong(damage) { result is some(tree) and not @expected.admits(tree) }
+
+  tree_of(try @damaged(damage))
+}
+
+pub spec fn Subject.tree_after(self, damage: Damage) -> Tree? {
+  opaque
+
+  tree_of(try @damaged(damage))
+}
+
 pub fn Subject.propose(self, place: Place) -> List<Damage> {
   // The map counts this damage toward its part. Having a claim also keeps the searches of other
   // proofs out of this function.

@@ -32,12 +32,19 @@ internal spec fn Suggestion.gives_answer(self, correct: Tree) -> Bool {
   @assertion.holds(correct) returns _
 }
 
-// It passes every answer that's acceptable. That isn't proved if it asks for several of one item.
+// It passes every answer that's acceptable, unless that's only tested for one like it.
 internal spec fn Suggestion.is_fair(self, expected: Expected) -> Bool {
-  @counts_repeats() or @assertion.allows_all(expected)
+  @is_only_tested(expected) or @assertion.allows_all(expected)
 }
 
-internal spec fn Suggestion.counts_repeats(self) -> Bool { @assertion.counts_repeats() }
+internal spec fn Suggestion.is_only_tested(self, expected: Expected) -> Bool {
+  joins.is_only_tested(@assertion, expected)
+}
+
+// How often some damage is listed, under all of the suggestions together.
+internal spec fn times_listed(damage: Damage, suggestions: [Suggestion]) -> Int {
+  suggestions.sum(suggestion => suggestion.catches.count(each => each == damage))
+}
 
 spec fn rejects<T: Json + Equal + Owned>(
   assertion: Assertion,
@@ -63,9 +70,63 @@ internal fn suggest<T: Json + Equal + Owned>(
     every damage in suggestion.catches { accepted.has(damage) }
   }
 
+  claim every damage: Damage {
+    times_listed(damage, result) == accepted.count(each => each == damage)
+  }
+
   drafts = joins.join(subject, accepted, draft(subject, accepted))
+  suggestions = finish(drafts, accepted)
+  prove every at, suggestion in suggestions {
+    suggestion.is_sound(subject)
+      and suggestion.gives_answer(subject.tree)
+      and suggestion.is_fair(subject.expected)
+  } by {
+    keeps_soundness(suggestion, drafts[at], subject, accepted)
+  }
+
+  suggestions
+}
+
+// Whether this has the draft's assertion, and only damage that the draft names.
+spec fn Suggestion.is_from(self, draft: Draft, accepted: [Damage]) -> Bool {
+  identical(@assertion, draft.assertion) and every damage in @catches {
+    any at in draft.catches { at < accepted.size and accepted[at] == damage }
+  }
+}
+
+proof fn keeps_soundness<T: Json + Equal + Owned>(
+  suggestion: Suggestion,
+  draft: Draft,
+  subject: Subject<T>,
+  accepted: [Damage],
+) {
+  require suggestion.is_from(draft, accepted), draft.is_sound(subject, accepted)
+  claim suggestion.is_sound(subject),
+    suggestion.gives_answer(subject.tree),
+    suggestion.is_fair(subject.expected)
+}
+
+fn finish(drafts: [Draft], accepted: [Damage]) -> List<Suggestion> {
+  proved require every at in 0..accepted.size { joins.is_caught(at, drafts) }
+  claim result.size == drafts.size
+    and every at, each in result { each.is_from(drafts[at], accepted) }
+  claim every damage in accepted { result.any(suggestion => suggestion.catches.has(damage)) }
+  claim every damage: Damage {
+    times_listed(damage, result) == accepted.count(each => each == damage)
+  }
+
   var suggestions = drafts.map(each => Suggestion { assertion: each.assertion, catches: [] })
   for position, damage in accepted {
+    invariant suggestions.size == drafts.size
+      and every at, each in suggestions { each.is_from(drafts[at], accepted) }
+    invariant every earlier in accepted[..position] {
+      suggestions.any(each => each.catches.has(earlier))
+    }
+
+    invariant every other: Damage {
+      times_listed(other, suggestions) == accepted[..position].count(each => each == other)
+    }
+
     at = drafts.find_where(each => each.catches.has(position)) else unreachable()
     suggestions[at].catches.push(damage)
   }
@@ -76,25 +137,40 @@ internal fn suggest<T: Json + Equal + Owned>(
 // Returns an assertion about one part for each wrong answer. Those that need the same one share it.
 fn draft<T: Json + Equal + Owned>(subject: Subject<T>, accepted: [Damage]) -> List<Draft> {
   proved require every damage in accepted { subject.is_wrong(damage) }
+  claim every each in result { each.is_sound(subject, accepted) }
+  claim every at in 0..accepted.size { joins.is_caught(at, result) }
 
   var drafts = List<Draft>()
   for position, damage in accepted {
-    answer = subjects.tree_of(subject.damaged(damage) else unreachable()) else unreachable()
-    needed = assertions.against(subject.expected, subject.tree, answer)
+    invariant every each in drafts { each.is_sound(subject, accepted) }
+    invariant every earlier in 0..position { joins.is_caught(earlier, drafts) }
 
-    // Equal assertions may not behave alike, for the reason that `counts_repeats` gives.
-    at = drafts.find_where(
-      each => each.assertion == needed and not each.assertion.holds(answer)
-    ) else {
-      // It's proved to pass if it returns, but it may give a `:when` function values that no damage
-      // did. Running it here shows that it returns, so it can't panic later in the user's test.
-      if not needed.holds(subject.tree) { unreachable() }
-      drafts.push(Draft { assertion: needed, catches: [] })
-      drafts.size - 1
-    }
-
-    drafts[at].catches.push(position)
+    answer = subject.damaged_tree(damage) else unreachable()
+    at = draft_for(answer, subject.tree, subject.expected, edit drafts)
+    edit needed = drafts.get(at) else unreachable()
+    needed.catches.push(position)
   }
 
   drafts
+}
+
+// Returns the position of the draft that a wrong answer needs, which is added if it's new.
+fn draft_for(answer: Tree, correct: Tree, expected: Expected, edit drafts: List<Draft>) -> Size {
+  proved require expected.admits(correct) and not expected.admits(answer)
+  claim result < drafts.size and joins.refutes(drafts[result].assertion, answer)
+  claim identical(drafts, old drafts)
+    or (identical(drafts, old drafts + [drafts[result]])
+      and drafts[result].catches.is_empty()
+      and joins.is_safe(drafts[result].assertion, correct, expected))
+
+  needed = assertions.against(expected, correct, answer)
+
+  // Equal assertions may not behave alike, for the reason that `counts_repeats` gives.
+  drafts.find_where(each => each.assertion == needed and not each.assertion.holds(answer)) else {
+    // It's proved to pass if it returns, but it may give a `:when` function values that no damage
+    // did. Running it here shows that it returns, so it can't panic later in the user's test.
+    if not needed.holds(correct) { unreachable() }
+    drafts.push(Draft { assertion: needed, catches: [] })
+    drafts.size - 1
+  }
 }

@@ -136,3 +136,20 @@ pub proof fn in_order_pairs(expected: [Expected], items: [Tree]) {
   partners = range_list(0, items.size).map(at => Size(at))
   prove is_pairing(partners, expected.size)
 }
+
+// There are as many right items as left ones, so each of them is some left one's partner.
+pub proof fn leaves_none_out(expected: [Expected], items: [Tree]) {
+  claim if can_pair(expected, items) {
+    every item in items {
+      any each in expected { each.admits(item) }
+    }
+  }
+
+  prove every partners: List<Size> {
+    if is_pairing(partners, expected.size) {
+      every right in 0..expected.size { partners.has(right) }
+    }
+  } by {
+    pigeonhole_in_range(partners, right => right, 0, expected.size)
+  }
+}
