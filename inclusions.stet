@@ -38,11 +38,7 @@ fn inside_each(take parts: List<read Expected>, hop: Hop) -> List<read Expected>
   claim if result is some(inner) { is_one_hop(old parts, hop, inner) }
 
   var inner = List<read Expected>()
-  for done, part in parts {
-    invariant is_one_hop(parts[..done], hop, inner)
-
-    inner.append(try inside(part, hop))
-  }
+  for part in parts { inner.append(try inside(part, hop)) }
 
   inner
 }

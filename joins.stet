@@ -48,6 +48,7 @@ fn join_at<T: Json + Equal + Owned>(
 
   var joined = List<Draft>()
   for at, draft in drafts {
+    // A user's program may prove this function for its own types, and these keep that search short.
     invariant every each in joined { each.is_sound(subject, accepted) }
     invariant every position: Size {
       if is_caught(position, drafts[..at]) { is_caught(position, joined) }

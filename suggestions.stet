@@ -2,6 +2,8 @@
 
 must only panic explicitly
 
+part proofs/suggestions
+
 import json { Json, Tree }
 import ./assertions { Assertion }
 import ./damages { Damage }
@@ -87,25 +89,7 @@ internal fn suggest<T: Json + Equal + Owned>(
   suggestions
 }
 
-// Whether this has the draft's assertion, and only damage that the draft names.
-spec fn Suggestion.is_from(self, draft: Draft, accepted: [Damage]) -> Bool {
-  identical(@assertion, draft.assertion) and every damage in @catches {
-    any at in draft.catches { at < accepted.size and accepted[at] == damage }
-  }
-}
-
-proof fn keeps_soundness<T: Json + Equal + Owned>(
-  suggestion: Suggestion,
-  draft: Draft,
-  subject: Subject<T>,
-  accepted: [Damage],
-) {
-  require suggestion.is_from(draft, accepted), draft.is_sound(subject, accepted)
-  claim suggestion.is_sound(subject),
-    suggestion.gives_answer(subject.tree),
-    suggestion.is_fair(subject.expected)
-}
-
+// Gives each draft its damage, which puts that of a joined one back in order.
 fn finish(drafts: [Draft], accepted: [Damage]) -> List<Suggestion> {
   proved require every at in 0..accepted.size { joins.is_caught(at, drafts) }
   claim result.size == drafts.size
@@ -117,12 +101,6 @@ fn finish(drafts: [Draft], accepted: [Damage]) -> List<Suggestion> {
 
   var suggestions = drafts.map(each => Suggestion { assertion: each.assertion, catches: [] })
   for position, damage in accepted {
-    invariant suggestions.size == drafts.size
-      and every at, each in suggestions { each.is_from(drafts[at], accepted) }
-    invariant every earlier in accepted[..position] {
-      suggestions.any(each => each.catches.has(earlier))
-    }
-
     invariant every other: Damage {
       times_listed(other, suggestions) == accepted[..position].count(each => each == other)
     }
@@ -142,6 +120,7 @@ fn draft<T: Json + Equal + Owned>(subject: Subject<T>, accepted: [Damage]) -> Li
 
   var drafts = List<Draft>()
   for position, damage in accepted {
+    // A user's program may prove this function for its own types, and these keep that search short.
     invariant every each in drafts { each.is_sound(subject, accepted) }
     invariant every earlier in 0..position { joins.is_caught(earlier, drafts) }
 

@@ -104,7 +104,6 @@ proof fn child_is_held(expected: Expected, step: Step, part: Tree?) {
   if expected is :unordered(_) { items_are_held(expected, part) }
   if expected is :object(members) and step is :field(name) and part is some(object) {
     expectations.admits_by_fields(members, object)
-    prove members.admits_field(name, object)
   }
 }
 
