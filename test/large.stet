@@ -43,6 +43,8 @@ fn main() {
   )
   time("any order, with a tolerance", rows, [:any_order("$"), :within("$", 1.0)])
   time("any order, all alike", List.filled(size, row(1)), [:any_order("$")])
+  time("all alike, with a tolerance", List.filled(size, row(1)), [:within("$", 1.0)])
+  time("twins that can't be joined", List.filled_by(5 * size, at => at / 2), [])
   time("overlapping tolerances", List.filled_by(size, at => at), [
     :any_order("$"),
     :within("$", 1.0),
