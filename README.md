@@ -126,6 +126,15 @@ A suggestion rejects any answer that's over 100 levels deep, even if the deep pa
 
 Each part gets about four wrong answers, and each is a whole copy, so the time grows with the square of the output's size. An optimized build takes about 0.4 s for 500 parts, and 30 s for 5,000. A type that omits its defaults takes about twice as long. An unordered list with tolerances takes a few times as long, and more if many of its numbers are within reach of each other.
 
+## Joined suggestions
+Two or more suggestions that say the same, and differ only in the index of one list, are joined into one that has `[*]` for that index. So a page of 20 users gets `$.users[*].deleted_at == null` in place of 20 lines. Every form can be joined, as in `$.rows[*] has 2 items`.
+- Running it checks every item that the answer's list has, however many, so an empty list passes. It fails if the list is missing, or isn't a list.
+- It takes the place of the first that it replaces, and catches all of their damage, in the order of `accepted`.
+- Lists inside lists are joined on the innermost index first, and then outward. So [[0, 0], [0, 0]] gets `$[*][*] == 0`, and [[0, 0], [1, 1]] gets `$[0][*] == 0` and `$[1][*] == 1`.
+- A suggestion that has no twin keeps its index. Fields and a map's keys are never joined.
+
+**Twins keep their indexes if `[*]` would reject a right answer.** So [1, 1, 2] keeps `$[0] == 1` and `$[1] == 1`, and so does [1, 1, 1] if you declared `:anything("$[2]")`. They also do where the package can't tell, as when another item has a `:when` that they don't.
+
 ## Releasing a program that measures
 You can measure in your tests or in the program itself, and it takes no proofs of yours to release it. If one of your own claims is about code that measures, or you say `must terminate`, then `stet prove` checks some of the package's claims again for your types. That takes about half a minute the first time. Code that says `must not panic` can't call the meter, which walks its trees by recursion.
 
@@ -135,11 +144,11 @@ The proofs are checked for lists of Ints, and for the types in the demo and test
 - **The JSON that's damaged reads back as your output.** That's checked on every call, and any other output is refused. That a damage changes only its own part is only tested.
 - **A report agrees with your assertions.** It lists nothing that they reject, and leaves out no wrong answer that was proposed and that they pass. The map's counts of accepted damage add up to that list. What damage is proposed, to which parts, and the other counts are only tested.
 - **A none or a collection is listed in `unfilled` just if it isn't declared `:anything`, and none of its fills gives another answer.** Finding the nones and collections, choosing their fills, proposing those with the other damage, and the order of the list are only tested.
-- **Each accepted damage is named by a suggestion, which rejects it.** Nothing checks this at run time, and the panics in the code that picks a suggestion are proved out of reach.
-- **Running a suggestion on your output always gives an answer, and that's a pass.** That the answer is a pass is proved outright. That there is one is checked on every call: the proof rests on the measurement having run each suggestion on your output once.
-- **No suggestion rejects an answer that you declared acceptable,** if JSON can carry that answer. For one that says "at least 2 times" or more, this is only tested.
+- **Each accepted damage is named by a suggestion, which rejects it. Joining loses and repeats nothing:** between them, the suggestions list each damage just as often as `accepted` does. The panics in the code that picks a suggestion are proved out of reach. That a joined one still rejects its damage is checked on every call if it has a tolerance, a `:when` or an unordered list, and is otherwise proved outright. Which suggestions are joined, their order and that of their damage are only tested.
+- **Running a suggestion on your output always gives an answer, and that's a pass.** That the answer is a pass is proved outright, or for a joined one, checked before it's joined. That there is one is checked on every call: the proof rests on the measurement having run each suggestion on your output once.
+- **No suggestion rejects an answer that you declared acceptable,** if JSON can carry that answer. For one that says "at least 2 times" or more, this is only tested. A joined one is proved to be compared with what's allowed for every item that it covers. If it gives a value, and an item has a number, a list, an object or a `:when` that isn't written and allowed just as it states, that comparison is only tested. So is that of a `contains` with a list that lacks the very item that it states.
 - **The call fails with `:rejects_original` just when `check` rejects a correct output,** and then nothing is scored. This is proved for lists of Ints. Which outputs and assertions it names is only tested.
 
 It isn't proved here that a measurement ends, that the rest of the code never panics, or that a valid output isn't refused. Those are **only tested**, as is the text of reports and suggestions. So is releasing: the scripts in test/ and slow/ add the package to new projects, with outputs of many types, and prove and release them.
 
-The tests compare the package with plain models that share none of its code. tests/model.tests says what's acceptable, and tests/by_hand.tests what damage has to be tried. Both run on drawn outputs with nested lists, missing fields and every kind of allowance, and on a very deep, a wide and a long one. tests/holders.tests and tests/variants.tests do the same for types that their JSON disguises, and tests/twins.tests measures each of many types with and without `omits_defaults`. tests/unfilled.tests finds the nones and collections of drawn outputs by hand, and checks that each is filled, excused or listed.
+The tests compare the package with plain models that share none of its code. tests/model.tests says what's acceptable, and tests/by_hand.tests what damage has to be tried. Both run on drawn outputs with nested lists, missing fields and every kind of allowance, and on a very deep, a wide and a long one. tests/holders.tests and tests/variants.tests do the same for types that their JSON disguises, and tests/twins.tests measures each of many types with and without `omits_defaults`. tests/unfilled.tests finds the nones and collections of drawn outputs by hand, and checks that each is filled, excused or listed. tests/joined_by_hand.tests joins the suggestions for drawn lists of near copies by hand, and tries the package's on acceptable answers.
