@@ -139,16 +139,23 @@ Two or more suggestions that say the same, and differ only in the index of one l
 You can measure in your tests or in the program itself, and it takes no proofs of yours to release it. If one of your own claims is about code that measures, or you say `must terminate`, then `stet prove` checks some of the package's claims again for your types. That takes about half a minute the first time. Code that says `must not panic` can't call the meter, which walks its trees by recursion.
 
 ## What's proved
-The proofs are checked for lists of Ints, and for the types in the demo and test/large.stet. They hold for any allowances, and for calls that return. Those that mention your assertions take them to give the same verdict on the same answer, and on lists of Ints they cover any that `check` such a verdict.
-- **No damage that's listed as accepted equals your output, or is one that you declared acceptable.** That includes fills. Every output gets all of the allowances, which for `measure` is proved on lists of Ints. acceptable.stet says what they accept, at any depth, and the search through unordered lists is proved to agree. Reading a pattern's text or a tolerance's amount, comparing numbers, picking the widest tolerance and refusing a number that's too long for one are only tested. So is all that JSON hides: finding the Sets in an output, writing in the nones and defaults that are left out, and applying allowances to bytes and to integers in quotes.
-- **The JSON that's damaged reads back as your output.** That's checked on every call, and any other output is refused. That a damage changes only its own part is only tested.
-- **A report agrees with your assertions.** It lists nothing that they reject, and leaves out no wrong answer that was proposed and that they pass. The map's counts of accepted damage add up to that list. What damage is proposed, to which parts, and the other counts are only tested.
-- **A none or a collection is listed in `unfilled` just if it isn't declared `:anything`, and none of its fills gives another answer.** Finding the nones and collections, choosing their fills, proposing those with the other damage, and the order of the list are only tested.
-- **Each accepted damage is named by a suggestion, which rejects it. Joining loses and repeats nothing:** between them, the suggestions list each damage just as often as `accepted` does. The panics in the code that picks a suggestion are proved out of reach. That a joined one still rejects its damage is checked on every call if it has a tolerance, a `:when` or an unordered list, and is otherwise proved outright. Which suggestions are joined, their order and that of their damage are only tested.
-- **Running a suggestion on your output always gives an answer, and that's a pass.** That the answer is a pass is proved outright, or for a joined one, checked before it's joined. That there is one is checked on every call: the proof rests on the measurement having run each suggestion on your output once.
-- **No suggestion rejects an answer that you declared acceptable,** if JSON can carry that answer. For one that says "at least 2 times" or more, this is only tested. A joined one is proved to be compared with what's allowed for every item that it covers. If it gives a value, and an item has a number, a list, an object or a `:when` that isn't written and allowed just as it states, that comparison is only tested. So is that of a `contains` with a list that lacks the very item that it states.
-- **The call fails with `:rejects_original` just when `check` rejects a correct output,** and then nothing is scored. This is proved for lists of Ints. Which outputs and assertions it names is only tested.
+These rules are proved for lists of Ints, and for the types in the demo and test/large.stet. They hold for any allowances, in any call that returns. Your assertions are taken to give the same verdict whenever they get the same answer.
+- **No damage that's listed as accepted equals your output, or is one that you declared acceptable.** That includes fills, unordered lists and parts at any depth. Every output gets all of your allowances, which for `measure` is proved on lists of Ints.
+- **The JSON that's damaged reads back as your output.** That's checked on every call, and any other output is refused.
+- **A report agrees with your assertions.** `accepted` has nothing that they reject, and has every wrong answer that the package proposes and they pass. The map's counts of accepted damage add up to that list. The other counts are only tested, and so the score is too.
+- **A none or a collection is in `unfilled` exactly when no fill changes it and you didn't declare it `:anything`.** Finding the nones and collections, and the order of the list, are only tested.
+- **Each accepted damage is listed under a suggestion that rejects it. Joining loses and repeats nothing.** For a joined suggestion with a tolerance, a `:when` or an unordered list, the rejection is checked on every call. Which suggestions are joined, their order and that of their damage are only tested.
+- **Every suggestion passes on your output.** That running it there gives an answer at all is checked on every call, and so is the pass of a joined one.
+- **No suggestion rejects an answer that you declared acceptable,** apart from the very deep answers and very long numbers under "The report". This is only tested for three sorts of suggestion:
+  - One that says "at least 2 times" or more.
+  - A joined one that states a value, if any item that it covers has a number, a list, an object or a `:when` that's written or allowed differently. An example is `$[*] is 1 ± 1`, where one item has to be exactly 1.5.
+  - A joined `contains`, if any list that it covers lacks the very item that it states, with the same allowances.
+- **The call fails with `:rejects_original` exactly when `check` rejects a correct output,** and then nothing is scored. This is proved for lists of Ints, with assertions that fail only through `check`. Which outputs and assertions it names is only tested.
 
-It isn't proved here that a measurement ends, that the rest of the code never panics, or that a valid output isn't refused. Those are **only tested**, as is the text of reports and suggestions. So is releasing: the scripts in test/ and slow/ add the package to new projects, with outputs of many types, and prove and release them.
+These rules all rest on two jobs that are **only tested**:
+- **Choosing the damage.** That's which parts get which changes and fills, your own samples included, and that each changes only its own part. So no proof says that a test which scores 100% rejects every wrong answer.
+- **Working out what you declared acceptable.** acceptable.stet says what each allowance accepts, and the proofs start from there. They don't cover reading a pattern or a tolerance, comparing numbers, picking the widest tolerance, or refusing a number that's too long for one. Nor do they cover what JSON hides: which lists are Sets, the nones and defaults that are left out, and allowances on bytes and on integers in quotes.
+
+It's also only tested that a measurement ends, that it never panics, and that a valid output isn't refused. So is the text of reports and suggestions: the proofs are about what `holds` does. And so is releasing: the scripts in test/ and slow/ add the package to new projects, with outputs of many types, and prove and release them.
 
 The tests compare the package with plain models that share none of its code. tests/model.tests says what's acceptable, and tests/by_hand.tests what damage has to be tried. Both run on drawn outputs with nested lists, missing fields and every kind of allowance, and on a very deep, a wide and a long one. tests/holders.tests and tests/variants.tests do the same for types that their JSON disguises, and tests/twins.tests measures each of many types with and without `omits_defaults`. tests/unfilled.tests finds the nones and collections of drawn outputs by hand, and checks that each is filled, excused or listed. tests/joined_by_hand.tests joins the suggestions for drawn lists of near copies by hand, and tries the package's on acceptable answers.
