@@ -29,3 +29,36 @@ README.md or NOTES.md names each of these, and I saw each happen. The first thre
 - `:within` on a Moment does nothing, and isn't among `unused_patterns()`. With `:within("$.at", 1000.0)`, a change of 1 ms counts against the test, and the suggestion is the exact time. Only NOTES.md says so.
 - One odd item stops a join. If the last of 20 users is deleted, the other 19 each keep a line of `deleted_at == null`. This is NOTES.md's first open question.
 - Joining reaches rule 4's limit on `:when` functions that are `==`. For [0, 0], with one function bound to 0.0 at `$[0]` and to -0.0 at `$[1]`, the joined suggestion rejects an answer that they accept. That takes a contrived function.
+
+## 2027-01-09, second review, of 8fd76ef
+The code is as it was, so the four bugs above are still open. I looked where that review didn't, again from a program outside the package. I tried about 70 small outputs: Maps with many sorts of key, byte arrays, big integers, untagged variants, stand-ins, types that are read from text, skipped and flattened fields, more sorts of left-out default, huge exponents and odd field names. For most of them I then measured each wrong answer as a correct output. I also drew 40,000 floats with tolerances, each as an F32 and an F64, timed 16 shapes at two sizes, measured inside a user's `stet test`, and released a caller. Nothing panicked, no valid output was refused, and no time grew faster than the square. I found five bugs.
+
+### Bugs, worst first
+1. **A Map's text keys are never changed, so a test that ignores them scores 100%.**
+   - Input: the `Map<Text, Int>` {"apple": 3, "pear": 5}. One test checks only `values() == [3, 5]`. Another compares the keys without regard to case.
+   - Right answer: each accepts a wrong answer, such as {"Apple": 3, "pear": 5}. A key is data, as in a word count, and README.md says that texts are nudged by a character or its case. With the Int keys 10 and 20, the first test gets 18 of 28, and both keys are `unguarded`.
+   - It gave: 15 of 15 (100%) for both, with every part `guarded` and no warning. Keys that are dates or Uuids aren't changed either.
+2. **A time or a date gets just one wrong value, a tick away, so a test that checks one side of it, or nothing, scores 100%.** This happens on ordinary days, unlike the first review's bug 1.
+   - Input: `data Post is Json { id: Int, at: Moment }` with the id 7 and 2027-01-09T12:00:00.000Z. The test checks the id, and that `at <=` that time, as in "it isn't in the future". A second test checks only the id, and has a `:when` on `$.at` that allows a second either way.
+   - Right answer: both accept a wrong answer, since both pass a post from 1970. SPEC.md says that parts are blanked and nudged. If the field is a `time.UnixMilliseconds`, the tests get 8 of 11 and 6 of 9, and `$.at` is reported.
+   - It gave: 6 of 6 with `$.at` `guarded`, and 5 of 5 with `$.at` `exempt`, and no warning. A `time.Date` of 2027-01-15 that's tested by `<=` gets 6 of 6 too. Since `:within` does nothing to a Moment, `:when` is the only way to give one some slack.
+3. **A tolerance is ignored for an i128 in an untagged variant, so an acceptable answer counts against the test.**
+   - Input: `type Long = short(Int) | long(i128)` with `tag = :untagged`, as in tests/variants.tests. The output is `:long(100)`, with `:within("$", 5.0)`. The test checks that it's a `:long` from 95 to 105.
+   - Right answer: 100%. SPEC.md and rules 2 and 4 say that acceptable damage never counts and is never rejected, and README.md says that `:within` covers "even an i128". Without the `tag` option it gets 9 of 9.
+   - It gave: 2 of 3 (66%), listing `nudge $ to "101"` as a wrong answer. It suggests `$ == "100"`, whose `holds` rejects `:long(101)`. The pattern isn't listed as unused.
+4. **A skipped field that's none or empty is neither filled nor listed.**
+   - Input: `data Outcome { n: Int, warnings: List<Text> = [], error: Text? = none }`, whose Json line says `skip warnings; skip error`. The output is `Outcome { n: 1 }`, and the test checks only `n == 1`.
+   - Right answer: the two fields are listed as unfilled, or the output is refused. Rule 9 covers every none and collection, and its one accepted limit is a type that writes its JSON by hand. NOTES.md gives a skipped field as a reason to refuse, but that only happens if the field doesn't hold its default.
+   - It gave: 4 of 4 (100%), an empty `unfilled`, and no mention of either field.
+5. **A variant that's FromText, or has a stand-in, isn't nudged to its other cases.**
+   - Input: `type Level = low | high | urgent`, which is `Shown, FromText` by its cases' names, and `data Ticket is Json { level: Level? }` at `:low`. The test checks only `level is not none`.
+   - Right answer: it accepts `:high` and `:urgent`. README.md says that a variant is nudged to each of its other cases. Without the FromText line the JSON is the same, and the test gets 2 of 4.
+   - It gave: 2 of 2 (100%), with `$.level` `guarded` and no warning. A variant whose stand-in is the Int 200, 404 or 500 gets no other case either. If the field isn't optional, the summary does list it under "Values that couldn't be damaged".
+
+### Known gaps, for the owner to decide
+Each of these follows from a rule in README.md or NOTES.md, and I saw each happen. The first three give 100% with no warning.
+- `:within` also loosens what only JSON writes as a number. For a priority that's `written_as` 1, 2 or 3, beside a float, `:within("$", 1.0)` makes the priority `exempt` at 2, and a test that ignores it catches 7 of 7. It loosens a Map's Int keys too, as in `$ contains [2020 ± 1, 1.5 ± 1]`, but not its i128 keys.
+- The none of a `T??` is never changed to `some(none)`. So a test that can't tell "leave this field alone" from "clear it" catches 2 of 2.
+- The suggestion for a Map that gains a key names just the sample, as in `$.x is absent`. A test that adopts it catches 15 of 15, and still accepts any other extra key.
+- A tolerance is measured between floats as they're printed. For the F32 90595096 with a tolerance of 25, an answer that's really 24 away counts against the test. That happened for 45 of the 40,000 F32s, and for no F64.
+- A variant with many cases is far slower than README.md's timings, since each case is a wrong answer. 1,000 rows of an id and one of 250 countries took 249 s, against 8 s for as many parts that are Ints.
