@@ -1,0 +1,81 @@
+// A date or a time is blanked to the start of 1970, and nudged both earlier and later.
+
+import json { Json, Tree }
+import strength { check, measure }
+import time { Date, TimeOfDay, Timestamp, YearMonth }
+import ./fills { accepted, caught, suggested }
+
+data Post is Json { id: Int, at: Moment }
+
+fn post() -> Post {
+  json.decode<Post>(`{"id":7,"at":"2027-01-09T12:00:00.000Z"}`)
+}
+
+test "a test that a post isn't from the future is found to accept earlier ones" {
+  report = measure(post(), answer => check("is past", answer.id == 7 and answer.at <= post().at))
+  expect caught(report) == "8 of 12"
+  expect accepted(report) == [
+    `blank $.at to "1970-01-01T00:00:00.000Z"`,
+    `nudge $.at to "2027-01-09T11:59:59.999Z"`,
+    `nudge $.at to "2027-01-09T11:00:00.000Z"`,
+    `nudge $.at to "2027-01-08T12:00:00.000Z"`,
+  ]
+}
+
+fn is_within_a_second(correct: Tree, other: Tree) -> Bool {
+  wanted = json.try_decode<Moment>(correct.json()) else return false
+  given = json.try_decode<Moment>(other.json()) else return false
+  wanted - 1s <= given <= wanted + 1s
+}
+
+test "a second's slack doesn't excuse a test from checking the moment" {
+  report = measure(post(), [:when("$.at", is_within_a_second)], answer => {
+    check("has its id", answer.id == 7)
+  })
+
+  expect caught(report) == "5 of 10" and report.parts[2].status() == :unguarded
+}
+
+data Invoice is Json { total: Int, due: Date? }
+
+test "a date at the end of a month is changed to others" {
+  report = measure(Invoice { total: 5, due: Date.of(2027, 1, 31) }, answer => {
+    check("is due", answer.total == 5 and answer.due is not none)
+  })
+
+  expect caught(report) == "6 of 9" and suggested(report) == [`$.due == "2027-01-31"`]
+  expect report.accepted.map(damage => report.wrong_answer(damage).due)
+    == [Date.of(1970, 1, 1), Date.of(2027, 1, 30), Date.of(2027, 2, 1)]
+}
+
+fn changed<T: Json + Equal + Copy + Owned>(text: Str) -> List<Text> {
+  report = measure(json.decode<T>(json.quote(text)), _ => {})
+  report.accepted.filter_map(damage => json.unquote(json.encode(report.wrong_answer(damage))))
+}
+
+test "a month crosses the year's end, and a time of day wraps at midnight" {
+  expect changed<YearMonth>("2027-12") == ["1970-01", "2027-11", "2028-01"]
+  expect changed<TimeOfDay>("23:59:59") == ["00:00:00", "23:59:58", "22:59:59", "00:59:59"]
+}
+
+test "a timestamp keeps its nanoseconds" {
+  expect changed<Timestamp>("2027-01-09T00:00:00.000000005Z") == [
+    "1970-01-01T00:00:00Z",
+    "2027-01-09T00:00:00.000000006Z",
+    "2027-01-08T23:59:59.999000005Z",
+    "2027-01-09T00:00:00.001000005Z",
+    "2027-01-08T23:00:00.000000005Z",
+    "2027-01-09T01:00:00.000000005Z",
+    "2027-01-08T00:00:00.000000005Z",
+    "2027-01-10T00:00:00.000000005Z",
+  ]
+}
+
+type Code = Text where it.starts_with("20")
+
+test "a plain text stays a text, whatever it spells" {
+  texts: List<Text> = ["2027-01-31 ", "2027-01-3", "2027-01-32"]
+  expect changed<Code>("2027-01-31") == texts
+  expect changed<Text>("2027-01-31") == [Text("")] + texts
+  expect changed<Tree>("2027-01-31") == [Text("")] + texts
+}
