@@ -3,6 +3,7 @@
 import json { Json, Tree }
 import strength { check, measure }
 import time { Date, TimeOfDay, Timestamp, YearMonth }
+import ./everywhere { Everywhere }
 import ./fills { accepted, caught, suggested }
 
 data Post is Json { id: Int, at: Moment }
@@ -78,4 +79,64 @@ test "a plain text stays a text, whatever it spells" {
   expect changed<Code>("2027-01-31") == texts
   expect changed<Text>("2027-01-31") == [Text("")] + texts
   expect changed<Tree>("2027-01-31") == [Text("")] + texts
+}
+
+// `others` has none for a value that the type can't hold.
+fn expect_everywhere<T: Json + Key + Copy + Owned>(value: T, others: [T?]) {
+  wanted = others.filter_map(other => copy other).filter(other => other != value)
+  for wrong in everywhere.wrong_values(measure(Everywhere.new(value), _ => {})) {
+    expect wanted.filter(other => not wrong.has(other)) == []
+  }
+}
+
+test "every date and month is tried earlier, later and blank, wherever it lies" (drawn: Date) {
+  date = each(drawn, Date { year: 0, month: 1, day: 1 }, Date { year: 9999, month: 12, day: 31 })
+  expect_everywhere(date, [Date.of(1970, 1, 1), date.plus_days(-1), date.plus_days(1)])
+
+  month = date.year_month()
+  first = YearMonth { year: 1970, month: 1 }
+  expect_everywhere(month, [first, month.plus_months(-1), month.plus_months(1)])
+}
+
+const steps: List<Duration> = [-24h, -1h, -1ms, 1ms, 1h, 24h]
+
+test "so is every moment, even one outside the years 0 to 9999" (drawn: Moment) {
+  moment = each(drawn, Moment.from_ms(time.max_millis), Moment.from_ms(time.min_millis))
+  expect_everywhere(moment, [some(Moment.epoch())] + steps.map(step => some(moment + step)))
+}
+
+type Millis = Int where time.min_millis <= it <= time.max_millis
+
+test "so is every timestamp" (drawn: Millis) {
+  moment = Moment.from_ms(each(drawn, time.max_millis, time.min_millis))
+  near = ([Moment.epoch()] + steps.map(step => moment + step)).filter(
+    other => time.min_millis <= other.ms() <= time.max_millis
+  )
+  expect_everywhere(Timestamp.of(moment), near.map(other => some(Timestamp.of(other))))
+}
+
+test "so is every time of day" (clock: TimeOfDay) {
+  near = [-1h, -1s, 1s, 1h].map(step => some(clock.plus(step)))
+  expect_everywhere(clock, [TimeOfDay.of(0, 0, 0)] + near)
+}
+
+// It's a date to its user, though the package only sees a type that's read from a text.
+data Birthday { date: Date }
+
+Birthday is Shown, FromText {
+  fn text(self) -> Text { "{@date}" }
+  fn read(text: Str) -> Birthday? { Birthday { date: try Date.parse(text) } }
+}
+
+test "so is a type of the user's that's written as a date" (date: Date) {
+  near = [Date.of(1970, 1, 1), date.plus_days(-1), date.plus_days(1)]
+  expect_everywhere(Birthday { date }, near.map(other => other.map(day => Birthday { date: day })))
+}
+
+test "a text that spells a date gets just what one that doesn't gets, wherever it lies" (
+  date: Date,
+) {
+  spelled = everywhere.wrong_values(measure(Everywhere<Text>.new("{date}"), _ => {}))
+  plain = everywhere.wrong_values(measure(Everywhere<Text>.new("{date}-1"), _ => {}))
+  expect spelled.map(wrong => wrong.size) == plain.map(wrong => wrong.size)
 }
