@@ -15,6 +15,7 @@
 8. Whether my type omits its defaults makes no difference to what counts against my test, or to what a suggestion accepts. The accepted limit is a type that can't say what it left out, as README.md describes.
 9. Every none and every collection in my output is either filled, or declared as anything, or listed as one that couldn't be filled. The accepted limit is a none that's left out by a type that writes its JSON by hand, which isn't a part.
 10. Joining loses nothing: each accepted damage is listed under exactly one suggestion.
+11. Each date and moment is tried both earlier and later, wherever it lies, if its type can hold that.
 
 ## Other rules
 - An assertion that panics ends the measurement, and so does a `:when` function that panics.
@@ -37,6 +38,7 @@
 - My own samples are tried after a part's other damage. Their patterns that name no part are listed after those of the allowances, in the same list.
 - A default that's left out is shown in a report's examples as if it were written. If it's an empty list or Map, it counts toward the limit of 100 levels.
 - A number's small step is one in its last digit, but no finer than its sixth significant digit, or its hundredths if those come later. A float that's too large to feel that step also gets one in its sixth digit. With a tolerance, there are also steps just past that.
+- A type that's read from a text, or is inside one that writes its JSON by hand, counts as a date or a time if it's written just as one of those is, and refuses the same text with a 9 for each digit. A time gets a text's damage too.
 - A number of over 5,000 digits, or with an exponent beyond 5,000, isn't nudged. If a tolerance covers one in a correct output, the call is refused, even if the tolerance is 0 or the part is also `:anything`. Only the first such part is named.
 - If a field names a variant's case, and changing just that field fits, the nudge counts toward that field. Otherwise it counts toward the whole object. A json.Unknown case is reached by a typo in the name, or by "x" from a case that's written as `{"name": values}`.
 - Inside a type that writes its JSON by hand, a variant's other cases are taken from the JSON reader's error message. That lists only the first 11 if there are over 12, and none if there's a json.Unknown case.

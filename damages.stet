@@ -5,6 +5,7 @@ import json { Fields, Tree }
 import ./nudges
 import ./numbers { Exact }
 import ./places { Place }
+import ./times { WrongTimes }
 
 pub type Kind = drop | duplicate | swap | blank | nudge | fill
 
@@ -60,14 +61,21 @@ Damage is Shown {
 }
 
 // Some of these may change nothing, as a swap of equal items does, or not fit the output's type.
-pub fn propose(whole: Tree, place: Place, tolerance: Exact? = none) -> List<Damage> {
+pub fn propose(
+  whole: Tree,
+  place: Place,
+  tolerance: Exact? = none,
+  times: WrongTimes? = none,
+) -> List<Damage> {
   part = place.find(whole) else :null  // A part that's missing is a none.
   var changes = List<Change>()
   if place.steps.last() is some(:field(_)) { changes.push(:drop_field) }
   if part is :list(items) { changes.append(list_changes(items.size)) }
   if part is :object(fields) { changes.append(field_swaps(fields)) }
   for value in blanks(part) { changes.push(:blank(value)) }
+  if times is some(wrong) { changes.push(:blank(wrong.blank)) }
   for value in nudges.near_misses(part, tolerance) { changes.push(:nudge(value)) }
+  if times is some(wrong) { changes.append(wrong.near.map(Change.nudge)) }
   changes.map(change => Damage { place, change })
 }
 

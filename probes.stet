@@ -7,7 +7,9 @@ import json { Json, Number, Tree }
 import ./damages { Change, Damage }
 import ./defaults
 import ./places { Place }
+import ./shapes { layout_of }
 import ./subjects
+import ./times { WrongTimes }
 
 fn changed<T: Json + Owned>(tree: Tree, place: Place, change: Change) -> T? {
   subjects.value_of<T>(damages.apply(Damage { place, change }, tree))
@@ -47,6 +49,13 @@ pub fn bytes<T: Json + Owned>(tree: Tree, place: Place) -> List<u8>? {
   decoded = try codec.from_base64(text)
   reason = try complaint<T>(tree, place, :nudge(:text("?")))
   if reason.ends_with("base64") { decoded } else { none }
+}
+
+// Returns none unless a text really is a date or a time.
+pub fn wrong_times<T: Json + Owned>(tree: Tree, place: Place) -> WrongTimes? {
+  some(:text(text)) = place.find(tree) else return none
+  written = shapes.resolved_at(layout_of<T>, tree, place)
+  times.around(layout_of<T>, written, text, other => fits<T>(tree, place, :text(other)))
 }
 
 // Whether a field is left out of the JSON when it holds one of these values, as its default may be.

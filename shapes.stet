@@ -18,12 +18,16 @@ pub fn declared_at(layout: Layout, whole: Tree, place: Place) -> Written {
   written
 }
 
+// Returns the type that the part at a place is written as.
+pub fn resolved_at(layout: Layout, whole: Tree, place: Place) -> Written {
+  resolved(layout, declared_at(layout, whole, place), place.find(whole) else :null)
+}
+
 // Whether the part at a place is a Map's key and value, which are written as a list of two.
 pub fn is_entry(layout: Layout, whole: Tree, place: Place) -> Bool {
   if place.steps.is_empty() { return false }
   outer = place.parent()
-  outer.find(whole) is some(part)
-    and resolved(layout, declared_at(layout, whole, outer), part) is :map(_, _, _, :pairs)
+  outer.find(whole) is not none and resolved_at(layout, whole, outer) is :map(_, _, _, :pairs)
 }
 
 // Returns none if there's no type to go by.

@@ -93,7 +93,9 @@ pub fn Subject.propose(self, place: Place) -> List<Damage> {
   tolerance = allowances.tolerance_at(@rules, place)
   var changes = disguises.changes(@output, @tree, place, tolerance)
   if fills.change(@output, @tree, place) is some(fill) { changes.push(fill) }
-  usual = damages.propose(@tree, place, tolerance) + changes.map(change => Damage { place, change })
+  times = probes.wrong_times<T>(@tree, place)
+  usual = damages.propose(@tree, place, tolerance, times)
+    + changes.map(change => Damage { place, change })
   usual + @new_own_fills(place, usual).map(change => Damage { place, change })
 }
 
