@@ -18,7 +18,7 @@ type Untagged<T> = flag(Bool) | holding(T)
 Untagged<T: Json> is Json { tag = :untagged }
 
 // Its JSON is written by hand, so the package can't see what it holds.
-pub type Sealed<T> { held: T }
+pub data Sealed<T> { held: T }
 
 pub Sealed<T: Json> is Json {
   fn put_to(self, edit out: json.Out, depth: format.Levels) { put(@held, edit out, depth) }

@@ -4,7 +4,9 @@ import format { Flat }
 import json { Json, Tree }
 import strength { Allowance, Report, check, measure }
 import time { Date, Timestamp }
+import uuid
 import ../helpers { tree }
+import ./everywhere { Sealed }
 import ./fills { accepted, caught, suggested }
 
 fn word_counts() -> Map<Text, Int> { Map.of_pairs([("apple", 3), ("pear", 5)]) }
@@ -86,4 +88,88 @@ test "the field names of records and of untyped JSON stay as they are" {
   // A flattened key can't take the name of a field either, even of one that's left out.
   expect key_nudges(json.decode<Open>(`{"a":1,"ab":2}`))
     == [`nudge key "ab" of $ to "ab "`, `nudge key "ab" of $ to "Ab"`]
+}
+
+// Expects each key to get the nudges that it gets as a value, and nothing that it doesn't get as
+// one. The two differ by the blank, which a nudge may also give.
+fn expect_keys_as_values<K: Json + Key + Copy + Owned>(drawn: [K]) {
+  keys = Set.of(drawn.first_items(3)).keys()
+  var nudged = List<List<K>>(), blanked = List<List<K>>()
+  for at, key in keys {
+    alone = measure(key, _ => {})
+    for damage in alone.accepted {
+      other = alone.wrong_answer(damage)
+      if keys.has(other) { continue }
+      edit sort = if damage.kind() == :nudge { nudged } else { blanked }
+      sort.push(keys[..at] + [other] + keys[at + 1..])
+    }
+  }
+
+  report = measure_values(Map.of_pairs(List.filled_by(keys.size, at => (keys[at], at + 7))))
+  given = report.accepted.map(damage => report.wrong_answer(damage).keys())
+  expect nudged.filter(each => not given.has(each)) == []
+  expect given.filter(each => not nudged.has(each) and not blanked.has(each)) == []
+}
+
+type Word = distinct Text
+Word is Json
+
+test "every text gets the same nudges as a key that it gets as a value" (texts: List<Text>) {
+  expect_keys_as_values(texts)
+  expect_keys_as_values(texts.map(text => Word(text)))
+  expect_keys_as_values(texts.flat_map(text => [copy text, "{text} "]))
+}
+
+test "so does every time" (moments: List<Moment>) {
+  expect_keys_as_values(moments.map(time.date))
+  expect_keys_as_values(moments.map(moment => time.date(moment).year_month()))
+  expect_keys_as_values(moments.map(time.time_of_day))
+  expect_keys_as_values(moments.map(Timestamp.of))
+}
+
+test "so does every id" (numbers: List<i128>, bytes: List<[u8; 16]>) {
+  expect_keys_as_values(numbers)
+  expect_keys_as_values(bytes.map(each => uuid.v4(each)))
+}
+
+type Days = Map<Date, Int>
+type Named = nothing | holding(Days)
+data Entries { days: Flat<Days> }
+type Tagged = nothing | holding(Entries)
+Tagged is Json { tag = :member("type") }
+type Untagged = flag(Bool) | holding(Days)
+Untagged is Json { tag = :untagged }
+
+data Diary is Json {
+  optional: Days?,
+  list: List<Days>,
+  nested: Map<Int, Days>,
+  named: Named,
+  tagged: Tagged,
+  untagged: Untagged,
+  sealed: Sealed<Days>,
+  rest: Flat<Days>,
+}
+
+test "a date that's a key is tried earlier and later, wherever its map lies" (date: Date) {
+  days: Days = Map.of_pairs([(date, 1)])
+  diary = Diary {
+    optional: days,
+    list: [days],
+    nested: Map.of_pairs([(1, days)]),
+    named: :holding(days),
+    tagged: :holding(Entries { days: Flat(days) }),
+    untagged: :holding(days),
+    sealed: Sealed { held: days },
+    rest: Flat(days),
+  }
+
+  other = date.plus_days(each(-1, 1)) else return
+  places = [
+    "", ".optional", ".list[0]", ".nested[0][1]", ".named.holding", ".tagged", ".untagged",
+    ".sealed",
+  ]
+  nudges = key_nudges(diary)
+  expect places.filter(place => not nudges.has("nudge key \"{date}\" of ${place} to \"{other}\""))
+    == []
 }
