@@ -55,6 +55,8 @@ Assertions reject an answer by failing, through `check` or in any other way. If 
 
 A `Date` is nudged by a day, and a `YearMonth` by a month. A `Moment` or a `Timestamp` is nudged by a millisecond, an hour and a day, and a `TimeOfDay` by a second and an hour, wrapping at midnight. A plain text stays a text, whatever it spells. A time that's written in another form, such as a `zone.LocalTime` or a `time.UnixSeconds`, only gets the damage of a text or a number.
 
+A Map's key that JSON writes as a field's name gets the nudges that it would get as a value, as in `nudge key "apple" of $ to "Apple"`. Its entry keeps its value and its position, and it isn't nudged to another of the keys. That counts toward the map. To your allowances, one field is missing and another has appeared, so a tolerance doesn't reach such a key. The field names of records and of untyped JSON aren't changed. Inside a type that writes its JSON by hand, a key is only nudged if it's a date or a time.
+
 A variant is nudged to each of its other cases, however its JSON is tagged. A case that holds values gets the current ones, a blank or samples, whichever fits first, and is left out if none does.
 
 ## Fills

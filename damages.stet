@@ -9,7 +9,8 @@ import ./times { WrongTimes }
 
 pub type Kind = drop | duplicate | swap | blank | nudge | fill
 
-// A change to one part. Dropping, repeating, moving or adding an item is a change to its list.
+// A change to one part. Dropping, repeating, moving or adding an item is a change to its list, and
+// nudging a key is one to its Map.
 pub type Change =
   | drop_field
   | drop_item(Size)
@@ -20,6 +21,7 @@ pub type Change =
   | swap_fields(Text, Text)
   | blank(Tree)
   | nudge(Tree)
+  | nudge_key(from: Text, to: Text)
   | fill(Tree)
   | add_item(Tree)
   | add_entry(key: Tree, value: Tree)
@@ -34,7 +36,7 @@ pub fn Damage.kind(self) -> Kind {
     :repeat_item(_) | :copy_over_next(_) => :duplicate
     :swap_with_next(_) | :reverse_items | :swap_fields(_, _) => :swap
     :blank(_) => :blank
-    :nudge(_) => :nudge
+    :nudge(_) | :nudge_key(_, _) => :nudge
     :fill(_) | :add_item(_) | :add_entry(_, _) | :add_byte(_) | :add_letter(_) => :fill
   }
 }
@@ -51,6 +53,7 @@ Damage is Shown {
       :swap_fields(a, b) => "swap {@place.child(:field(a))} and {@place.child(:field(b))}"
       :blank(value) => "blank {@place} to {value.json()}"
       :nudge(value) => "nudge {@place} to {value.json()}"
+      :nudge_key(from, to) => "nudge key {json.quote(from)} of {@place} to {json.quote(to)}"
       :fill(value) => "fill {@place} with {value.json()}"
       :add_item(item) => "add {item.json()} to {@place}"
       :add_entry(key, value) => "add {key.json()}: {value.json()} to {@place}"
@@ -142,6 +145,7 @@ pub fn apply(damage: Damage, whole: Tree) -> Tree {
     :swap_fields(a, b) =>
       place.change(edit damaged, (edit object) => swap_fields(edit object, a, b))
     :blank(value) | :nudge(value) | :fill(value) => place.put(edit damaged, value)
+    :nudge_key(from, to) => place.change(edit damaged, (edit map) => rename(edit map, from, to))
     :add_item(item) => change_list(edit damaged, place, (edit items) => items.push(item))
     :add_entry(key, value) =>
       place.change(edit damaged, (edit map) => add_entry(edit map, key, value))
@@ -173,6 +177,15 @@ fn change_text(edit whole: Tree, place: Place, change: fn(edit Text)) {
 fn add_entry(edit map: Tree, key: Tree, value: Tree) {
   if edit map is :list(pairs) { return pairs.push(:list([key, value])) }
   _ = map.put(key.as_text() else panic("an object's key is a text"), value)
+}
+
+// The entry keeps its position.
+fn rename(edit map: Tree, from: Str, to: Str) {
+  var entries = replace(edit map, json.from_members([]))
+  :object(fields) = edit entries else panic("only an object has names")
+  fields.edit_each((name, edit value) => {
+    _ = map.put(if name == from { to } else { name }, replace(edit value, :null))
+  })
 }
 
 fn swap_fields(edit object: Tree, a: Str, b: Str) {

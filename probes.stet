@@ -82,6 +82,16 @@ pub fn fits<T: Json + Owned>(tree: Tree, place: Place, value: Tree) -> Bool {
   changed<T>(tree, place, :nudge(value)) is not none
 }
 
+// Whether the Map at the place can have another key in place of this one.
+pub fn fits_key<T: Json + Owned>(tree: Tree, place: Place, key: Str, other: Str) -> Bool {
+  changed<T>(tree, place, :nudge_key(key, other)) is not none
+}
+
+// Whether a change gives a Map or a Set one of its keys twice.
+pub fn repeats_a_key<T: Json + Owned>(tree: Tree, place: Place, change: Change) -> Bool {
+  complaint<T>(tree, place, change) == format.ReadError.duplicate.describe()
+}
+
 pub type Growth = adds | repeats | fails_to_fit
 
 // Whether a change that adds to a collection gives it something that it didn't have. A sample's
@@ -93,10 +103,8 @@ pub fn growth<T: Json + Equal + Owned>(
   place: Place,
   change: Change,
 ) -> Growth {
-  answer = changed<T>(tree, place, change) else {
-    is_repeat = complaint<T>(tree, place, change) == format.ReadError.duplicate.describe()
-    return if is_repeat { :repeats } else { :fails_to_fit }
-  }
+  answer = changed<T>(tree, place, change)
+    else return if repeats_a_key<T>(tree, place, change) { :repeats } else { :fails_to_fit }
 
   if answer == output { return :repeats }
   some(:list(before)) = place.find(tree) else return :adds

@@ -73,6 +73,11 @@ pub fn is_untyped(layout: Layout, written: Written) -> Bool {
   }
 }
 
+// Whether this is a number that's written as its text, as an i128 is.
+pub fn is_quoted_number(layout: Layout, written: Written) -> Bool {
+  laid_out(layout, written) is some(:text(true))
+}
+
 // Looks through wrappers, and through an untagged variant to the case that `part` is.
 pub fn resolved(layout: Layout, written: Written, part: Tree) -> read Written {
   from layout, written

@@ -9,6 +9,7 @@ import ./disguises
 import ./expectations { Expected }
 import ./fills { OwnFill }
 import ./implications
+import ./keys
 import ./numbers { Exact }
 import ./places { Place }
 import ./probes
@@ -93,6 +94,7 @@ pub fn Subject.propose(self, place: Place) -> List<Damage> {
   tolerance = allowances.tolerance_at(@rules, place)
   var changes = disguises.changes(@output, @tree, place, tolerance)
   if fills.change(@output, @tree, place) is some(fill) { changes.push(fill) }
+  changes.append(keys.changes<T>(@tree, place))
   times = probes.wrong_times<T>(@tree, place)
   usual = damages.propose(@tree, place, tolerance, times)
     + changes.map(change => Damage { place, change })

@@ -35,10 +35,12 @@ test "a test that a set has two rights is found to accept a third" {
 test "a map gets a new key, unless any key is allowed" {
   counts = Map<Text, Int>.of_pairs([("x", 3)])
   report = strength.measure(counts, answer => check("has x", answer.get("x") == 3))
-  expect caught(report) == "7 of 8" and accepted(report) == [`add "xx": 1 to $`]
+  expect caught(report) == "11 of 12" and accepted(report) == [`add "xx": 1 to $`]
 
   excused = strength.measure(counts, [:anything("$.*")], _ => {})
-  expect excused.parts[0].tally.allowed == 2 and excused.accepted.is_empty()  // So is a blank.
+
+  // So are a blank, and the key's four nudges.
+  expect excused.parts[0].tally.allowed == 6 and excused.accepted.is_empty()
 }
 
 test "untyped JSON gets a 1 in each list, and in each object that's empty" {
