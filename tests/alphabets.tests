@@ -34,3 +34,37 @@ test damaged {
   "\u{D7FF}"   => ["", "\u{D7FF} ", "\u{D7FE}"]
   "\u{10FFFF}" => ["", "\u{10FFFF} ", "\u{10FFFE}"]
 }
+
+// Returns the pairs of characters that differ in each wrong answer that has just one such pair.
+fn slips(text: Str) -> List<(Char, Char)> {
+  right = text.char_list()
+  damaged(text).filter_map(answer => {
+    given = answer.char_list()
+    if given.size != right.size { return none }
+    pairs = List.filled_by(right.size, at => (right[at], given[at])).filter(((a, b)) => a != b)
+    if pairs is [only] { only } else { none }
+  })
+}
+
+fn other_cases(letter: Char) -> List<Char> {
+  if not unicode.is_letter(letter) { return [] }
+  [unicode.lower_char(letter), unicode.upper_char(letter)].filter(other => other != letter)
+}
+
+test "every text gets a typo, and a change of case if it has a letter with one" (
+  drawn: List<Char>,
+) {
+  letters = each(drawn, drawn.filter(letter => Int(letter) > 127), drawn + ['ж'])
+  found = slips(letters.map(letter => "{letter}").join(""))
+  expect found.any(((a, b)) => (Int(a) - Int(b)).abs() == 1) == not letters.is_empty()
+  expect found.any(((a, b)) => other_cases(a).has(b))
+    == letters.any(letter => not other_cases(letter).is_empty())
+}
+
+test "every letter that has another case is changed to it" {
+  for code in 0..0x20000 {
+    letter = Char.of(u32(code)) else continue
+    cases = other_cases(letter)
+    if not cases.is_empty() { expect slips("{letter}!").any(((_, b)) => cases.has(b)) }
+  }
+}
