@@ -40,6 +40,7 @@
 - A number's small step is one in its last digit, but no finer than its sixth significant digit, or its hundredths if those come later. A float that's too large to feel that step also gets one in its sixth digit. With a tolerance, there are also steps just past that.
 - A type that's read from a text, or is inside one that writes its JSON by hand, counts as a date or a time if it's written just as one of those is, and refuses the same text with a 9 for each digit. A time gets a text's damage too.
 - A Map's keys are nudged after it gets its new entry. A flattened Map's key isn't nudged to the name of a field, even one that's left out, and its nudges count toward the object that it's flattened into.
+- A text's change of case flips its first ASCII letter, or if it has none, its first letter whose other case is one character, which "ß" isn't. Its typo changes its last ASCII digit, or else its last ASCII letter. With neither, its last character becomes the next code in Unicode, assigned or not. U+D7FF and U+10FFFF have no next, and become the one before.
 - A number of over 5,000 digits, or with an exponent beyond 5,000, isn't nudged. If a tolerance covers one in a correct output, the call is refused, even if the tolerance is 0 or the part is also `:anything`. Only the first such part is named.
 - If a field names a variant's case, and changing just that field fits, the nudge counts toward that field. Otherwise it counts toward the whole object. A json.Unknown case is reached by a typo in the name, or by "x" from a case that's written as `{"name": values}`.
 - Inside a type that writes its JSON by hand, a variant's other cases are taken from the JSON reader's error message. That lists only the first 11 if there are over 12, and none if there's a json.Unknown case.

@@ -50,7 +50,7 @@ Assertions reject an answer by failing, through `check` or in any other way. If 
 | Duplicate | Each item, beside itself and over the next |
 | Swap | Neighboring items, a whole list's order, and fields of the same sort |
 | Blank | 0, "", false, [], {} and null. A date or a time becomes the start of 1970, and a time of day midnight |
-| Nudge | Numbers by a small step, a sign or a factor of ten. Texts by a character or its case. Dates and times, earlier and later. Bools, and a variant's other cases |
+| Nudge | Numbers by a small step, a sign or a factor of ten. Texts by a character or its case, in any script. Dates and times, earlier and later. Bools, and a variant's other cases |
 | Fill | A sample in place of each none, and one more item in each collection |
 
 A `Date` is nudged by a day, and a `YearMonth` by a month. A `Moment` or a `Timestamp` is nudged by a millisecond, an hour and a day, and a `TimeOfDay` by a second and an hour, wrapping at midnight. A plain text stays a text, whatever it spells. A time that's written in another form, such as a `zone.LocalTime` or a `time.UnixSeconds`, only gets the damage of a text or a number.

@@ -1,6 +1,7 @@
 // Finds the values that are nearly right.
 
 import json { Number, Tree }
+import unicode
 import ./numbers { Exact }
 
 pub fn near_misses(part: Tree, tolerance: Exact? = none) -> List<Tree> {
@@ -55,35 +56,44 @@ fn either_side(value: Exact, scale: Int) -> List<Tree> {
   [:number(value.plus(step).number()), :number(value.plus(step.times(-1)).number())]
 }
 
-// These have lost their end, gained a space, changed case or got a typo. A typo keeps a digit a
-// digit, so that a date or an id usually keeps its form.
+// These have lost their end, gained a space, changed case or got a typo.
 fn near_texts(text: Str) -> List<Text> {
   var texts: List<Text> = ["{text} "]
-  if text.is_empty() { return texts }
-
   var shortened = copy text
-  _ = shortened.pop()
-  texts.push(shortened)
-
-  if text.bytes.find_where(byte => byte.is_letter()) is some(at) {
-    letter = text[at..at + 1]
-    flipped = if letter == letter.lower_ascii() {
-      letter.upper_ascii()
-    } else {
-      letter.lower_ascii()
-    }
-
-    texts.push("{text[..at]}{flipped}{text[at + 1..]}")
-  }
-
-  last_digit = text.bytes.find_last_where(byte => byte.is_digit())
-  if (last_digit else text.bytes.find_last_where(byte => byte.is_letter())) is some(at) {
-    texts.push("{text[..at]}{Char(neighbor(text[at]))}{text[at + 1..]}")
-  }
-
+  last = shortened.pop() else return texts
+  texts.push(copy shortened)
+  if with_flipped_case(text) is some(flipped) { texts.push(flipped) }
+  texts.push(with_ascii_typo(text) else "{shortened}{next_to(last)}")
   texts
+}
+
+// Flips the first ASCII letter, or if there's none, the first letter that has another case.
+fn with_flipped_case(text: Str) -> Text? {
+  start = text.bytes.find_where(byte => byte.is_letter()) else 0
+  for (offset, letter) in unicode.char_indices(text[start..]) {
+    lower = unicode.lower_char(letter)
+    flipped = if lower == letter { unicode.upper_char(letter) } else { lower }
+    if flipped != letter and unicode.is_letter(letter) {
+      at = start + offset
+      return "{text[..at]}{flipped}{text[at + letter.utf8_size()..]}"
+    }
+  }
+
+  none
+}
+
+// A digit stays a digit, so that a date or an id usually keeps its form.
+fn with_ascii_typo(text: Str) -> Text? {
+  at = text.bytes.find_last_where(byte => byte.is_digit())
+    else try text.bytes.find_last_where(byte => byte.is_letter())
+  "{text[..at]}{Char(neighbor(text[at]))}{text[at + 1..]}"
 }
 
 fn neighbor(byte: u8) -> u8 {
   if byte is '9' | 'z' | 'Z' { byte - 1 } else { byte + 1 }
+}
+
+fn next_to(character: Char) -> Char {
+  code = u32(Int(character))
+  Char.of(code + 1) else Char.of(code - 1) else panic("no character stands alone")
 }

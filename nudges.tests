@@ -20,7 +20,7 @@ test near {
   `"Ann"`               => `"Ann " "An" "ann" "Ano"`
   `"12:09Z"`            => `"12:09Z " "12:09" "12:09z" "12:08Z"`
   `"café"`              => `"café " "caf" "Café" "cagé"`
-  `"日本"`              => `"日本 " "日"`
+  `"日本"`              => `"日本 " "日" "日札"`
 }
 
 test "a text's near misses all differ from it" (text: Text) {

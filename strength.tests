@@ -485,7 +485,7 @@ test "a refusal names each assertion and its output" {
 
 test "a long example is cut off between characters" {
   lines = "{measure("é".repeat(100), _ => {})}".lines().map(line => copy line)
-  expect lines.has(`    catches: nudge $ to "` + "é".repeat(54) + "… (and 1 more)")
+  expect lines.has(`    catches: nudge $ to "` + "é".repeat(54) + "… (and 3 more)")
 }
 
 test "a failure says what to mend" {
