@@ -1,7 +1,10 @@
 // An answer within a tolerance is acceptable, however its number is written and wherever it lies.
 
-import json { Json }
+import big { Integer }
+import json { Json, QuotedInt }
 import strength { Report, check, measure }
+import u128 { U128 }
+import ./everywhere { Everywhere }
 import ./fills { accepted, suggested }
 
 type Long = short(Int) | long(i128)
@@ -21,4 +24,41 @@ test "a tolerance covers an i128 in an untagged variant" {
   expect suggested(loose) == ["$ is 100 ± 5"]
   expect loose.suggestions[0].holds(Long.long(each(95, 101, 105)))
   expect not loose.suggestions[0].holds(each(Long.long(106), :long(94), :short(100)))
+}
+
+type Center = Int where 20 <= it <= 1_000_000_000_000
+type Reach = Int where 0 <= it <= 9
+
+fn expect_tolerance_everywhere<T: Json + Key + Copy + Owned>(center: Center, reach: Reach) {
+  report = measure(Everywhere.new(number<T>(center)), [:within("$", F64(reach))], _ => {})
+  wrong_values = everywhere.wrong_values(report)
+  for offset in -reach..=reach {
+    near = number<T>(center + offset)
+    expect wrong_values.all(wrong => not wrong.has(near))
+    expect report.suggestions.all(suggestion => suggestion.holds(Everywhere.new(near)))
+  }
+
+  // Nothing more is let off than was declared.
+  for past in [center - reach - 1, center + reach + 1] {
+    expect wrong_values.all(wrong => wrong.has(number<T>(past)))
+  }
+}
+
+fn number<T: Json + Owned>(value: Int) -> T { json.decode<T>("{value}") }
+
+type Positive = i128 where it > 0
+
+test "every sort of integer has its tolerance, wherever it lies" (center: Center, reach: Reach) {
+  expect_tolerance_everywhere<Int>(center, reach)
+  expect_tolerance_everywhere<QuotedInt>(center, reach)
+  expect_tolerance_everywhere<i128>(center, reach)
+  expect_tolerance_everywhere<Positive>(center, reach)
+  expect_tolerance_everywhere<U128>(center, reach)
+  expect_tolerance_everywhere<Integer>(center, reach)
+}
+
+test "a text that spells a number has no tolerance, wherever it lies" (center: Center) {
+  output = Everywhere<Text>.new("{center}")
+  expect accepted(measure(output, [:within("$", 9.0)], _ => {}))
+    == accepted(measure(output, _ => {}))
 }
