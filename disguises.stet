@@ -26,8 +26,12 @@ fn value_changes<T: Json + Equal + Owned>(
   tolerance: Exact?,
 ) -> List<Change> {
   if probes.quoted_number(output, tree, place) is some(number) {
-    near = nudges.near_misses(:number(number), tolerance)
-    return [Change.blank(json.from_int(0))] + near.map(Change.nudge)
+    // In an untagged variant, a number without its quotes would be another case.
+    needs_quotes = not probes.means_the_same(output, tree, place, :number(number))
+    values = ([json.from_int(0)] + nudges.near_misses(:number(number), tolerance)).map(
+      value => if needs_quotes { Tree.text(value.json()) } else { copy value }
+    )
+    return [Change.blank(values[0])] + values[1..].map(Change.nudge)
   }
 
   if probes.bytes<T>(tree, place) is some(bytes) {
@@ -59,6 +63,6 @@ fn damaged_bytes(bytes: [u8]) -> List<List<u8>> {
 fn coarse_nudges<T: Json + Equal + Owned>(output: T, tree: Tree, place: Place) -> List<Change> {
   some(:number(number)) = place.find(tree) else return []
   near = nudges.neighbors(number) else return []
-  if not probes.rounds_away_any(output, tree, place, near.fine) { return [] }
+  if not near.fine.any(value => probes.means_the_same(output, tree, place, value)) { return [] }
   near.coarse.map(Change.nudge)
 }

@@ -36,11 +36,30 @@ pub fn ignores_order<T: Json + Equal + Owned>(output: T, tree: Tree, place: Plac
   false
 }
 
-// Returns the number that a text really is. An i128 or a QuotedInt is also read without its quotes.
+// Returns the number that a text really is, as an i128's or a QuotedInt's is.
 pub fn quoted_number<T: Json + Equal + Owned>(output: T, tree: Tree, place: Place) -> Number? {
   some(:text(text)) = place.find(tree) else return none
   number = try Number.of(text)
-  if changed<T>(tree, place, :nudge(:number(number))) == some(output) { number } else { none }
+  written = shapes.resolved_at(layout_of<T>, tree, place)
+
+  // With no type to go by, it's a number if another spelling is read as the same. An untagged
+  // variant needs the quotes.
+  padded = if text.strip_prefix("-") is some(digits) { "-0{digits}" } else { "0{text}" }
+  is_number = shapes.is_quoted_number(layout_of<T>, written)
+    or means_the_same(output, tree, place, :number(number))
+    or (shapes.is_untyped(layout_of<T>, written)
+      and means_the_same(output, tree, place, :text(padded)))
+  if is_number { number } else { none }
+}
+
+// Whether this value is read as the one that's there already.
+pub fn means_the_same<T: Json + Equal + Owned>(
+  output: T,
+  tree: Tree,
+  place: Place,
+  value: Tree,
+) -> Bool {
+  changed<T>(tree, place, :nudge(value)) == some(output)
 }
 
 // Returns the list of bytes that a text really is.
@@ -65,16 +84,6 @@ pub fn omits_any<T: Json + Equal + Owned>(tree: Tree, place: Place, values: [Tre
   values.any(value => changed<T>(tree, place, :nudge(value)) == some(dropped))
     and subjects.tree_of(dropped) is some(written)
     and place.find(written) is none
-}
-
-// Whether any of these numbers is read as the one that's there already.
-pub fn rounds_away_any<T: Json + Equal + Owned>(
-  output: T,
-  tree: Tree,
-  place: Place,
-  values: [Tree],
-) -> Bool {
-  values.any(value => changed<T>(tree, place, :nudge(value)) == some(output))
 }
 
 // Whether the type can hold this value at the place.

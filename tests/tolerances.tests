@@ -57,6 +57,16 @@ test "every sort of integer has its tolerance, wherever it lies" (center: Center
   expect_tolerance_everywhere<Integer>(center, reach)
 }
 
+test "so have bytes" (drawn: Center, reach: Reach) {
+  center = 20 + drawn % 200
+  report = measure(Everywhere<List<u8>>.new([u8(center)]), [:within("$", F64(reach))], _ => {})
+  for offset in -reach..=reach {
+    near: List<u8> = [u8(center + offset)]
+    expect everywhere.wrong_values(report).all(wrong => not wrong.has(near))
+    expect report.suggestions.all(suggestion => suggestion.holds(Everywhere.new(near)))
+  }
+}
+
 test "a text that spells a number has no tolerance, wherever it lies" (center: Center) {
   output = Everywhere<Text>.new("{center}")
   expect accepted(measure(output, [:within("$", 9.0)], _ => {}))
