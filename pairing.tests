@@ -1,3 +1,4 @@
+import ./allowances { Allowance }
 import ./expectations { Judged }
 
 // Pairs `size` items, where `fits` is given a left index and a right one.
@@ -52,4 +53,51 @@ fn fits_in_chain(last: Int, left: Tree, right: Tree) -> Bool {
 
 test "a long chain of items moves over to make room" {
   expect unpaired(500, fits_in_chain(499, _, _)) is none
+}
+
+type Value = Int where 0 <= it <= 3
+type Values = List<Value> where 1 <= it.size <= 5
+
+fn is_null(_correct: Tree, other: Tree) -> Bool { other is :null }
+
+// A search whose time grew with the square of the size would run out of steps.
+test "one wrong item among many equal ones is found in a few passes" (
+  values: Values,
+  wrong: Value,
+) {
+  leeway = each(Allowance.within("$", 0.25), :when("$[*]", is_null), :anything("$.unused"))
+  var items = List.filled_by(20_000, at => json.from_int(values[at % values.size]))
+  :list(expected) =
+    expectations.from_output(:list(items), [allowances.parse(leeway)]) else panic("it's a list")
+
+  items[0] = json.from_int(wrong)
+  expect find_unpaired(expected, items) == if wrong == values[0] { none } else { some(0) }
+}
+
+fn fits_by_value(bits: Int, left: Tree, right: Tree) -> Bool {
+  has_bit(bits, index(left) * 4 + index(right))
+}
+
+// A suggestion names that item, so it mustn't depend on how the search goes.
+test "the item that goes without is the first that can't join those before it" (
+  rights: Values,
+  bits: u32,
+) {
+  size = rights.size
+  fits = fits_by_value(Int(bits), _, _)
+  expected = List.filled_by(size, at => {
+    correct = json.from_int(at)
+    Expected.judged(Judged { usual: Box.of(Expected.absent), correct, judge: :declared(copy fits) })
+  })
+
+  all = List.filled_by(size, at => Size(at))
+  in_place = all.filter(at => has_bit(Int(bits), at * 4 + rights[at]))
+  first = all.first_where(newcomer => {
+    not has_pairing(size, 0, [], (left, right) => {
+      is_asked = left <= newcomer or in_place.has(left)
+      not is_asked or has_bit(Int(bits), left * 4 + rights[right])
+    })
+  })
+
+  expect find_unpaired(expected, rights.map(value => json.from_int(value))) == first
 }
