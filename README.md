@@ -128,7 +128,7 @@ A pattern may have `[2]`, `[*]` for every item, `.*` for every field, and `["odd
 
 A suggestion rejects any answer that's over 100 levels deep, even if the deep part was declared `:anything`. It may also reject an acceptable answer that holds a number that's too long for a tolerance.
 
-Each part gets about four wrong answers, and each is a whole copy, so the time grows with the square of the output's size. An optimized build takes about 0.4 s for 500 parts, and 30 s for 5,000. A type that omits its defaults takes about twice as long. An unordered list with tolerances takes a few times as long, and more if many of its numbers are within reach of each other.
+Each part gets about four wrong answers, and each is a whole copy, so the time grows with the square of the output's size. An optimized build takes about 0.4 s for 500 parts, and 30 s for 5,000. A type that omits its defaults takes about twice as long. An unordered list takes a few times as long, whether its items are equal or not. It takes longer still if many that differ could stand in for each other, as when they're within a tolerance or differ only in an id that may be anything.
 
 ## Joined suggestions
 Two or more suggestions that say the same, and differ only in the index of one list, are joined into one that has `[*]` for that index. So a page of 20 users gets `$.users[*].deleted_at == null` in place of 20 lines. Every form can be joined, as in `$.rows[*] has 2 items`.

@@ -51,13 +51,13 @@ pub fn find_unpaired(expected: [Expected], items: [Tree]) -> Size? {
   none
 }
 
-// A left item in the search for a free partner. Unless it's the first, it would give up the right
-// item that it has to an earlier seeker.
-data Seeker { left: Size, gives_up: Handover? }
-data Handover { right: Size, to_seeker: Size }
+// A right item that's free, or whose owner could move to the opening at the position `next`.
+data Opening { right: Size, next: Size = 0 }
 
 // Searches breadth first for a chain of items that can each move to another partner, so that
-// `newcomer` gets one too. `owners` has the left partner of each right item.
+// `newcomer` gets one too. `owners` has the left partner of each right item. The search starts from
+// the free ones, since equal right items fit the same left ones, and only one of them need be
+// tried.
 fn make_room(
   newcomer: Size,
   edit owners: List<Size?>,
@@ -70,48 +70,63 @@ fn make_room(
   claim is_partial(owners, expected, items)
   claim if result { gains(old owners, owners, newcomer) } else { not can_pair(expected, items) }
 
-  var seekers: List<Seeker> = [Seeker { left: newcomer, gives_up: none }]
-  var is_reached = List.filled(owners.size, false)
-  free = List.filled_by(owners.size, at => at).filter(at => owners[at] is none)
-
-  // Each right item adds at most one seeker.
-  for turn in 0..owners.size + 1 {
-    // Each seeker could take a partner from a later one, so a free item for any of them ends the
-    // search.
-    invariant is_search(seekers, newcomer, owners, expected, items)
-    invariant every earlier in 0..turn {
-      is_exhausted(seekers[earlier].left, is_reached, expected, items)
+  var openings = List<Opening>(), is_open = List.filled(owners.size, false)
+  for right in 0..owners.size {
+    invariant is_search(openings, is_open, newcomer, owners, expected, items)
+    invariant openings.size + is_open.count(each => not each) == owners.size
+    invariant every other in 0..owners.size {
+      is_open[other] == (other < right and owners[other] is none)
     }
 
-    if turn == seekers.size { break }
-    left = seekers[turn].left
-    for done, right in free {
-      invariant every tried in free[..done] { not expected[left].admits(items[tried]) }
+    if owners[right] is not none { continue }
+    if can_take(newcomer, right, fits_in_place, expected, items) {
+      owners[right] = newcomer
+      return true
+    }
 
-      if can_take(left, right, fits_in_place, expected, items) {
-        hand_over(Handover { right, to_seeker: turn }, seekers, edit owners, expected, items)
+    is_open[right] = true
+    openings.push(Opening { right })
+  }
+
+  // Each right item adds at most one opening.
+  var tried = List<Size>()
+  for turn in 0..owners.size {
+    invariant is_search(openings, is_open, newcomer, owners, expected, items)
+    invariant openings.size + is_open.count(each => not each) == owners.size
+      and turn <= openings.size
+    invariant every right in 0..owners.size { is_open[right] or owners[right] is not none }
+    invariant every right in tried {
+      right < items.size and is_exhausted(items[right], is_open, owners, expected)
+    }
+
+    invariant every earlier in 0..turn {
+      is_exhausted(items[openings[earlier].right], is_open, owners, expected)
+    }
+
+    if turn == openings.size { break }
+    vacant = openings[turn].right
+    if tried.any(right => items[right] == items[vacant]) { continue }
+    for right in 0..owners.size {
+      invariant is_search(openings, is_open, newcomer, owners, expected, items)
+      invariant openings.size + is_open.count(each => not each) == owners.size
+      invariant every other in 0..right {
+        is_open[other] or not (owners[other] is some(left) and expected[left].admits(items[vacant]))
+      }
+
+      owner = owners[right] else continue
+      if is_open[right] or not can_take(owner, vacant, fits_in_place, expected, items) { continue }
+      is_open[right] = true
+      openings.push(Opening { right, next: turn })
+      if can_take(newcomer, right, fits_in_place, expected, items) {
+        move_in(newcomer, openings, edit owners, expected, items)
         return true
       }
     }
 
-    for right, owner in owners {
-      invariant are_marked(is_reached, seekers, owners)
-      invariant seekers.size + is_reached.count(each => not each) == owners.size + 1
-
-      invariant every tried in 0..right {
-        is_reached[tried] or not expected[left].admits(items[tried])
-      }
-
-      if owner is some(rival)
-          and not is_reached[right]
-          and can_take(left, right, fits_in_place, expected, items) {
-        is_reached[right] = true
-        seekers.push(Seeker { left: rival, gives_up: Handover { right, to_seeker: turn } })
-      }
-    }
+    tried.push(vacant)
   }
 
-  proof too_few_partners(seekers, is_reached, newcomer, owners, expected, items)
+  proof too_few_partners(openings, is_open, newcomer, owners, expected, items)
   false
 }
 
@@ -131,38 +146,36 @@ fn can_take(
   if left == right { fits_in_place[left] } else { expected[left].accepts(items[right]) }
 }
 
-// Gives a free item to a seeker, who passes on the one that it had, and so on back to the first.
-fn hand_over(
-  handover: Handover,
-  seekers: [Seeker],
+// Gives the last opening to the newcomer. Its owner moves on to the next, and so on to a free one.
+fn move_in(
+  newcomer: Size,
+  openings: [Opening],
   edit owners: List<Size?>,
   expected: [Expected],
   items: [Tree],
 ) {
-  proved require is_partial(owners, expected, items) and handover.to_seeker < seekers.size
-  proved require is_search(seekers, seekers[0].left, owners, expected, items)
-  proved require handover.right < items.size and owners[handover.right] is none
-  proved require seekers[handover.to_seeker].left < expected.size
-    and expected[seekers[handover.to_seeker].left].admits(items[handover.right])
-  claim is_partial(owners, expected, items) and gains(old owners, owners, seekers[0].left)
+  proved require is_partial(owners, expected, items) and is_chain(openings, owners, expected, items)
+  proved require newcomer < items.size and not owners.has(some(newcomer))
+  proved require openings.last() is some(last) and expected[newcomer].admits(items[last.right])
+  claim is_partial(owners, expected, items) and gains(old owners, owners, newcomer)
 
-  var next = handover
-  for turn in reverse 1..handover.to_seeker + 1 {
-    // Each swap moves the free item one step along the chain, and leaves nobody without a partner.
-    invariant every left: Size { owners.has(some(left)) == (old owners).has(some(left)) }
-    invariant next.right < items.size and owners[next.right] is none
-    invariant expected[seekers[next.to_seeker].left].admits(items[next.right])
-    invariant every at in 0..=next.to_seeker {
-      if seekers[at].gives_up is some(held) { owners[held.right] == some(seekers[at].left) }
+  var mover = newcomer, next = openings.size - 1
+  for at, opening in reverse openings {
+    invariant 0 <= next < at and is_partial(owners, expected, items)
+    invariant mover < items.size
+      and not owners.has(some(mover))
+      and expected[mover].admits(items[openings[next].right])
+    invariant every left: Size {
+      (left == mover or owners.has(some(left)))
+        == (left == newcomer or (old owners).has(some(left)))
     }
 
-    invariant next.to_seeker < turn
-
-    if turn == next.to_seeker and seekers[turn].gives_up is some(given_up) {
-      owners.swap(next.right, given_up.right)
-      next = given_up
+    invariant every earlier in openings[..at] {
+      owners[earlier.right] == (old owners)[earlier.right]
     }
+
+    if at != next { continue }
+    mover = replace(edit owners[opening.right], mover) else return
+    next = opening.next
   }
-
-  owners[next.right] = seekers[0].left
 }

@@ -39,45 +39,50 @@ spec fn gains(before: [Size?], after: [Size?], newcomer: Size) -> Bool {
   }
 }
 
-// The seekers all differ. The first is the newcomer, and each other has an item that fits an
-// earlier one.
-spec fn is_search(
-  seekers: [Seeker],
-  newcomer: Size,
+// The openings all differ. Each is free, or has an owner who fits an earlier one.
+spec fn is_chain(
+  openings: [Opening],
   owners: [Size?],
   expected: [Expected],
   items: [Tree],
 ) -> Bool {
   owners.size == items.size
-    and expected.size == items.size
-    and seekers.size > 0
-    and seekers[0].left == newcomer
-    and seekers[0].gives_up is none
-    and not owners.has(some(newcomer))
-    and (every at in 0..seekers.size { seekers[at].left < expected.size })
-    and (every at in 1..seekers.size {
-      seekers[at].gives_up is some(held)
-        and held.to_seeker < at
-        and held.right < owners.size
-        and owners[held.right] == some(seekers[at].left)
-        and expected[seekers[held.to_seeker].left].admits(items[held.right])
+    and (every opening in openings { opening.right < items.size })
+    and (every at, opening in openings {
+      if owners[opening.right] is some(left) {
+        left < expected.size
+          and opening.next < at
+          and expected[left].admits(items[openings[opening.next].right])
+      }
     })
-    and every at in 0..seekers.size {
-      every other in 0..at { seekers[other].left != seekers[at].left }
+    and every at in 0..openings.size {
+      every other in 0..at { openings[other].right != openings[at].right }
     }
 }
 
-// The right items that have been reached are just those whose owners are seekers.
-spec fn are_marked(is_reached: [Bool], seekers: [Seeker], owners: [Size?]) -> Bool {
-  is_reached.size == owners.size and every right in 0..owners.size {
-    is_reached[right] == any at in 1..seekers.size { owners[right] == some(seekers[at].left) }
-  }
+// `is_open` marks just the openings, and the newcomer fits none of them.
+spec fn is_search(
+  openings: [Opening],
+  is_open: [Bool],
+  newcomer: Size,
+  owners: [Size?],
+  expected: [Expected],
+  items: [Tree],
+) -> Bool {
+  is_chain(openings, owners, expected, items)
+    and is_open.size == items.size
+    and newcomer < expected.size
+    and (every right in 0..items.size {
+      is_open[right] == any opening in openings { opening.right == right }
+    })
+    and every opening in openings { not expected[newcomer].admits(items[opening.right]) }
 }
 
-// Every right item that fits this left one has been reached.
-spec fn is_exhausted(left: Size, is_reached: [Bool], expected: [Expected], items: [Tree]) -> Bool {
-  left < expected.size and is_reached.size == items.size and every right in 0..items.size {
-    is_reached[right] or not expected[left].admits(items[right])
+// Every left item that fits this right one has an opening, or no partner.
+spec fn is_exhausted(item: Tree, is_open: [Bool], owners: [Size?], expected: [Expected]) -> Bool {
+  is_open.size == owners.size and every right in 0..owners.size {
+    is_open[right]
+      or not (owners[right] is some(left) and left < expected.size and expected[left].admits(item))
   }
 }
 
@@ -95,20 +100,22 @@ proof fn full_pairing(owners: [Size?], expected: [Expected], items: [Tree]) {
   prove every left in 0..expected.size { expected[left].admits(items[partners[left]]) }
 }
 
-// When the search runs out, the items that fit any seeker all belong to seekers, and the newcomer
-// has none. So there's one too few to go round.
+// When the search runs out, neither the newcomer nor the owner of any other item fits an opening.
+// So they have only those other items between them, which is one too few.
 proof fn too_few_partners(
-  seekers: [Seeker],
-  is_reached: [Bool],
+  openings: [Opening],
+  is_open: [Bool],
   newcomer: Size,
   owners: [Size?],
   expected: [Expected],
   items: [Tree],
 ) {
-  require is_partial(owners, expected, items), is_search(seekers, newcomer, owners, expected, items)
-  require are_marked(is_reached, seekers, owners)
-  require every at in 0..seekers.size {
-    is_exhausted(seekers[at].left, is_reached, expected, items)
+  require items.size <= Size.max_items()
+  require is_partial(owners, expected, items), not owners.has(some(newcomer))
+  require is_search(openings, is_open, newcomer, owners, expected, items)
+  require every right in 0..owners.size { is_open[right] or owners[right] is not none }
+  require every opening in openings {
+    is_exhausted(items[opening.right], is_open, owners, expected)
   }
 
   claim not can_pair(expected, items)
@@ -119,12 +126,19 @@ proof fn too_few_partners(
       false
     }
   } by {
-    lefts = seekers.map(seeker => seeker.left)
-    held = seekers[1..].map(seeker => seeker.gives_up?.right else 0)
-
-    // In a pairing, each seeker's partner would be one that a seeker holds now.
+    held = range_list(0, items.size).filter(right => not is_open[right])
+    lefts = held.map(right => owners[right] else newcomer) + [newcomer]
+    prove every left in lefts { left < items.size and not is_open[partners[left]] }
+    prove every right in 0..items.size { is_open[right] or held.has(right) }
+    prove every left in lefts { partners[left] < items.size }
     prove every left in lefts { held.has(partners[left]) }
-    pigeonhole(lefts, left => partners[left], held)
+    prove held.all_distinct(right => right)
+    prove every at in 0..held.size { owners[held[at]] == some(lefts[at]) }
+    prove every at in 0..lefts.size {
+      every other in 0..at { lefts[other] != lefts[at] }
+    }
+
+    pigeonhole(lefts, left => Int(partners[left]), held)
   }
 }
 
