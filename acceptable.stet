@@ -73,7 +73,7 @@ pub spec fn is_close(center: Number, number: Number, steps: [Step], rules: [Rule
       and rules.size <= 1 << 48
       and allowances.tolerance_at(rules, Place { steps }) is some(amount)
       and Band.around(center, amount) is some(band) {
-    band.holds(number)
+    band.has(number)
   } else {
     numbers.are_equal(center, number)
   }

@@ -185,7 +185,7 @@ pub spec fn Expected.admits(self, part: Tree?) -> Bool {
     :exactly(:number(correct)) =>
       part is some(:number(number)) and numbers.are_equal(correct, number)
     :exactly(correct) => part is some(value) and value == correct
-    :near(band) => part is some(:number(number)) and band.holds(number)
+    :near(band) => part is some(:number(number)) and band.has(number)
     :list(expected) => part is some(:list(items))
       and expected.size == items.size
       and every at in 0..expected.size { expected[at].admits(items[at]) }

@@ -1,6 +1,8 @@
 // Exact arithmetic on JSON's numbers, so that an id past 2^53 can be nudged by one, and 0.31 is
 // within 0.01 of 0.3.
 
+part proofs/numbers
+
 import big { Integer }
 import decimal { Unbounded }
 import json { Number }
@@ -68,54 +70,83 @@ fn parsed(source: Str) -> Number {
 }
 
 // 1 equals 1.0, and 0 equals -0.
-pub fn are_equal(a: Number, b: Number) -> Bool { a == b or a.compare(b) == 0 }
+pub fn are_equal(a: Number, b: Number) -> Bool {
+  a == b or (value_of(a) is some(value) and value_of(b) == value and not may_be_clamped(value))
+}
+
+// Unlike an Exact, this holds a number of any length, since it's only compared. It reads all that
+// JSON writes.
+fn value_of(number: Number) -> Unbounded? { Unbounded.read(number.source) }
+
+// Exponents beyond 2^56 are all read as that one.
+fn may_be_clamped(value: Unbounded) -> Bool {
+  (before_point, after_point) = value.size()
+  max(before_point, after_point) > 1 << 55
+}
 
 // The numbers that are within a tolerance of a center.
-pub type Band { pub readonly center: Number, pub readonly tolerance: Exact, low: End, high: End }
-
-type End { exact: Unbounded, rounded: F64 }
-
-fn End.new(number: Number) -> End { End { exact: unbounded(number), rounded: rounded(number) } }
+pub type Band {
+  pub readonly center: Number,
+  pub readonly tolerance: Exact,
+  low: Unbounded,
+  high: Unbounded,
+} where is_between(low, center, high)
 
 // Returns none if Exact can't read the center.
 pub fn Band.around(center: Number, tolerance: Exact) -> Band? {
+  claim if result is some(band) { band.center == center }
+
   value = try Exact.read(center)
-  low = End(value.plus(tolerance.times(-1)).number())
-  Band { center, tolerance, low, high: End(value.plus(tolerance).number()) }
+  Band {
+    center,
+    tolerance,
+    low: end(value.plus(tolerance.times(-1))),
+    high: end(value.plus(tolerance)),
+  }
 }
 
-// What `has` answers, for a proof, to which `verdict` is none if the arithmetic doesn't return.
-pub spec fn Band.holds(self, number: Number) -> Bool {
-  number == @center or @verdict(number) == true
+fn end(value: Exact) -> Unbounded {
+  value_of(value.number()) else panic("it's written as JSON writes it")
 }
-
-fn Band.verdict(self, number: Number) -> Bool? { @has(number) }
 
 pub fn Band.has(self, number: Number) -> Bool {
-  if number == @center { return true }
+  number == @center or is_between(@low, number, @high)
+}
 
-  // Pairing an unordered list asks this very often. Rounding keeps numbers in order, so floats
-  // settle it unless the number rounds to one of the ends.
-  value = rounded(number)
-  if value != @low.rounded and value != @high.rounded {
-    return @low.rounded < value < @high.rounded
-  }
-
-  exact = unbounded(number)
-  @low.exact.compare(exact) <= 0 and exact.compare(@high.exact) <= 0
+fn is_between(low: Unbounded, number: Number, high: Unbounded) -> Bool {
+  value_of(number) is some(value) and low.compare(value) <= 0 and value.compare(high) <= 0
 }
 
 pub fn Band.includes(self, other: Band) -> Bool {
-  @low.exact.compare(other.low.exact) <= 0 and other.high.exact.compare(@high.exact) <= 0
+  claim if result {
+    every number: Number {
+      if other.has(number) { @has(number) }
+    }
+  } by {
+    prove every number: Number {
+      if other.has(number) { @has(number) }
+    } by {
+      wider_has(self, other, number)
+    }
+  }
+
+  @low.compare(other.low) <= 0 and other.high.compare(@high) <= 0
 }
 
-pub fn Band.is_one_number(self) -> Bool { @low.exact == @high.exact }
+pub fn Band.is_one_number(self) -> Bool {
+  claim if result {
+    every number: Number {
+      if @has(number) { are_equal(@center, number) }
+    }
+  }
 
-// Unlike an Exact, this holds a number of any length, since it's only compared.
-fn unbounded(number: Number) -> Unbounded {
-  Unbounded.read(number.source) else panic("it's written as JSON writes it")
-}
+  prove every number: Number {
+    if @low == @high and @has(number) { value_of(number) == @low and value_of(@center) == @low }
+  } by {
+    has_is_between(self, number)
+    only_end_is_between(@low, number)
+    only_end_is_between(@low, @center)
+  }
 
-fn rounded(number: Number) -> F64 {
-  number.float() else if number.source.starts_with("-") { -F64.infinity() } else { F64.infinity() }
+  @low == @high and not may_be_clamped(@low)
 }

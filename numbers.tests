@@ -32,3 +32,10 @@ test "a number of any length is on the right side of a band's end" (center: i8, 
     expect is_within("{center}", "{tolerance}", minus + nearer) == (low <= end - sign <= high)
   }
 }
+
+test "numbers are equal just when their values are, however long their exponents" {
+  expect are_equal(number("10"), number(each("1e1", "10.0", "100e-00000000000000000001")))
+  expect are_equal(number("0"), number(each("-0", "0e99999999999999999999")))
+  expect not are_equal(number("1e99999999999999999998"), number("1e99999999999999999999"))
+  expect not are_equal(number("1e-99999999999999999998"), number("1e-99999999999999999999"))
+}

@@ -1,0 +1,39 @@
+// Why a band has all that lies between its ends.
+
+part of numbers
+
+// How a number is spelled makes no difference to what it equals, or to which bands have it.
+pub proof fn spelling_is_ignored(a: Number, b: Number) {
+  require are_equal(a, b)
+  claim every other: Number { are_equal(other, a) == are_equal(other, b) }
+  claim every band: Band { band.has(a) == band.has(b) }
+}
+
+proof fn has_is_between(band: Band, number: Number) {
+  claim band.has(number) == is_between(band.low, number, band.high)
+}
+
+proof fn is_in_order(a: Unbounded, b: Unbounded, c: Unbounded) {
+  claim if a.compare(b) <= 0 and b.compare(c) <= 0 { a.compare(c) <= 0 }
+}
+
+proof fn wider_has(wide: Band, narrow: Band, number: Number) {
+  require wide.low.compare(narrow.low) <= 0 and narrow.high.compare(wide.high) <= 0
+  claim if narrow.has(number) { wide.has(number) }
+
+  has_is_between(narrow, number)
+  if value_of(number) is some(value) {
+    is_in_order(wide.low, narrow.low, value)
+    is_in_order(value, narrow.high, wide.high)
+  }
+}
+
+proof fn only_end_is_between(only: Unbounded, number: Number) {
+  claim if is_between(only, number, only) { value_of(number) == only }
+
+  if value_of(number) is some(value) { ties_are_equal(value, only) }
+}
+
+proof fn ties_are_equal(a: Unbounded, b: Unbounded) {
+  claim if a.compare(b) <= 0 and b.compare(a) <= 0 { a == b }
+}
