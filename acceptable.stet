@@ -4,7 +4,6 @@
 
 import json { Number, Tree }
 import ./allowances { Rule }
-import ./expectations
 import ./numbers { Band }
 import ./pairing
 import ./patterns { Selector }
@@ -56,7 +55,7 @@ pub spec fn is_excused(correct: Tree, other: Tree?, steps: [Step], rules: [Rule]
 pub spec fn excuses(rule: Rule, correct: Tree, other: Tree?) -> Bool {
   match rule.leeway {
     :anything => true
-    :when(judge) => expectations.verdict(judge, correct, other else :null) == true
+    :when(judge) => judge.admits(correct, other else :null)
     :any_order | :within(_) => false
   }
 }

@@ -202,12 +202,9 @@ pub spec fn Expected.admits(self, part: Tree?) -> Bool {
         expected.named.has(name) or expected.others.admits(object.get(name))
       }
     :judged(judged) =>
-      judged.usual.admits(part) or verdict(judged.judge, judged.correct, part else :null) == true
+      judged.usual.admits(part) or judged.judge.admits(judged.correct, part else :null)
   }
 }
-
-// To a proof, this is none if the user's function doesn't return.
-pub fn verdict(judge: Judge, correct: Tree, other: Tree) -> Bool? { judge.accepts(correct, other) }
 
 // `part` is none if it's missing.
 pub fn Expected.accepts(self, part: read Tree?) -> Bool {

@@ -3,6 +3,7 @@
 
 import json { Json, Number, Tree }
 import ./allowances { Leeway, Rule }
+import ./judges { ByteLeeway }
 import ./nudges
 import ./numbers { Band, Exact }
 import ./patterns { Pattern }
@@ -28,7 +29,7 @@ fn leeways_at<T: Json + Equal + Owned>(
   tolerance = allowances.tolerance_at(declared, place)
   any_order = declared.any(rule => rule.leeway is :any_order and rule.pattern.names(place))
   if (any_order or tolerance is not none) and probes.bytes<T>(tree, place) is not none {
-    return [:when(:bytes(any_order, tolerance))]
+    return [:when(:bytes(ByteLeeway(any_order, tolerance)))]
   }
 
   amount = tolerance else return []
@@ -37,7 +38,8 @@ fn leeways_at<T: Json + Equal + Owned>(
   }
 
   number = probes.quoted_number(output, tree, place) else return []
-  [Leeway.when(:quoted(amount))] + for_default<T>(tree, place, number, amount)
+  band = Band.around(number, amount) else return []
+  [Leeway.when(:quoted(band))] + for_default<T>(tree, place, number, amount)
 }
 
 // A field may be missing if that stands for a default that's within its tolerance. That only

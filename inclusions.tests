@@ -55,6 +55,13 @@ test "bytes include those that have no more freedom" {
   expect not first_includes(swapped, [:within("$", 1.0)])
 }
 
+test "bytes may be as far apart as the wider tolerance has to spare" {
+  apart: List<List<u8>> = [[10], [11]]
+  expect first_includes(apart, [:within("$[0]", 1.5), :within("$[1]", 0.5)])
+  expect not first_includes(apart, [:within("$[0]", 1.0), :within("$[1]", 0.5)])
+  expect first_includes(apart, [:within("$[0]", each(301.0, 1e300)), :within("$[1]", 300.0)])
+}
+
 test "a function includes a value that it accepts, and itself for the same value" {
   expect first_includes(tree(`["a","b"]`), [:when("$[0]", is_text)])
   expect not first_includes(tree(`["a",null]`), [:when("$[0]", is_text)])

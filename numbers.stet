@@ -47,6 +47,9 @@ pub fn Exact.next_above(self, scale: Int) -> Exact {
   Exact { units: division.quotient.add_int(1), scale }
 }
 
+// Returns none if that's too large for an Int.
+pub fn Exact.floor(self) -> Int? { @next_above(0).units.sub_int(1).to_int() }
+
 fn Exact.units_at(self, scale: Int) -> Integer {
   @units.mul(Integer.from_int(10).pow(@scale - scale))
 }
