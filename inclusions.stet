@@ -1,17 +1,18 @@
 // Tells whether an assertion passes all that's acceptable, by comparing it with the description of
 // each part that it's about. Where it can't tell, it says no.
 
-part proofs/inclusions
+part proofs/inclusions, proofs/covers
 
-import json { Tree }
+import json { Number, Tree }
 import ./assertions { Assertion, Condition, Hop }
 import ./expectations { Expected, Judged, Members }
+import ./judges { Judge }
 import ./pairing
 import ./places { Step }
 
 // Whether the assertion passes every answer that `expected` accepts.
 pub fn is_implied(assertion: Assertion, expected: Expected) -> Bool {
-  claim if result and not is_unlike(assertion.condition, assertion.path, expected) {
+  claim if result and not mixes_up(assertion.condition, expected) {
     assertion.counts_repeats() or assertion.allows_all(expected)
   }
 
@@ -23,8 +24,8 @@ pub fn is_implied(assertion: Assertion, expected: Expected) -> Bool {
       follows(assertion.condition, assertion.path, expected)
     }
 
-    invariant is_unlike(assertion.condition, assertion.path, expected)
-      or not any part in parts { is_unlike(assertion.condition, assertion.path[done..], part) }
+    invariant mixes_up(assertion.condition, expected)
+      or not any part in parts { mixes_up(assertion.condition, part) }
 
     spec outer = parts
     parts = inside_each(parts, hop) else return false
@@ -71,7 +72,7 @@ fn borrowed(items: [Expected]) -> List<read Expected> {
 }
 
 fn is_implied_here(condition: Condition, expected: Expected) -> Bool {
-  claim if result and not is_unlike_here(condition, expected) {
+  claim if result and not mixes_up(condition, expected) {
     condition.counts_repeats() or every part: Tree? {
       if expected.admits(part) { condition.is_met(part) }
     }
@@ -90,35 +91,28 @@ fn is_implied_here(condition: Condition, expected: Expected) -> Bool {
 // Whether `wide` accepts all that `narrow` does.
 // allow(deep-input): it walks down `narrow`, which is only as deep as the output.
 fn includes(wide: Expected, narrow: Expected) -> Bool {
-  claim if result and is_simple(narrow) {
-    every part: Tree? {
-      if narrow.admits(part) { wide.admits(part) }
-    }
-  }
+  claim if result { covers(wide, narrow) }
 
-  if wide is :anything or wide == narrow { return true }
+  if wide is :anything { return true }
   usual = unjudged(wide)
   match narrow {
     :anything => false
     :absent => wide.accepts(none)
 
     // A number has many spellings, which a user's function may tell apart.
-    :exactly(value) => if value is :number(_) { usual.accepts(value) } else { wide.accepts(value) }
+    :exactly(:number(number)) => {
+      proof number_is_covered(usual, number)
+      usual.accepts(:number(number))
+    }
+    :exactly(value) => wide.accepts(value)
     :near(band) => match usual {
       :near(outer) => outer.includes(band)
-      else => band.is_one_number() and usual.accepts(:number(band.center))
+      else => {
+        proof number_is_covered(usual, band.center)
+        band.is_one_number() and usual.accepts(:number(band.center))
+      }
     }
-    :list(items) => match usual {
-      :list(wanted) => includes_items(wanted, items, any_order: false)
-      :unordered(wanted) => includes_items(wanted, items, any_order: true)
-      else => false
-    }
-    :unordered(items) => match usual {
-      :list(wanted) =>
-        wanted.size == items.size and items.all(item => wanted.all(each => includes(each, item)))
-      :unordered(wanted) => includes_items(wanted, items, any_order: true)
-      else => false
-    }
+    :list(_) | :unordered(_) => includes_list(usual, narrow)
     :object(members) => usual is :object(wanted) and includes_fields(wanted, members)
     :judged(judged) => includes_judge(wide, judged) and includes(wide, judged.usual)
   }
@@ -127,32 +121,130 @@ fn includes(wide: Expected, narrow: Expected) -> Bool {
 // Returns what a part may hold without the help of any judge.
 // allow(deep-input): each call takes off one of the part's allowances.
 fn unjudged(expected: Expected) -> read Expected {
+  claim result is not :judged(_)
+  claim every part: Tree? {
+    if result.admits(part) { expected.admits(part) }
+  }
+
+  claim every judge: Judge {
+    if has_judge(result, judge) { has_judge(expected, judge) }
+  }
+
   if expected is :judged(judged) { unjudged(judged.usual) } else { expected }
 }
 
 // allow(deep-input): as in `unjudged`.
 fn includes_judge(wide: Expected, narrow: Judged) -> Bool {
+  claim if result and not any judge: Judge {
+    has_judge(wide, judge) and judge.is_mistaken_for(narrow.judge)
+  } {
+    every part: Tree? {
+      if narrow.judge.admits(narrow.correct, part else :null) { wide.admits(part) }
+    }
+  }
+
   :judged(outer) = wide else return false
   outer.judge.includes(outer.correct, narrow.judge, narrow.correct)
     or includes_judge(outer.usual, narrow)
 }
 
+fn includes_list(wide: Expected, narrow: Expected) -> Bool {
+  claim if result { covers(wide, narrow) }
+
+  match (wide, narrow) {
+    (:list(wanted), :list(items)) => {
+      if wanted.size != items.size { return false }
+      for at, item in items {
+        invariant every done in 0..at { covers(wanted[done], items[done]) }
+
+        if not includes(wanted[at], item) { return false }
+      }
+
+      proof covers_in_order(wide, narrow)
+      true
+    }
+    (:list(wanted), :unordered(items)) => {
+      if wanted.size != items.size { return false }
+      if not items.all(item => wanted.all(each => includes(each, item))) { return false }
+      proof covers_every_order(wide, narrow)
+      true
+    }
+    (:unordered(wanted), :list(items) | :unordered(items)) => {
+      if wanted.size != items.size { return false }
+      partners = find_partners(wanted, items) else return false
+      proof covers_by_partners(wide, narrow, partners)
+      true
+    }
+    else => false
+  }
+}
+
 // Each item takes the first partner that's free, so this may miss a pairing if they overlap.
-fn includes_items(wanted: [Expected], items: [Expected], any_order: Bool) -> Bool {
-  var free = copy wanted
-  for item in items {
-    choices = if any_order { free.size } else { 1 }
-    at = free.first_items(choices).find_where(each => includes(each, item)) else return false
-    _ = free.remove(at)
+fn find_partners(wanted: [Expected], items: [Expected]) -> List<Size>? {
+  proved require wanted.size == items.size
+  claim if result is some(partners) {
+    pairing.is_pairing(partners, items.size)
+      and every at, item in items { covers(wanted[partners[at]], item) }
   }
 
-  free.is_empty()
+  var partners = List<Size>(), is_taken = List.filled(wanted.size, false)
+  for at, item in items {
+    invariant partners.size == at and is_taken.size == wanted.size
+    invariant every done in 0..at {
+      partners[done] < wanted.size
+        and is_taken[partners[done]]
+        and covers(wanted[partners[done]], items[done])
+    }
+
+    invariant every done in 0..at {
+      every other in 0..done { partners[other] != partners[done] }
+    }
+
+    partner = try first_free(wanted, is_taken, item)
+    is_taken[partner] = true
+    partners.push(partner)
+  }
+
+  partners
+}
+
+fn first_free(wanted: [Expected], is_taken: [Bool], item: Expected) -> Size? {
+  require wanted.size == is_taken.size
+  claim if result is some(at) {
+    at < wanted.size and not is_taken[at] and covers(wanted[at], item)
+  }
+
+  for at, each in wanted {
+    if not is_taken[at] and includes(each, item) { return at }
+  }
+
+  none
 }
 
 fn includes_fields(wanted: Members, members: Members) -> Bool {
-  members.named.all((name, field) => includes(wanted.field(name), field))
-    and wanted.named.all(
-      (name, field) => members.named.has(name) or includes(field, members.others)
-    )
-    and includes(wanted.others, members.others)
+  claim if result { covers(:object(wanted), :object(members)) }
+
+  for name, field in members.named {
+    invariant every done: Text {
+      if members.named.has(done) and not _rest.has(done) {
+        covers(wanted.field(done), members.field(done))
+      }
+    }
+
+    if not includes(wanted.field(name), field) { return false }
+  }
+
+  for name, field in wanted.named {
+    invariant every done: Text {
+      if wanted.named.has(done) and not _rest.has(done) {
+        covers(wanted.field(done), members.field(done))
+      }
+    }
+
+    if not members.named.has(name) and not includes(field, members.others) { return false }
+  }
+
+  if not includes(wanted.others, members.others) { return false }
+  proof covers_by_fields(wanted, members)
+  true
 }

@@ -79,8 +79,8 @@ pub fn measure_against(
   claim if succeeds { result.map(report => report.output()) == outputs }
 
   // Nothing that was declared acceptable is reported, or rejected by a suggestion.
-  // - That leaves out a suggestion that asks for several of one item, and a joined one that covers
-  //   an unlike part, as ./inclusions defines that.
+  // - That leaves out a suggestion that asks for several of one item, and a joined one whose
+  //   `:when` function is `==` to another without being the same.
   claim if succeeds {
     every report in result {
       every damage in report.accepted { not report.subject.allows(report.wrong_answer(damage)) }

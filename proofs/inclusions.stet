@@ -2,27 +2,12 @@
 
 part of inclusions
 
-// Whether an assertion is compared with some part in a way that's only tested. That's where the
-// part's description isn't the very one that it states, and has a number, a judge or parts in it.
-pub spec fn is_unlike(condition: Condition, path: [Hop], expected: Expected) -> Bool {
-  decreases path.size
-
-  [hop, ..] = path else return is_unlike_here(condition, expected)
-  any inner in held(expected, hop) { is_unlike(condition, path[1..], inner) }
-}
-
-spec fn is_unlike_here(condition: Condition, expected: Expected) -> Bool {
-  match (condition, expected) {
-    (:matches(wanted), _) => not identical(wanted, expected) and not is_simple(expected)
-    (:has_at_least(_, wanted), :list(items) | :unordered(items)) => not any item in items {
-      identical(wanted, item)
-    }
-    else => false
+// Whether the condition has a user's function that `==` mistakes for another one in `expected`.
+pub spec fn mixes_up(condition: Condition, expected: Expected) -> Bool {
+  match condition {
+    :matches(wanted) | :has_at_least(_, wanted) => are_mixed_up(wanted, expected)
+    :has_size(_) | :is_object => false
   }
-}
-
-spec fn is_simple(expected: Expected) -> Bool {
-  expected is :anything | :absent | :exactly(:null | :bool(_) | :text(_))
 }
 
 // The descriptions of what `expected` may hold at a hop.
@@ -69,8 +54,14 @@ proof fn follows_back(
     every part in parts { follows(condition, path, part) }
   }
 
-  claim if any each in inner { is_unlike(condition, path[1..], each) } {
-    any part in parts { is_unlike(condition, path, part) }
+  claim if any each in inner { mixes_up(condition, each) } {
+    any part in parts { mixes_up(condition, part) }
+  }
+
+  prove every part in parts {
+    if any each in held(part, path[0]) { mixes_up(condition, each) } { mixes_up(condition, part) }
+  } by {
+    held_is_inside(condition, path[0], part)
   }
 
   prove every part in parts {
@@ -115,5 +106,17 @@ proof fn items_are_held(expected: Expected, part: Tree?) {
 
   if expected is :unordered(wanted) and part is some(:list(items)) {
     pairing.leaves_none_out(wanted, items)
+  }
+}
+
+proof fn held_is_inside(condition: Condition, hop: Hop, expected: Expected) {
+  claim if any each in held(expected, hop) { mixes_up(condition, each) } {
+    mixes_up(condition, expected)
+  }
+
+  prove every each in held(expected, hop) {
+    every judge: Judge {
+      if has_judge(each, judge) { has_judge(expected, judge) }
+    }
   }
 }

@@ -23,8 +23,7 @@ pub spec fn is_safe(assertion: Assertion, correct: Tree, expected: Expected) -> 
 
 pub spec fn is_only_tested(assertion: Assertion, expected: Expected) -> Bool {
   assertion.counts_repeats()
-    or (assertion.path.has(:every_item)
-      and inclusions.is_unlike(assertion.condition, assertion.path, expected))
+    or (assertion.path.has(:every_item) and inclusions.mixes_up(assertion.condition, expected))
 }
 
 // It rejects the answer, and if it's plain, it would with [*] for an index too.
