@@ -8,7 +8,7 @@
 1. Damage that equals my correct output never counts against my test. That includes a fill.
 2. Damage that I declared acceptable never counts against my test. That includes a fill.
 3. Running a suggestion on my correct output always gives an answer, and that answer is a pass. It rejects all the damage that it names.
-4. No suggested assertion rejects a difference that I declared acceptable. This has three accepted limits. A suggestion rejects any answer that's over 100 levels deep, even if the deep part was declared `:anything`. It may reject one that holds a number that's too long for a tolerance. And two `:when` functions that are `==` are taken to accept the same, though one that's bound to 0.0 could differ from one that's bound to -0.0.
+4. No suggested assertion rejects a difference that I declared acceptable. This has three accepted limits. A suggestion rejects any answer that's over 100 levels deep, even if the deep part was declared `:anything`. It may reject one that holds a number that's too long for a tolerance. And a suggestion that counts repeats takes two `:when` functions that are `==` to accept the same, though one that's bound to 0.0 could differ from one that's bound to -0.0.
 5. If one of my assertions rejects a correct output, I'm told so, and nothing is scored.
 6. Every wrong answer that my assertions accepted is reported, with a suggestion that catches it, and nothing that they rejected is.
 7. Calling the package never stops my program from being proved or released. The accepted limit is that code which says `must not panic` can't call the meter.
@@ -50,6 +50,6 @@
 - A Set, or a Map whose keys aren't text, may come in any order without being declared so, wherever it lies.
 - An integer that JSON writes in quotes, as it does an i128, is a number to `:within`. A list of bytes is a list of numbers to `:within` and `:any_order`, but no pattern names a single byte. A suggestion shows what they allow as it would for plain numbers, as in `100 ± 5` or `[9, 2] in any order`. Those two allowances do nothing to any other text, such as a Moment. A tolerance doesn't let a variant change its case, so `short` 100 is wrong in place of `long` 100, even if it's untagged.
 - Twins are joined all together or not at all. An item that has no such suggestion doesn't stop them, so long as all that's acceptable for it would pass.
-- Where the package can't tell that it would, the twins stay apart. A `:when` function can't be looked into, so one on such an item stops them, unless the twins have the same function for the same value. A number there has to pass without the help of the twins' function. The items of two unordered lists are matched first come, first served.
+- Where the package can't tell that it would, the twins stay apart. A `:when` function can't be looked into, so one on such an item stops them, unless the twins have an equal function for the same value. A joined suggestion accepts what any function that's `==` to its own does. A number there has to pass without the help of the twins' function. The items of two unordered lists are matched first come, first served.
 - Twins have to write their values alike, so `== 1` and `== 1.0` aren't twins. Anything that JSON writes as a list can be joined, such as a tuple, except a Map's key with its value.
 - A malformed pattern, in an allowance or a sample, or a tolerance that's negative or not finite, is refused. A pattern that names no part is only pointed out, since one list of allowances may serve many outputs.

@@ -150,7 +150,7 @@ These rules are proved for lists of Ints, and for the types in the demo and test
 - **A none or a collection is in `unfilled` exactly when no fill changes it and you didn't declare it `:anything`.** Finding the nones and collections, and the order of the list, are only tested.
 - **Each accepted damage is listed under a suggestion that rejects it. Joining loses and repeats nothing.** For a joined suggestion with a tolerance, a `:when` or an unordered list, the rejection is checked on every call. Which suggestions are joined, their order and that of their damage are only tested.
 - **Every suggestion passes on your output.** That running it there gives an answer at all is checked on every call, and so is the pass of a joined one.
-- **No suggestion rejects an answer that you declared acceptable,** apart from the very deep answers and very long numbers under "The report". That includes joined ones, unless two `:when` functions are `==` without being the same. It's only tested for one that says "at least 2 times" or more.
+- **No suggestion rejects an answer that you declared acceptable,** apart from the very deep answers and very long numbers under "The report". That includes joined ones. It's only tested for one that says "at least 2 times" or more.
 - **The call fails with `:rejects_original` exactly when `check` rejects a correct output,** and then nothing is scored. This is proved for lists of Ints, with assertions that fail only through `check`. Which outputs and assertions it names is only tested.
 
 These rules all rest on two jobs that are **only tested**:

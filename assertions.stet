@@ -7,7 +7,9 @@ must only panic explicitly
 part proofs/assertions
 
 import json { Tree }
+import ./allowances { Rule }
 import ./expectations { Expected, Members }
+import ./judges { Judge }
 import ./pairing
 import ./places { Place, Step }
 import ./unreachable { unreachable }
@@ -120,7 +122,7 @@ pub fn Assertion.is_twin(self, other: Assertion, depth: Size) -> Bool {
 // Returns this with [*] for its index at this depth, or none if it has no index there.
 pub fn Assertion.widened(self, depth: Size) -> Assertion? {
   claim if result is some(wide) {
-    wide.path.has(:every_item) and identical(wide.condition, @condition) and every part: Tree? {
+    identical(wide.condition, @condition) and every part: Tree? {
       if @finds_fault(part) { wide.finds_fault(part) }
     }
   }
@@ -135,6 +137,27 @@ pub fn Assertion.widened(self, depth: Size) -> Assertion? {
   }
 
   wide
+}
+
+// Returns this with each of its judges pooled.
+pub fn Assertion.pooled(self, rules: [Rule]) -> Assertion {
+  claim result.condition.knows(rules)
+  claim if result.condition.is_plain() { identical(result, self) }
+
+  condition: Condition = match @condition {
+    :has_size(_) | :is_object => @condition
+    :matches(expected) => :matches(expected.pooled(rules))
+    :has_at_least(count, expected) => :has_at_least(count, expected.pooled(rules))
+  }
+
+  Assertion { path: @path, condition }
+}
+
+pub spec fn Condition.knows(self, rules: [Rule]) -> Bool {
+  (:matches(expected) | :has_at_least(_, expected)) = self else return true
+  every judge: Judge {
+    if expected.has_judge(judge) { judge.knows(rules) }
+  }
 }
 
 // Returns the place that the path leads to before its first [*].

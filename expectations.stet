@@ -42,6 +42,8 @@ pub fn from_output(whole: Tree, rules: [Rule]) -> Expected {
     result.admits(other) == is_acceptable(whole, other, [], rules)
   }
 
+  claim result.has_judges_of(rules)
+
   for_part(whole, Place {}, rules)
 }
 
@@ -49,6 +51,7 @@ pub fn from_output(whole: Tree, rules: [Rule]) -> Expected {
 fn for_part(part: read Tree?, place: Place, rules: [Rule]) -> Expected {
   claim result.admits(part)
   claim stands_for(result, part, place.steps, rules)
+  claim result.has_judges_of(rules)
   decreases (if part is some(tree) { tree.weight() } else { 0 }, 1)
 
   here = rules.filter(rule => rule.pattern.names(place))
@@ -121,6 +124,7 @@ fn members(object: Tree, present: [Text], place: Place, rules: [Rule]) -> Member
     stands_for(result.field(name), object.get(name), place.steps + [Step.field(name)], rules)
   }
 
+  claim Expected.object(result).has_judges_of(rules)
   decreases (object.weight(), 0)
 
   var names = Set.of(present), for_every_field = List<Rule>()
@@ -165,6 +169,10 @@ fn loosened(take usual: Expected, correct: Tree, rules: [Rule]) -> Expected {
       == ((old usual).admits(part) or any rule in rules { excuses(rule, correct, part) })
   }
 
+  claim every judge: Judge {
+    if result.has_judge(judge) { (old usual).has_judge(judge) or is_given(judge, rules) }
+  }
+
   var expected = usual
   for rule in rules {
     match rule.leeway {
@@ -175,6 +183,32 @@ fn loosened(take usual: Expected, correct: Tree, rules: [Rule]) -> Expected {
   }
 
   expected
+}
+
+// Returns this with each of its judges pooled.
+pub fn Expected.pooled(self, rules: [Rule]) -> Expected {
+  claim every judge: Judge {
+    if result.has_judge(judge) { judge.knows(rules) }
+  }
+
+  claim if @admits(none) { result.admits(none) }
+  claim if result is :absent | :exactly(_) { identical(result, self) }
+
+  match self {
+    :anything | :absent | :exactly(_) | :near(_) => self
+    :list(items) => :list(items.map(item => item.pooled(rules)))
+    :unordered(items) => :unordered(items.map(item => item.pooled(rules)))
+    :object(inside) => {
+      var named = Map<Text, Expected>()
+      for name, field in inside.named { named[name] = field.pooled(rules) }
+      :object(Members { named, others: Box.of(inside.others.pooled(rules)) })
+    }
+    :judged(judged) => :judged(Judged {
+      usual: Box.of(judged.usual.pooled(rules)),
+      correct: judged.correct,
+      judge: judged.judge.pooled(rules),
+    })
+  }
 }
 
 // What `accepts` means, with no search. `part` is none if it's missing.

@@ -4,6 +4,7 @@
 part proofs/inclusions, proofs/covers
 
 import json { Number, Tree }
+import ./allowances { Rule }
 import ./assertions { Assertion, Condition, Hop }
 import ./expectations { Expected, Judged, Members }
 import ./judges { Judge }
@@ -127,7 +128,7 @@ fn unjudged(expected: Expected) -> read Expected {
   }
 
   claim every judge: Judge {
-    if has_judge(result, judge) { has_judge(expected, judge) }
+    if result.has_judge(judge) { expected.has_judge(judge) }
   }
 
   if expected is :judged(judged) { unjudged(judged.usual) } else { expected }
@@ -136,7 +137,7 @@ fn unjudged(expected: Expected) -> read Expected {
 // allow(deep-input): as in `unjudged`.
 fn includes_judge(wide: Expected, narrow: Judged) -> Bool {
   claim if result and not any judge: Judge {
-    has_judge(wide, judge) and judge.is_mistaken_for(narrow.judge)
+    wide.has_judge(judge) and judge.is_mistaken_for(narrow.judge)
   } {
     every part: Tree? {
       if narrow.judge.admits(narrow.correct, part else :null) { wide.admits(part) }

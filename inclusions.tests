@@ -11,7 +11,7 @@ fn is_whole(_correct: Tree, other: Tree) -> Bool { other.as_int() is not none }
 fn first_includes<T: Json + Equal + Copy + Owned>(pair: T, allowed: [Allowance] = []) -> Bool {
   subject = Subject.of(pair, allowed.map(allowances.parse)) else panic("it reads back")
   :list([first, second]) = subject.expected else panic("it has two items")
-  includes(first, second)
+  includes(first.pooled(subject.rules), second)
 }
 
 test "a value includes only itself, however a number is spelled" {

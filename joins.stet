@@ -46,6 +46,7 @@ fn join_at<T: Json + Equal + Owned>(
     if is_caught(at, drafts) { is_caught(at, result) }
   }
 
+  rules = subject.all_rules()
   var joined = List<Draft>()
   for at, draft in drafts {
     // A user's program may prove this function for its own types, and these keep that search short.
@@ -54,11 +55,13 @@ fn join_at<T: Json + Equal + Owned>(
       if is_caught(position, drafts[..at]) { is_caught(position, joined) }
     }
 
-    wide = draft.assertion.widened(depth) else {
+    widened = draft.assertion.widened(depth) else {
       joined.push(draft)
       continue
     }
 
+    wide = widened.pooled(rules)
+    proof inclusions.pooling_mixes_up_none(wide.condition, subject.expected, rules)
     prove keeps_faults(wide, draft.assertion)
     prove every each in joined {
       if each.assertion == wide { keeps_faults(each.assertion, draft.assertion) }
@@ -91,7 +94,7 @@ fn is_first_twin(drafts: [Draft], at: Size, depth: Size) -> Bool {
 
 // The other items may differ from the twins, or be allowed more.
 fn passes_right_answers(wide: Assertion, correct: Tree, expected: Expected) -> Bool {
-  proved require wide.path.has(:every_item)
+  proved require not inclusions.mixes_up(wide.condition, expected)
   claim if result { is_safe(wide, correct, expected) }
 
   // Running it shows that it returns, as in ./suggestions.

@@ -5,11 +5,14 @@ part proofs/judges
 
 import codec
 import json { Number, Tree }
+import ./allowances { Rule }
 import ./numbers { Band, Exact }
 
 pub type Judge =
   // The user's function, from a `:when`.
   | declared(fn(Tree, Tree) -> Bool)
+  // One of those, and then each that's `==` to it. See `Judge.pooled`.
+  | pool(List<Judge>)
   // An integer in quotes may be any that's in the band.
   | quoted(Band)
   | bytes(ByteLeeway)
@@ -32,6 +35,7 @@ pub spec fn Judge.admits(self, correct: Tree, other: Tree) -> Bool {
 
   match self {
     :declared(_) => @verdict(correct, other) == true
+    :pool(equals) => any each in equals { each.verdict(correct, other) == true }
     :quoted(band) => unquoted(other) is some(number) and band.has(number)
     :bytes(leeway) => decoded(correct) is some(wanted)
       and decoded(other) is some(given)
@@ -52,20 +56,60 @@ pub fn Judge.accepts(self, correct: Tree, other: Tree) -> Bool {
 
   match self {
     :declared(is_acceptable) => is_acceptable(correct, other)
+    :pool(equals) => equals.any(each => each.verdict(correct, other) == true)
     :quoted(band) => unquoted(other) is some(number) and band.has(number)
     :bytes(leeway) => accepts_bytes(leeway.any_order, leeway.reach, correct, other)
     :left_out => other is :null
   }
 }
 
-// Whether these are functions that `==` takes for one, though they may not act alike. One may be
-// bound to 0.0 and the other to -0.0, and no code can look inside them to see.
+// Functions that are `==` may not act alike, since one may be bound to 0.0 and another to -0.0. So
+// to stand for other parts than its own, a judge has to ask each that's equal to its function.
+pub fn Judge.pooled(self, rules: [Rule]) -> Judge {
+  claim result.knows(rules)
+  claim every correct: Tree {
+    if @admits(correct, :null) { result.admits(correct, :null) }
+  }
+
+  known: List<Judge> = match self {
+    :declared(_) => [self]
+    :pool(equals) => equals
+    :quoted(_) | :bytes(_) | :left_out => return self
+  }
+
+  var equals = copy known
+  for done, rule in rules {
+    invariant known.size <= equals.size and identical(equals[..known.size], known)
+    invariant known.is_empty() == equals.is_empty()
+    invariant Judge.pool(equals).knows(rules[..done])
+
+    if rule.leeway is :when(judge) and is_pool_for(equals, judge) { equals.push(judge) }
+  }
+
+  :pool(equals)
+}
+
+fn is_pool_for(equals: [Judge], judge: Judge) -> Bool {
+  judge is :declared(_) and equals.first() is some(first) and first == judge
+}
+
+pub spec fn Judge.knows(self, rules: [Rule]) -> Bool {
+  every rule in rules {
+    if rule.leeway is :when(judge) { not @is_mistaken_for(judge) }
+  }
+}
+
+// Whether this is a pool that lacks the other judge, though that's `==` to its own.
 pub spec fn Judge.is_mistaken_for(self, other: Judge) -> Bool {
-  self is :declared(_) and self == other and not identical(self, other)
+  self is :pool(equals)
+    and other is :declared(_)
+    and equals.first() is some(first)
+    and first == other
+    and not any each in equals { identical(each, other) }
 }
 
 // Whether this accepts for `correct` all that `other` does for `its_correct`. A user's function
-// can't be looked into, so it's only known to include itself.
+// can't be looked into, so it's only known to be included by a pool of its equals.
 pub fn Judge.includes(self, correct: Tree, other: Judge, its_correct: Tree) -> Bool {
   claim if result and not @is_mistaken_for(other) {
     every part: Tree {
@@ -76,7 +120,9 @@ pub fn Judge.includes(self, correct: Tree, other: Judge, its_correct: Tree) -> B
   match (self, other) {
     (:quoted(wide), :quoted(narrow)) => wide.includes(narrow)
     (:bytes(wide), :bytes(narrow)) => wide.includes(correct, narrow, its_correct)
-    else => self == other and correct == its_correct
+    (:pool(equals), _) => is_pool_for(equals, other) and correct == its_correct
+    (:left_out, :left_out) => correct == its_correct
+    else => false
   }
 }
 
@@ -153,6 +199,7 @@ fn decoded(part: Tree) -> List<u8>? { codec.from_base64(try part.as_text()) }
 pub fn Judge.describe(self, correct: Tree, usual: Str) -> Text {
   match self {
     :declared(is_acceptable) => "({usual}, or what {is_acceptable} accepts for it)"
+    :pool(equals) => equals[0].describe(correct, usual)
     :quoted(band) => band.tolerance.around(band.center)
     :bytes(ByteLeeway { any_order, tolerance, .. }) => {
       bytes = (decoded(correct) else panic("they're bytes")).map(byte => {

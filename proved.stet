@@ -79,8 +79,7 @@ pub fn measure_against(
   claim if succeeds { result.map(report => report.output()) == outputs }
 
   // Nothing that was declared acceptable is reported, or rejected by a suggestion.
-  // - That leaves out a suggestion that asks for several of one item, and a joined one whose
-  //   `:when` function is `==` to another without being the same.
+  // - That leaves out a suggestion that asks for several of one item.
   claim if succeeds {
     every report in result {
       every damage in report.accepted { not report.subject.allows(report.wrong_answer(damage)) }
@@ -92,7 +91,7 @@ pub fn measure_against(
       every suggestion in report.suggestions {
         every answer: List<Int> {
           if report.subject.allows(answer) and suggestion.holds(answer) returns passes {
-            passes or suggestion.is_only_tested(report.subject.expected)
+            passes or suggestion.counts_repeats()
           }
         }
       }

@@ -29,6 +29,7 @@ pub type Subject<T: Json + Equal + Owned> {
   claim identical(tree_of(@output), some(@tree))
   claim value_of<T>(@tree) == some(@output)
   claim @expected.admits(@tree)
+  claim @expected.has_judges_of(@implied + @rules)
   claim every other: Tree? {
     @expected.admits(other) == acceptable.is_acceptable(@tree, other, [], @implied + @rules)
   }
@@ -52,6 +53,13 @@ pub fn Subject.of<T: Json + Equal + Copy + Owned>(
   // The implied rules come first, since a suggestion describes a `:when` in addition to those.
   expected = expectations.from_output(tree, implied + rules)
   Subject { output, tree, parts, text, rules, own_fills, implied, expected }
+}
+
+// Returns the rules that were declared, after those that are implied.
+pub fn Subject.all_rules(self) -> List<Rule> {
+  claim @expected.has_judges_of(result)
+
+  @implied + @rules
 }
 
 // Returns the first number that a tolerance covers, but that's too long to get one.

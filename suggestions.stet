@@ -34,14 +34,12 @@ internal spec fn Suggestion.gives_answer(self, correct: Tree) -> Bool {
   @assertion.holds(correct) returns _
 }
 
-// It passes every answer that's acceptable, unless that's only tested for one like it.
+// It passes every answer that's acceptable, unless it counts repeats, for which that's only tested.
 internal spec fn Suggestion.is_fair(self, expected: Expected) -> Bool {
-  @is_only_tested(expected) or @assertion.allows_all(expected)
+  @counts_repeats() or @assertion.allows_all(expected)
 }
 
-internal spec fn Suggestion.is_only_tested(self, expected: Expected) -> Bool {
-  joins.is_only_tested(@assertion, expected)
-}
+internal spec fn Suggestion.counts_repeats(self) -> Bool { @assertion.counts_repeats() }
 
 // How often some damage is listed, under all of the suggestions together.
 internal spec fn times_listed(damage: Damage, suggestions: [Suggestion]) -> Int {

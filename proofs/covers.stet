@@ -4,20 +4,10 @@ part of inclusions
 
 import ../numbers
 
-spec fn has_judge(expected: Expected, judge: Judge) -> Bool {
-  match expected {
-    :anything | :absent | :exactly(_) | :near(_) => false
-    :list(items) | :unordered(items) => any item in items { has_judge(item, judge) }
-    :object(members) => has_judge(members.others, judge)
-      or any _, field in members.named { has_judge(field, judge) }
-    :judged(judged) => identical(judged.judge, judge) or has_judge(judged.usual, judge)
-  }
-}
-
 spec fn are_mixed_up(wide: Expected, narrow: Expected) -> Bool {
   any judge: Judge {
     any other: Judge {
-      has_judge(wide, judge) and has_judge(narrow, other) and judge.is_mistaken_for(other)
+      wide.has_judge(judge) and narrow.has_judge(other) and judge.is_mistaken_for(other)
     }
   }
 }
@@ -150,6 +140,6 @@ proof fn covers_by_fields(wanted: Members, members: Members) {
 
 proof fn field_is_inside(members: Members, name: Text) {
   claim every judge: Judge {
-    if has_judge(members.field(name), judge) { has_judge(:object(members), judge) }
+    if members.field(name).has_judge(judge) { Expected.object(members).has_judge(judge) }
   }
 }

@@ -53,3 +53,24 @@ proof fn list_is_like(wanted: List<Expected>, correct: Tree, steps: [Step], rule
     is_like(:list(wanted), correct, steps, rules)
   }
 }
+
+pub spec fn Expected.has_judge(self, judge: Judge) -> Bool {
+  match self {
+    :anything | :absent | :exactly(_) | :near(_) => false
+    :list(items) | :unordered(items) => any item in items { item.has_judge(judge) }
+    :object(inside) => inside.others.has_judge(judge)
+      or any _, field in inside.named { field.has_judge(judge) }
+    :judged(judged) => identical(judged.judge, judge) or judged.usual.has_judge(judge)
+  }
+}
+
+// Whether it has no judges but those of the rules.
+pub spec fn Expected.has_judges_of(self, rules: [Rule]) -> Bool {
+  every judge: Judge {
+    if @has_judge(judge) { is_given(judge, rules) }
+  }
+}
+
+pub spec fn is_given(judge: Judge, rules: [Rule]) -> Bool {
+  any rule in rules { identical(rule.leeway, :when(judge)) }
+}

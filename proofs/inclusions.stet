@@ -2,7 +2,7 @@
 
 part of inclusions
 
-// Whether the condition has a user's function that `==` mistakes for another one in `expected`.
+// Whether the condition has a pool that's mistaken for one of the functions in `expected`.
 pub spec fn mixes_up(condition: Condition, expected: Expected) -> Bool {
   match condition {
     :matches(wanted) | :has_at_least(_, wanted) => are_mixed_up(wanted, expected)
@@ -116,7 +116,12 @@ proof fn held_is_inside(condition: Condition, hop: Hop, expected: Expected) {
 
   prove every each in held(expected, hop) {
     every judge: Judge {
-      if has_judge(each, judge) { has_judge(expected, judge) }
+      if each.has_judge(judge) { expected.has_judge(judge) }
     }
   }
+}
+
+pub proof fn pooling_mixes_up_none(condition: Condition, expected: Expected, rules: [Rule]) {
+  require condition.knows(rules), expected.has_judges_of(rules)
+  claim not mixes_up(condition, expected)
 }

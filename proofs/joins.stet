@@ -12,18 +12,13 @@ pub spec fn Draft.is_sound<T: Json + Equal + Owned>(
   }
 }
 
-// It passes on the correct output, and on all that's acceptable unless that's only tested.
+// It passes on the correct output, and on all that's acceptable unless it counts repeats.
 pub spec fn is_safe(assertion: Assertion, correct: Tree, expected: Expected) -> Bool {
   opaque
 
   assertion.is_met(correct)
     and assertion.holds(correct) returns _
-    and (assertion.allows_all(expected) or is_only_tested(assertion, expected))
-}
-
-pub spec fn is_only_tested(assertion: Assertion, expected: Expected) -> Bool {
-  assertion.counts_repeats()
-    or (assertion.path.has(:every_item) and inclusions.mixes_up(assertion.condition, expected))
+    and (assertion.allows_all(expected) or assertion.counts_repeats())
 }
 
 // It rejects the answer, and if it's plain, it would with [*] for an index too.

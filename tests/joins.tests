@@ -146,11 +146,18 @@ fn has_sign_of(zero: F64, _correct: Tree, other: Tree) -> Bool {
   other.as_int() is some(number) and (number > 0) == (1.0 / zero > 0.0)
 }
 
-test "a joined suggestion rejects its damage, even if equal functions don't behave alike" {
+test "twins are joined if they have the same function from different allowances" {
+  expect for_items(`["a","a"]`, [:when("$[0]", is_text), :when("$[1]", is_text)])
+    == [`$[*] is ("a", or what is_text accepts for it)`]
+}
+
+test "a joined suggestion is sound, even if equal functions don't behave alike" {
   allowed: List<Allowance> = [
     :when("$[0]", has_sign_of(0.0, _, _)),
     :when("$[1]", has_sign_of(-0.0, _, _)),
   ]
 
   expect for_items("[0,0]", allowed).size == 2
+  report = measure(tree("[0,0]"), allowed, _ => {})
+  expect report.suggestions.all(suggestion => suggestion.holds(tree("[5,-5]")))
 }
