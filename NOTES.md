@@ -1,8 +1,7 @@
 # Notes
 
 ## Open questions about the spec
-- Should twins be joined if `[*]` would then reject a right answer? The ticket joins any two, but `$[*] == 1` fails on the correct output [1, 1, 2], and on [1, 1, 1] it rejects what `:anything("$[2]")` allows. Rules 3 and 4 outrank it, so those twins keep their indexes.
-- Does joining go back inward? I took it to make one pass. So if `$[*][0] == 0` and `$[*][1] == 0` only become twins once the outer index is joined, they stay apart.
+None.
 
 ## Rules that must always hold
 1. Damage that equals my correct output never counts against my test. That includes a fill.
@@ -13,7 +12,7 @@
 6. Every wrong answer that my assertions accepted is reported, with a suggestion that catches it, and nothing that they rejected is.
 7. Calling the package never stops my program from being proved or released. The accepted limit is that code which says `must not panic` can't call the meter.
 8. Whether my type omits its defaults makes no difference to what counts against my test, or to what a suggestion accepts. The accepted limit is a type that can't say what it left out, as README.md describes.
-9. Every none and every collection in my output is either filled, or declared as anything, or listed as one that couldn't be filled. The accepted limit is a none that's left out by a type that writes its JSON by hand, which isn't a part.
+9. Every none and every collection in my output is either filled, or declared as anything, or listed as one that couldn't be filled. The accepted limits are a field that's skipped, a none that's left out by a type that writes its JSON by hand, and an untyped object that has fields.
 10. Joining loses nothing: each accepted damage is listed under exactly one suggestion.
 11. Each date and moment is tried both earlier and later, wherever it lies, if its type can hold that.
 12. An answer within my tolerance never counts against my test, and no suggestion rejects it. The accepted limits are rule 4's, and that a tolerance is measured between floats as they're printed.
@@ -23,7 +22,7 @@
 - Damage that the output's type can't hold counts for nothing.
 - Only the first assertion that rejects each correct output is named.
 - A failure that isn't from `check`, on a correct output, is passed on as it is.
-- An output is refused if it doesn't read back from its JSON as an equal value, as with a skipped field, a NaN, a Tree over 100 levels deep, or a RawJson or json.Unknown that isn't spelled as a Tree would write it. The assertions would otherwise be given differences that no damage made.
+- An output is refused if it doesn't read back from its JSON as an equal value, as with a skipped field that doesn't hold its default, a NaN, a Tree over 100 levels deep, or a RawJson or json.Unknown that isn't spelled as a Tree would write it. The assertions would otherwise be given differences that no damage made.
 - Damage equals the original if the type's `==` says so. If it only respells a number in a Tree, as 0 for 0.0, it's counted as allowed.
 - Damage changes one part at a time, and is the same on every run. Two changes to one part that give the same answer count once.
 - Dropping, duplicating, swapping or adding items counts toward their list, and swapping fields toward their object.
@@ -38,14 +37,14 @@
 - A record's sample is shown without any default that isn't a single value, though the answer has it.
 - My own samples are tried after a part's other damage. Their patterns that name no part are listed after those of the allowances, in the same list.
 - A default that's left out is shown in a report's examples as if it were written. If it's an empty list or Map, it counts toward the limit of 100 levels.
-- A number's small step is one in its last digit, but no finer than its sixth significant digit, or its hundredths if those come later. A float that's too large to feel that step also gets one in its sixth digit. With a tolerance, there are also steps just past that.
+- A number's small step is one in its last digit, but no finer than its sixth significant digit, or its hundredths if those come later. A float that's too large to feel that step also gets one in its sixth digit. With a tolerance, there are also steps just past that, except for bytes.
 - A type that's read from a text, or is inside one that writes its JSON by hand, counts as a date or a time if it's written just as one of those is, and refuses the same text with a 9 for each digit. A time gets a text's damage too.
 - A Map's keys are nudged after it gets its new entry. A flattened Map's key isn't nudged to the name of a field, even one that's left out, and its nudges count toward the object that it's flattened into.
 - A text's change of case flips its first ASCII letter, or if it has none, its first letter whose other case is one character, which "ß" isn't. Its typo changes its last ASCII digit, or else its last ASCII letter. With neither, its last character becomes the next code in Unicode, assigned or not. U+D7FF and U+10FFFF have no next, and become the one before.
 - A number of over 5,000 digits, or with an exponent beyond 5,000, isn't nudged. If a tolerance covers one in a correct output, the call is refused, even if the tolerance is 0 or the part is also `:anything`. Only the first such part is named.
 - If a field names a variant's case, and changing just that field fits, the nudge counts toward that field. Otherwise it counts toward the whole object. A json.Unknown case is reached by a typo in the name, or by "x" from a case that's written as `{"name": values}`.
 - Inside a type that writes its JSON by hand, a variant's other cases are taken from the JSON reader's error message. That lists only the first 11 if there are over 12, and none if there's a json.Unknown case.
-- Allowances add up: an answer is acceptable if any of those at a part accepts it, and the widest tolerance applies. A tolerance includes its ends, in exact decimals.
+- Allowances add up: an answer is acceptable if any of those at a part accepts it, and the widest tolerance applies. A tolerance includes its ends, in the exact decimals that JSON writes.
 - `:anything` lets a field be missing or appear, but doesn't let a list change its size. `:any_order` doesn't reach the lists inside its list.
 - A Set, or a Map whose keys aren't text, may come in any order without being declared so, wherever it lies.
 - An integer that JSON writes in quotes, as it does an i128, is a number to `:within`. A list of bytes is a list of numbers to `:within` and `:any_order`, but no pattern names a single byte. A suggestion shows what they allow as it would for plain numbers, as in `100 ± 5` or `[9, 2] in any order`. Those two allowances do nothing to any other text, such as a Moment. A tolerance doesn't let a variant change its case, so `short` 100 is wrong in place of `long` 100, even if it's untagged.

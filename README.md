@@ -36,6 +36,8 @@ demo/main.stet does the same for an invoice, and then adopts the suggestions.
 ## Outputs and assertions
 An output is a value of any type that has `==` and is `Json`, or a `json.Tree`. Its parts are named as in its JSON, with `$` for the whole. `measure_all(outputs, (index, answer) => …)` returns a report for each of several.
 
+A field that's marked `skip` isn't a part, so it's neither damaged, filled nor listed in `unfilled`. If it doesn't hold its default, the output is refused.
+
 A field that `omits_defaults` leaves out is measured just as if it were written. It's a part, a pattern can name it, a `:when` function gets its value, and `holds` reads an answer in the same way. The exception is a type that can't say what it left out, because it has its own `put_to` or its stand-in is a Tree or raw JSON. Inside one, a left-out field isn't a part, and a tolerance may miss its default, so use `:when` for such a field.
 
 An output is refused if it doesn't read back from its JSON as an equal value. A `json.RawJson` or `json.Unknown` that keeps needless spaces or escapes doesn't, so read such an output from `json.decode<Tree>(source).json()`.
@@ -57,10 +59,16 @@ A `Date` is nudged by a day, and a `YearMonth` by a month. A `Moment` or a `Time
 
 A Map's key that JSON writes as a field's name gets the nudges that it would get as a value, as in `nudge key "apple" of $ to "Apple"`. Its entry keeps its value and its position, and it isn't nudged to another of the keys. That counts toward the map. To your allowances, one field is missing and another has appeared, so a tolerance doesn't reach such a key. The field names of records and of untyped JSON aren't changed. Inside a type that writes its JSON by hand, a key is only nudged if it's a date or a time.
 
-A variant is nudged to each of its other cases, however its JSON is tagged. A case that holds values gets the current ones, a blank or samples, whichever fits first, and is left out if none does.
+A variant is nudged to each of its other cases, however its JSON is tagged, unless it's `FromText` or has a stand-in. A case that holds values gets the current ones, a blank or samples, whichever fits first, and is left out if none does.
+
+**The damage has limits,** and with each of these a weak test can score 100%, with no warning.
+- A whole float's smallest step is 1. So for 20.0, a test that rounds its answer catches everything, and so does one that allows 0.99 where you declared 0.5.
+- A list of bytes is only damaged at its ends, and by one swap. So a test of its size and its two ends may catch everything.
+- Bytes get no step just past their tolerance, so a test that's far looser than you declared isn't found out.
+- A variant that's `FromText` or has a stand-in only gets the damage of the value that it's written as, which seldom gives another case.
 
 ## Fills
-A none is a part, even if the JSON leaves it out. Besides its blanks it gets a sample of its type, as in `fill $.error with "x"`. A list, a set, a map or a list of bytes gets one more item at its end, as in `add 4 to $.ids` or `add "x": 1 to $.counts`. That item or key is varied until it's new, if it can be. A tuple or an array of fixed size doesn't grow.
+A none is a part, even if the JSON leaves it out, unless its field is skipped. Besides its blanks it gets a sample of its type, as in `fill $.error with "x"`. A list, a set, a map or a list of bytes gets one more item at its end, as in `add 4 to $.ids` or `add "x": 1 to $.counts`. That item or key is varied until it's new, if it can be. A tuple or an array of fixed size doesn't grow.
 
 | Type | Its sample |
 |-|-|
@@ -79,11 +87,13 @@ report = strength.measure(contact, allowed, samples, check_contact)
 ```
 With no allowances, write `samples: samples`. A malformed pattern fails with `BadAllowance.pattern`.
 
-**Fills have limits,** so look at `report.unfilled` before you trust a score. It lists each none and collection that no fill changed, unless it's at or inside a part that you declared `:anything`.
+**Fills have limits,** so look at `report.unfilled` before you trust a score. It lists each none and collection that no fill changed, unless it's at or inside a part that you declared `:anything`, is skipped, or is left out below.
 - A part gets only one of the package's samples, so a test that rejects `"x"` may still accept another text. Nothing inside a sample is damaged in turn.
 - A sample that a `where` refuses isn't replaced by one that fits. One such field keeps its whole record from fitting. The same goes for a type that's read from a text of its own form, such as a Uuid.
 - A set or a map that already has every key can't grow.
-- Untyped JSON has no type to go by, and nor has the inside of a type that writes its JSON by hand. There the sample is 1, and an object gets a field only if it's empty. Inside such a type, a none that's left out isn't a part, so it's neither filled nor listed, and a variant's other cases may be missed.
+- The none of a `T??` never becomes `some(none)`, so a test that can't tell those apart can score 100%.
+- The suggestion for a map that gains a key names only that key, as in `$.x is absent`. A test that adopts it still accepts any other extra key.
+- Untyped JSON has no type to go by, and nor has the inside of a type that writes its JSON by hand. There the sample is 1, and an object gets a field only if it's empty. One that has fields isn't listed, so a test that would miss a leaked field can score 100%. Inside such a type, a none that's left out isn't a part, so it's neither filled nor listed, and a variant's other cases may be missed.
 
 ## Allowed differences
 ```stet
@@ -114,7 +124,12 @@ test "the assertions leave nothing unguarded" {
   expect report.unguarded().is_empty()
 }
 ```
-A pattern may have `[2]`, `[*]` for every item, `.*` for every field, and `["odd name"]`. `:within` covers every number inside its part, even an i128 or a byte. But a number of over 5,000 digits, or with an exponent beyond 5,000, is too long for a tolerance. If one in a correct output is covered, the call fails and names that part. The function for `:when` may be given any JSON, and gets null for a missing field. It mustn't panic either.
+A pattern may have `[2]`, `[*]` for every item, `.*` for every field, and `["odd name"]`. `:within` covers every number inside its part, even an i128 or a byte, except a key that's written as a field's name. But a number of over 5,000 digits, or with an exponent beyond 5,000, is too long for a tolerance. If one in a correct output is covered, the call fails and names that part. The function for `:when` may be given any JSON, and gets null for a missing field. It mustn't panic either.
+
+**A tolerance goes by the JSON.**
+- It does nothing to a date or a Moment, and isn't among `unused_patterns()` there. Use `:when` to give a time some slack.
+- It also loosens what only JSON writes as a number, such as a variant that's `written_as` 1, 2 or 3, so a test that ignores one can score 100%. It loosens a Map's Int keys too, but not its i128 keys.
+- It's measured between floats as they're printed. So for the F32 90595096 with a tolerance of 25, an answer that's really 24 away counts against your test.
 
 ## The report
 | | |
@@ -126,18 +141,18 @@ A pattern may have `[2]`, `[*]` for every item, `.*` for every field, and `["odd
 | `unfilled` | The nones and collections that couldn't be filled, in the order of the parts. They don't change the score |
 | `unused_patterns()` | The allowances and samples that name no part of this output |
 
-A suggestion rejects any answer that's over 100 levels deep, even if the deep part was declared `:anything`. It may also reject an acceptable answer that holds a number that's too long for a tolerance.
+A suggestion rejects any answer that's over 100 levels deep, even if the deep part was declared `:anything`. It may also reject an acceptable answer that holds a number that's too long for a tolerance. One that says "at least 2 times" or more takes two `:when` functions that are `==` to accept the same, which they may not if one is bound to 0.0 and the other to -0.0.
 
-Each part gets about four wrong answers, and each is a whole copy, so the time grows with the square of the output's size. An optimized build takes about 0.4 s for 500 parts, and 30 s for 5,000. A type that omits its defaults takes about twice as long. An unordered list takes a few times as long, whether its items are equal or not. It takes longer still if many that differ could stand in for each other, as when they're within a tolerance or differ only in an id that may be anything.
+Most parts get about four wrong answers, and each is a whole copy, so the time grows with the square of the output's size. An optimized build takes about 0.4 s for 500 parts, and 30 s for 5,000. A type that omits its defaults takes about twice as long, and so do times and a map's keys. A variant gets a wrong answer for each of its cases, so 1,000 rows that each name one of 250 countries take about four minutes. An unordered list takes a few times as long, whether its items are equal or not. It takes longer still if many that differ could stand in for each other, as when they're within a tolerance or differ only in an id that may be anything.
 
 ## Joined suggestions
 Two or more suggestions that say the same, and differ only in the index of one list, are joined into one that has `[*]` for that index. So a page of 20 users gets `$.users[*].deleted_at == null` in place of 20 lines. Every form can be joined, as in `$.rows[*] has 2 items`.
 - Running it checks every item that the answer's list has, however many, so an empty list passes. It fails if the list is missing, or isn't a list.
 - It takes the place of the first that it replaces, and catches all of their damage, in the order of `accepted`.
-- Lists inside lists are joined on the innermost index first, and then outward. So [[0, 0], [0, 0]] gets `$[*][*] == 0`, and [[0, 0], [1, 1]] gets `$[0][*] == 0` and `$[1][*] == 1`.
+- Lists inside lists are joined on the innermost index first, and then outward, in one pass. So [[0, 0], [0, 0]] gets `$[*][*] == 0`, and [[0, 0], [1, 1]] gets `$[0][*] == 0` and `$[1][*] == 1`. Two that only become twins once an outer index is joined stay apart.
 - A suggestion that has no twin keeps its index. Fields and a map's keys are never joined.
 
-**Twins keep their indexes if `[*]` would reject a right answer.** So [1, 1, 2] keeps `$[0] == 1` and `$[1] == 1`, and so does [1, 1, 1] if you declared `:anything("$[2]")`. They also do where the package can't tell, as when another item has a `:when` that they don't.
+**Twins keep their indexes if `[*]` would reject a right answer.** So [1, 1, 2] keeps `$[0] == 1` and `$[1] == 1`, and so does [1, 1, 1] if you declared `:anything("$[2]")`. One odd item is enough: if one of 20 users is deleted, the other 19 each keep a line. They also do where the package can't tell, as when another item has a `:when` that they don't.
 
 ## Releasing a program that measures
 You can measure in your tests or in the program itself, and it takes no proofs of yours to release it. If one of your own claims is about code that measures, or you say `must terminate`, then `stet prove` checks some of the package's claims again for your types. That takes about half a minute the first time. Code that says `must not panic` can't call the meter, which walks its trees by recursion.
@@ -150,13 +165,13 @@ These rules are proved for lists of Ints, and for the types in the demo and test
 - **A none or a collection is in `unfilled` exactly when no fill changes it and you didn't declare it `:anything`.** Finding the nones and collections, and the order of the list, are only tested.
 - **Each accepted damage is listed under a suggestion that rejects it. Joining loses and repeats nothing.** For a joined suggestion with a tolerance, a `:when` or an unordered list, the rejection is checked on every call. Which suggestions are joined, their order and that of their damage are only tested.
 - **Every suggestion passes on your output.** That running it there gives an answer at all is checked on every call, and so is the pass of a joined one.
-- **No suggestion rejects an answer that you declared acceptable,** apart from the very deep answers and very long numbers under "The report". That includes joined ones. It's only tested for one that says "at least 2 times" or more.
+- **No suggestion rejects an answer that you declared acceptable,** apart from the very deep answers and very long numbers under "The report". That includes joined ones, however their items differ. That two tolerances on bytes add up as that proof needs is checked on every call. The rule is only tested for one that says "at least 2 times" or more.
 - **The call fails with `:rejects_original` exactly when `check` rejects a correct output,** and then nothing is scored. This is proved for lists of Ints, with assertions that fail only through `check`. Which outputs and assertions it names is only tested.
 
 These rules all rest on two jobs that are **only tested**:
-- **Choosing the damage.** That's which parts get which changes and fills, your own samples included, and that each changes only its own part. So no proof says that a test which scores 100% rejects every wrong answer.
-- **Working out what you declared acceptable.** acceptable.stet says what each allowance accepts, and the proofs start from there. They don't cover reading a pattern or a tolerance, comparing numbers, picking the widest tolerance, or refusing a number that's too long for one. Nor do they cover what JSON hides: which lists are Sets, the nones and defaults that are left out, and allowances on bytes and on integers in quotes.
+- **Choosing the damage.** That's which parts get which changes and fills, times, keys and your own samples included, and that each changes only its own part. So no proof says that a test which scores 100% rejects every wrong answer.
+- **Working out what you declared acceptable.** acceptable.stet says what each allowance accepts, and the proofs start from there. They don't cover reading a pattern or a tolerance, working out a tolerance's ends, comparing numbers, picking the widest tolerance, or refusing a number that's too long for one. Nor do they cover what JSON hides: which lists are Sets, the nones and defaults that are left out, and allowances on bytes and on integers in quotes.
 
 It's also only tested that a measurement ends, that it never panics, and that a valid output isn't refused. So is the text of reports and suggestions: the proofs are about what `holds` does. And so is releasing: the scripts in test/ and slow/ add the package to new projects, with outputs of many types, and prove and release them.
 
-The tests compare the package with plain models that share none of its code. tests/model.tests says what's acceptable, and tests/by_hand.tests what damage has to be tried. Both run on drawn outputs with nested lists, missing fields and every kind of allowance, and on a very deep, a wide and a long one. tests/holders.tests and tests/variants.tests do the same for types that their JSON disguises, and tests/twins.tests measures each of many types with and without `omits_defaults`. tests/unfilled.tests finds the nones and collections of drawn outputs by hand, and checks that each is filled, excused or listed. tests/joined_by_hand.tests joins the suggestions for drawn lists of near copies by hand, and tries the package's on acceptable answers.
+The tests compare the package with plain models that share none of its code. tests/model.tests says what's acceptable, and tests/by_hand.tests what damage has to be tried. Both run on drawn outputs with nested lists, missing fields and every kind of allowance, and on a very deep, a wide and a long one. tests/holders.tests and tests/variants.tests do the same for types that their JSON disguises, and tests/twins.tests measures each of many types with and without `omits_defaults`. tests/unfilled.tests finds the nones and collections of drawn outputs by hand, and checks that each is filled, excused or listed. tests/joined_by_hand.tests joins the suggestions for drawn lists of near copies by hand, and tries the package's on acceptable answers. tests/times.tests and tests/tolerances.tests put drawn times and integers in twelve sorts of position, and tests/keys.tests compares each key's nudges with those that it gets as a value. test/equal_items.stet times equal items against different ones.
