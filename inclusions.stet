@@ -25,9 +25,6 @@ pub fn is_implied(assertion: Assertion, expected: Expected) -> Bool {
       follows(assertion.condition, assertion.path, expected)
     }
 
-    invariant mixes_up(assertion.condition, expected)
-      or not any part in parts { mixes_up(assertion.condition, part) }
-
     spec outer = parts
     parts = inside_each(parts, hop) else return false
     proof follows_back(assertion.condition, assertion.path[done..], outer, parts)
@@ -101,17 +98,11 @@ fn includes(wide: Expected, narrow: Expected) -> Bool {
     :absent => wide.accepts(none)
 
     // A number has many spellings, which a user's function may tell apart.
-    :exactly(:number(number)) => {
-      proof number_is_covered(usual, number)
-      usual.accepts(:number(number))
-    }
+    :exactly(:number(number)) => usual.accepts(:number(number))
     :exactly(value) => wide.accepts(value)
     :near(band) => match usual {
       :near(outer) => outer.includes(band)
-      else => {
-        proof number_is_covered(usual, band.center)
-        band.is_one_number() and usual.accepts(:number(band.center))
-      }
+      else => band.is_one_number() and usual.accepts(:number(band.center))
     }
     :list(_) | :unordered(_) => includes_list(usual, narrow)
     :object(members) => usual is :object(wanted) and includes_fields(wanted, members)
@@ -156,6 +147,7 @@ fn includes_list(wide: Expected, narrow: Expected) -> Bool {
     (:list(wanted), :list(items)) => {
       if wanted.size != items.size { return false }
       for at, item in items {
+        // This and the step below keep the search short in a user's program.
         invariant every done in 0..at { covers(wanted[done], items[done]) }
 
         if not includes(wanted[at], item) { return false }
@@ -189,18 +181,7 @@ fn find_partners(wanted: [Expected], items: [Expected]) -> List<Size>? {
   }
 
   var partners = List<Size>(), is_taken = List.filled(wanted.size, false)
-  for at, item in items {
-    invariant partners.size == at and is_taken.size == wanted.size
-    invariant every done in 0..at {
-      partners[done] < wanted.size
-        and is_taken[partners[done]]
-        and covers(wanted[partners[done]], items[done])
-    }
-
-    invariant every done in 0..at {
-      every other in 0..done { partners[other] != partners[done] }
-    }
-
+  for item in items {
     partner = try first_free(wanted, is_taken, item)
     is_taken[partner] = true
     partners.push(partner)

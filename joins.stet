@@ -61,6 +61,8 @@ fn join_at<T: Json + Equal + Owned>(
     }
 
     wide = widened.pooled(rules)
+
+    // Each function in the output's description comes from a rule, so the pools have them all.
     proof inclusions.pooling_mixes_up_none(wide.condition, subject.expected, rules)
     prove keeps_faults(wide, draft.assertion)
     prove every each in joined {

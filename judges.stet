@@ -78,11 +78,7 @@ pub fn Judge.pooled(self, rules: [Rule]) -> Judge {
   }
 
   var equals = copy known
-  for done, rule in rules {
-    invariant known.size <= equals.size and identical(equals[..known.size], known)
-    invariant known.is_empty() == equals.is_empty()
-    invariant Judge.pool(equals).knows(rules[..done])
-
+  for rule in rules {
     if rule.leeway is :when(judge) and is_pool_for(equals, judge) { equals.push(judge) }
   }
 

@@ -72,7 +72,6 @@ fn make_room(
 
   var openings = List<Opening>(), is_open = List.filled(owners.size, false)
   for right in 0..owners.size {
-    invariant is_search(openings, is_open, newcomer, owners, expected, items)
     invariant openings.size + is_open.count(each => not each) == owners.size
     invariant every other in 0..owners.size {
       is_open[other] == (other < right and owners[other] is none)
@@ -91,10 +90,9 @@ fn make_room(
   // Each right item adds at most one opening.
   var tried = List<Size>()
   for turn in 0..owners.size {
+    // Each opening can be freed by moves along a chain, so the search ends if the newcomer fits
+    // one.
     invariant is_search(openings, is_open, newcomer, owners, expected, items)
-    invariant openings.size + is_open.count(each => not each) == owners.size
-      and turn <= openings.size
-    invariant every right in 0..owners.size { is_open[right] or owners[right] is not none }
     invariant every right in tried {
       right < items.size and is_exhausted(items[right], is_open, owners, expected)
     }

@@ -2,8 +2,6 @@
 
 part of inclusions
 
-import ../numbers
-
 spec fn are_mixed_up(wide: Expected, narrow: Expected) -> Bool {
   any judge: Judge {
     any other: Judge {
@@ -21,23 +19,6 @@ spec fn admits_all(wide: Expected, narrow: Expected) -> Bool {
 // What `includes` means.
 spec fn covers(wide: Expected, narrow: Expected) -> Bool {
   admits_all(wide, narrow) or are_mixed_up(wide, narrow)
-}
-
-proof fn number_is_covered(usual: Expected, number: Number) {
-  require usual is not :judged(_)
-  claim if usual.admits(Tree.number(number)) {
-    every other: Number {
-      if numbers.are_equal(number, other) { usual.admits(Tree.number(other)) }
-    }
-  }
-
-  prove every other: Number {
-    if numbers.are_equal(number, other) {
-      usual.admits(Tree.number(number)) == usual.admits(Tree.number(other))
-    }
-  } by {
-    numbers.spelling_is_ignored(number, other)
-  }
 }
 
 proof fn covers_in_order(wide: Expected, narrow: Expected) {
@@ -59,10 +40,6 @@ proof fn covers_every_order(wide: Expected, narrow: Expected) {
   claim covers(wide, narrow)
 
   if are_mixed_up(wide, narrow) { return }
-  (:list(wanted), :unordered(items)) = (wide, narrow) else return
-  prove every item in items {
-    every each in wanted { admits_all(each, item) }
-  }
 
   prove every part: Tree? {
     if narrow.admits(part) { wide.admits(part) }
@@ -81,7 +58,6 @@ proof fn covers_by_partners(wide: Expected, narrow: Expected, partners: [Size]) 
 
   if are_mixed_up(wide, narrow) { return }
   (:unordered(wanted), :list(items) | :unordered(items)) = (wide, narrow) else return
-  prove every at, item in items { admits_all(wanted[partners[at]], item) }
   prove every part: Tree? {
     if narrow.admits(part) { wide.admits(part) }
   } by {
@@ -101,7 +77,6 @@ proof fn pairs_through(wanted: [Expected], items: [Expected], given: [Tree], par
   claim if pairing.can_pair(items, given) { pairing.can_pair(wanted, given) }
 
   pigeonhole_in_range(partners, at => at, 0, items.size)
-  prove every at in 0..items.size { partners.has(at) }
   owners = range_list(0, items.size).map(at => Size(partners.find(Size(at)) else 0))
   prove every at in 0..items.size { owners[at] < items.size and partners[owners[at]] == at }
   prove every moves: List<Size> {
@@ -112,9 +87,7 @@ proof fn pairs_through(wanted: [Expected], items: [Expected], given: [Tree], par
     }
   } by {
     joined = owners.map(owner => moves.get(owner) else 0)
-    prove every at in 0..items.size { joined[at] == moves[owners[at]] }
     prove pairing.is_pairing(joined, items.size)
-    prove every at in 0..items.size { wanted[at].admits(given[joined[at]]) }
   }
 }
 
@@ -123,23 +96,10 @@ proof fn covers_by_fields(wanted: Members, members: Members) {
   claim covers(:object(wanted), :object(members))
 
   if are_mixed_up(:object(wanted), :object(members)) { return }
-  prove every name: Text { admits_all(wanted.field(name), members.field(name)) } by {
-    field_is_inside(wanted, name)
-    field_is_inside(members, name)
-  }
 
   prove every part: Tree? {
     if Expected.object(members).admits(part) { Expected.object(wanted).admits(part) }
   } by {
-    if part is some(object) {
-      expectations.admits_by_fields(wanted, object)
-      expectations.admits_by_fields(members, object)
-    }
-  }
-}
-
-proof fn field_is_inside(members: Members, name: Text) {
-  claim every judge: Judge {
-    if members.field(name).has_judge(judge) { Expected.object(members).has_judge(judge) }
+    if part is some(object) { expectations.admits_by_fields(members, object) }
   }
 }

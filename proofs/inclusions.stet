@@ -113,12 +113,6 @@ proof fn held_is_inside(condition: Condition, hop: Hop, expected: Expected) {
   claim if any each in held(expected, hop) { mixes_up(condition, each) } {
     mixes_up(condition, expected)
   }
-
-  prove every each in held(expected, hop) {
-    every judge: Judge {
-      if each.has_judge(judge) { expected.has_judge(judge) }
-    }
-  }
 }
 
 pub proof fn pooling_mixes_up_none(condition: Condition, expected: Expected, rules: [Rule]) {

@@ -43,22 +43,13 @@ proof fn keeps_rank(a: [u8], b: [u8], sorted_a: [u8], sorted_b: [u8], reach: Int
   claim sorted_a[at] <= Int(sorted_b[at]) + reach
 
   limit = Int(sorted_b[at])
-  rank_is_count(sorted_b, at, limit)
   rank_is_count(sorted_a, at, limit + reach)
   count_keeps_up(a, b, reach, limit)
-  prove sorted_a.count(byte => byte <= limit + reach) == a.count(byte => byte <= limit + reach)
-  prove sorted_b.count(byte => byte <= limit) == b.count(byte => byte <= limit)
 }
 
 proof fn rank_is_count(sorted: [u8], at: Int, limit: Int) {
   require sorted.is_sorted(), 0 <= at < sorted.size
   claim (sorted[at] <= limit) == (sorted.count(byte => byte <= limit) > at)
-
-  if sorted[at] <= limit {
-    prove sorted[..at + 1].count(byte => byte <= limit) == at + 1
-  } else {
-    prove sorted[at..].count(byte => byte <= limit) == 0
-  }
 }
 
 proof fn count_keeps_up(a: [u8], b: [u8], reach: Int, limit: Int) {

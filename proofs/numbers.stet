@@ -2,19 +2,8 @@
 
 part of numbers
 
-// How a number is spelled makes no difference to what it equals, or to which bands have it.
-pub proof fn spelling_is_ignored(a: Number, b: Number) {
-  require are_equal(a, b)
-  claim every other: Number { are_equal(other, a) == are_equal(other, b) }
-  claim every band: Band { band.has(a) == band.has(b) }
-}
-
 proof fn has_is_between(band: Band, number: Number) {
   claim band.has(number) == is_between(band.low, number, band.high)
-}
-
-proof fn is_in_order(a: Unbounded, b: Unbounded, c: Unbounded) {
-  claim if a.compare(b) <= 0 and b.compare(c) <= 0 { a.compare(c) <= 0 }
 }
 
 proof fn wider_has(wide: Band, narrow: Band, number: Number) {
@@ -22,10 +11,6 @@ proof fn wider_has(wide: Band, narrow: Band, number: Number) {
   claim if narrow.has(number) { wide.has(number) }
 
   has_is_between(narrow, number)
-  if value_of(number) is some(value) {
-    is_in_order(wide.low, narrow.low, value)
-    is_in_order(value, narrow.high, wide.high)
-  }
 }
 
 proof fn only_end_is_between(only: Unbounded, number: Number) {

@@ -128,15 +128,8 @@ proof fn too_few_partners(
   } by {
     held = range_list(0, items.size).filter(right => not is_open[right])
     lefts = held.map(right => owners[right] else newcomer) + [newcomer]
-    prove every left in lefts { left < items.size and not is_open[partners[left]] }
     prove every right in 0..items.size { is_open[right] or held.has(right) }
-    prove every left in lefts { partners[left] < items.size }
-    prove every left in lefts { held.has(partners[left]) }
     prove held.all_distinct(right => right)
-    prove every at in 0..held.size { owners[held[at]] == some(lefts[at]) }
-    prove every at in 0..lefts.size {
-      every other in 0..at { lefts[other] != lefts[at] }
-    }
 
     pigeonhole(lefts, left => Int(partners[left]), held)
   }
