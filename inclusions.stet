@@ -143,33 +143,44 @@ fn includes_judge(wide: Expected, narrow: Judged) -> Bool {
 fn includes_list(wide: Expected, narrow: Expected) -> Bool {
   claim if result { covers(wide, narrow) }
 
-  match (wide, narrow) {
-    (:list(wanted), :list(items)) => {
-      if wanted.size != items.size { return false }
-      for at, item in items {
-        // This and the step below keep the search short in a user's program.
-        invariant every done in 0..at { covers(wanted[done], items[done]) }
-
-        if not includes(wanted[at], item) { return false }
-      }
-
-      proof covers_in_order(wide, narrow)
-      true
-    }
-    (:list(wanted), :unordered(items)) => {
-      if wanted.size != items.size { return false }
-      if not items.all(item => wanted.all(each => includes(each, item))) { return false }
-      proof covers_every_order(wide, narrow)
-      true
-    }
-    (:unordered(wanted), :list(items) | :unordered(items)) => {
-      if wanted.size != items.size { return false }
-      partners = find_partners(wanted, items) else return false
-      proof covers_by_partners(wide, narrow, partners)
-      true
-    }
-    else => false
+  (:list(wanted) | :unordered(wanted), :list(items) | :unordered(items)) =
+    (wide, narrow) else return false
+  if wanted.size != items.size { return false }
+  if wide is :unordered(_) {
+    partners = find_partners(wanted, items) else return false
+    proof covers_by_partners(wide, narrow, partners)
+  } else if narrow is :unordered(_) {
+    if not includes_every_order(wanted, items) { return false }
+    proof covers_every_order(wide, narrow)
+  } else {
+    if not includes_in_order(wanted, items) { return false }
+    proof covers_in_order(wide, narrow)
   }
+
+  true
+}
+
+fn includes_in_order(wanted: [Expected], items: [Expected]) -> Bool {
+  proved require wanted.size == items.size
+  claim if result {
+    every at in 0..items.size { covers(wanted[at], items[at]) }
+  }
+
+  for at, item in items {
+    if not includes(wanted[at], item) { return false }
+  }
+
+  true
+}
+
+fn includes_every_order(wanted: [Expected], items: [Expected]) -> Bool {
+  claim if result {
+    every item in items {
+      every each in wanted { covers(each, item) }
+    }
+  }
+
+  items.all(item => wanted.all(each => includes(each, item)))
 }
 
 // Each item takes the first partner that's free, so this may miss a pairing if they overlap.
