@@ -15,7 +15,7 @@ None.
 9. Every none and every collection in my output is either filled, or declared as anything, or listed as one that couldn't be filled. The accepted limits are a field that's skipped, a none that's left out by a type that writes its JSON by hand, and an untyped object that has fields.
 10. Joining loses nothing: each accepted damage is listed under exactly one suggestion.
 11. Each date and moment is tried both earlier and later, wherever it lies, if its type can hold that.
-12. An answer within my tolerance never counts against my test, and no suggestion rejects it. The accepted limits are rule 4's, and that a tolerance is measured between floats as they're printed.
+12. An answer within my tolerance never counts against my test, and no suggestion rejects it. The accepted limits are those of rules 4 and 8, and that a tolerance is measured between floats as they're printed.
 
 ## Other rules
 - An assertion that panics ends the measurement, and so does a `:when` function that panics.
@@ -49,6 +49,7 @@ None.
 - A Set, or a Map whose keys aren't text, may come in any order without being declared so, wherever it lies.
 - An integer that JSON writes in quotes, as it does an i128, is a number to `:within`. A list of bytes is a list of numbers to `:within` and `:any_order`, but no pattern names a single byte. A suggestion shows what they allow as it would for plain numbers, as in `100 ± 5` or `[9, 2] in any order`. Those two allowances do nothing to any other text, such as a Moment. A tolerance doesn't let a variant change its case, so `short` 100 is wrong in place of `long` 100, even if it's untagged.
 - Twins are joined all together or not at all. An item that has no such suggestion doesn't stop them, so long as all that's acceptable for it would pass.
-- Where the package can't tell that it would, the twins stay apart. A `:when` function can't be looked into, so one on such an item stops them, unless the twins have an equal function for the same value. A joined suggestion accepts what any function that's `==` to its own does. A number there has to pass without the help of the twins' function. The items of two unordered lists are matched first come, first served.
+- Where the package can't tell that it would, the twins stay apart. A `:when` function can't be looked into, so one on such an item stops them, unless the twins have an equal function for the same value. A number there has to pass without the help of the twins' function. The items of two unordered lists are matched first come, first served.
+- A joined suggestion with a `:when` accepts what any function that's `==` to its own does, though it names only one.
 - Twins have to write their values alike, so `== 1` and `== 1.0` aren't twins. Anything that JSON writes as a list can be joined, such as a tuple, except a Map's key with its value.
 - A malformed pattern, in an allowance or a sample, or a tolerance that's negative or not finite, is refused. A pattern that names no part is only pointed out, since one list of allowances may serve many outputs.

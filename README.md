@@ -51,7 +51,7 @@ Assertions reject an answer by failing, through `check` or in any other way. If 
 | Drop | Each item, and each field |
 | Duplicate | Each item, beside itself and over the next |
 | Swap | Neighboring items, a whole list's order, and fields of the same sort |
-| Blank | 0, "", false, [], {} and null. A date or a time becomes the start of 1970, and a time of day midnight |
+| Blank | 0, "", false, [], {} and null. A date or a time becomes the start of 1970, and a time of day becomes midnight |
 | Nudge | Numbers by a small step, a sign or a factor of ten. Texts by a character or its case, in any script. Dates and times, earlier and later. Bools, and a variant's other cases |
 | Fill | A sample in place of each none, and one more item in each collection |
 
@@ -87,13 +87,13 @@ report = strength.measure(contact, allowed, samples, check_contact)
 ```
 With no allowances, write `samples: samples`. A malformed pattern fails with `BadAllowance.pattern`.
 
-**Fills have limits,** so look at `report.unfilled` before you trust a score. It lists each none and collection that no fill changed, unless it's at or inside a part that you declared `:anything`, is skipped, or is left out below.
+**Fills have limits,** so look at `report.unfilled` before you trust a score. It lists each none and collection that no fill changed, unless it's at or inside a part that you declared `:anything`. It also leaves out a skipped field, and the two cases in the last item below.
 - A part gets only one of the package's samples, so a test that rejects `"x"` may still accept another text. Nothing inside a sample is damaged in turn.
 - A sample that a `where` refuses isn't replaced by one that fits. One such field keeps its whole record from fitting. The same goes for a type that's read from a text of its own form, such as a Uuid.
 - A set or a map that already has every key can't grow.
 - The none of a `T??` never becomes `some(none)`, so a test that can't tell those apart can score 100%.
 - The suggestion for a map that gains a key names only that key, as in `$.x is absent`. A test that adopts it still accepts any other extra key.
-- Untyped JSON has no type to go by, and nor has the inside of a type that writes its JSON by hand. There the sample is 1, and an object gets a field only if it's empty. One that has fields isn't listed, so a test that would miss a leaked field can score 100%. Inside such a type, a none that's left out isn't a part, so it's neither filled nor listed, and a variant's other cases may be missed.
+- Untyped JSON has no type to go by, and nor has the inside of a type that writes its JSON by hand. There the sample is 1, and an object gets a field only if it's empty. One that has fields isn't listed, so a test that would miss a leaked field can score 100%. Inside a type that writes its JSON by hand, a none that's left out isn't a part, so it's neither filled nor listed, and a variant's other cases may be missed.
 
 ## Allowed differences
 ```stet
@@ -152,7 +152,7 @@ Two or more suggestions that say the same, and differ only in the index of one l
 - Lists inside lists are joined on the innermost index first, and then outward, in one pass. So [[0, 0], [0, 0]] gets `$[*][*] == 0`, and [[0, 0], [1, 1]] gets `$[0][*] == 0` and `$[1][*] == 1`. Two that only become twins once an outer index is joined stay apart.
 - A suggestion that has no twin keeps its index. Fields and a map's keys are never joined.
 
-**Twins keep their indexes if `[*]` would reject a right answer.** So [1, 1, 2] keeps `$[0] == 1` and `$[1] == 1`, and so does [1, 1, 1] if you declared `:anything("$[2]")`. One odd item is enough: if one of 20 users is deleted, the other 19 each keep a line. They also do where the package can't tell, as when another item has a `:when` that they don't.
+**Twins keep their indexes if `[*]` would reject a right answer.** So [1, 1, 2] keeps `$[0] == 1` and `$[1] == 1`, and so does [1, 1, 1] if you declared `:anything("$[2]")`. One odd item is enough: if one of 20 users is deleted, the other 19 each keep a line. Twins also stay apart where the package can't tell, as when another item has a `:when` that they don't.
 
 ## Releasing a program that measures
 You can measure in your tests or in the program itself, and it takes no proofs of yours to release it. If one of your own claims is about code that measures, or you say `must terminate`, then `stet prove` checks some of the package's claims again for your types. That takes about half a minute the first time. Code that says `must not panic` can't call the meter, which walks its trees by recursion.
@@ -165,7 +165,7 @@ These rules are proved for lists of Ints, and for the types in the demo and test
 - **A none or a collection is in `unfilled` exactly when no fill changes it and you didn't declare it `:anything`.** Finding the nones and collections, and the order of the list, are only tested.
 - **Each accepted damage is listed under a suggestion that rejects it. Joining loses and repeats nothing.** For a joined suggestion with a tolerance, a `:when` or an unordered list, the rejection is checked on every call. Which suggestions are joined, their order and that of their damage are only tested.
 - **Every suggestion passes on your output.** That running it there gives an answer at all is checked on every call, and so is the pass of a joined one.
-- **No suggestion rejects an answer that you declared acceptable,** apart from the very deep answers and very long numbers under "The report". That includes joined ones, however their items differ. That two tolerances on bytes add up as that proof needs is checked on every call. The rule is only tested for one that says "at least 2 times" or more.
+- **No suggestion rejects an answer that you declared acceptable,** apart from the very deep answers and very long numbers under "The report". That includes joined ones, however their items differ. It's only tested for one that says "at least 2 times" or more. Where a join compares two tolerances on bytes, their rounding to whole numbers is checked on every call.
 - **The call fails with `:rejects_original` exactly when `check` rejects a correct output,** and then nothing is scored. This is proved for lists of Ints, with assertions that fail only through `check`. Which outputs and assertions it names is only tested.
 
 These rules all rest on two jobs that are **only tested**:
