@@ -247,6 +247,16 @@ test "a malformed allowance is refused" {
   expect measure(reading, [:within("$", amount)], _ => {}) fails BadAllowance.tolerance("$")
 }
 
+test "a malformed allowance is refused with no outputs too, but a false alarm comes first" {
+  expect measure_all(List<Int>(), (_, _) => {}).is_empty()
+
+  malformed: List<Allowance> = [:anything("id")]
+  expect measure_all(List<Int>(), malformed, (_, _) => {}) fails BadAllowance.pattern("id")
+  expect measure(1, malformed, number => check("is even", number % 2 == 0)) fails :rejects_original(
+    [FalseAlarm { output: 0, assertion: "is even" }]
+  )
+}
+
 test "a test that's looser than the declared tolerance is found out" {
   report = measure(100, [:within("$", 3.0)], number => check("is close", 95 <= number <= 105))
   expect wrong_answers(report) == [104, 96]
@@ -458,6 +468,19 @@ test "a report is written with its map, its suggestions and their examples" {
         catches: duplicate $[0] over $[1], giving [1,1,3]
         catches: nudge $[1] to 3, giving [1,3,3] (and 1 more)
       and 2 more
+    """
+}
+
+test "a summary with no rows still counts what each section has" {
+  expect measure(true, _ => {}).summary(max_rows: 0) == """
+    Caught 0 of 1 wrong answer (0%).
+    Not counted: 0 unchanged, 0 allowed, 1 impossible for the type.
+
+    Unguarded parts:
+      and 1 more
+
+    Suggested assertions:
+      and 1 more
     """
 }
 

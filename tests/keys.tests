@@ -54,6 +54,13 @@ test "to the allowances, one field is missing and another has appeared" {
   expect caught(measure_values(word_counts(), [old_name, :anything("$.Apple")])) == "9 of 16"
 }
 
+test "a tolerance doesn't reach a number that's written as a field's name" {
+  report = measure_values(Map<i128, Int>.of_pairs([(10, 3)]), [:within("$", 5.0)])
+  expect caught(report) == "8 of 13" and suggested(report) == ["$.10 is 3 ± 5"]
+  expect accepted(report)
+    == ["1", "11", "9", "-10", "100"].map(key => "nudge key \"10\" of $ to \"{key}\"")
+}
+
 test "a key isn't nudged to another of the map's keys" {
   expect caught(measure_values(Map<Text, Int>.of_pairs([("ab", 1), ("ac", 2)]))) == "14 of 21"
 

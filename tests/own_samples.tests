@@ -91,3 +91,25 @@ test "a drawn sample counts just if it's a wrong answer, and only once" (seed: u
   expect extra.map(damage => report.wrong_answer(damage))
     == if is_known or case.accepts(answer) { [] } else { [answer] }
 }
+
+data Counted is Json { counts: Map<Text, Int> }
+
+test "my own sample comes after all of a map's other damage" {
+  output = Counted { counts: Map.of_pairs([("a", 1), ("c", 2)]) }
+  report = strength.measure(output, samples: [sample("$.counts", `{"z":9}`)], _ => {})
+  expect report.accepted.size == 23
+  expect report.accepted.filter(each => "{each.place}" == "$.counts").map(each => "{each}") == [
+    "swap $.counts.a and $.counts.c",
+    `blank $.counts to {}`,
+    `add "x": 1 to $.counts`,
+    `nudge key "a" of $.counts to "a "`,
+    `nudge key "a" of $.counts to ""`,
+    `nudge key "a" of $.counts to "A"`,
+    `nudge key "a" of $.counts to "b"`,
+    `nudge key "c" of $.counts to "c "`,
+    `nudge key "c" of $.counts to ""`,
+    `nudge key "c" of $.counts to "C"`,
+    `nudge key "c" of $.counts to "d"`,
+    `fill $.counts with {"z":9}`,
+  ]
+}

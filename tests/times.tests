@@ -140,3 +140,28 @@ test "a text that spells a date gets just what one that doesn't gets, wherever i
   plain = everywhere.wrong_values(measure(Everywhere<Text>.new("{date}-1"), _ => {}))
   expect spelled.map(wrong => wrong.size) == plain.map(wrong => wrong.size)
 }
+
+data Plans is Json { month: YearMonth?, date: Date?, clock: TimeOfDay?, moment: Moment? }
+
+test "a none is filled with a small time, unless it's a month" {
+  report = measure(Plans { month: none, date: none, clock: none, moment: none }, _ => {})
+  expect accepted(report) == [
+    `fill $.date with "1970-01-02"`,
+    `fill $.clock with "00:00:01"`,
+    `fill $.moment with "1970-01-01T00:00:01.000Z"`,
+  ]
+
+  expect report.unfilled.map(place => "{place}") == ["$.month"]
+}
+
+test "a tolerance does nothing to a moment, and its pattern isn't called unused" {
+  report = measure(post(), [:within("$.at", 1000.0)], answer => check("has its id", answer.id == 7))
+  expect caught(report) == "5 of 12" and report.unused_patterns().is_empty()
+  expect suggested(report) == [`$.at == "2027-01-09T12:00:00.000Z"`]
+}
+
+test "a Unix time gets just the damage of a number" {
+  report = measure(json.decode<time.UnixSeconds>("1800000000"), _ => {})
+  expect report.accepted.map(damage => json.encode(report.wrong_answer(damage)))
+    == ["0", "1800000001", "1799999999", "-1800000000", "18000000000"]
+}

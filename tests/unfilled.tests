@@ -109,3 +109,16 @@ test "each none and each collection is filled, declared as anything or listed" (
   expect report.accepted.filter(damage => damage.kind() == :fill).map(damage => "{damage.place}")
     == rooms.filter(room => room.1).map(room => room.0)
 }
+
+data Outcome { n: Int, warnings: List<Text> = [], error: Text? = none }
+
+Outcome is Json {
+  skip warnings
+  skip error
+}
+
+test "a skipped field isn't a part, so it's neither filled nor listed" {
+  report = strength.measure(Outcome { n: 1 }, answer => strength.check("is 1", answer.n == 1))
+  expect report.caught() == 4 and report.accepted.is_empty() and report.unfilled.is_empty()
+  expect report.parts.map(part => "{part.place}") == ["$", "$.n"]
+}
