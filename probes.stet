@@ -4,15 +4,15 @@
 import codec
 import format
 import json { Json, Number, Tree }
+import ./conversions
 import ./damages { Change, Damage }
 import ./defaults
 import ./places { Place }
 import ./shapes { layout_of }
-import ./subjects
 import ./times { WrongTimes }
 
 fn changed<T: Json + Owned>(tree: Tree, place: Place, change: Change) -> T? {
-  subjects.value_of<T>(damages.apply(Damage { place, change }, tree))
+  conversions.value_of<T>(damages.apply(Damage { place, change }, tree))
 }
 
 // Returns the reason that the reader gives for refusing a change, or none if it doesn't.
@@ -82,7 +82,7 @@ pub fn omits_any<T: Json + Equal + Owned>(tree: Tree, place: Place, values: [Tre
   if place.steps.last() is not some(:field(_)) { return false }
   dropped = changed<T>(tree, place, :drop_field) else return false
   values.any(value => changed<T>(tree, place, :nudge(value)) == some(dropped))
-    and subjects.tree_of(dropped) is some(written)
+    and conversions.tree_of(dropped) is some(written)
     and place.find(written) is none
 }
 
@@ -117,7 +117,7 @@ pub fn growth<T: Json + Equal + Owned>(
 
   if answer == output { return :repeats }
   some(:list(before)) = place.find(tree) else return :adds
-  grown = subjects.tree_of(answer) else return :fails_to_fit
+  grown = conversions.tree_of(answer) else return :fails_to_fit
   some(:list(after)) = place.find(grown) else return :adds
   known = Set.of(before.map(item => item.json()))
   if after.all(item => known.has(item.json())) { :repeats } else { :adds }

@@ -2,9 +2,10 @@
 // assertions. These are the ones in the README's first example.
 
 import ./allowances
+import ./conversions { text_of }
 import ./scoring
 import ./strength { Allowance, Damage, Report }
-import ./subjects { Subject, text_of }
+import ./subjects { Subject }
 
 pub fn measure_order(outputs: [List<Int>], allowed: [Allowance]) -> List<Report<List<Int>>> {
   // If an assertion rejects a correct output, that's the failure, and nothing is scored.

@@ -3,6 +3,7 @@
 part summaries
 
 import json { Json }
+import ./conversions
 import ./damages { Damage, Kind }
 import ./patterns { Pattern }
 import ./places { Place }

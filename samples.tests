@@ -2,7 +2,7 @@ import format { Flat }
 import json { Json }
 import system
 import time
-import ./subjects
+import ./conversions
 
 fn sampled<T: Json>(count: Size = 1) -> Text {
   layout = shapes.layout_of<T>
@@ -28,7 +28,7 @@ test "a sample is the plainest value of its type, and its variations count up fr
 // Every one of them fits, and no two are equal.
 fn expect_distinct<T: Json + Equal + Copy + Owned>(count: Size = 30) {
   layout = shapes.layout_of<T>
-  values = of(layout, layout.root, count).filter_map(sample => subjects.value_of<T>(sample))
+  values = of(layout, layout.root, count).filter_map(sample => conversions.value_of<T>(sample))
   expect values.size == count and values.all(value => values.count(each => each == value) == 1)
 }
 

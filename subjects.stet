@@ -3,6 +3,7 @@
 import json { Json, Tree }
 import ./acceptable
 import ./allowances { Rule }
+import ./conversions { text_of, tree_of, value_of }
 import ./damages { Change, Damage }
 import ./defaults
 import ./disguises
@@ -266,21 +267,6 @@ pub fn Subject.screen(self, damage: Damage) -> Screening<T> {
   if damaged == @output { return :unchanged }
   tree = tree_of(damaged) else return :impossible
   if @expected.accepts(tree) { :allowed } else { :wrong(damaged) }
-}
-
-// These return none for a value that's nested too deeply for JSON's reader. With `json.encode`, a
-// type that contains itself couldn't be measured at all.
-pub fn text_of<T: Json>(value: T) -> Text? {
-  json.encode_deep(value) catch _ { return none }
-}
-
-// The tree has the nones and defaults that the text leaves out.
-pub fn tree_of<T: Json>(value: T) -> Tree? {
-  defaults.restored<T>(try json.try_decode<Tree>(try text_of(value)))
-}
-
-pub fn value_of<T: Json + Owned>(tree: Tree) -> T? {
-  json.try_decode<T>(try defaults.source<T>(tree))
 }
 
 // Tells answers apart by the stretch of their JSON that differs from the correct output's, which is

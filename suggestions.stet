@@ -6,6 +6,7 @@ part proofs/suggestions
 
 import json { Json, Tree }
 import ./assertions { Assertion }
+import ./conversions
 import ./damages { Damage }
 import ./expectations { Expected }
 import ./joins { Draft }
@@ -20,7 +21,7 @@ Suggestion is Shown {
 
 // Runs the suggested assertion. An answer that's nested too deeply to be measured doesn't pass.
 pub fn Suggestion.holds<T: Json>(self, answer: T) -> Bool {
-  subjects.tree_of(answer) is some(tree) and @assertion.holds(tree)
+  conversions.tree_of(answer) is some(tree) and @assertion.holds(tree)
 }
 
 // It passes on the correct output, and rejects all the damage that it names.
@@ -52,7 +53,7 @@ spec fn rejects<T: Json + Equal + Owned>(
   damage: Damage,
 ) -> Bool {
   subject.damaged(damage) is some(answer)
-    and subjects.tree_of(answer) is some(tree)
+    and conversions.tree_of(answer) is some(tree)
     and not assertion.is_met(tree)
 }
 

@@ -63,7 +63,7 @@ fn Report.suggestion_rows(self, suggestion: Suggestion) -> Text {
     alike = suggestion.catches.filter(damage => damage.kind() == kind)
     example = alike.first() else continue
     text.add("\n    catches: {clipped("{example}")}")
-    if subjects.tree_of(@wrong_answer(example))?.json() is some(answer)
+    if conversions.tree_of(@wrong_answer(example))?.json() is some(answer)
         and answer.size <= short_answer {
       text.add(", giving {answer}")
     }
