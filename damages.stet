@@ -6,6 +6,7 @@ import ./nudges
 import ./numbers { Exact }
 import ./places { Place }
 import ./times { WrongTimes }
+import ./trees { blank_like }
 
 pub type Kind = drop | duplicate | swap | blank | nudge | fill
 
@@ -113,17 +114,6 @@ fn blanks(part: Tree) -> List<Tree> {
   }
 
   [blank_like(part), :null]
-}
-
-pub fn blank_like(part: Tree) -> Tree {
-  match part {
-    :null => :null
-    :bool(_) => :bool(false)
-    :number(_) => json.from_int(0)
-    :text(_) => :text("")
-    :list(_) => :list([])
-    :object(_) => json.from_members([])
-  }
 }
 
 // Returns a damaged copy of `whole`, which has to be the value that this damage was proposed for.

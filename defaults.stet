@@ -153,7 +153,7 @@ fn left_out(layout: Layout, member: Member, purpose: Purpose) -> Tree? {
   if member.presence is :omits_none_keeps_null and purpose is :judging { return none }
   if member.presence.leaves_out_none() { return Tree.null }
   if not member.omits_default { return none }
-  if member.default is some(single) { return shapes.tree_of(layout, single, member.value) }
+  if member.default is some(single) { return shapes.scalar_tree(layout, single, member.value) }
 
   // Any other default is only left out if it's empty.
   match beneath(layout, member.value) {

@@ -11,6 +11,7 @@ import ./places { Place }
 import ./probes
 import ./samples
 import ./shapes { layout_of }
+import ./trees
 
 // A value of the user's own, to try in place of each part that the pattern names.
 pub data Sample { pattern: Text, value: Tree }
@@ -127,5 +128,5 @@ fn Room.change<T: Json>(self, part: Tree, sample: Tree) -> Change? {
 
 // An object's key is in quotes, even if it's a number.
 fn as_written(part: Tree, sample: Tree) -> Tree {
-  if part is :object(_) { :text(samples.name_of(sample)) } else { sample }
+  if part is :object(_) { :text(trees.key_name(sample)) } else { sample }
 }

@@ -6,9 +6,9 @@ import ./damages { Change }
 import ./nudges
 import ./places { Place }
 import ./probes
-import ./samples
 import ./shapes { Contents, layout_of }
 import ./times
+import ./trees
 
 pub fn changes<T: Json + Owned>(tree: Tree, place: Place) -> List<Change> {
   object = place.find(tree) else return []
@@ -49,5 +49,5 @@ fn near_keys<T: Json + Owned>(tree: Tree, place: Place, key: Written, name: Str)
   wrong =
     times.around(layout_of<T>, key, name, other => probes.fits_key<T>(tree, place, name, other))
   if wrong is some(time) { near.extend(time.near) }
-  near.map(samples.name_of)
+  near.map(trees.key_name)
 }

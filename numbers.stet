@@ -74,12 +74,12 @@ fn parsed(source: Str) -> Number {
 
 // 1 equals 1.0, and 0 equals -0.
 pub fn are_equal(a: Number, b: Number) -> Bool {
-  a == b or (value_of(a) is some(value) and value_of(b) == value and not may_be_clamped(value))
+  a == b or (unbounded(a) is some(value) and unbounded(b) == value and not may_be_clamped(value))
 }
 
 // Unlike an Exact, this holds a number of any length, since it's only compared. It reads all that
 // JSON writes.
-fn value_of(number: Number) -> Unbounded? { Unbounded.read(number.source) }
+fn unbounded(number: Number) -> Unbounded? { Unbounded.read(number.source) }
 
 // Exponents beyond 2^56 are all read as that one.
 fn may_be_clamped(value: Unbounded) -> Bool {
@@ -109,7 +109,7 @@ pub fn Band.around(center: Number, tolerance: Exact) -> Band? {
 }
 
 fn end(value: Exact) -> Unbounded {
-  value_of(value.number()) else panic("it's written as JSON writes it")
+  unbounded(value.number()) else panic("it's written as JSON writes it")
 }
 
 pub fn Band.has(self, number: Number) -> Bool {
@@ -117,7 +117,7 @@ pub fn Band.has(self, number: Number) -> Bool {
 }
 
 fn is_between(low: Unbounded, number: Number, high: Unbounded) -> Bool {
-  value_of(number) is some(value) and low.compare(value) <= 0 and value.compare(high) <= 0
+  unbounded(number) is some(value) and low.compare(value) <= 0 and value.compare(high) <= 0
 }
 
 pub fn Band.includes(self, other: Band) -> Bool {
@@ -144,7 +144,7 @@ pub fn Band.is_one_number(self) -> Bool {
   }
 
   prove every number: Number {
-    if @low == @high and @has(number) { value_of(number) == @low and value_of(@center) == @low }
+    if @low == @high and @has(number) { unbounded(number) == @low and unbounded(@center) == @low }
   } by {
     has_is_between(self, number)
     only_end_is_between(@low, number)

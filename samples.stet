@@ -5,6 +5,7 @@ import codec
 import format { LaidCase, Layout, Member, Record, Variant, Written }
 import json { Tree }
 import ./shapes
+import ./trees
 
 // JSON's reader takes no more than this, so a sample needn't be any deeper.
 const deepest = 100
@@ -99,7 +100,7 @@ fn Sampler.declared(self, at: Int, count: Size) -> List<Tree> {
       all
     }
     :cells(cell, _, variant) =>
-      variant.cases.filter_map(case => shapes.tree_of(@layout, try case.cell, cell))
+      variant.cases.filter_map(case => shapes.scalar_tree(@layout, try case.cell, cell))
 
     // There's no use in counting past the end of a range, or past a text's greatest size.
     :wrapper(held, _, some(rule))
@@ -131,7 +132,7 @@ fn Sampler.cases(self, variant: Variant, case: LaidCase, count: Size) -> List<Tr
     } else if variant.tag is none {
       json.from_members([(case.name, value)])
     } else {
-      joined(bare_case(variant, case.name), value)
+      trees.with_fields_of(bare_case(variant, case.name), value)
     }
   })
 }
@@ -154,7 +155,7 @@ fn Sampler.records(self, record: Record, count: Size) -> List<Tree> {
     for at, member in members {
       value = choices[at][picks[at]] else continue
       if member.role is :flat {
-        object = joined(object, value)
+        object = trees.with_fields_of(object, value)
       } else {
         _ = object.put(member.name, value)
       }
@@ -168,7 +169,7 @@ fn Sampler.records(self, record: Record, count: Size) -> List<Tree> {
 fn Sampler.member_choices(self, member: Member, count: Size) -> List<Tree?> {
   var choices = List<Tree?>()
   if member.default is some(single) {
-    choices.push(shapes.tree_of(@layout, single, member.value))
+    choices.push(shapes.scalar_tree(@layout, single, member.value))
   } else if member.has_default and member.role is :value {
     choices.push(none)
   } else if member.value is :optional(_) {
@@ -246,22 +247,8 @@ fn as_object(pairs: [Tree]) -> Tree {
   var object = json.from_members([])
   for pair in pairs {
     :list([key, value]) = pair else panic("it's a sample of a pair")
-    _ = object.put(name_of(key), value)
+    _ = object.put(trees.key_name(key), value)
   }
 
   object
-}
-
-// Returns the name that a Map's key is written as.
-pub fn name_of(key: Tree) -> Text { key.as_text() else key.json() }
-
-// Adds the fields of `more` that `object` lacks.
-pub fn joined(take object: Tree, more: Tree) -> Tree {
-  var all = object
-  :object(fields) = more else return all
-  for at, name in fields.names {
-    if all.get(name) is none { _ = all.put(name, fields.values[at]) }
-  }
-
-  all
 }

@@ -215,11 +215,11 @@ fn Contents.add(edit self, layout: Layout, written: Written, object: Tree, cases
 }
 
 // Returns the JSON of a default, or of the cell that a case is written as.
-pub fn tree_of(layout: Layout, single: Scalar, written: Written) -> Tree? {
-  json.try_decode<Tree>(json_of(single, beneath_cells(layout, written)))
+pub fn scalar_tree(layout: Layout, single: Scalar, written: Written) -> Tree? {
+  json.try_decode<Tree>(scalar_text(single, beneath_cells(layout, written)))
 }
 
-fn json_of(single: Scalar, written: Written) -> Text {
+fn scalar_text(single: Scalar, written: Written) -> Text {
   match single {
     :bool(value) => json.encode(value)
     :int(value) => json.encode(value)

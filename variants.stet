@@ -2,11 +2,11 @@
 
 import format { LaidCase, Layout, Variant, Written }
 import json { Json, Tree }
-import ./damages
 import ./places { Place }
 import ./probes
 import ./samples
 import ./shapes { layout_of }
+import ./trees
 
 // Returns a value for each other case that the part can be, if it's a variant or a variant's tag.
 pub fn other_cases<T: Json + Owned>(tree: Tree, place: Place) -> List<Tree> {
@@ -96,7 +96,7 @@ fn untagged_cases<T: Json + Owned>(
   current = shapes.untagged_case(layout, variant, part).map(case => variant.cases[case].name[..])
   others(variant, current).filter_map(case => {
     sampled = samples.of_case(layout, variant, case)
-    first_to_fit<T>(tree, place, sampled.map(damages.blank_like) + sampled)
+    first_to_fit<T>(tree, place, sampled.map(trees.blank_like) + sampled)
   })
 }
 
@@ -122,7 +122,7 @@ fn rebuilt_objects<T: Json + Owned>(
     for case in others(variant, object.get(tag)?.as_text()) {
       if probes.fits<T>(tree, place.child(:field(tag)), :text(case.name)) { continue }
       for sample in samples.of_case(layout, variant, case) {
-        value = samples.joined(sample, without_case(layout, written, object, tag))
+        value = trees.with_fields_of(sample, without_case(layout, written, object, tag))
         if probes.fits<T>(tree, place, value) { rebuilt.push(value) }
       }
     }

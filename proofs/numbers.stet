@@ -14,9 +14,9 @@ proof fn wider_has(wide: Band, narrow: Band, number: Number) {
 }
 
 proof fn only_end_is_between(only: Unbounded, number: Number) {
-  claim if is_between(only, number, only) { value_of(number) == only }
+  claim if is_between(only, number, only) { unbounded(number) == only }
 
-  if value_of(number) is some(value) { ties_are_equal(value, only) }
+  if unbounded(number) is some(value) { ties_are_equal(value, only) }
 }
 
 proof fn ties_are_equal(a: Unbounded, b: Unbounded) {

@@ -46,7 +46,7 @@ fn slips(text: Str) -> List<(Char, Char)> {
   })
 }
 
-fn other_cases(letter: Char) -> List<Char> {
+fn flips_of(letter: Char) -> List<Char> {
   if not unicode.is_letter(letter) { return [] }
   [unicode.lower_char(letter), unicode.upper_char(letter)].filter(other => other != letter)
 }
@@ -57,14 +57,14 @@ test "every text gets a typo, and a change of case if it has a letter with one" 
   letters = each(drawn, drawn.filter(letter => Int(letter) > 127), drawn + ['ж'])
   found = slips(letters.map(letter => "{letter}").join(""))
   expect found.any(((a, b)) => (Int(a) - Int(b)).abs() == 1) == not letters.is_empty()
-  expect found.any(((a, b)) => other_cases(a).has(b))
-    == letters.any(letter => not other_cases(letter).is_empty())
+  expect found.any(((a, b)) => flips_of(a).has(b))
+    == letters.any(letter => not flips_of(letter).is_empty())
 }
 
 test "every letter that has another case is changed to it" {
   for code in 0..0x20000 {
     letter = Char.of(u32(code)) else continue
-    cases = other_cases(letter)
+    cases = flips_of(letter)
     if not cases.is_empty() { expect slips("{letter}!").any(((_, b)) => cases.has(b)) }
   }
 }
