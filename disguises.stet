@@ -5,40 +5,29 @@ import json { Json, Tree }
 import ./damages { Change }
 import ./nudges
 import ./numbers { Exact }
-import ./places { Place }
 import ./probes
+import ./sites { Site }
 import ./variants
 
-pub fn changes<T: Json + Equal + Owned>(
-  output: T,
-  tree: Tree,
-  place: Place,
-  tolerance: Exact?,
-) -> List<Change> {
-  value_changes(output, tree, place, tolerance)
-    + variants.other_cases<T>(tree, place).map(Change.nudge)
+pub fn changes<T: Json + Equal + Owned>(site: Site<T>, tolerance: Exact?) -> List<Change> {
+  value_changes(site, tolerance) + variants.other_cases(site).map(Change.nudge)
 }
 
-fn value_changes<T: Json + Equal + Owned>(
-  output: T,
-  tree: Tree,
-  place: Place,
-  tolerance: Exact?,
-) -> List<Change> {
-  if probes.quoted_number(output, tree, place) is some(number) {
+fn value_changes<T: Json + Equal + Owned>(site: Site<T>, tolerance: Exact?) -> List<Change> {
+  if probes.quoted_number(site) is some(number) {
     // In an untagged variant, a number without its quotes would be another case.
-    needs_quotes = not probes.means_the_same(output, tree, place, :number(number))
+    needs_quotes = not probes.means_the_same(site, :number(number))
     values = ([json.from_int(0)] + nudges.near_misses(:number(number), tolerance)).map(
       value => if needs_quotes { Tree.text(value.json()) } else { copy value }
     )
     return [Change.blank(values[0])] + values[1..].map(Change.nudge)
   }
 
-  if probes.bytes<T>(tree, place) is some(bytes) {
+  if probes.bytes(site) is some(bytes) {
     return damaged_bytes(bytes).map(each => Change.nudge(:text(codec.base64(each))))
   }
 
-  coarse_nudges(output, tree, place)
+  coarse_nudges(site)
 }
 
 // Bytes are one part, however many there are, so each kind of damage is tried in just a few places.
@@ -60,9 +49,9 @@ fn damaged_bytes(bytes: [u8]) -> List<List<u8>> {
 }
 
 // A large float is written with more digits than it holds, so a small step may be rounded away.
-fn coarse_nudges<T: Json + Equal + Owned>(output: T, tree: Tree, place: Place) -> List<Change> {
-  some(:number(number)) = place.find(tree) else return []
+fn coarse_nudges<T: Json + Equal + Owned>(site: Site<T>) -> List<Change> {
+  some(:number(number)) = site.part() else return []
   near = nudges.neighbors(number) else return []
-  if not near.fine.any(value => probes.means_the_same(output, tree, place, value)) { return [] }
+  if not near.fine.any(value => probes.means_the_same(site, value)) { return [] }
   near.coarse.map(Change.nudge)
 }

@@ -7,10 +7,11 @@ import ./allowances { BadAllowance }
 import ./damages { Change }
 import ./numbers
 import ./patterns { Pattern }
-import ./places { Place }
+import ./places
 import ./probes
 import ./samples
 import ./shapes { layout_of }
+import ./sites { Site }
 import ./trees
 
 // A value of the user's own, to try in place of each part that the pattern names.
@@ -31,15 +32,13 @@ type Filling = value | item | entry(Written) | byte | letter
 data Room { filling: Filling, sampled: Written, taken: List<Tree> = [] }
 
 // Whether the part is a none or a collection.
-pub fn has_room<T: Json + Owned>(tree: Tree, place: Place) -> Bool {
-  room_at<T>(tree, place) is not none
-}
+pub fn has_room<T: Json + Equal + Owned>(site: Site<T>) -> Bool { room_at(site) is not none }
 
 // Returns none unless the part is a none or a collection.
-fn room_at<T: Json + Owned>(tree: Tree, place: Place) -> Room? {
+fn room_at<T: Json + Equal + Owned>(site: Site<T>) -> Room? {
   layout = layout_of<T>
-  declared = shapes.declared_at(layout, tree, place)
-  part = place.find(tree) else :null
+  declared = site.declared()
+  part = site.part() else :null
   if part is :null { return Room { filling: :value, sampled: declared } }
 
   written = shapes.resolved(layout, declared, part)
@@ -47,7 +46,7 @@ fn room_at<T: Json + Owned>(tree: Tree, place: Place) -> Room? {
     return match part {
       :list(items) => Room { filling: :item, sampled: :anything, taken: items }
       :object(fields) if fields.names.is_empty() => for_entry(:text, :anything, [])
-      else => for_byte(try probes.bytes<T>(tree, place))
+      else => for_byte(try probes.bytes(site))
     }
   }
 
@@ -86,21 +85,19 @@ fn for_byte(bytes: [u8]) -> Room {
 }
 
 // Returns none if the part has no room, or if there's nothing to put there.
-pub fn change<T: Json + Equal + Owned>(output: T, tree: Tree, place: Place) -> Change? {
-  room = try room_at<T>(tree, place)
-  part = place.find(tree) else :null
+pub fn change<T: Json + Equal + Owned>(site: Site<T>) -> Change? {
+  room = try room_at(site)
+  part = site.part() else :null
   first = try samples.of(layout_of<T>, room.sampled).first()
   plain = try room.change<T>(part, first)
   if room.filling is :value { return plain }
-  if not room.has(part, first) and probes.growth(output, tree, place, plain) is not :repeats {
-    return plain
-  }
+  if not room.has(part, first) and probes.growth(site, plain) is not :repeats { return plain }
 
   // One more than the items would be enough, but some may not fit, or be equal to each other.
   for sample in samples.of(layout_of<T>, room.sampled, 2 * room.taken.size + 10) {
     if room.has(part, sample) { continue }
     varied = try room.change<T>(part, sample)
-    if probes.growth(output, tree, place, varied) is :adds { return varied }
+    if probes.growth(site, varied) is :adds { return varied }
   }
 
   // A key that's taken would replace an entry.

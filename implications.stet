@@ -7,52 +7,45 @@ import ./judges { ByteLeeway }
 import ./nudges
 import ./numbers { Band, Exact }
 import ./patterns { Pattern }
-import ./places { Place }
+import ./places
 import ./probes
+import ./sites { Site }
 
 pub fn rules_for<T: Json + Equal + Owned>(output: T, tree: Tree, declared: [Rule]) -> List<Rule> {
   places.all_in(tree).flat_map(place => {
-    leeways_at(output, tree, place, declared)
+    leeways_at(Site { output, tree, place }, declared)
       .map(leeway => Rule { source: "{place}", pattern: Pattern.only(place), leeway })
   })
 }
 
-fn leeways_at<T: Json + Equal + Owned>(
-  output: T,
-  tree: Tree,
-  place: Place,
-  declared: [Rule],
-) -> List<Leeway> {
+fn leeways_at<T: Json + Equal + Owned>(site: Site<T>, declared: [Rule]) -> List<Leeway> {
   // No suggestion may name a position in a Set.
-  if probes.ignores_order(output, tree, place) { return [:any_order] }
+  if probes.ignores_order(site) { return [:any_order] }
 
-  tolerance = allowances.tolerance_at(declared, place)
-  any_order = declared.any(rule => rule.leeway is :any_order and rule.pattern.names(place))
-  if (any_order or tolerance is not none) and probes.bytes<T>(tree, place) is not none {
+  tolerance = allowances.tolerance_at(declared, site.place)
+  any_order = declared.any(rule => rule.leeway is :any_order and rule.pattern.names(site.place))
+  if (any_order or tolerance is not none) and probes.bytes(site) is not none {
     return [:when(:bytes(ByteLeeway(any_order, tolerance)))]
   }
 
   amount = tolerance else return []
-  if place.find(tree) is some(:number(number)) {
-    return for_default<T>(tree, place, number, amount)
-  }
+  if site.part() is some(:number(number)) { return for_default(site, number, amount) }
 
-  number = probes.quoted_number(output, tree, place) else return []
+  number = probes.quoted_number(site) else return []
   band = Band.around(number, amount) else return []
-  [Leeway.when(:quoted(band))] + for_default<T>(tree, place, number, amount)
+  [Leeway.when(:quoted(band))] + for_default(site, number, amount)
 }
 
 // A field may be missing if that stands for a default that's within its tolerance. That only
 // happens where ./defaults can't see, so the default has to be guessed, from the numbers that
 // damage will try.
 fn for_default<T: Json + Equal + Owned>(
-  tree: Tree,
-  place: Place,
+  site: Site<T>,
   number: Number,
   tolerance: Exact,
 ) -> List<Leeway> {
   band = Band.around(number, tolerance) else return []
   guesses = [json.from_int(0)] + nudges.near_misses(:number(number), tolerance)
   allowed = guesses.filter(guess => guess is :number(near) and band.has(near))
-  if probes.omits_any<T>(tree, place, allowed) { [:when(:left_out)] } else { [] }
+  if probes.omits_any(site, allowed) { [:when(:left_out)] } else { [] }
 }

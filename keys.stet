@@ -4,17 +4,17 @@ import format { Written }
 import json { Json, Number, Tree }
 import ./damages { Change }
 import ./nudges
-import ./places { Place }
 import ./probes
 import ./shapes { Contents, layout_of }
+import ./sites { Site }
 import ./times
 import ./trees
 
-pub fn changes<T: Json + Owned>(tree: Tree, place: Place) -> List<Change> {
-  object = place.find(tree) else return []
+pub fn changes<T: Json + Equal + Owned>(site: Site<T>) -> List<Change> {
+  object = site.part() else return []
   :object(fields) = object else return []
   layout = layout_of<T>
-  written = shapes.resolved_at(layout, tree, place)
+  written = site.written()
 
   // A flattened Map shares its object with fields, some of which may be left out.
   contents = if written is :named(_) {
@@ -30,24 +30,23 @@ pub fn changes<T: Json + Owned>(tree: Tree, place: Place) -> List<Change> {
   }
 
   fields.names.filter(name => not contents.has(name)).flat_map(name => {
-    near_keys<T>(tree, place, key, name)
+    near_keys(site, key, name)
       .filter(other => object.get(other) is none and not contents.has(other))
       .map(other => Change.nudge_key(name, other))
       // Any other key than a text may have several spellings.
-      .filter(change => key is :text or not probes.repeats_a_key<T>(tree, place, change))
+      .filter(change => key is :text or not probes.repeats_a_key(site, change))
   })
 }
 
 // With no type to go by, a name may be a record's, unless it's found to be a time.
-fn near_keys<T: Json + Owned>(tree: Tree, place: Place, key: Written, name: Str) -> List<Text> {
+fn near_keys<T: Json + Equal + Owned>(site: Site<T>, key: Written, name: Str) -> List<Text> {
   var near = List<Tree>()
   if key is not :anything { near.append(nudges.near_misses(:text(name))) }
   if shapes.is_quoted_number(layout_of<T>, key) and Number.of(name) is some(number) {
     near.append(nudges.near_misses(:number(number)))
   }
 
-  wrong =
-    times.around(layout_of<T>, key, name, other => probes.fits_key<T>(tree, place, name, other))
+  wrong = times.around(layout_of<T>, key, name, other => probes.fits_key(site, name, other))
   if wrong is some(time) { near.extend(time.near) }
   near.map(trees.key_name)
 }

@@ -7,17 +7,17 @@ import json { Json, Number, Tree }
 import ./conversions
 import ./damages { Change, Damage }
 import ./defaults
-import ./places { Place }
 import ./shapes { layout_of }
+import ./sites { Site }
 import ./times { WrongTimes }
 
-fn changed<T: Json + Owned>(tree: Tree, place: Place, change: Change) -> T? {
-  conversions.value_of<T>(damages.apply(Damage { place, change }, tree))
+fn changed<T: Json + Equal + Owned>(site: Site<T>, change: Change) -> T? {
+  conversions.value_of<T>(damages.apply(Damage { place: site.place, change }, site.tree))
 }
 
 // Returns the reason that the reader gives for refusing a change, or none if it doesn't.
-fn complaint<T: Json + Owned>(tree: Tree, place: Place, change: Change) -> Text? {
-  damaged = damages.apply(Damage { place, change }, tree)
+fn complaint<T: Json + Equal + Owned>(site: Site<T>, change: Change) -> Text? {
+  damaged = damages.apply(Damage { place: site.place, change }, site.tree)
   _ = json.decode<T>(try defaults.source<T>(damaged)) catch error { return "{error.reason}" }
   none
 }
@@ -25,11 +25,11 @@ fn complaint<T: Json + Owned>(tree: Tree, place: Place, change: Change) -> Text?
 // Whether a list is really a Set, or a Map whose keys aren't text. It finds out by swapping two
 // unequal items. Equal ones may be written differently, as 0 and -0 are, so it first sees whether
 // one can stand in for the other.
-pub fn ignores_order<T: Json + Equal + Owned>(output: T, tree: Tree, place: Place) -> Bool {
-  some(:list(items)) = place.find(tree) else return false
+pub fn ignores_order<T: Json + Equal + Owned>(site: Site<T>) -> Bool {
+  some(:list(items)) = site.part() else return false
   for at in 0..items.size - 1 {
-    if items[at] != items[at + 1] and changed<T>(tree, place, :copy_over_next(at)) != some(output) {
-      return changed<T>(tree, place, :swap_with_next(at)) == some(output)
+    if items[at] != items[at + 1] and changed(site, :copy_over_next(at)) != some(site.output) {
+      return changed(site, :swap_with_next(at)) == some(site.output)
     }
   }
 
@@ -37,68 +37,62 @@ pub fn ignores_order<T: Json + Equal + Owned>(output: T, tree: Tree, place: Plac
 }
 
 // Returns the number that a text really is, as an i128's or a QuotedInt's is.
-pub fn quoted_number<T: Json + Equal + Owned>(output: T, tree: Tree, place: Place) -> Number? {
-  some(:text(text)) = place.find(tree) else return none
+pub fn quoted_number<T: Json + Equal + Owned>(site: Site<T>) -> Number? {
+  some(:text(text)) = site.part() else return none
   number = try Number.of(text)
-  written = shapes.resolved_at(layout_of<T>, tree, place)
+  written = site.written()
 
   // With no type to go by, it's a number if another spelling is read as the same. An untagged
   // variant needs the quotes.
   padded = if text.strip_prefix("-") is some(digits) { "-0{digits}" } else { "0{text}" }
   is_number = shapes.is_quoted_number(layout_of<T>, written)
-    or means_the_same(output, tree, place, :number(number))
-    or (shapes.is_untyped(layout_of<T>, written)
-      and means_the_same(output, tree, place, :text(padded)))
+    or means_the_same(site, :number(number))
+    or (shapes.is_untyped(layout_of<T>, written) and means_the_same(site, :text(padded)))
   if is_number { number } else { none }
 }
 
 // Whether this value is read as the one that's there already.
-pub fn means_the_same<T: Json + Equal + Owned>(
-  output: T,
-  tree: Tree,
-  place: Place,
-  value: Tree,
-) -> Bool {
-  changed<T>(tree, place, :nudge(value)) == some(output)
+pub fn means_the_same<T: Json + Equal + Owned>(site: Site<T>, value: Tree) -> Bool {
+  changed(site, :nudge(value)) == some(site.output)
 }
 
 // Returns the list of bytes that a text really is.
-pub fn bytes<T: Json + Owned>(tree: Tree, place: Place) -> List<u8>? {
-  some(:text(text)) = place.find(tree) else return none
+pub fn bytes<T: Json + Equal + Owned>(site: Site<T>) -> List<u8>? {
+  some(:text(text)) = site.part() else return none
   decoded = try codec.from_base64(text)
-  reason = try complaint<T>(tree, place, :nudge(:text("?")))
+  reason = try complaint(site, :nudge(:text("?")))
   if reason.ends_with("base64") { decoded } else { none }
 }
 
 // Returns none unless a text really is a date or a time.
-pub fn wrong_times<T: Json + Owned>(tree: Tree, place: Place) -> WrongTimes? {
-  some(:text(text)) = place.find(tree) else return none
-  written = shapes.resolved_at(layout_of<T>, tree, place)
-  times.around(layout_of<T>, written, text, other => fits<T>(tree, place, :text(other)))
+pub fn wrong_times<T: Json + Equal + Owned>(site: Site<T>) -> WrongTimes? {
+  some(:text(text)) = site.part() else return none
+  written = site.written()
+  times.around(layout_of<T>, written, text, other => fits(site, :text(other)))
 }
 
 // Whether a field is left out of the JSON when it holds one of these values, as its default may be.
-pub fn omits_any<T: Json + Equal + Owned>(tree: Tree, place: Place, values: [Tree]) -> Bool {
-  if place.steps.last() is not some(:field(_)) { return false }
-  dropped = changed<T>(tree, place, :drop_field) else return false
-  values.any(value => changed<T>(tree, place, :nudge(value)) == some(dropped))
+pub fn omits_any<T: Json + Equal + Owned>(site: Site<T>, values: [Tree]) -> Bool {
+  if site.place.steps.last() is not some(:field(_)) { return false }
+  dropped = changed(site, :drop_field) else return false
+  values.any(value => changed(site, :nudge(value)) == some(dropped))
     and conversions.tree_of(dropped) is some(written)
-    and place.find(written) is none
+    and site.place.find(written) is none
 }
 
 // Whether the type can hold this value at the place.
-pub fn fits<T: Json + Owned>(tree: Tree, place: Place, value: Tree) -> Bool {
-  changed<T>(tree, place, :nudge(value)) is not none
+pub fn fits<T: Json + Equal + Owned>(site: Site<T>, value: Tree) -> Bool {
+  changed(site, :nudge(value)) is not none
 }
 
 // Whether the Map at the place can have another key in place of this one.
-pub fn fits_key<T: Json + Owned>(tree: Tree, place: Place, key: Str, other: Str) -> Bool {
-  changed<T>(tree, place, :nudge_key(key, other)) is not none
+pub fn fits_key<T: Json + Equal + Owned>(site: Site<T>, key: Str, other: Str) -> Bool {
+  changed(site, :nudge_key(key, other)) is not none
 }
 
 // Whether a change gives a Map or a Set one of its keys twice.
-pub fn repeats_a_key<T: Json + Owned>(tree: Tree, place: Place, change: Change) -> Bool {
-  complaint<T>(tree, place, change) == format.ReadError.duplicate.describe()
+pub fn repeats_a_key<T: Json + Equal + Owned>(site: Site<T>, change: Change) -> Bool {
+  complaint(site, change) == format.ReadError.duplicate.describe()
 }
 
 pub type Growth = adds | repeats | fails_to_fit
@@ -106,19 +100,14 @@ pub type Growth = adds | repeats | fails_to_fit
 // Whether a change that adds to a collection gives it something that it didn't have. A sample's
 // JSON doesn't show that, since it may leave out defaults, or be written otherwise once it's been
 // read.
-pub fn growth<T: Json + Equal + Owned>(
-  output: T,
-  tree: Tree,
-  place: Place,
-  change: Change,
-) -> Growth {
-  answer = changed<T>(tree, place, change)
-    else return if repeats_a_key<T>(tree, place, change) { :repeats } else { :fails_to_fit }
+pub fn growth<T: Json + Equal + Owned>(site: Site<T>, change: Change) -> Growth {
+  answer = changed(site, change)
+    else return if repeats_a_key(site, change) { :repeats } else { :fails_to_fit }
 
-  if answer == output { return :repeats }
-  some(:list(before)) = place.find(tree) else return :adds
+  if answer == site.output { return :repeats }
+  some(:list(before)) = site.part() else return :adds
   grown = conversions.tree_of(answer) else return :fails_to_fit
-  some(:list(after)) = place.find(grown) else return :adds
+  some(:list(after)) = site.place.find(grown) else return :adds
   known = Set.of(before.map(item => item.json()))
   if after.all(item => known.has(item.json())) { :repeats } else { :adds }
 }
@@ -126,14 +115,14 @@ pub fn growth<T: Json + Equal + Owned>(
 // Where a layout doesn't show a variant, only the reader knows its other cases, and it lists them
 // when it's given a wrong one. These are only guesses, since a message of the user's own may look
 // like that list.
-pub fn other_cases<T: Json + Owned>(tree: Tree, place: Place) -> List<Text> {
-  current: Text = match place.find(tree) {
+pub fn other_cases<T: Json + Equal + Owned>(site: Site<T>) -> List<Text> {
+  current: Text = match site.part() {
     some(:text(name)) => name
     some(:object(fields)) if fields.names is [name] => name
     else => return []
   }
 
-  reason = complaint<T>(tree, place, :nudge(:text("{current} "))) else return []
+  reason = complaint(site, :nudge(:text("{current} "))) else return []
   names = names_in(reason.strip_prefix("must be ") else return [])
   is_cut_short = reason.ends_with(" others")
   if names.has(current) or is_cut_short { names.filter(name => name != current) } else { [] }

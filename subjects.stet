@@ -14,6 +14,7 @@ import ./keys
 import ./numbers { Exact }
 import ./places { Place }
 import ./probes
+import ./sites { Site }
 
 // A correct output. Its tree is known to read back as that output, so whatever differs after some
 // damage is due to the damage.
@@ -63,13 +64,15 @@ pub fn Subject.all_rules(self) -> List<Rule> {
   @implied + @rules
 }
 
+pub fn Subject.site(self, place: Place) -> Site<T> { Site { output: @output, tree: @tree, place } }
+
 // Returns the first number that a tolerance covers, but that's too long to get one.
 pub fn Subject.find_too_long(self) -> Place? {
   for place in places.all_in(@tree) {
     if allowances.tolerance_at(@rules, place) is none { continue }
     number = match place.find(@tree) {
       some(:number(plain)) => plain
-      else => probes.quoted_number(@output, @tree, place) else continue
+      else => probes.quoted_number(@site(place)) else continue
     }
 
     if Exact.read(number) is none { return place }
@@ -101,10 +104,10 @@ pub fn Subject.propose(self, place: Place) -> List<Damage> {
   claim every damage in result { damage.place == place }
 
   tolerance = allowances.tolerance_at(@rules, place)
-  var changes = disguises.changes(@output, @tree, place, tolerance)
-  if fills.change(@output, @tree, place) is some(fill) { changes.push(fill) }
-  changes.append(keys.changes<T>(@tree, place))
-  times = probes.wrong_times<T>(@tree, place)
+  var changes = disguises.changes(@site(place), tolerance)
+  if fills.change(@site(place)) is some(fill) { changes.push(fill) }
+  changes.append(keys.changes(@site(place)))
+  times = probes.wrong_times(@site(place))
   usual = damages.propose(@tree, place, tolerance, times)
     + changes.map(change => Damage { place, change })
   usual + @new_own_fills(place, usual).map(change => Damage { place, change })
@@ -148,7 +151,7 @@ pub fn Subject.unfilled(self) -> List<Place> {
 fn Subject.lacks_fill(self, place: Place) -> Bool {
   claim result == @is_left_unfilled(place)
 
-  fills.has_room<T>(@tree, place) and not @is_excused(place) and not @takes_fill(place)
+  fills.has_room(@site(place)) and not @is_excused(place) and not @takes_fill(place)
 }
 
 fn Subject.is_excused(self, place: Place) -> Bool {
@@ -171,7 +174,7 @@ fn Subject.takes_fill(self, place: Place) -> Bool {
 pub spec fn Subject.is_left_unfilled(self, place: Place) -> Bool {
   opaque
 
-  fills.has_room<T>(@tree, place) and not @may_be_anything(place) and not @is_filled(place)
+  fills.has_room(@site(place)) and not @may_be_anything(place) and not @is_filled(place)
 }
 
 // Whether the part is at or inside one that was declared as anything.
@@ -194,7 +197,7 @@ spec fn Subject.is_filled(self, place: Place) -> Bool {
 
 fn Subject.fills_at(self, place: Place) -> List<Change> {
   var changes = @own_fills_at(place)
-  if fills.change(@output, @tree, place) is some(fill) { changes.push(fill) }
+  if fills.change(@site(place)) is some(fill) { changes.push(fill) }
   changes
 }
 

@@ -6,20 +6,20 @@ import ./places { Place }
 import ./probes
 import ./samples
 import ./shapes { layout_of }
+import ./sites { Site }
 import ./trees
 
 // Returns a value for each other case that the part can be, if it's a variant or a variant's tag.
-pub fn other_cases<T: Json + Owned>(tree: Tree, place: Place) -> List<Tree> {
-  part = place.find(tree) else return []
+pub fn other_cases<T: Json + Equal + Owned>(site: Site<T>) -> List<Tree> {
+  part = site.part() else return []
   if part is :null { return [] }
-  declared = shapes.declared_at(layout_of<T>, tree, place)
-  tagged_cases<T>(tree, place, shapes.resolved(layout_of<T>, declared, part), part)
-    + untagged_cases<T>(tree, place, shapes.beneath(layout_of<T>, declared), part)
+  declared = site.declared()
+  tagged_cases(site, shapes.resolved(layout_of<T>, declared, part), part)
+    + untagged_cases(site, shapes.beneath(layout_of<T>, declared), part)
 }
 
-fn tagged_cases<T: Json + Owned>(
-  tree: Tree,
-  place: Place,
+fn tagged_cases<T: Json + Equal + Owned>(
+  site: Site<T>,
   written: Written,
   part: Tree,
 ) -> List<Tree> {
@@ -27,19 +27,18 @@ fn tagged_cases<T: Json + Owned>(
   match shapes.laid_out(layout, written) {
     some(:cells(_, _, variant)) =>
       return samples.of(layout, written, variant.cases.size).filter(cell => cell != part)
-    some(:variant(variant)) if variant.tag is none =>
-      return named_cases<T>(tree, place, variant, part)
-    some(:variant(_) | :record(_)) => return rebuilt_objects<T>(tree, place, written, part)
+    some(:variant(variant)) if variant.tag is none => return named_cases(site, variant, part)
+    some(:variant(_) | :record(_)) => return rebuilt_objects(site, written, part)
     else => {}
   }
 
-  names = if tagged_by(layout, tree, place) is some(variant) {
+  names = if tagged_by(layout, site.tree, site.place) is some(variant) {
     others(variant, part.as_text()).map(case => case.name)
   } else {
-    probes.other_cases<T>(tree, place)
+    probes.other_cases(site)
   }
 
-  names.filter_map(name => first_to_fit<T>(tree, place, plain_forms(name, part)))
+  names.filter_map(name => first_to_fit(site, plain_forms(name, part)))
 }
 
 // The case that keeps unknown names has none of its own, and is left out.
@@ -48,12 +47,7 @@ fn others(variant: Variant, current: Str?) -> List<LaidCase> {
 }
 
 // A case is written as its name, or as {"name": values}.
-fn named_cases<T: Json + Owned>(
-  tree: Tree,
-  place: Place,
-  variant: Variant,
-  part: Tree,
-) -> List<Tree> {
+fn named_cases<T: Json + Equal + Owned>(site: Site<T>, variant: Variant, part: Tree) -> List<Tree> {
   current = if part is :object(fields) { fields.names[0][..] } else { part.as_text() }
   var cases = others(variant, current)
 
@@ -64,8 +58,7 @@ fn named_cases<T: Json + Owned>(
 
   cases.filter_map(case => {
     plain = if case.role is :keeps { List<Tree>() } else { plain_forms(case.name, part) }
-    first_to_fit<T>(tree, place, plain)
-      else first_to_fit<T>(tree, place, samples.of_case(layout_of<T>, variant, case))
+    first_to_fit(site, plain) else first_to_fit(site, samples.of_case(layout_of<T>, variant, case))
   })
 }
 
@@ -83,9 +76,8 @@ fn plain_forms(name: Str, part: Tree) -> List<Tree> {
 }
 
 // No two of these cases are the same sort of value, so the one that's there now fits no other.
-fn untagged_cases<T: Json + Owned>(
-  tree: Tree,
-  place: Place,
+fn untagged_cases<T: Json + Equal + Owned>(
+  site: Site<T>,
   written: Written,
   part: Tree,
 ) -> List<Tree> {
@@ -96,7 +88,7 @@ fn untagged_cases<T: Json + Owned>(
   current = shapes.untagged_case(layout, variant, part).map(case => variant.cases[case].name[..])
   others(variant, current).filter_map(case => {
     sampled = samples.of_case(layout, variant, case)
-    first_to_fit<T>(tree, place, sampled.map(trees.blank_like) + sampled)
+    first_to_fit(site, sampled.map(trees.blank_like) + sampled)
   })
 }
 
@@ -109,9 +101,8 @@ fn tagged_by(layout: Layout, tree: Tree, place: Place) -> Variant? {
 }
 
 // These are for the cases that a nudge to the tag alone doesn't reach, as they need other fields.
-fn rebuilt_objects<T: Json + Owned>(
-  tree: Tree,
-  place: Place,
+fn rebuilt_objects<T: Json + Equal + Owned>(
+  site: Site<T>,
   written: Written,
   object: Tree,
 ) -> List<Tree> {
@@ -119,11 +110,12 @@ fn rebuilt_objects<T: Json + Owned>(
   var rebuilt = List<Tree>()
   for variant in shapes.contents_of(layout, written, object).variants {
     tag = variant.tag else continue
+    tag_place = site.place.child(:field(tag))
     for case in others(variant, object.get(tag)?.as_text()) {
-      if probes.fits<T>(tree, place.child(:field(tag)), :text(case.name)) { continue }
+      if probes.fits(Site { ..site, place: tag_place }, :text(case.name)) { continue }
       for sample in samples.of_case(layout, variant, case) {
         value = trees.with_fields_of(sample, without_case(layout, written, object, tag))
-        if probes.fits<T>(tree, place, value) { rebuilt.push(value) }
+        if probes.fits(site, value) { rebuilt.push(value) }
       }
     }
   }
@@ -146,6 +138,6 @@ fn without_case(layout: Layout, written: Written, object: Tree, tag: Str) -> Tre
   kept
 }
 
-fn first_to_fit<T: Json + Owned>(tree: Tree, place: Place, forms: [Tree]) -> Tree? {
-  try forms.first_where(form => probes.fits<T>(tree, place, form))
+fn first_to_fit<T: Json + Equal + Owned>(site: Site<T>, forms: [Tree]) -> Tree? {
+  try forms.first_where(form => probes.fits(site, form))
 }
