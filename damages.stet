@@ -5,7 +5,7 @@ import json { Fields, Tree }
 import ./nudges
 import ./numbers { Exact }
 import ./places { Place }
-import ./times { WrongTimes }
+import ./times { Time }
 import ./trees { blank_like }
 
 pub type Kind = drop | duplicate | swap | blank | nudge | fill
@@ -69,7 +69,7 @@ pub fn propose(
   whole: Tree,
   place: Place,
   tolerance: Exact? = none,
-  times: WrongTimes? = none,
+  time: Time? = none,
 ) -> List<Damage> {
   part = place.find(whole) else :null  // A part that's missing is a none.
   var changes = List<Change>()
@@ -77,9 +77,9 @@ pub fn propose(
   if part is :list(items) { changes.append(list_changes(items.size)) }
   if part is :object(fields) { changes.append(field_swaps(fields)) }
   for value in blanks(part) { changes.push(:blank(value)) }
-  if times is some(wrong) { changes.push(:blank(wrong.blank)) }
+  if time is some(right) { changes.push(:blank(right.blank())) }
   for value in nudges.near_misses(part, tolerance) { changes.push(:nudge(value)) }
-  if times is some(wrong) { changes.append(wrong.near.map(Change.nudge)) }
+  if time is some(right) { changes.append(right.near_misses().map(Change.nudge)) }
   changes.map(change => Damage { place, change })
 }
 

@@ -7,7 +7,6 @@ import ./nudges
 import ./probes
 import ./shapes { Contents, layout_of }
 import ./sites { Site }
-import ./times
 import ./trees
 
 pub fn changes<T: Json + Equal + Owned>(site: Site<T>) -> List<Change> {
@@ -46,7 +45,7 @@ fn near_keys<T: Json + Equal + Owned>(site: Site<T>, key: Written, name: Str) ->
     near.append(nudges.near_misses(:number(number)))
   }
 
-  wrong = times.around(layout_of<T>, key, name, other => probes.fits_key(site, name, other))
-  if wrong is some(time) { near.extend(time.near) }
+  found = probes.time_in(layout_of<T>, key, name, other => probes.fits_key(site, name, other))
+  if found is some(time) { near.append(time.near_misses()) }
   near.map(trees.key_name)
 }

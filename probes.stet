@@ -2,14 +2,14 @@
 // the type's reader makes of that.
 
 import codec
-import format
+import format { Layout, Written }
 import json { Json, Number, Tree }
 import ./conversions
 import ./damages { Change, Damage }
 import ./defaults
 import ./shapes { layout_of }
 import ./sites { Site }
-import ./times { WrongTimes }
+import ./times { Time }
 
 fn changed<T: Json + Equal + Owned>(site: Site<T>, change: Change) -> T? {
   conversions.value_of<T>(damages.apply(Damage { place: site.place, change }, site.tree))
@@ -64,11 +64,22 @@ pub fn bytes<T: Json + Equal + Owned>(site: Site<T>) -> List<u8>? {
   if reason.ends_with("base64") { decoded } else { none }
 }
 
-// Returns none unless a text really is a date or a time.
-pub fn wrong_times<T: Json + Equal + Owned>(site: Site<T>) -> WrongTimes? {
+// Returns the date or the time that a text really is.
+pub fn time<T: Json + Equal + Owned>(site: Site<T>) -> Time? {
   some(:text(text)) = site.part() else return none
-  written = site.written()
-  times.around(layout_of<T>, written, text, other => fits(site, :text(other)))
+  time_in(layout_of<T>, site.written(), text, other => fits(site, :text(other)))
+}
+
+// `written` is the text's type, and `fits` says whether another text can take its place.
+pub fn time_in(layout: Layout, written: Written, text: Str, fits: fn(Str) -> Bool) -> Time? {
+  if Time.by_type(layout, written, text) is some(time) { return time }
+  is_parsed = shapes.laid_out(layout, written) is some(:text(_))
+  if not is_parsed and not shapes.is_untyped(layout, written) { return none }
+  guess = try Time.by_spelling(text)
+
+  // What only looks like a time could also be 9999-99-99.
+  nines = text.char_list().map(each => if each.is_digit() { "9" } else { "{each}" }).join("")
+  if fits(nines) { none } else { guess }
 }
 
 // Whether a field is left out of the JSON when it holds one of these values, as its default may be.

@@ -5,6 +5,7 @@ import codec
 import format { LaidCase, Layout, Member, Record, Variant, Written }
 import json { Tree }
 import ./shapes
+import ./times
 import ./trees
 
 // JSON's reader takes no more than this, so a sample needn't be any deeper.
@@ -56,7 +57,7 @@ fn Sampler.samples(self, written: Written, count: Size) -> List<Tree> {
     :text | :str | :ascii => texts(count)
     :bytes | :byte_borrow => @samples(:list(copy byte, :plain), count).map(as_bytes)
     :byte_array(size) => @samples(:array(copy byte, size, :plain), count).map(as_bytes)
-    :moment => List.filled_by(count, at => Tree.text(moment(1s * (at + 1))))
+    :moment => List.filled_by(count, at => Tree.text(times.moment_sample(at + 1)))
     :list(item, _) | :slice(item, _) | :set(item) =>
       collections(@samples(item, count), count).map(items => Tree.list(items))
     :array(item, size, _) => {
@@ -108,7 +109,9 @@ fn Sampler.declared(self, at: Int, count: Size) -> List<Tree> {
         and range.high is some(high)
         and (range.unit is :number or held is :text) => @samples(held, up_to(high, count))
     :wrapper(held, _, _) | :stand_in(held, _) => @samples(held, count)
-    :text(false) => List.filled_by(count, each => text_of(@layout.types[at].full_name, each + 1))
+    :text(false) => List.filled_by(count, each => {
+      Tree.text(times.sample(@layout.types[at].full_name, each + 1) else "x".repeat(each + 1))
+    })
     :text(true) | :by_hand | :store(_) => numbers(count)
   }
 }
@@ -221,22 +224,6 @@ fn up_to(high: Int, count: Size) -> Size { Size(min(max(high, 1), count)) }
 fn numbers(count: Size) -> List<Tree> { List.filled_by(count, at => json.from_int(at + 1)) }
 
 fn texts(count: Size) -> List<Tree> { List.filled_by(count, at => Tree.text("x".repeat(at + 1))) }
-
-fn moment(since_1970: Duration) -> Text {
-  json.unquote(json.encode(Moment.epoch() + since_1970)) else panic("a moment is written as a text")
-}
-
-// Returns the nth sample of a type that's written as its text. Only the forms of times are known.
-fn text_of(full_name: Str, n: Size) -> Tree {
-  Tree.text(match full_name {
-    "std/time.Timestamp" => moment(1s * n)
-    "std/time.Date" => moment(24h * n).first_bytes("1970-01-01".size)
-    "std/time.TimeOfDay" => moment(1s * n).cut('.').0.last_bytes("00:00:00".size)
-    "std/time.NanoDuration" => "{n}s"
-    "std/system.FileTime" => "{n}"
-    else => "x".repeat(n)
-  })
-}
 
 fn as_bytes(list: Tree) -> Tree {
   :list(items) = list else panic("it's a sample of a list")

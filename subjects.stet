@@ -107,9 +107,9 @@ pub fn Subject.propose(self, place: Place) -> List<Damage> {
   var changes = disguises.changes(@site(place), tolerance)
   if fills.change(@site(place)) is some(fill) { changes.push(fill) }
   changes.append(keys.changes(@site(place)))
-  times = probes.wrong_times(@site(place))
-  usual = damages.propose(@tree, place, tolerance, times)
-    + changes.map(change => Damage { place, change })
+  time = probes.time(@site(place))
+  usual =
+    damages.propose(@tree, place, tolerance, time) + changes.map(change => Damage { place, change })
   usual + @new_own_fills(place, usual).map(change => Damage { place, change })
 }
 

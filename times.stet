@@ -1,70 +1,38 @@
-// Finds the wrong values for a date or a time, which JSON writes as a text.
+// All that the package knows of dates and times, which JSON writes as texts: how each is spelled,
+// its wrong values and its samples.
 
 import format { Layout, Written }
 import json { Json, Tree }
 import time { Date, TimeOfDay, Timestamp, YearMonth }
-import ./shapes
 
-// `near` has times on both sides of the right one.
-pub data WrongTimes { blank: Tree, near: List<Tree> }
+pub type Time =
+  | date(Date)
+  | month(YearMonth)
+  | time_of_day(TimeOfDay)
+  | moment(Moment)
+  | timestamp(Timestamp)
 
-const moment_steps: List<Duration> = [-1ms, 1ms, -1h, 1h, -24h, 24h]
-const clock_steps: List<Duration> = [-1s, 1s, -1h, 1h]
+const timestamp_name = "std/time.Timestamp"
 
-// Returns none unless `text` is a time. `written` is its type, and `fits` says whether another text
-// can take its place.
-pub fn around(layout: Layout, written: Written, text: Str, fits: fn(Str) -> Bool) -> WrongTimes? {
-  if written is :moment { return around_moment(text) }
-  if written is :named(at) and layout.types[at].full_name == "std/time.Timestamp" {
-    return around_timestamp(text)
+// Reads the text if its type is a Moment or a Timestamp. The two may be spelled alike, so only the
+// type tells them apart.
+pub fn Time.by_type(layout: Layout, written: Written, text: Str) -> Time? {
+  match written {
+    :moment => spelled<Moment>(text).map(Time.moment)
+    :named(at) if layout.types[at].full_name == timestamp_name =>
+      spelled<Timestamp>(text).map(Time.timestamp)
+    else => none
   }
-
-  is_parsed = shapes.laid_out(layout, written) is some(:text(_))
-  if not is_parsed and not shapes.is_untyped(layout, written) { return none }
-  wrong = around_date(text)
-    else around_month(text)
-    else around_time_of_day(text)
-    else around_moment(text)
-    else try around_timestamp(text)
-
-  // What only looks like a time could also be 9999-99-99.
-  nines = text.char_list().map(each => if each.is_digit() { "9" } else { "{each}" }).join("")
-  if fits(nines) { none } else { wrong }
 }
 
-fn around_date(text: Str) -> WrongTimes? {
-  date = try spelled<Date>(text)
-  WrongTimes(time.date(Moment.epoch()), [-1, 1].filter_map(days => date.plus_days(days)))
+// Reads the text as the first sort of time that's spelled that way.
+pub fn Time.by_spelling(text: Str) -> Time? {
+  spelled<Date>(text).map(Time.date)
+    else spelled<YearMonth>(text).map(Time.month)
+    else spelled<TimeOfDay>(text).map(Time.time_of_day)
+    else spelled<Moment>(text).map(Time.moment)
+    else spelled<Timestamp>(text).map(Time.timestamp)
 }
-
-fn around_month(text: Str) -> WrongTimes? {
-  month = try spelled<YearMonth>(text)
-  near = [-1, 1].filter_map(months => month.plus_months(months))
-  WrongTimes(time.date(Moment.epoch()).year_month(), near)
-}
-
-fn around_time_of_day(text: Str) -> WrongTimes? {
-  clock = try spelled<TimeOfDay>(text)
-  WrongTimes(time.time_of_day(Moment.epoch()), clock_steps.map(step => clock.plus(step)))
-}
-
-fn around_moment(text: Str) -> WrongTimes? {
-  moment = try spelled<Moment>(text)
-  WrongTimes(Moment.epoch(), moment_steps.map(step => moment + step))
-}
-
-// Going by way of a Moment would lose the nanoseconds.
-fn around_timestamp(text: Str) -> WrongTimes? {
-  (seconds, nanos) = (try spelled<Timestamp>(text)).to_parts()
-  near = moment_steps.filter_map(step => {
-    moved = nanos + step.micros() * 1000
-    Timestamp.from_stand_in((seconds + moved.floor_div(billion), moved.floor_mod(billion)))
-  })
-
-  WrongTimes(Timestamp.of(Moment.epoch()), near)
-}
-
-const billion = 1_000_000_000
 
 // Returns the value that's written as just this text.
 fn spelled<T: Json + Owned>(text: Str) -> T? {
@@ -73,10 +41,59 @@ fn spelled<T: Json + Owned>(text: Str) -> T? {
   if json.encode(value) == source { value } else { none }
 }
 
-fn WrongTimes.new<T: Json>(blank: T, near: [T]) -> WrongTimes {
-  WrongTimes { blank: tree_of(blank), near: near.map(each => tree_of(each)) }
+fn spelling<T: Json>(value: T) -> Text {
+  json.unquote(json.encode(value)) else panic("a time is written as a text")
 }
 
-fn tree_of<T: Json>(value: T) -> Tree {
-  :text(json.unquote(json.encode(value)) else panic("a time is written as a text"))
+// Returns the start of 1970, as the same sort of time.
+pub fn Time.blank(self) -> Tree {
+  start = Moment.epoch()
+  Tree.text(match self {
+    :date(_) => spelling(time.date(start))
+    :month(_) => spelling(time.date(start).year_month())
+    :time_of_day(_) => spelling(time.time_of_day(start))
+    :moment(_) => spelling(start)
+    :timestamp(_) => spelling(Timestamp.of(start))
+  })
+}
+
+const moment_steps: List<Duration> = [-1ms, 1ms, -1h, 1h, -24h, 24h]
+const clock_steps: List<Duration> = [-1s, 1s, -1h, 1h]
+
+// Returns times on both sides of this one.
+pub fn Time.near_misses(self) -> List<Tree> {
+  match self {
+    :date(date) => as_trees([-1, 1].filter_map(days => date.plus_days(days)))
+    :month(month) => as_trees([-1, 1].filter_map(months => month.plus_months(months)))
+    :time_of_day(clock) => as_trees(clock_steps.map(step => clock.plus(step)))
+    :moment(moment) => as_trees(moment_steps.map(step => moment + step))
+    :timestamp(timestamp) => as_trees(moment_steps.filter_map(step => moved(timestamp, step)))
+  }
+}
+
+fn as_trees<T: Json>(values: [T]) -> List<Tree> { values.map(value => Tree.text(spelling(value))) }
+
+const billion = 1_000_000_000
+
+// Going by way of a Moment would lose the nanoseconds.
+fn moved(timestamp: Timestamp, step: Duration) -> Timestamp? {
+  (seconds, nanos) = timestamp.to_parts()
+  total = nanos + step.micros() * 1000
+  Timestamp.from_stand_in((seconds + total.floor_div(billion), total.floor_mod(billion)))
+}
+
+// Returns the nth sample of a Moment, counting from 1.
+pub fn moment_sample(n: Size) -> Text { spelling(Moment.epoch() + 1s * n) }
+
+// Returns the nth sample of the type with this name, if it's a time or a duration that's written as
+// its text. A month has none.
+pub fn sample(full_name: Str, n: Size) -> Text? {
+  if full_name == timestamp_name { return moment_sample(n) }
+  match full_name {
+    "std/time.Date" => spelling(Moment.epoch() + 24h * n).first_bytes("1970-01-01".size)
+    "std/time.TimeOfDay" => moment_sample(n).cut('.').0.last_bytes("00:00:00".size)
+    "std/time.NanoDuration" => "{n}s"
+    "std/system.FileTime" => "{n}"
+    else => none
+  }
 }
