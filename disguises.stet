@@ -3,18 +3,27 @@
 import codec
 import json { Json, Tree }
 import ./damages { Change }
+import ./natures { Nature }
 import ./nudges
 import ./numbers { Exact }
 import ./probes
 import ./sites { Site }
 import ./variants
 
-pub fn changes<T: Json + Equal + Owned>(site: Site<T>, tolerance: Exact?) -> List<Change> {
-  value_changes(site, tolerance) + variants.other_cases(site).map(Change.nudge)
+pub fn changes<T: Json + Equal + Owned>(
+  site: Site<T>,
+  nature: Nature,
+  tolerance: Exact?,
+) -> List<Change> {
+  value_changes(site, nature, tolerance) + variants.other_cases(site).map(Change.nudge)
 }
 
-fn value_changes<T: Json + Equal + Owned>(site: Site<T>, tolerance: Exact?) -> List<Change> {
-  if probes.quoted_number(site) is some(number) {
+fn value_changes<T: Json + Equal + Owned>(
+  site: Site<T>,
+  nature: Nature,
+  tolerance: Exact?,
+) -> List<Change> {
+  if nature.number is some(number) {
     // In an untagged variant, a number without its quotes would be another case.
     needs_quotes = not probes.means_the_same(site, :number(number))
     values = ([json.from_int(0)] + nudges.near_misses(:number(number), tolerance)).map(
@@ -23,7 +32,7 @@ fn value_changes<T: Json + Equal + Owned>(site: Site<T>, tolerance: Exact?) -> L
     return [Change.blank(values[0])] + values[1..].map(Change.nudge)
   }
 
-  if probes.bytes(site) is some(bytes) {
+  if nature.bytes is some(bytes) {
     return damaged_bytes(bytes).map(each => Change.nudge(:text(codec.base64(each))))
   }
 

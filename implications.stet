@@ -4,6 +4,7 @@
 import json { Json, Number, Tree }
 import ./allowances { Leeway, Rule }
 import ./judges { ByteLeeway }
+import ./natures
 import ./nudges
 import ./numbers { Band, Exact }
 import ./patterns { Pattern }
@@ -20,18 +21,18 @@ pub fn rules_for<T: Json + Equal + Owned>(output: T, tree: Tree, declared: [Rule
 
 fn leeways_at<T: Json + Equal + Owned>(site: Site<T>, declared: [Rule]) -> List<Leeway> {
   // No suggestion may name a position in a Set.
-  if probes.ignores_order(site) { return [:any_order] }
+  if natures.ignores_order(site) { return [:any_order] }
 
   tolerance = allowances.tolerance_at(declared, site.place)
   any_order = declared.any(rule => rule.leeway is :any_order and rule.pattern.names(site.place))
-  if (any_order or tolerance is not none) and probes.bytes(site) is not none {
+  if (any_order or tolerance is not none) and natures.bytes(site) is not none {
     return [:when(:bytes(ByteLeeway(any_order, tolerance)))]
   }
 
   amount = tolerance else return []
   if site.part() is some(:number(number)) { return for_default(site, number, amount) }
 
-  number = probes.quoted_number(site) else return []
+  number = natures.quoted_number(site) else return []
   band = Band.around(number, amount) else return []
   [Leeway.when(:quoted(band))] + for_default(site, number, amount)
 }

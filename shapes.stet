@@ -167,6 +167,10 @@ pub data Contents {
   rest: read Written? = none,              // A flattened Map or an Unknown, which comes last.
 }
 
+pub fn Contents.names(self) -> List<Text> {
+  @leading.map(name => Text(name)) + @members.map(((_, member)) => member.name)
+}
+
 pub fn Contents.has(self, name: Str) -> Bool {
   @leading.has(name) or @members.any(((_, member)) => member.name == name)
 }

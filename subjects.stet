@@ -11,9 +11,9 @@ import ./expectations { Expected }
 import ./fills { OwnFill }
 import ./implications
 import ./keys
+import ./natures
 import ./numbers { Exact }
 import ./places { Place }
-import ./probes
 import ./sites { Site }
 
 // A correct output. Its tree is known to read back as that output, so whatever differs after some
@@ -72,7 +72,7 @@ pub fn Subject.find_too_long(self) -> Place? {
     if allowances.tolerance_at(@rules, place) is none { continue }
     number = match place.find(@tree) {
       some(:number(plain)) => plain
-      else => probes.quoted_number(@site(place)) else continue
+      else => natures.quoted_number(@site(place)) else continue
     }
 
     if Exact.read(number) is none { return place }
@@ -104,12 +104,12 @@ pub fn Subject.propose(self, place: Place) -> List<Damage> {
   claim every damage in result { damage.place == place }
 
   tolerance = allowances.tolerance_at(@rules, place)
-  var changes = disguises.changes(@site(place), tolerance)
+  nature = natures.of(@site(place))
+  var changes = disguises.changes(@site(place), nature, tolerance)
   if fills.change(@site(place)) is some(fill) { changes.push(fill) }
   changes.append(keys.changes(@site(place)))
-  time = probes.time(@site(place))
-  usual =
-    damages.propose(@tree, place, tolerance, time) + changes.map(change => Damage { place, change })
+  usual = damages.propose(@tree, place, tolerance, nature.time)
+    + changes.map(change => Damage { place, change })
   usual + @new_own_fills(place, usual).map(change => Damage { place, change })
 }
 
@@ -151,7 +151,7 @@ pub fn Subject.unfilled(self) -> List<Place> {
 fn Subject.lacks_fill(self, place: Place) -> Bool {
   claim result == @is_left_unfilled(place)
 
-  fills.has_room(@site(place)) and not @is_excused(place) and not @takes_fill(place)
+  natures.room(@site(place)) is not none and not @is_excused(place) and not @takes_fill(place)
 }
 
 fn Subject.is_excused(self, place: Place) -> Bool {
@@ -174,7 +174,7 @@ fn Subject.takes_fill(self, place: Place) -> Bool {
 pub spec fn Subject.is_left_unfilled(self, place: Place) -> Bool {
   opaque
 
-  fills.has_room(@site(place)) and not @may_be_anything(place) and not @is_filled(place)
+  natures.room(@site(place)) is not none and not @may_be_anything(place) and not @is_filled(place)
 }
 
 // Whether the part is at or inside one that was declared as anything.

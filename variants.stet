@@ -35,7 +35,7 @@ fn tagged_cases<T: Json + Equal + Owned>(
   names = if tagged_by(layout, site.tree, site.place) is some(variant) {
     others(variant, part.as_text()).map(case => case.name)
   } else {
-    probes.other_cases(site)
+    probes.listed_cases(site)
   }
 
   names.filter_map(name => first_to_fit(site, plain_forms(name, part)))
