@@ -1,12 +1,8 @@
-// Proposes the ways that each part of an output could plausibly go wrong.
+// The changes that can be made to one part of an output: what each is called, and what it does.
 
 import codec
-import json { Fields, Tree }
-import ./nudges
-import ./numbers { Exact }
+import json { Tree }
 import ./places { Place }
-import ./times { Time }
-import ./trees { blank_like }
 
 pub type Kind = drop | duplicate | swap | blank | nudge | fill
 
@@ -62,58 +58,6 @@ Damage is Shown {
       :add_letter(letter) => "add {json.quote(letter)} to {@place}"
     }
   }
-}
-
-// Some of these may change nothing, as a swap of equal items does, or not fit the output's type.
-pub fn propose(
-  whole: Tree,
-  place: Place,
-  tolerance: Exact? = none,
-  time: Time? = none,
-) -> List<Damage> {
-  part = place.find(whole) else :null  // A part that's missing is a none.
-  var changes = List<Change>()
-  if place.steps.last() is some(:field(_)) { changes.push(:drop_field) }
-  if part is :list(items) { changes.append(list_changes(items.size)) }
-  if part is :object(fields) { changes.append(field_swaps(fields)) }
-  for value in blanks(part) { changes.push(:blank(value)) }
-  if time is some(right) { changes.push(:blank(right.blank())) }
-  for value in nudges.near_misses(part, tolerance) { changes.push(:nudge(value)) }
-  if time is some(right) { changes.append(right.near_misses().map(Change.nudge)) }
-  changes.map(change => Damage { place, change })
-}
-
-fn list_changes(size: Size) -> List<Change> {
-  var changes = List<Change>()
-  for index in 0..size { changes.push(:drop_item(index)) }
-  for index in 0..size { changes.push(:repeat_item(index)) }
-  for index in 0..size - 1 { changes.push(:copy_over_next(index)) }
-  for index in 0..size - 1 { changes.push(:swap_with_next(index)) }
-  if size > 2 { changes.push(:reverse_items) }
-  changes
-}
-
-// Pairs each field with the next that holds the same sort of value, as code that mixes up a width
-// and a height would.
-fn field_swaps(fields: Fields) -> List<Change> {
-  var changes = List<Change>()
-  for index, name in fields.names {
-    blank = blank_like(fields.values[index])
-    if fields.values[index + 1..].find_where(value => blank_like(value) == blank) is some(offset) {
-      changes.push(:swap_fields(name, fields.names[index + 1 + offset]))
-    }
-  }
-
-  changes
-}
-
-// A null is blank already, so it gets the blanks that might be mistaken for it.
-fn blanks(part: Tree) -> List<Tree> {
-  if part is :null {
-    return [json.from_int(0), :text(""), :bool(false), :list([])]
-  }
-
-  [blank_like(part), :null]
 }
 
 // Returns a damaged copy of `whole`, which has to be the value that this damage was proposed for.

@@ -1,42 +1,42 @@
 // Proposes the damage that a part's JSON gives no hint of, because its type disguises it.
 
 import codec
-import json { Json, Tree }
+import json { Json, Number, Tree }
 import ./damages { Change }
 import ./natures { Nature }
 import ./nudges
 import ./numbers { Exact }
 import ./probes
 import ./sites { Site }
-import ./variants
 
 pub fn changes<T: Json + Equal + Owned>(
   site: Site<T>,
   nature: Nature,
   tolerance: Exact?,
 ) -> List<Change> {
-  value_changes(site, nature, tolerance) + variants.other_cases(site).map(Change.nudge)
+  var all = List<Change>()
+  if nature.time is some(time) { all.append(time.near_misses().map(Change.nudge)) }
+  if nature.number is some(number) { all.append(quoted_changes(site, number, tolerance)) }
+  if nature.bytes is some(bytes) {
+    all.append(damaged_bytes(bytes).map(each => Change.nudge(:text(codec.base64(each)))))
+  }
+
+  all + coarse_nudges(site)
 }
 
-fn value_changes<T: Json + Equal + Owned>(
+// Returns the blank and the nudges that the number would get without its quotes.
+fn quoted_changes<T: Json + Equal + Owned>(
   site: Site<T>,
-  nature: Nature,
+  number: Number,
   tolerance: Exact?,
 ) -> List<Change> {
-  if nature.number is some(number) {
-    // In an untagged variant, a number without its quotes would be another case.
-    needs_quotes = not probes.means_the_same(site, :number(number))
-    values = ([json.from_int(0)] + nudges.near_misses(:number(number), tolerance)).map(
-      value => if needs_quotes { Tree.text(value.json()) } else { copy value }
-    )
-    return [Change.blank(values[0])] + values[1..].map(Change.nudge)
-  }
+  // In an untagged variant, a number without its quotes would be another case.
+  needs_quotes = not probes.means_the_same(site, :number(number))
+  values = ([json.from_int(0)] + nudges.near_misses(:number(number), tolerance)).map(
+    value => if needs_quotes { Tree.text(value.json()) } else { copy value }
+  )
 
-  if nature.bytes is some(bytes) {
-    return damaged_bytes(bytes).map(each => Change.nudge(:text(codec.base64(each))))
-  }
-
-  coarse_nudges(site)
+  [Change.blank(values[0])] + values[1..].map(Change.nudge)
 }
 
 // Bytes are one part, however many there are, so each kind of damage is tried in just a few places.

@@ -23,8 +23,39 @@ pub fn parse(sample: Sample) -> OwnFill fails BadAllowance {
   OwnFill { source: sample.pattern, pattern, value: sample.value }
 }
 
-// Returns none if the part has no room, or if there's nothing to put there.
-pub fn change<T: Json + Equal + Owned>(site: Site<T>) -> Change? {
+// Returns the user's own fills for the part.
+pub fn own_changes<T: Json + Equal + Owned>(site: Site<T>, own_fills: [OwnFill]) -> List<Change> {
+  own_fills.filter(own => own.pattern.names(site.place)).map(own => Change.fill(own.value))
+}
+
+// Leaves out those whose answers the part has already got. Scoring tells answers apart by their
+// JSON, which isn't enough here, since a user may write a Set in any order.
+pub fn new_own_changes<T: Json + Equal + Owned>(
+  site: Site<T>,
+  own_fills: [OwnFill],
+  earlier: [Change],
+) -> List<Change> {
+  var kept = List<(Change, T?)>()
+  for change in own_changes(site, own_fills) {
+    answer = probes.other_answer(site, change)
+    if answer is none or not kept.any(each => each.1 == answer) { kept.push((change, answer)) }
+  }
+
+  for change in earlier {
+    if kept.is_empty() { break }
+    answer = probes.other_answer(site, change)
+    if answer is not none { kept.retain(each => each.1 != answer) }
+  }
+
+  kept.map(each => each.0)
+}
+
+// Returns the package's one fill, unless the part has no room or there's nothing to put there.
+pub fn changes<T: Json + Equal + Owned>(site: Site<T>) -> List<Change> {
+  if choose_fill(site) is some(fill) { [fill] } else { [] }
+}
+
+fn choose_fill<T: Json + Equal + Owned>(site: Site<T>) -> Change? {
   room = try natures.room(site)
   part = site.part() else :null
   first = try samples.of(layout_of<T>, room.sampled).first()

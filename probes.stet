@@ -20,6 +20,12 @@ pub fn complaint<T: Json + Equal + Owned>(site: Site<T>, change: Change) -> Text
   none
 }
 
+// Returns none if the change is impossible, or leaves the output as it was.
+pub fn other_answer<T: Json + Equal + Owned>(site: Site<T>, change: Change) -> T? {
+  answer = try changed(site, change)
+  if answer == site.output { none } else { answer }
+}
+
 pub fn changes_nothing<T: Json + Equal + Owned>(site: Site<T>, change: Change) -> Bool {
   changed(site, change) == some(site.output)
 }

@@ -6,14 +6,14 @@ import ./allowances { Rule }
 import ./conversions { text_of, tree_of, value_of }
 import ./damages { Change, Damage }
 import ./defaults
-import ./disguises
 import ./expectations { Expected }
 import ./fills { OwnFill }
 import ./implications
-import ./keys
 import ./natures
 import ./numbers { Exact }
 import ./places { Place }
+import ./probes
+import ./proposals
 import ./sites { Site }
 
 // A correct output. Its tree is known to read back as that output, so whatever differs after some
@@ -103,42 +103,7 @@ pub fn Subject.propose(self, place: Place) -> List<Damage> {
   // proofs out of this function.
   claim every damage in result { damage.place == place }
 
-  tolerance = allowances.tolerance_at(@rules, place)
-  nature = natures.of(@site(place))
-  var changes = disguises.changes(@site(place), nature, tolerance)
-  if fills.change(@site(place)) is some(fill) { changes.push(fill) }
-  changes.append(keys.changes(@site(place)))
-  usual = damages.propose(@tree, place, tolerance, nature.time)
-    + changes.map(change => Damage { place, change })
-  usual + @new_own_fills(place, usual).map(change => Damage { place, change })
-}
-
-fn Subject.own_fills_at(self, place: Place) -> List<Change> {
-  @own_fills.filter(own => own.pattern.names(place)).map(own => Change.fill(own.value))
-}
-
-// Leaves out those whose answers the part has already got. Scoring tells answers apart by their
-// JSON, which isn't enough here, since a user may write a Set in any order.
-fn Subject.new_own_fills(self, place: Place, earlier: [Damage]) -> List<Change> {
-  var kept = List<(Change, T?)>()
-  for change in @own_fills_at(place) {
-    answer = @other_answer(Damage { place: copy place, change })
-    if answer is none or not kept.any(each => each.1 == answer) { kept.push((change, answer)) }
-  }
-
-  for damage in earlier {
-    if kept.is_empty() { break }
-    answer = @other_answer(damage)
-    if answer is not none { kept.retain(each => each.1 != answer) }
-  }
-
-  kept.map(each => each.0)
-}
-
-// Returns none if the damage is impossible, or leaves the output as it was.
-fn Subject.other_answer(self, damage: Damage) -> T? {
-  answer = try @damaged(damage)
-  if answer == @output { none } else { answer }
+  proposals.propose(@site(place), allowances.tolerance_at(@rules, place), @own_fills)
 }
 
 // Returns the nones and collections that no fill fits, unless they may be anything.
@@ -164,7 +129,7 @@ fn Subject.takes_fill(self, place: Place) -> Bool {
   claim result == @is_filled(place)
 
   for change in @fills_at(place) {
-    answer = @other_answer(Damage { place: copy place, change }) else continue
+    answer = probes.other_answer(@site(place), change) else continue
     if tree_of(answer) is not none { return true }
   }
 
@@ -196,9 +161,7 @@ spec fn Subject.is_filled(self, place: Place) -> Bool {
 }
 
 fn Subject.fills_at(self, place: Place) -> List<Change> {
-  var changes = @own_fills_at(place)
-  if fills.change(@site(place)) is some(fill) { changes.push(fill) }
-  changes
+  fills.own_changes(@site(place), @own_fills) + fills.changes(@site(place))
 }
 
 pub type Screening<T: Owned> = impossible | unchanged | allowed | wrong(T)

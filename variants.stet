@@ -2,6 +2,7 @@
 
 import format { LaidCase, Layout, Variant, Written }
 import json { Json, Tree }
+import ./damages { Change }
 import ./places { Place }
 import ./probes
 import ./samples
@@ -9,13 +10,14 @@ import ./shapes { layout_of }
 import ./sites { Site }
 import ./trees
 
-// Returns a value for each other case that the part can be, if it's a variant or a variant's tag.
-pub fn other_cases<T: Json + Equal + Owned>(site: Site<T>) -> List<Tree> {
+// Returns a nudge for each other case that the part can be, if it's a variant or a variant's tag.
+pub fn changes<T: Json + Equal + Owned>(site: Site<T>) -> List<Change> {
   part = site.part() else return []
   if part is :null { return [] }
   declared = site.declared()
-  tagged_cases(site, shapes.resolved(layout_of<T>, declared, part), part)
+  cases = tagged_cases(site, shapes.resolved(layout_of<T>, declared, part), part)
     + untagged_cases(site, shapes.beneath(layout_of<T>, declared), part)
+  cases.map(Change.nudge)
 }
 
 fn tagged_cases<T: Json + Equal + Owned>(

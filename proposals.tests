@@ -1,11 +1,20 @@
 import json { Sample }
+import ./damages { apply }
 import ./helpers { tree }
+import ./places { Place }
+
+// Leaves out the fills, which have tests of their own.
+fn proposed_for(whole: Tree, place: Place) -> List<Damage> {
+  propose(Site { output: whole, tree: whole, place }, none, [])
+    .filter(damage => damage.kind() != :fill)
+}
 
 // Describes each damage to the part whose place is written as `wanted`, with its result.
 fn results(source: Str, wanted: Str) -> List<Text> {
   whole = tree(source)
   place = places.all_in(whole).first_where(each => "{each}" == wanted) else panic("no such part")
-  propose(whole, place).map(damage => "{damage.kind()}: {damage}: {apply(damage, whole).json()}")
+  proposed_for(whole, place)
+    .map(damage => "{damage.kind()}: {damage}: {apply(damage, whole).json()}")
 }
 
 test "a list's items are dropped, duplicated and swapped" {
@@ -58,7 +67,7 @@ test "a null is replaced by other blanks" {
 test "every part gets some damage that changes it, and none reaches outside it" (sample: Sample) {
   whole = sample.tree()
   for place in places.all_in(whole) {
-    proposed = propose(whole, place)
+    proposed = proposed_for(whole, place)
     expect proposed.any(damage => apply(damage, whole) != whole)
 
     before = place.find(whole) else panic("a listed place exists")
