@@ -9,6 +9,7 @@ import ./patterns { Pattern }
 import ./places { Place }
 import ./subjects { Subject }
 import ./suggestions { Suggestion }
+import ./unfilled { is_left_unfilled }
 
 // Counts damage by what became of it. Only `caught` and `accepted` bear on a test's score.
 pub data Tally {
@@ -56,7 +57,7 @@ pub type Report<T: Json + Equal + Owned> {
   claim every damage in @accepted {
     suggestions.times_listed(damage, @suggestions) == @accepted.count(each => each == damage)
   }
-  claim every place in @subject.parts { @unfilled.has(place) == @subject.is_left_unfilled(place) }
+  claim every place in @subject.parts { @unfilled.has(place) == is_left_unfilled(@subject, place) }
 
 internal fn Report.new(
   take subject: Subject<T>,
@@ -68,7 +69,7 @@ internal fn Report.new(
 
   Report {
     suggestions: suggestions.suggest(subject, accepted),
-    unfilled: subject.unfilled(),
+    unfilled: unfilled.find_all(subject),
     subject,
     parts,
     accepted,

@@ -2,8 +2,9 @@
 
 import json { Json }
 import ./damages { Damage }
+import ./fingerprints { Fingerprint }
 import ./reports { Part, Report, Tally }
-import ./subjects { Fingerprint, Subject }
+import ./subjects { Subject }
 
 pub fn score<T: Json + Equal + Copy + Owned>(
   subject: Subject<T>,
@@ -44,7 +45,7 @@ fn score_part<T: Json + Equal + Copy + Owned>(
   var tally = Tally {}, accepted = List<Damage>(), seen = Set<Fingerprint>()
   for done, damage in proposed {
     invariant every print in seen {
-      subject.is_settled(subject.restored(print), accepted, passes)
+      subject.is_settled(print.whole_json(subject.text), accepted, passes)
     }
 
     invariant subject.are_settled(proposed[..done], accepted, passes)
@@ -55,7 +56,7 @@ fn score_part<T: Json + Equal + Copy + Owned>(
       :allowed => tally.allowed += 1
       :wrong(answer) => {
         // Dropping either item of [1, 1] gives the same answer, which should only count once.
-        if not seen.add(subject.fingerprint(answer)) { continue }
+        if not seen.add(fingerprints.of(answer, subject.text)) { continue }
 
         if passes(answer) {
           tally.accepted += 1
