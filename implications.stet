@@ -3,7 +3,7 @@
 
 import json { Json, Number, Tree }
 import ./allowances { Leeway, Rule }
-import ./judges { ByteLeeway }
+import ./byte_leeways { ByteLeeway }
 import ./natures
 import ./nudges
 import ./numbers { Band, Exact }

@@ -1,6 +1,6 @@
 // Why bytes that are near some that are near the correct ones are near those too, in any order.
 
-part of judges
+part of byte_leeways
 
 proof fn reaches_add_up(
   a: List<u8>,
@@ -12,9 +12,9 @@ proof fn reaches_add_up(
 ) {
   require wide.any_order or not narrow.any_order
   require min(Int(spare) + narrow.reach, 255) <= wide.reach
-  require can_pair(a, b, wide.any_order, spare)
-  claim if can_pair(b, c, narrow.any_order, narrow.reach) {
-    can_pair(a, c, wide.any_order, wide.reach)
+  require can_match(a, b, wide.any_order, spare)
+  claim if can_match(b, c, narrow.any_order, narrow.reach) {
+    can_match(a, c, wide.any_order, wide.reach)
   }
 
   if wide.any_order and are_near(b, c, narrow.reach) { sorting_keeps_near(b, c, narrow.reach) }
