@@ -7,9 +7,7 @@ must only panic explicitly
 part proofs/assertions
 
 import json { Tree }
-import ./allowances { Rule }
 import ./expectations { Expected, Members }
-import ./judges { Judge }
 import ./pairing
 import ./places { Place, Step }
 import ./unreachable { unreachable }
@@ -96,9 +94,7 @@ fn count_accepted(expected: Expected, items: [Tree]) -> Int {
   items.count(item => expected.accepts(item))
 }
 
-// Whether this asks for several of one item. That rests on `==` between what's expected of them,
-// which isn't proved to mean that they accept the same, since a user's function may tell 0.0
-// from -0.0.
+// Whether this asks for several of one item. ./pools says why the proofs leave that out.
 pub fn Condition.counts_repeats(self) -> Bool { self is :has_at_least(count, _) and count > 1 }
 
 pub fn Assertion.counts_repeats(self) -> Bool { @condition.counts_repeats() }
@@ -137,27 +133,6 @@ pub fn Assertion.widened(self, depth: Size) -> Assertion? {
   }
 
   wide
-}
-
-// Returns this with each of its judges pooled.
-pub fn Assertion.pooled(self, rules: [Rule]) -> Assertion {
-  claim result.condition.knows(rules)
-  claim if result.condition.is_plain() { identical(result, self) }
-
-  condition: Condition = match @condition {
-    :has_size(_) | :is_object => @condition
-    :matches(expected) => :matches(expected.pooled(rules))
-    :has_at_least(count, expected) => :has_at_least(count, expected.pooled(rules))
-  }
-
-  Assertion { path: @path, condition }
-}
-
-pub spec fn Condition.knows(self, rules: [Rule]) -> Bool {
-  (:matches(expected) | :has_at_least(_, expected)) = self else return true
-  every judge: Judge {
-    if expected.has_judge(judge) { judge.knows(rules) }
-  }
 }
 
 // Returns the place that the path leads to before its first [*].

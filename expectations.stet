@@ -10,6 +10,7 @@ import ./judges { Judge }
 import ./numbers { Band }
 import ./pairing
 import ./places { Place, Step }
+import ./pools
 
 // What one part may hold.
 pub type Expected =
@@ -185,10 +186,11 @@ fn loosened(take usual: Expected, correct: Tree, rules: [Rule]) -> Expected {
   expected
 }
 
-// Returns this with each of its judges pooled.
+// Returns this with a pool for each of its functions. It's here and not in ./pools, which explains
+// them, because only this module can make a Members.
 pub fn Expected.pooled(self, rules: [Rule]) -> Expected {
   claim every judge: Judge {
-    if result.has_judge(judge) { judge.knows(rules) }
+    if result.has_judge(judge) { pools.judge_is_gapless(judge, rules) }
   }
 
   claim if @admits(none) { result.admits(none) }
@@ -206,7 +208,7 @@ pub fn Expected.pooled(self, rules: [Rule]) -> Expected {
     :judged(judged) => :judged(Judged {
       usual: Box.of(judged.usual.pooled(rules)),
       correct: judged.correct,
-      judge: judged.judge.pooled(rules),
+      judge: pools.pooled_judge(judged.judge, rules),
     })
   }
 }

@@ -1,19 +1,19 @@
 // Tells whether an assertion passes all that's acceptable, by comparing it with the description of
 // each part that it's about. Where it can't tell, it says no.
 
-part proofs/inclusions, proofs/covers
+part proofs/inclusions, proofs/containers
 
 import json { Number, Tree }
-import ./allowances { Rule }
 import ./assertions { Assertion, Condition, Hop }
 import ./expectations { Expected, Judged, Members }
 import ./judges { Judge }
 import ./pairing
 import ./places { Step }
+import ./pools { condition_has_gap, expected_has_gap, judge_has_gap }
 
 // Whether the assertion passes every answer that `expected` accepts.
 pub fn is_implied(assertion: Assertion, expected: Expected) -> Bool {
-  claim if result and not mixes_up(assertion.condition, expected) {
+  claim if result and not condition_has_gap(assertion.condition, expected) {
     assertion.counts_repeats() or assertion.allows_all(expected)
   }
 
@@ -70,7 +70,7 @@ fn borrowed(items: [Expected]) -> List<read Expected> {
 }
 
 fn is_implied_here(condition: Condition, expected: Expected) -> Bool {
-  claim if result and not mixes_up(condition, expected) {
+  claim if result and not condition_has_gap(condition, expected) {
     condition.counts_repeats() or every part: Tree? {
       if expected.admits(part) { condition.is_met(part) }
     }
@@ -86,10 +86,22 @@ fn is_implied_here(condition: Condition, expected: Expected) -> Bool {
   }
 }
 
+spec fn admits_all(wide: Expected, narrow: Expected) -> Bool {
+  every part: Tree? {
+    if narrow.admits(part) { wide.admits(part) }
+  }
+}
+
+// What `includes` means. It takes a pool to have each function that's `==` to its own, so it says
+// nothing if a pool has a gap (see ./pools).
+spec fn includes_but_for_gaps(wide: Expected, narrow: Expected) -> Bool {
+  admits_all(wide, narrow) or expected_has_gap(wide, narrow)
+}
+
 // Whether `wide` accepts all that `narrow` does.
 // allow(deep-input): it walks down `narrow`, which is only as deep as the output.
 fn includes(wide: Expected, narrow: Expected) -> Bool {
-  claim if result { covers(wide, narrow) }
+  claim if result { includes_but_for_gaps(wide, narrow) }
 
   if wide is :anything { return true }
   usual = unjudged(wide)
@@ -127,9 +139,8 @@ fn unjudged(expected: Expected) -> read Expected {
 
 // allow(deep-input): as in `unjudged`.
 fn includes_judge(wide: Expected, narrow: Judged) -> Bool {
-  claim if result and not any judge: Judge {
-    wide.has_judge(judge) and judge.is_mistaken_for(narrow.judge)
-  } {
+  claim if result
+      and not any judge: Judge { wide.has_judge(judge) and judge_has_gap(judge, narrow.judge) } {
     every part: Tree? {
       if narrow.judge.admits(narrow.correct, part else :null) { wide.admits(part) }
     }
@@ -141,20 +152,20 @@ fn includes_judge(wide: Expected, narrow: Judged) -> Bool {
 }
 
 fn includes_list(wide: Expected, narrow: Expected) -> Bool {
-  claim if result { covers(wide, narrow) }
+  claim if result { includes_but_for_gaps(wide, narrow) }
 
   (:list(wanted) | :unordered(wanted), :list(items) | :unordered(items)) =
     (wide, narrow) else return false
   if wanted.size != items.size { return false }
   if wide is :unordered(_) {
     partners = find_partners(wanted, items) else return false
-    proof covers_by_partners(wide, narrow, partners)
+    proof inclusion_by_partners(wide, narrow, partners)
   } else if narrow is :unordered(_) {
     if not includes_every_order(wanted, items) { return false }
-    proof covers_every_order(wide, narrow)
+    proof inclusion_in_every_order(wide, narrow)
   } else {
     if not includes_in_order(wanted, items) { return false }
-    proof covers_in_order(wide, narrow)
+    proof inclusion_in_order(wide, narrow)
   }
 
   true
@@ -163,7 +174,7 @@ fn includes_list(wide: Expected, narrow: Expected) -> Bool {
 fn includes_in_order(wanted: [Expected], items: [Expected]) -> Bool {
   proved require wanted.size == items.size
   claim if result {
-    every at in 0..items.size { covers(wanted[at], items[at]) }
+    every at in 0..items.size { includes_but_for_gaps(wanted[at], items[at]) }
   }
 
   for at, item in items {
@@ -176,7 +187,7 @@ fn includes_in_order(wanted: [Expected], items: [Expected]) -> Bool {
 fn includes_every_order(wanted: [Expected], items: [Expected]) -> Bool {
   claim if result {
     every item in items {
-      every each in wanted { covers(each, item) }
+      every each in wanted { includes_but_for_gaps(each, item) }
     }
   }
 
@@ -188,7 +199,7 @@ fn find_partners(wanted: [Expected], items: [Expected]) -> List<Size>? {
   proved require wanted.size == items.size
   claim if result is some(partners) {
     pairing.is_pairing(partners, items.size)
-      and every at, item in items { covers(wanted[partners[at]], item) }
+      and every at, item in items { includes_but_for_gaps(wanted[partners[at]], item) }
   }
 
   var partners = List<Size>(), is_taken = List.filled(wanted.size, false)
@@ -204,7 +215,7 @@ fn find_partners(wanted: [Expected], items: [Expected]) -> List<Size>? {
 fn first_free(wanted: [Expected], is_taken: [Bool], item: Expected) -> Size? {
   require wanted.size == is_taken.size
   claim if result is some(at) {
-    at < wanted.size and not is_taken[at] and covers(wanted[at], item)
+    at < wanted.size and not is_taken[at] and includes_but_for_gaps(wanted[at], item)
   }
 
   for at, each in wanted {
@@ -215,12 +226,12 @@ fn first_free(wanted: [Expected], is_taken: [Bool], item: Expected) -> Size? {
 }
 
 fn includes_fields(wanted: Members, members: Members) -> Bool {
-  claim if result { covers(:object(wanted), :object(members)) }
+  claim if result { includes_but_for_gaps(:object(wanted), :object(members)) }
 
   for name, field in members.named {
     invariant every done: Text {
       if members.named.has(done) and not _rest.has(done) {
-        covers(wanted.field(done), members.field(done))
+        includes_but_for_gaps(wanted.field(done), members.field(done))
       }
     }
 
@@ -230,7 +241,7 @@ fn includes_fields(wanted: Members, members: Members) -> Bool {
   for name, field in wanted.named {
     invariant every done: Text {
       if wanted.named.has(done) and not _rest.has(done) {
-        covers(wanted.field(done), members.field(done))
+        includes_but_for_gaps(wanted.field(done), members.field(done))
       }
     }
 
@@ -238,6 +249,6 @@ fn includes_fields(wanted: Members, members: Members) -> Bool {
   }
 
   if not includes(wanted.others, members.others) { return false }
-  proof covers_by_fields(wanted, members)
+  proof inclusion_by_fields(wanted, members)
   true
 }

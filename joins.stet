@@ -9,6 +9,7 @@ import ./assertions { Assertion }
 import ./damages { Damage }
 import ./expectations { Expected }
 import ./inclusions
+import ./pools
 import ./shapes { layout_of }
 import ./subjects { Subject }
 
@@ -60,10 +61,9 @@ fn join_at<T: Json + Equal + Owned>(
       continue
     }
 
-    wide = widened.pooled(rules)
+    wide = pools.pooled_assertion(widened, rules)
 
-    // Each function in the output's description comes from a rule, so the pools have them all.
-    proof inclusions.pooling_mixes_up_none(wide.condition, subject.expected, rules)
+    proof pools.pooling_leaves_no_gap(wide.condition, subject.expected, rules)
     prove keeps_faults(wide, draft.assertion)
     prove every each in joined {
       if each.assertion == wide { keeps_faults(each.assertion, draft.assertion) }
@@ -96,15 +96,15 @@ fn is_first_twin(drafts: [Draft], at: Size, depth: Size) -> Bool {
 
 // The other items may differ from the twins, or be allowed more.
 fn passes_right_answers(wide: Assertion, correct: Tree, expected: Expected) -> Bool {
-  proved require not inclusions.mixes_up(wide.condition, expected)
+  proved require not pools.condition_has_gap(wide.condition, expected)
   claim if result { is_safe(wide, correct, expected) }
 
   // Running it shows that it returns, as in ./suggestions.
   inclusions.is_implied(wide, expected) and wide.holds(correct)
 }
 
-// Whether `wide` rejects all of the draft's damage. Conditions that are `==` may not behave alike
-// unless they're plain, so then it's run on each wrong answer.
+// Whether `wide` rejects all of the draft's damage. Unless it's plain, it's run on each wrong
+// answer, as ./pools explains.
 fn can_replace<T: Json + Equal + Owned>(
   subject: Subject<T>,
   accepted: [Damage],

@@ -2,14 +2,14 @@
 // cases and not functions, so that a suggestion can say what each accepts.
 
 import json { Number, Tree }
-import ./allowances { Rule }
 import ./byte_leeways { ByteLeeway }
 import ./numbers { Band }
+import ./pools
 
 pub type Judge =
   // The user's function, from a `:when`.
   | declared(fn(Tree, Tree) -> Bool)
-  // One of those, and then each that's `==` to it. See `Judge.pooled`.
+  // One of those, and then each that's `==` to it. See ./pools.
   | pool(List<Judge>)
   // An integer in quotes may be any that's in the band.
   | quoted(Band)
@@ -50,51 +50,10 @@ pub fn Judge.accepts(self, correct: Tree, other: Tree) -> Bool {
   }
 }
 
-// Functions that are `==` may not act alike, since one may be bound to 0.0 and another to -0.0. So
-// to stand for other parts than its own, a judge has to ask each that's equal to its function.
-pub fn Judge.pooled(self, rules: [Rule]) -> Judge {
-  claim result.knows(rules)
-  claim every correct: Tree {
-    if @admits(correct, :null) { result.admits(correct, :null) }
-  }
-
-  known: List<Judge> = match self {
-    :declared(_) => [self]
-    :pool(equals) => equals
-    :quoted(_) | :bytes(_) | :left_out => return self
-  }
-
-  var equals = copy known
-  for rule in rules {
-    if rule.leeway is :when(judge) and is_pool_for(equals, judge) { equals.push(judge) }
-  }
-
-  :pool(equals)
-}
-
-fn is_pool_for(equals: [Judge], judge: Judge) -> Bool {
-  judge is :declared(_) and equals.first() is some(first) and first == judge
-}
-
-pub spec fn Judge.knows(self, rules: [Rule]) -> Bool {
-  every rule in rules {
-    if rule.leeway is :when(judge) { not @is_mistaken_for(judge) }
-  }
-}
-
-// Whether this is a pool that lacks the other judge, though that's `==` to its own.
-pub spec fn Judge.is_mistaken_for(self, other: Judge) -> Bool {
-  self is :pool(equals)
-    and other is :declared(_)
-    and equals.first() is some(first)
-    and first == other
-    and not any each in equals { identical(each, other) }
-}
-
 // Whether this accepts for `correct` all that `other` does for `its_correct`. A user's function
 // can't be looked into, so it's only known to be included by a pool of its equals.
 pub fn Judge.includes(self, correct: Tree, other: Judge, its_correct: Tree) -> Bool {
-  claim if result and not @is_mistaken_for(other) {
+  claim if result and not pools.judge_has_gap(self, other) {
     every part: Tree {
       if other.admits(its_correct, part) { @admits(correct, part) }
     }
@@ -103,7 +62,7 @@ pub fn Judge.includes(self, correct: Tree, other: Judge, its_correct: Tree) -> B
   match (self, other) {
     (:quoted(wide), :quoted(narrow)) => wide.includes(narrow)
     (:bytes(wide), :bytes(narrow)) => wide.includes(correct, narrow, its_correct)
-    (:pool(equals), _) => is_pool_for(equals, other) and correct == its_correct
+    (:pool(equals), _) => pools.belongs_in(other, equals) and correct == its_correct
     (:left_out, :left_out) => correct == its_correct
     else => false
   }

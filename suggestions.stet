@@ -143,7 +143,7 @@ fn draft_for(answer: Tree, correct: Tree, expected: Expected, edit drafts: List<
 
   needed = assertions.against(expected, correct, answer)
 
-  // Equal assertions may not behave alike, for the reason that `counts_repeats` gives.
+  // Equal assertions may not behave alike, as ./pools explains.
   drafts.find_where(each => each.assertion == needed and not each.assertion.holds(answer)) else {
     // It's proved to pass if it returns, but it may give a `:when` function values that no damage
     // did. Running it here shows that it returns, so it can't panic later in the user's test.

@@ -2,14 +2,6 @@
 
 part of inclusions
 
-// Whether the condition has a pool that's mistaken for one of the functions in `expected`.
-pub spec fn mixes_up(condition: Condition, expected: Expected) -> Bool {
-  match condition {
-    :matches(wanted) | :has_at_least(_, wanted) => are_mixed_up(wanted, expected)
-    :has_size(_) | :is_object => false
-  }
-}
-
 // The descriptions of what `expected` may hold at a hop.
 spec fn held(expected: Expected, hop: Hop) -> [Expected] {
   match (hop, expected) {
@@ -54,12 +46,14 @@ proof fn follows_back(
     every part in parts { follows(condition, path, part) }
   }
 
-  claim if any each in inner { mixes_up(condition, each) } {
-    any part in parts { mixes_up(condition, part) }
+  claim if any each in inner { condition_has_gap(condition, each) } {
+    any part in parts { condition_has_gap(condition, part) }
   }
 
   prove every part in parts {
-    if any each in held(part, path[0]) { mixes_up(condition, each) } { mixes_up(condition, part) }
+    if any each in held(part, path[0]) { condition_has_gap(condition, each) } {
+      condition_has_gap(condition, part)
+    }
   } by {
     held_is_inside(condition, path[0], part)
   }
@@ -110,12 +104,7 @@ proof fn items_are_held(expected: Expected, part: Tree?) {
 }
 
 proof fn held_is_inside(condition: Condition, hop: Hop, expected: Expected) {
-  claim if any each in held(expected, hop) { mixes_up(condition, each) } {
-    mixes_up(condition, expected)
+  claim if any each in held(expected, hop) { condition_has_gap(condition, each) } {
+    condition_has_gap(condition, expected)
   }
-}
-
-pub proof fn pooling_mixes_up_none(condition: Condition, expected: Expected, rules: [Rule]) {
-  require condition.knows(rules), expected.has_judges_of(rules)
-  claim not mixes_up(condition, expected)
 }

@@ -1,45 +1,26 @@
-// Why one description accepts all that another does, if that's so of what's inside them.
+// Why one list or object includes another, if that's so of what's inside them.
 
 part of inclusions
 
-spec fn are_mixed_up(wide: Expected, narrow: Expected) -> Bool {
-  any judge: Judge {
-    any other: Judge {
-      wide.has_judge(judge) and narrow.has_judge(other) and judge.is_mistaken_for(other)
-    }
-  }
-}
-
-spec fn admits_all(wide: Expected, narrow: Expected) -> Bool {
-  every part: Tree? {
-    if narrow.admits(part) { wide.admits(part) }
-  }
-}
-
-// What `includes` means.
-spec fn covers(wide: Expected, narrow: Expected) -> Bool {
-  admits_all(wide, narrow) or are_mixed_up(wide, narrow)
-}
-
-proof fn covers_in_order(wide: Expected, narrow: Expected) {
+proof fn inclusion_in_order(wide: Expected, narrow: Expected) {
   require wide is :list(wanted)
     and narrow is :list(items)
     and wanted.size == items.size
-    and every at in 0..items.size { covers(wanted[at], items[at]) }
-  claim covers(wide, narrow)
+    and every at in 0..items.size { includes_but_for_gaps(wanted[at], items[at]) }
+  claim includes_but_for_gaps(wide, narrow)
 }
 
-proof fn covers_every_order(wide: Expected, narrow: Expected) {
+proof fn inclusion_in_every_order(wide: Expected, narrow: Expected) {
   require wide is :list(wanted)
     and narrow is :unordered(items)
     and wanted.size == items.size
     and every item in items {
-      every each in wanted { covers(each, item) }
+      every each in wanted { includes_but_for_gaps(each, item) }
     }
 
-  claim covers(wide, narrow)
+  claim includes_but_for_gaps(wide, narrow)
 
-  if are_mixed_up(wide, narrow) { return }
+  if expected_has_gap(wide, narrow) { return }
 
   prove every part: Tree? {
     if narrow.admits(part) { wide.admits(part) }
@@ -48,15 +29,15 @@ proof fn covers_every_order(wide: Expected, narrow: Expected) {
   }
 }
 
-proof fn covers_by_partners(wide: Expected, narrow: Expected, partners: [Size]) {
+proof fn inclusion_by_partners(wide: Expected, narrow: Expected, partners: [Size]) {
   require wide is :unordered(wanted)
     and narrow is :list(items) | :unordered(items)
     and wanted.size == items.size
     and pairing.is_pairing(partners, items.size)
-    and every at, item in items { covers(wanted[partners[at]], item) }
-  claim covers(wide, narrow)
+    and every at, item in items { includes_but_for_gaps(wanted[partners[at]], item) }
+  claim includes_but_for_gaps(wide, narrow)
 
-  if are_mixed_up(wide, narrow) { return }
+  if expected_has_gap(wide, narrow) { return }
   (:unordered(wanted), :list(items) | :unordered(items)) = (wide, narrow) else return
   prove every part: Tree? {
     if narrow.admits(part) { wide.admits(part) }
@@ -91,11 +72,14 @@ proof fn pairs_through(wanted: [Expected], items: [Expected], given: [Tree], par
   }
 }
 
-proof fn covers_by_fields(wanted: Members, members: Members) {
-  require every name: Text { covers(wanted.field(name), members.field(name)) }
-  claim covers(:object(wanted), :object(members))
+proof fn inclusion_by_fields(wanted: Members, members: Members) {
+  require every name: Text {
+    includes_but_for_gaps(wanted.field(name), members.field(name))
+  }
 
-  if are_mixed_up(:object(wanted), :object(members)) { return }
+  claim includes_but_for_gaps(:object(wanted), :object(members))
+
+  if expected_has_gap(:object(wanted), :object(members)) { return }
 
   prove every part: Tree? {
     if Expected.object(members).admits(part) { Expected.object(wanted).admits(part) }
