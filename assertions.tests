@@ -1,9 +1,8 @@
 import ./allowances { Allowance }
-import ./helpers { tree }
+import ./helpers { is_text, tree }
 
-fn is_text(_correct: Tree, other: Tree) -> Bool { other is :text(_) }
-
-fn suggested(correct: Str, allowed: [Allowance], answer: Str) -> Text {
+// Returns the text of the assertion that tells the two apart, and expects it to do so.
+fn checked_assertion(correct: Str, allowed: [Allowance], answer: Str) -> Text {
   expected = expectations.from_output(tree(correct), allowed.map(allowances.parse))
   assertion = against(expected, tree(correct), tree(answer))
   expect assertion.holds(tree(correct)) and not assertion.holds(tree(answer))
@@ -11,29 +10,29 @@ fn suggested(correct: Str, allowed: [Allowance], answer: Str) -> Text {
 }
 
 test "an assertion is about the first small thing that's wrong" {
-  expect suggested("[1,2]", [], "[]") == "$ has 2 items"
-  expect suggested("[1]", [], "null") == "$ has 1 item"
-  expect suggested(`[1,{"a":"x"}]`, [], `[1,{"a":""}]`) == `$[1].a == "x"`
-  expect suggested(`{"to":{"city":"Oslo"}}`, [], "\{}") == `$.to.city == "Oslo"`
-  expect suggested(`{"to":{}}`, [], "\{}") == "$.to is an object"
-  expect suggested("\{}", [], `{"a":1}`) == "$.a is absent"
+  expect checked_assertion("[1,2]", [], "[]") == "$ has 2 items"
+  expect checked_assertion("[1]", [], "null") == "$ has 1 item"
+  expect checked_assertion(`[1,{"a":"x"}]`, [], `[1,{"a":""}]`) == `$[1].a == "x"`
+  expect checked_assertion(`{"to":{"city":"Oslo"}}`, [], "\{}") == `$.to.city == "Oslo"`
+  expect checked_assertion(`{"to":{}}`, [], "\{}") == "$.to is an object"
+  expect checked_assertion("\{}", [], `{"a":1}`) == "$.a is absent"
 }
 
 test "an assertion leaves room for what's allowed" {
-  expect suggested("2.5", [:within("$", 0.01)], "2.6") == "$ is 2.5 ± 0.01"
-  expect suggested(`{"id":1,"n":2}`, [:anything("$.id")], "null") == "$.n == 2"
-  expect suggested(`"a"`, [:when("$", is_text)], "null")
+  expect checked_assertion("2.5", [:within("$", 0.01)], "2.6") == "$ is 2.5 ± 0.01"
+  expect checked_assertion(`{"id":1,"n":2}`, [:anything("$.id")], "null") == "$.n == 2"
+  expect checked_assertion(`"a"`, [:when("$", is_text)], "null")
     == `$ is ("a", or what is_text accepts for it)`
 }
 
 test "an assertion about an unordered list names no position" {
   unordered = Allowance.any_order("$")
-  expect suggested("[1,2]", [unordered], "[2,3]") == "$ contains 1"
-  expect suggested("[1,1,2]", [unordered], "[1,2,2]") == "$ contains 1 at least 2 times"
-  expect suggested(`[{"id":1,"n":[2]}]`, [unordered, :anything("$[*].id")], "[0]")
+  expect checked_assertion("[1,2]", [unordered], "[2,3]") == "$ contains 1"
+  expect checked_assertion("[1,1,2]", [unordered], "[1,2,2]") == "$ contains 1 at least 2 times"
+  expect checked_assertion(`[{"id":1,"n":[2]}]`, [unordered, :anything("$[*].id")], "[0]")
     == `$ contains {"id": anything, "n": [2]}`
 
-  expect suggested("[1,2]", [unordered, :within("$", 1.0)], "[1,9]")
+  expect checked_assertion("[1,2]", [unordered, :within("$", 1.0)], "[1,9]")
     == "$ is [1 ± 1, 2 ± 1] in any order"
 }
 

@@ -1,7 +1,7 @@
 import json { Sample }
 import random { Rng }
 import ./allowances { Allowance }
-import ./helpers { tree }
+import ./helpers { is_text, tree }
 import ./tests/cases { Case }
 
 fn accepts(correct: Str, allowed: [Allowance], other: Str) -> Bool {
@@ -44,8 +44,6 @@ test "a function adds to what's acceptable, and sees a missing field as null" {
   expect accepts(`{"a":12345}`, allowed, each(`{"a":12346}`, `{"a":7}`, "\{}"))
   expect not accepts(`{"a":12345}`, allowed, `{"a":12347}`)
 }
-
-fn is_text(_correct: Tree, other: Tree) -> Bool { other is :text(_) }
 
 test "two functions at one part each add to what's acceptable" {
   var allowed: List<Allowance> = [:when("$.*", is_short), :when(each("$.a", "$.*"), is_text)]

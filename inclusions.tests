@@ -1,9 +1,7 @@
 import json { Json, Tree }
 import ./allowances { Allowance }
-import ./helpers { tree }
+import ./helpers { is_text, tree }
 import ./subjects { Subject }
-
-fn is_text(_correct: Tree, other: Tree) -> Bool { other is :text(_) }
 
 fn is_whole(_correct: Tree, other: Tree) -> Bool { other.as_int() is not none }
 

@@ -1,17 +1,9 @@
 import json { Tree }
 import sim
 import tasks
-import ./helpers { tree }
+import ./helpers { statuses, suggested, tree, wrong_answers }
 
 const one_two_three: List<Int> = [1, 2, 3]
-
-fn wrong_answers<T: Json + Equal + Owned>(report: Report<T>) -> List<T> {
-  report.accepted.map(damage => report.wrong_answer(damage))
-}
-
-fn statuses<T: Json + Equal + Owned>(report: Report<T>) -> List<Text> {
-  report.parts.map(part => "{part.place} {part.status()}")
-}
 
 test "a test that only checks the order accepts an empty list" {
   report = measure(one_two_three, numbers => check("in order", numbers.is_sorted()))
@@ -357,10 +349,6 @@ test "a variant deep inside an output is nudged to its other cases too" {
   bill = Bill { payment: :open, due: none }
   report = measure<List<List<List<Bill>>>>([[[bill]]], _ => {})
   expect wrong_answers(report).has([[[Bill { ..bill, payment: each(Payment.paid, :late) }]]])
-}
-
-fn suggested<T: Json + Equal + Owned>(report: Report<T>) -> List<Text> {
-  report.suggestions.map(each => "{each}")
 }
 
 test "a test that adopts the suggestions catches everything" {

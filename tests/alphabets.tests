@@ -2,11 +2,7 @@
 
 import strength { Report, check, measure }
 import unicode
-import ./fills { caught }
-
-fn wrong(report: Report<Text>) -> List<Text> {
-  report.accepted.map(damage => report.wrong_answer(damage))
-}
+import ../helpers { all_wrong_answers, caught, wrong_answers }
 
 fn measure_length(text: Text) -> Report<Text> {
   measure(text, answer => check("has its length", answer.char_count() == text.char_count()))
@@ -14,16 +10,15 @@ fn measure_length(text: Text) -> Report<Text> {
 
 test "a test of only the length is found to accept a typo, and another case" {
   report = measure_length("Москва")
-  expect caught(report) == "3 of 5" and wrong(report) == ["москва", "Москвб"]
-  expect caught(measure_length("東京")) == "3 of 4" and wrong(measure_length("東京")) == ["東亭"]
+  expect caught(report) == "3 of 5" and wrong_answers(report) == ["москва", "Москвб"]
+  expect caught(measure_length("東京")) == "3 of 4"
+    and wrong_answers(measure_length("東京")) == ["東亭"]
 
   lowered = measure<Text>("Москва", answer => check("is it", unicode.lower(answer) == "москва"))
   expect caught(lowered) == "4 of 5"
 }
 
-fn damaged(text: Text) -> List<Text> {
-  wrong(measure(text, _ => {}))
-}
+fn damaged(text: Text) -> List<Text> { all_wrong_answers(text) }
 
 test damaged {
   "Москва 1"   => ["", "Москва 1 ", "Москва ", "москва 1", "Москва 2"]

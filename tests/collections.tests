@@ -3,8 +3,7 @@
 import format { Flat }
 import json { Json, QuotedInt, Tree }
 import strength { Allowance, check }
-import ../helpers { tree }
-import ./fills { accepted, caught, filled, suggested }
+import ../helpers { accepted, caught, filled, suggested, tree }
 
 data Found is Json { ids: List<Int>, total: Int }
 

@@ -2,7 +2,8 @@
 
 import format
 import json { Json }
-import strength { Allowance, Report, check }
+import strength { Allowance, check }
+import ../helpers { suggested }
 
 data Job { retries: Int = 50 }
 Job is Json { omits_defaults = true }
@@ -12,10 +13,6 @@ Point is Json { omits_defaults = true }
 
 data User { name: Text, is_admin: Bool = false }
 User is Json { omits_defaults = true }
-
-fn suggested<T: Json + Equal + Owned>(report: Report<T>) -> List<Text> {
-  report.suggestions.map(each => "{each}")
-}
 
 test "a default that's within a tolerance doesn't count against a test" {
   report = strength.measure(Job { retries: 47 }, [:within("$.retries", 5.0)], job => {

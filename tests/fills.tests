@@ -1,26 +1,8 @@
 // A none is given a sample of its type.
 
 import json { Json, Tree }
-import strength { Report, check }
-import ../helpers { tree }
-
-pub fn accepted<T: Json + Equal + Owned>(report: Report<T>) -> List<Text> {
-  report.accepted.map(damage => "{damage}")
-}
-
-pub fn suggested<T: Json + Equal + Owned>(report: Report<T>) -> List<Text> {
-  report.suggestions.map(each => "{each}")
-}
-
-pub fn caught<T: Json + Equal + Owned>(report: Report<T>) -> Text {
-  "{report.caught()} of {report.caught() + report.accepted.size}"
-}
-
-// Returns the wrong answers that fills give.
-pub fn filled<T: Json + Equal + Copy + Owned>(output: T) -> List<T> {
-  report = strength.measure(output, _ => {})
-  report.accepted.filter(damage => damage.kind() == :fill).map(each => report.wrong_answer(each))
-}
+import strength { check }
+import ../helpers { accepted, caught, filled, suggested, tree }
 
 data Reply is Json { total: Int, error: Text? }
 data Page is Json { total: Int, limit: Int? }

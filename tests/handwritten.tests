@@ -3,8 +3,8 @@
 import format
 import json { Json }
 import strength
+import ../helpers { accepted }
 import ./defaults { get, put }
-import ./fills { accepted }
 
 type Payment = paid | open | late(Int)
 

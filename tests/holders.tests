@@ -5,6 +5,7 @@ import codec
 import json { Json, QuotedInt, Tree }
 import random
 import strength { Allowance }
+import ../helpers { all_wrong_answers }
 import ./model { Leave }
 
 type Small = Int where 0 <= it <= 4
@@ -102,15 +103,11 @@ test "allowances hold for a field that's left out when it's zero" (trial: Trial)
   )
 }
 
-fn wrong_answers<T: Json + Equal + Copy + Owned>(output: T, allowed: [Allowance] = []) -> List<T> {
-  report = strength.measure(output, allowed, _ => {})
-  report.accepted.map(damage => report.wrong_answer(damage))
-}
-
 test "an integer in quotes gets all the damage that a plain one does" (number: Int) {
-  long = wrong_answers(i128(number))
-  quoted = wrong_answers(QuotedInt(number))
-  expect wrong_answers(number).all(wrong => long.has(i128(wrong)) and quoted.has(QuotedInt(wrong)))
+  long = all_wrong_answers(i128(number))
+  quoted = all_wrong_answers(QuotedInt(number))
+  expect all_wrong_answers(number)
+    .all(wrong => long.has(i128(wrong)) and quoted.has(QuotedInt(wrong)))
 }
 
 test "an integer in quotes is nudged to the first one past each end of its tolerance" (
@@ -119,15 +116,16 @@ test "an integer in quotes is nudged to the first one past each end of its toler
 ) {
   allowed: List<Allowance> = [:within("$", F64(halves) / 2.0)]
   step = each(1, -1) * (Int(halves) / 2 + 1)
-  expect wrong_answers(i128(number), allowed).has(i128(number) + step)
+  expect all_wrong_answers(i128(number), allowed).has(i128(number) + step)
   if number.checked_add(step) is some(past) {
-    expect wrong_answers(QuotedInt(number), allowed).has(QuotedInt(past))
+    expect all_wrong_answers(QuotedInt(number), allowed).has(QuotedInt(past))
   }
 }
 
 test "allowances for numbers do nothing to a text, whatever it spells" (trial: Trial, number: Int) {
   text = each("{number}", "{number}.5", codec.base64(trial.correct.map(each => u8(each))))
-  expect wrong_answers(text, trial.leaves().map(leave => leave.allowance())) == wrong_answers(text)
+  expect all_wrong_answers(text, trial.leaves().map(leave => leave.allowance()))
+    == all_wrong_answers(text)
 }
 
 data Neighbors is Json {
@@ -160,7 +158,7 @@ fn damage_beside(name: Str, output: Neighbors, allowed: [Allowance]) -> List<str
 
 test "bytes are dropped, duplicated, swapped, blanked and nudged" (bytes: List<u8>) {
   if bytes.is_empty() { return }
-  wrong = wrong_answers(bytes)
+  wrong = all_wrong_answers(bytes)
   last = bytes.size - 1
   expect wrong.has([]) and wrong.has(bytes[1..]) and wrong.has(bytes[..last])
   expect wrong.has(bytes[..1] + bytes) and wrong.has(bytes + bytes[last..])
@@ -188,7 +186,11 @@ test "a float of any size is nudged a little each way" (digits: Digits) {
     source = "{digits}1e{exponent}"
     double = source.to_float() else panic("it's a number")
     single = source.to_f32() else panic("it's a number")
-    expect_near_misses(double, json.encode(double), wrong_answers(double))
-    expect_near_misses(single, json.encode(single), wrong_answers(single).map(each => F64(each)))
+    expect_near_misses(double, json.encode(double), all_wrong_answers(double))
+    expect_near_misses(
+      single,
+      json.encode(single),
+      all_wrong_answers(single).map(each => F64(each)),
+    )
   }
 }

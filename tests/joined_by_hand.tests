@@ -4,9 +4,9 @@
 import json { Tree }
 import random { Rng }
 import strength { Report, check }
+import ../helpers { expect_sound_suggestions, suggested, wrong_answers }
 import ./cases { Case }
 import ./model { Leave, Selector }
-import ./rules { expect_sound_suggestions }
 
 // Returns lists of near copies, nested this deep. Each item is a stranger with the chance `slip`.
 fn draw_alike(edit rng: Rng, depth: Int, slip: F64) -> Tree {
@@ -115,9 +115,8 @@ test "just the twins that are true of the whole list are joined, with all their 
   var rng = random.new(seed)
   correct = draw_alike(edit rng, rng.between(1, 3), 0.15)
   report = measure_by_chance(edit rng, Case { correct, leaves: [] })
-  lines = by_hand(correct, report.accepted.map(damage => report.wrong_answer(damage)))
-  expect report.suggestions.map(each => "{each}")
-    == lines.map(line => "{model.path_text(line.path)} {line.says}")
+  lines = by_hand(correct, wrong_answers(report))
+  expect suggested(report) == lines.map(line => "{model.path_text(line.path)} {line.says}")
   expect report.suggestions.map(each => each.catches)
     == lines.map(line => line.catches.map(at => report.accepted[at]))
 }

@@ -2,13 +2,12 @@
 
 import json { Json, Tree }
 import strength { Allowance, Report, check, measure }
-import ./rules { expect_sound_suggestions }
+import ../helpers { expect_sound_suggestions, is_text, suggested, tree }
 
-fn tree(source: Str) -> Tree { json.decode<Tree>(source) }
-
-fn suggested<T: Json + Equal + Owned>(report: Report<T>) -> List<Text> {
+// Returns the text of each suggestion, and expects them all to be sound.
+fn checked_suggestions<T: Json + Equal + Owned>(report: Report<T>) -> List<Text> {
   expect_sound_suggestions(report, report.output())
-  report.suggestions.map(each => "{each}")
+  suggested(report)
 }
 
 fn catch_counts<T: Json + Equal + Owned>(report: Report<T>) -> List<Int> {
@@ -33,14 +32,15 @@ fn measure_page(undeleted: Size) -> Report<Page> {
 test "one suggestion stands for all the items of a list" {
   report = measure_page(0)
   expect report.caught() == 27 and report.accepted.size == 21
-  expect suggested(report) == [`$.users[*].role == "member"`, "$.users[*].deleted_at == null"]
+  expect checked_suggestions(report)
+    == [`$.users[*].role == "member"`, "$.users[*].deleted_at == null"]
   expect catch_counts(report) == [15, 6]
 }
 
 test "two twins are enough, and a suggestion with none keeps its index" {
-  expect suggested(measure_page(1)) == suggested(measure_page(0))
+  expect checked_suggestions(measure_page(1)) == checked_suggestions(measure_page(0))
   expect catch_counts(measure_page(1)) == [15, 4]
-  expect suggested(measure_page(2))
+  expect checked_suggestions(measure_page(2))
     == [`$.users[*].role == "member"`, "$.users[2].deleted_at == null"]
   expect catch_counts(measure_page(2)) == [15, 2]
 }
@@ -56,7 +56,7 @@ test "a joined suggestion checks every item that the answer has" {
 
 test "a joined suggestion fails without its list" {
   report = measure(tree(`{"a":[7,7]}`), _ => {})
-  expect suggested(report) == ["$.a has 2 items", "$.a[*] == 7"]
+  expect checked_suggestions(report) == ["$.a has 2 items", "$.a[*] == 7"]
   expect not report.suggestions[1].holds(tree(each("\{}", `{"a":7}`)))
 }
 
@@ -66,11 +66,11 @@ fn measure_rows(rows: List<List<Int>>) -> Report<List<List<Int>>> {
 
 test "lists inside lists are joined from the innermost outward" {
   zeros = measure_rows([[0, 0], [0, 0]])
-  expect suggested(zeros) == ["$ has 2 items", "$[*] has 2 items", "$[*][*] == 0"]
+  expect checked_suggestions(zeros) == ["$ has 2 items", "$[*] has 2 items", "$[*][*] == 0"]
   expect catch_counts(zeros)[1..] == [8, 8]
-  expect suggested(measure_rows([[0, 1], [0, 1]]))
+  expect checked_suggestions(measure_rows([[0, 1], [0, 1]]))
     == ["$ has 2 items", "$[*] has 2 items", "$[*][1] == 1", "$[*][0] == 0"]
-  expect suggested(measure_rows([[0, 0], [1, 1]]))
+  expect checked_suggestions(measure_rows([[0, 0], [1, 1]]))
     == ["$ has 2 items", "$[1][*] == 1", "$[0][*] == 0", "$[*] has 2 items"]
 }
 
@@ -79,43 +79,43 @@ test "a joined suggestion keeps its tolerance" {
     check("has two", answer.size == 2)
   })
 
-  expect suggested(report) == ["$[*] is 20 ± 0.5"] and catch_counts(report) == [10]
+  expect checked_suggestions(report) == ["$[*] is 20 ± 0.5"] and catch_counts(report) == [10]
   expect report.suggestions[0].holds<List<F64>>([20.5, 19.5])
   expect not report.suggestions[0].holds<List<F64>>([20.0, 21.0])
 }
 
 test "fields, a map's keys and items that differ aren't joined" {
-  expect suggested(measure(tree(`{"a":[1,1],"b":[1,1],"c":1,"d":1}`), _ => {}))
+  expect checked_suggestions(measure(tree(`{"a":[1,1],"b":[1,1],"c":1,"d":1}`), _ => {}))
     == ["$.a has 2 items", "$.a[*] == 1", "$.b has 2 items", "$.b[*] == 1", "$.c == 1", "$.d == 1"]
 
   counts = Map.of_pairs([(Text("a"), 1), ("b", 1)])
-  expect suggested(measure(counts, _ => {})) == ["$.a == 1", "$.x is absent", "$.b == 1"]
+  expect checked_suggestions(measure(counts, _ => {})) == ["$.a == 1", "$.x is absent", "$.b == 1"]
 
   sorted = measure<List<Int>>([1, 2, 3], numbers => check("in order", numbers.is_sorted()))
-  expect suggested(sorted) == ["$ has 3 items", "$[1] == 2", "$[2] == 3", "$[0] == 1"]
+  expect checked_suggestions(sorted) == ["$ has 3 items", "$[1] == 2", "$[2] == 3", "$[0] == 1"]
 }
 
 // JSON writes such a Map as a list of pairs, and with one entry, it shows no freedom of order.
 test "a map's key isn't joined with its value" {
-  expect suggested(measure(Map.of_pairs([(1, 1)]), _ => {}))
+  expect checked_suggestions(measure(Map.of_pairs([(1, 1)]), _ => {}))
     == ["$ has 1 item", "$[0][0] == 1", "$[0][1] == 1"]
 
   lists: Map<Int, List<Int>> = Map.of_pairs([(1, [1, 1])])
-  expect suggested(measure(lists, _ => {})).has("$[0][1][*] == 1")
-  expect suggested(measure<List<(Int, Int)>>([(1, 1)], _ => {})).has("$[0][*] == 1")
+  expect checked_suggestions(measure(lists, _ => {})).has("$[0][1][*] == 1")
+  expect checked_suggestions(measure<List<(Int, Int)>>([(1, 1)], _ => {})).has("$[0][*] == 1")
 }
 
-// Returns the suggestions for a list whose test checks only its size.
+// Returns the checked suggestions for a list whose test looks only at its size.
 fn for_items(source: Str, allowed: [Allowance] = []) -> List<Text> {
   size = size_of(tree(source))
-  suggested(measure(tree(source), allowed, answer => check("size", size_of(answer) == size)))
+  checked_suggestions(
+    measure(tree(source), allowed, answer => check("size", size_of(answer) == size))
+  )
 }
 
 fn size_of(list: Tree) -> Size? {
   if list is :list(items) { items.size } else { none }
 }
-
-fn is_text(_correct: Tree, other: Tree) -> Bool { other is :text(_) }
 
 test "suggestions of every form are joined" {
   expect for_items("[\{},\{}]") == ["$[*] is an object", "$[*].x is absent"]

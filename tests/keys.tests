@@ -5,9 +5,8 @@ import json { Json, Tree }
 import strength { Allowance, Report, check, measure }
 import time { Date, Timestamp }
 import uuid
-import ../helpers { tree }
+import ../helpers { accepted, caught, suggested, tree }
 import ./everywhere { Sealed }
-import ./fills { accepted, caught, suggested }
 
 fn word_counts() -> Map<Text, Int> { Map.of_pairs([("apple", 3), ("pear", 5)]) }
 

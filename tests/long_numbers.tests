@@ -3,7 +3,7 @@
 import json { Json, Tree }
 import random
 import strength { Allowance }
-import ../helpers { tree }
+import ../helpers { all_wrong_answers, tree }
 import ./cases { Case }
 import ./model
 
@@ -81,15 +81,10 @@ test "no output is scored if a later one is refused" {
   expect runs == outputs.size
 }
 
-fn wrong_answers(output: Tree, allowed: [Allowance]) -> List<Tree> {
-  report = strength.measure(output, allowed, _ => {})
-  report.accepted.map(damage => report.wrong_answer(damage))
-}
-
 test "a number that damage makes too long is still within its tolerance" {
-  expect not wrong_answers(tree("9".repeat(5000)), [:within("$", 1.0)])
+  expect not all_wrong_answers(tree("9".repeat(5000)), [:within("$", 1.0)])
     .has(tree("1" + "0".repeat(5000)))
 
-  expect not wrong_answers(tree("[1,1e-6000]"), [:within("$[0]", 1.0), :anything("$[1]")])
+  expect not all_wrong_answers(tree("[1,1e-6000]"), [:within("$[0]", 1.0), :anything("$[1]")])
     .has(tree("[1e-6000,1]"))
 }

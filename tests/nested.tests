@@ -3,9 +3,9 @@
 import json { Tree }
 import random
 import strength { Report, check }
+import ../helpers { expect_sound_suggestions, wrong_answers }
 import ./by_hand { plain_damage }
 import ./cases { Case }
-import ./rules { expect_sound_suggestions }
 
 // Measures the cases' outputs together, under assertions that pass a wrong answer by chance, so
 // that they may even answer differently when they see it again. Each case has to have the same
@@ -43,7 +43,7 @@ fn expect_just_wrong_answers(case: Case, scored: [Tree]) {
 
 // Rule 6.
 fn expect_report_of(report: Report<Tree>, scored: [Question]) {
-  expect report.accepted.map(damage => report.wrong_answer(damage))
+  expect wrong_answers(report)
     == scored.filter(question => question.passed).map(question => question.answer)
   expect report.caught() == scored.count(question => not question.passed)
 }

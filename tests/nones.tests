@@ -2,7 +2,7 @@
 
 import json { Json, Tree }
 import strength { check }
-import ./fills { accepted, suggested }
+import ../helpers { accepted, suggested }
 import ./twins { expect_twins }
 
 data Reply is Json { error: Text?, total: Int }

@@ -3,9 +3,8 @@
 import json { Json, Tree }
 import random
 import strength { BadAllowance, Sample, check }
-import ../helpers { tree }
+import ../helpers { accepted, caught, tree, wrong_answers }
 import ./cases { Case }
-import ./fills { accepted, caught }
 
 pub type Email = Text where it.contains("@")
 pub data Contact is Json { name: Text, backup: Email? }
@@ -33,7 +32,7 @@ test "a sample may be unchanged, allowed or an answer that the part already got"
   })
 
   expect caught(report) == "5 of 8" and report.unused_patterns() == ["$.nope"]
-  expect report.accepted.map(damage => report.wrong_answer(damage)) == [3.2, 2.8, 3.5]
+  expect wrong_answers(report) == [3.2, 2.8, 3.5]
   expect report.parts[0].tally.unchanged == 1 and report.parts[0].tally.allowed == 1
   expect "{report}".ends_with("name no part:\n  $.nope")
 }

@@ -2,7 +2,8 @@
 // uses none of the package's code.
 
 import json { Json, Sample, Tree }
-import strength { Allowance, Report, check }
+import strength { Allowance, check }
+import ../helpers { expect_sound_suggestions, wrong_answers }
 
 // There are few values, so that rows are often equal or within a tolerance of each other.
 type Small = Int where -1 <= it <= 2
@@ -86,8 +87,7 @@ test "just the wrong answers are scored, and just those that pass are reported" 
   expect scored.all(answer => answer != correct and not leeway.accepts(correct, answer))
   expect plain_damage(correct).all(answer => leeway.accepts(correct, answer) or scored.has(answer))
 
-  expect report.accepted.map(damage => report.wrong_answer(damage))
-    == scored.filter(answer => passes(correct, answer, modulus))
+  expect wrong_answers(report) == scored.filter(answer => passes(correct, answer, modulus))
   expect report.caught() == scored.count(answer => not passes(correct, answer, modulus))
   expect report.parts.all(
     part => part.tally.accepted == report.accepted.count(damage => damage.place == part.place)
@@ -128,16 +128,4 @@ test "the rules hold for JSON of any shape" (
     damage => not report.wrong_answer(damage).root().equals(correct.root())
   )
   expect_sound_suggestions(report, correct)
-}
-
-pub fn expect_sound_suggestions<T: Json + Equal + Owned>(report: Report<T>, correct: T) {
-  for suggestion in report.suggestions {
-    expect suggestion.holds(correct) and not suggestion.catches.is_empty()
-    expect suggestion.catches.all(damage => not suggestion.holds(report.wrong_answer(damage)))
-    expect suggestion.catches == report.accepted.filter(damage => suggestion.catches.has(damage))
-  }
-
-  for damage in report.accepted {
-    expect report.suggestions.count(suggestion => suggestion.catches.has(damage)) == 1
-  }
 }

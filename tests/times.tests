@@ -3,8 +3,8 @@
 import json { Json, Tree }
 import strength { check, measure }
 import time { Date, TimeOfDay, Timestamp, YearMonth }
+import ../helpers { accepted, caught, suggested }
 import ./everywhere { Everywhere }
-import ./fills { accepted, caught, suggested }
 
 data Post is Json { id: Int, at: Moment }
 

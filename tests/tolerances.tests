@@ -4,8 +4,8 @@ import big { Integer }
 import json { Json, QuotedInt }
 import strength { Report, check, measure }
 import u128 { U128 }
+import ../helpers { accepted, suggested }
 import ./everywhere { Everywhere }
-import ./fills { accepted, suggested }
 
 type Long = short(Int) | long(i128)
 Long is Json { tag = :untagged }

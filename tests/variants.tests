@@ -3,7 +3,7 @@
 import format { Flat }
 import json { Json }
 import strength
-import ./fills { accepted, caught }
+import ../helpers { accepted, caught }
 
 fn expect_nudges<T: Json + Equal + Copy + Owned>(from: T, to: T, name_of: fn(T) -> Text) {
   if name_of(from) == name_of(to) { return }
