@@ -1,9 +1,9 @@
 // A field that's left out because it holds its default is measured as if it were written.
 
-import format
 import json { Json }
 import strength { Allowance, check }
 import ../helpers { suggested }
+import ./sealed { Sealed }
 
 data Job { retries: Int = 50 }
 Job is Json { omits_defaults = true }
@@ -106,30 +106,11 @@ test "an empty list that's left out counts toward the limit of 100 levels" {
   expect_depth_limit<1>()
 }
 
-// Its JSON is written by hand, so nothing says what that leaves out.
-type Sealed { job: Job }
-
-Sealed is Json {
-  fn put_to(self, edit out: json.Out, depth: format.Levels) { put(@job, edit out, depth) }
-
-  fn get_from<I: format.Reader of json.In>(edit input: I, depth: format.Levels) -> Sealed? {
-    Sealed { job: try get<Job, I>(edit input, depth) }
-  }
-}
-
-pub fn put<T: Json>(value: T, edit out: json.Out, depth: format.Levels) {
-  value.put_to(edit out, depth)
-}
-
-pub fn get<T: Json, I: format.Reader of json.In>(edit input: I, depth: format.Levels) -> T? {
-  T.get_from(edit input, depth)
-}
-
 test "where a type can't say what it left out, a default that's among the nudges is still allowed" {
-  expect strength.measure(Sealed { job: Job {} }, _ => {}).parts.size == 1
+  expect strength.measure(Sealed { held: Job {} }, _ => {}).parts.size == 1
 
-  report = strength.measure(Sealed { job: Job { retries: 49 } }, [:within("$", 1.0)], _ => {})
-  expect not report.accepted.any(damage => report.wrong_answer(damage).job.retries == 50)
-  expect report.suggestions.all(each => each.holds(Sealed { job: Job {} }))
+  report = strength.measure(Sealed { held: Job { retries: 49 } }, [:within("$", 1.0)], _ => {})
+  expect not report.accepted.any(damage => report.wrong_answer(damage).held.retries == 50)
+  expect report.suggestions.all(each => each.holds(Sealed { held: Job {} }))
   expect suggested(report) == ["$.retries is (49 ± 1, or absent)"]
 }

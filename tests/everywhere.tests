@@ -3,7 +3,7 @@
 import format { Flat }
 import json { Json }
 import strength { Report }
-import ./defaults { get, put }
+import ./sealed { Sealed }
 
 type Named<T> = nothing | holding(T)
 Named<T: Json> is Json
@@ -16,17 +16,6 @@ Tagged<T: Json> is Json { tag = :member("type") }
 
 type Untagged<T> = flag(Bool) | holding(T)
 Untagged<T: Json> is Json { tag = :untagged }
-
-// Its JSON is written by hand, so the package can't see what it holds.
-pub data Sealed<T> { held: T }
-
-pub Sealed<T: Json> is Json {
-  fn put_to(self, edit out: json.Out, depth: format.Levels) { put(@held, edit out, depth) }
-
-  fn get_from<I: format.Reader of json.In>(edit input: I, depth: format.Levels) -> Sealed<T>? {
-    Sealed { held: try get<T, I>(edit input, depth) }
-  }
-}
 
 pub type Everywhere<T: Key + Owned> {
   plain: T,

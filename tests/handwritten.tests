@@ -1,10 +1,9 @@
 // Inside a type that writes its JSON by hand, there's no type to go by.
 
-import format
 import json { Json }
 import strength
 import ../helpers { accepted }
-import ./defaults { get, put }
+import ./sealed { Sealed }
 
 type Payment = paid | open | late(Int)
 
@@ -18,19 +17,9 @@ data Inside is Json {
   payment: Payment,
 }
 
-type Sealed { inside: Inside }
-
-Sealed is Json {
-  fn put_to(self, edit out: json.Out, depth: format.Levels) { put(@inside, edit out, depth) }
-
-  fn get_from<I: format.Reader of json.In>(edit input: I, depth: format.Levels) -> Sealed? {
-    Sealed { inside: try get<Inside, I>(edit input, depth) }
-  }
-}
-
-fn measured() -> strength.Report<Sealed> {
+fn measured() -> strength.Report<Sealed<Inside>> {
   source = `{"ids":[1],"names":[],"counts":{},"hash":"AQ==","limit":null,"payment":"open"}`
-  strength.measure(json.decode<Sealed>(source), _ => {})
+  strength.measure(json.decode<Sealed<Inside>>(source), _ => {})
 }
 
 test "the sample is 1, and a part that it doesn't fit is listed" {

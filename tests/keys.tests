@@ -6,7 +6,7 @@ import strength { Allowance, Report, check, measure }
 import time { Date, Timestamp }
 import uuid
 import ../helpers { accepted, caught, suggested, tree }
-import ./everywhere { Sealed }
+import ./sealed { Sealed }
 
 fn word_counts() -> Map<Text, Int> { Map.of_pairs([("apple", 3), ("pear", 5)]) }
 

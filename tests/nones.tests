@@ -3,7 +3,7 @@
 import json { Json, Tree }
 import strength { check }
 import ../helpers { accepted, suggested }
-import ./twins { expect_twins }
+import ./omissions { expect_same_reports }
 
 data Reply is Json { error: Text?, total: Int }
 
@@ -38,8 +38,8 @@ const filled_form = """
   """
 
 test "how a type writes its nones makes no difference" (seed: u64) {
-  expect_twins<Form<1>, Form<0>>(filled_form, seed)
-  expect_twins<Form<1>, Form<2>>(filled_form, seed)
+  expect_same_reports<Form<1>, Form<0>>(filled_form, seed)
+  expect_same_reports<Form<1>, Form<2>>(filled_form, seed)
 }
 
 data Patch is Json { limit: Int??, body: Tree?, id: Int }

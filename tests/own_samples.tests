@@ -5,15 +5,7 @@ import random
 import strength { BadAllowance, Sample, check }
 import ../helpers { accepted, caught, tree, wrong_answers }
 import ./cases { Case }
-
-pub type Email = Text where it.contains("@")
-pub data Contact is Json { name: Text, backup: Email? }
-
-pub fn sample(pattern: Str, source: Str) -> Sample { Sample { pattern, value: tree(source) } }
-
-pub fn check_name(answer: Contact) { check("has its name", answer.name == "a") }
-
-pub const contact = Contact { name: "a", backup: none }
+import ./contacts { Email, check_name, contact, sample }
 
 test "my own sample fills a none that the package's doesn't fit" {
   expect caught(strength.measure(contact, check_name)) == "4 of 4"

@@ -3,7 +3,7 @@
 import json { Json, Tree }
 import strength { Allowance, Report, Sample }
 import ../helpers { tree }
-import ./own_samples { Email, check_name, contact, sample }
+import ./contacts { Email, check_name, contact, sample }
 
 fn unfilled<T: Json + Equal + Owned>(report: Report<T>) -> List<Text> {
   report.unfilled.map(place => "{place}")

@@ -1,14 +1,11 @@
-// Whether a type omits its defaults makes no difference. Each type here is its own twin: it omits
-// them if `omits` is 1, and writes them if it's 0.
+// Whether a type omits its defaults makes no difference, whatever they are and wherever they lie.
+// Each type here omits them if `omits` is 1, and writes them if it's 0.
 
 import big
 import format { Flat }
-import json { Json, Tree }
-import random { Rng }
-import strength { Allowance, Report }
+import json { Json }
 import time
-import ./cases
-import ../helpers { tree }
+import ./omissions { expect_same_reports }
 
 type Usd = Decimal(2)
 type Id = distinct Int
@@ -124,59 +121,8 @@ Saved<omits> is Json {
   fn upgrade(take _old: Pair<0>) -> Saved<omits> { Saved<omits> { rest: json.Unknown.empty() } }
 }
 
-// Drops some of the fields that a T can do without, so that they hold their defaults.
-fn thinned<T: Json + Owned>(edit rng: Rng, source: Str) -> Text {
-  var kept = tree(source)
-  chance = rng.float()
-  for part in strength.measure(kept, _ => {}).parts {
-    if part.place.steps.last() is not some(:field(_)) or not rng.chance(chance) { continue }
-    var thinner = copy kept
-    _ = thinner.remove_at(
-      part.place.steps
-        .map(step => match step {
-          :field(name) => name
-          :item(index) => "{index}"
-        })
-        .map(step => step[..])
-    )
-    if json.try_decode<T>(thinner.json()) is not none { kept = thinner }
-  }
-
-  kept.json()
-}
-
-// The patterns name the parts of the twin that writes everything.
-fn draw_allowances(edit rng: Rng, parts: [strength.Part]) -> List<Allowance> {
-  List.filled_by(rng.below(5), _ => {
-    place = if rng.chance(0.3) { "$" } else { "{parts[rng.below(parts.size)].place}" }
-    cases.draw_leeway(edit rng).at(place)
-  })
-}
-
-// `source` has values that aren't the defaults.
-pub fn expect_twins<Written: Json + Equal + Copy + Owned, Omitted: Json + Equal + Copy + Owned>(
-  source: Str,
-  seed: u64,
-) {
-  var rng = random.new(seed)
-  output = thinned<Written>(edit rng, source)
-  strict = strength.measure(json.decode<Written>(output), _ => {})
-  allowed = draw_allowances(edit rng, strict.parts)
-  written = strength.measure(json.decode<Written>(output), allowed, _ => {})
-  omitted = strength.measure(json.decode<Omitted>(output), allowed, _ => {})
-  expect omitted.summary(max_rows: 1000) == written.summary(max_rows: 1000)
-  expect omitted.parts == written.parts and omitted.accepted == written.accepted
-
-  for damage in rng.sample(strict.accepted, min(strict.accepted.size, 5)) {
-    answer = strict.wrong_answer(damage)
-    twin = json.decode<Omitted>(json.encode_deep(answer))
-    expect omitted.suggestions.map(each => each.holds(twin))
-      == written.suggestions.map(each => each.holds(answer))
-  }
-}
-
 test "a default may be any sort of number" (seed: u64) {
-  expect_twins<Numbers<0>, Numbers<1>>(
+  expect_same_reports<Numbers<0>, Numbers<1>>(
     """
       \{"int":49,"byte":4,"unsigned":1,"id":-8,"long":"11","huge":"5","double":3e31,"minus_zero":0,
       "endless":1,"single":0.2,"price":1.49,"seconds":2,"milliseconds":2}
@@ -186,7 +132,7 @@ test "a default may be any sort of number" (seed: u64) {
 }
 
 test "a default may be any other single value, or empty" (seed: u64) {
-  expect_twins<Others<0>, Others<1>>(
+  expect_same_reports<Others<0>, Others<1>>(
     """
       \{"on?":false,"text":"","emptyText":"b","letter":"e","moment":"2020-01-01T00:00:00Z",
       "shade":"pale-green","pause":60,"note":"n","limit":null,"list":[1],"filled":[],"names":["a"],
@@ -198,7 +144,7 @@ test "a default may be any other single value, or empty" (seed: u64) {
 
 test "a record that omits its defaults may lie inside anything" (seed: u64) {
   pair = `{"a":2,"b":1}`
-  expect_twins<Holders<0>, Holders<1>>(
+  expect_same_reports<Holders<0>, Holders<1>>(
     """
       \{"maybe":{pair},"boxed":{pair},"frozen":{pair},"array":[{pair}],"tuple":[1,{pair}],
       "set":[{pair}],"queue":[{pair}],"by_name":\{"a":{pair}},"by_pair":[[{pair},{pair}]],
@@ -211,19 +157,19 @@ test "a record that omits its defaults may lie inside anything" (seed: u64) {
 
 test "it may lie inside a case that's only known by its sort of value" (seed: u64) {
   pair = `{"a":2,"b":1}`
-  expect_twins<List<Untagged<0>>, List<Untagged<1>>>("[1,{pair},[{pair}]]", seed)
-  expect_twins<List<Table<0>>, List<Table<1>>>(`[[[{"c":4}]],{"x":{"a":2}}]`, seed)
-  expect_twins<List<Keyed<0>>, List<Keyed<1>>>(`[[[1,{"a":2}]],{"a":2,"x":{}}]`, seed)
+  expect_same_reports<List<Untagged<0>>, List<Untagged<1>>>("[1,{pair},[{pair}]]", seed)
+  expect_same_reports<List<Table<0>>, List<Table<1>>>(`[[[{"c":4}]],{"x":{"a":2}}]`, seed)
+  expect_same_reports<List<Keyed<0>>, List<Keyed<1>>>(`[[[1,{"a":2}]],{"a":2,"x":{}}]`, seed)
 }
 
 test "it may share its object with tags, other records and unknown fields" (seed: u64) {
-  expect_twins<List<Event<0>>, List<Event<1>>>(
+  expect_same_reports<List<Event<0>>, List<Event<1>>>(
     """
       [\{"type":"one","first":6,"a":2,"b":1,"c":4,"d":3,"last":5},\{"type":"new","a":2,"last":5},
       \{"type":"nested","sort":"one","a":2,"b":1,"c":4},\{"type":"nothing","first":6}]
       """,
     seed,
   )
-  expect_twins<Open<0>, Open<1>>(`{"x":{"a":2},"a":2,"pair":{"b":1},"y":{"b":1}}`, seed)
-  expect_twins<Saved<0>, Saved<1>>(`{"stet_version":2,"a":2,"new":{},"b":1}`, seed)
+  expect_same_reports<Open<0>, Open<1>>(`{"x":{"a":2},"a":2,"pair":{"b":1},"y":{"b":1}}`, seed)
+  expect_same_reports<Saved<0>, Saved<1>>(`{"stet_version":2,"a":2,"new":{},"b":1}`, seed)
 }
