@@ -5,8 +5,12 @@ import ./strength { Allowance, Report }
 
 pub fn tree(source: Str) -> Tree { json.decode<Tree>(source) }
 
-// A function for `:when`.
+// These two are functions for `:when`.
 pub fn is_text(_correct: Tree, other: Tree) -> Bool { other is :text(_) }
+
+pub fn same_but_for_case(correct: Tree, other: Tree) -> Bool {
+  correct.as_text()?.lower_ascii() == other.as_text()?.lower_ascii()
+}
 
 // Returns the score, as in "3 of 5".
 pub fn caught<T: Json + Equal + Owned>(report: Report<T>) -> Text {

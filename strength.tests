@@ -1,7 +1,7 @@
 import json { Tree }
 import sim
 import tasks
-import ./helpers { statuses, suggested, tree, wrong_answers }
+import ./helpers { same_but_for_case, statuses, suggested, tree, wrong_answers }
 
 const one_two_three: List<Int> = [1, 2, 3]
 
@@ -190,10 +190,6 @@ data Reading is Json { id: Text, place: Text, degrees: F64, note: Text? = none }
 
 const reading = Reading { id: "r-17", place: "Oslo", degrees: 0.3 }
 
-fn same_but_for_case(correct: Tree, other: Tree) -> Bool {
-  correct.as_text()?.lower_ascii() == other.as_text()?.lower_ascii()
-}
-
 test "allowed damage never reaches the assertions" {
   allowed: List<Allowance> = [
     :anything("$.id"),
@@ -266,91 +262,6 @@ test "a swap doesn't count where any order is allowed" {
   expect not report.accepted.any(damage => damage.kind() == :swap)
 }
 
-test "a tolerance covers an integer that JSON writes in quotes" {
-  report = measure<i128>(123, [:within("$", 5.0)], total => check("is close", 118 <= total <= 128))
-  expect wrong_answers(report) == []
-}
-
-test "allowances cover a list of bytes, which JSON writes as one text" {
-  pixel: [u8; 3] = [1, 2, 3]
-  expect not wrong_answers(measure(pixel, [:within("$", 1.0)], _ => {})).has([1, 2, 4])
-
-  report = measure(pixel, [:any_order("$")], _ => {})
-  expect report.suggestions.all(suggestion => suggestion.holds<[u8; 3]>([3, 1, 2]))
-}
-
-data Address is Json { zip: Text, floor: Int }
-
-test "a tolerance does nothing to a text that spells a number" {
-  report = measure(Address { zip: "10115", floor: 3 }, [:within("$", 1.0)], _ => {})
-  expect wrong_answers(report).has(Address { zip: "10116", floor: 3 })
-}
-
-data Upload is Json { tags: List<Int>, hash: List<u8> }
-
-test "freeing the order of one list doesn't free another of bytes" {
-  report = measure(Upload { tags: [1, 2], hash: [1, 2] }, [:any_order("$.tags")], _ => {})
-  expect wrong_answers(report).has(Upload { tags: [1, 2], hash: [2, 1] })
-}
-
-data Queue { waiting: Int = 0 }
-Queue is Json { omits_defaults = true }
-
-test "a tolerance covers a field's default, which JSON may leave out" {
-  report = measure(Queue { waiting: 1 }, [:within("$", 1.0)], answer => {
-    check("is close", 0 <= answer.waiting <= 2)
-  })
-
-  expect wrong_answers(report) == []
-}
-
-test "a test that takes any small i128 doesn't get a perfect score" {
-  report = measure<i128>(5, total => check("isn't too large", total <= 5))
-  expect wrong_answers(report) == [0, 4, -5]
-}
-
-test "a test of sorted bytes is found to accept a list that has lost its end" {
-  report = measure<List<u8>>([1, 2], bytes => {
-    check("begins with 1, and is in order", bytes.first() == 1 and bytes.is_sorted())
-  })
-
-  expect wrong_answers(report).has([1])
-}
-
-test "a test that lets a large float be a third off doesn't get a perfect score" {
-  report = measure(F32(3.0e9), size => check("is close", 2.0e9 <= size <= 4.0e9))
-  expect wrong_answers(report) == [3.00001e9, 2.99999e9]
-}
-
-type Payment = paid | open | late
-type Month = jan | feb | mar | apr | may | jun | jul | aug | sep | oct | nov | dec
-data Bill is Json { payment: Payment, due: Month? }
-
-test "a variant is nudged to each of its other cases" {
-  bill = Bill { payment: :open, due: :may }
-  report = measure(bill, answer => check("isn't paid", answer.payment != :paid))
-  answers = wrong_answers(report)
-  expect statuses(report) == ["$ untested", "$.payment partly_guarded", "$.due unguarded"]
-  expect answers.has(Bill { ..bill, payment: :late })
-  expect Month.all.all(due => due == :may or answers.has(Bill { ..bill, due }))
-}
-
-type Delivery is Json = arrived | delayed(Int)
-
-test "a test that only looks inside one case is found to accept another" {
-  report = measure(Delivery.delayed(2), answer => {
-    if answer is :delayed(days) { check("is two days late", days == 2) }
-  })
-
-  expect wrong_answers(report) == [:arrived]
-}
-
-test "a variant deep inside an output is nudged to its other cases too" {
-  bill = Bill { payment: :open, due: none }
-  report = measure<List<List<List<Bill>>>>([[[bill]]], _ => {})
-  expect wrong_answers(report).has([[[Bill { ..bill, payment: each(Payment.paid, :late) }]]])
-}
-
 test "a test that adopts the suggestions catches everything" {
   report = measure(one_two_three, numbers => check("in order", numbers.is_sorted()))
   expect suggested(report) == ["$ has 3 items", "$[1] == 2", "$[2] == 3", "$[0] == 1"]
@@ -362,28 +273,6 @@ test "a test that adopts the suggestions catches everything" {
   })
 
   expect again.score() == 1.0 and again.suggestions.is_empty()
-}
-
-test "a suggestion gives an integer in quotes its tolerance, as it does an Int" {
-  expect suggested(measure<i128>(100, [:within("$", 5.0)], _ => {})) == ["$ is 100 ± 5"]
-
-  allowed: List<Allowance> = [:when("$", same_but_for_case), :within("$", 5.0)]
-  expect suggested(measure<i128>(100, allowed, _ => {}))
-    == ["$ is (100 ± 5, or what same_but_for_case accepts for it)"]
-}
-
-test "a test of an integer in quotes that's looser than its tolerance is found out" {
-  report = measure<i128>(100, [:within("$", 5.0)], total => check("is close", 92 <= total <= 108))
-  expect report.caught() == 6 and wrong_answers(report) == [106, 94]
-  expect suggested(report) == ["$ is 100 ± 5"]
-}
-
-test "a suggestion gives bytes the tolerance and the freedom of order that were declared" {
-  (near, unordered) = (Allowance.within("$", 1.0), Allowance.any_order("$"))
-  expect suggested(measure<List<u8>>([9, 2], [near], _ => {})) == ["$ is [9 ± 1, 2 ± 1]"]
-  expect suggested(measure<List<u8>>([9, 2], [unordered], _ => {})) == ["$ is [9, 2] in any order"]
-  expect suggested(measure<List<u8>>([9, 2], [near, unordered], _ => {}))
-    == ["$ is [9 ± 1, 2 ± 1] in any order"]
 }
 
 fn is_not_number(_correct: Tree, other: Tree) -> Bool { other is not :number(_) }
@@ -404,17 +293,6 @@ test "a report never has a suggestion that panics on the correct output" {
   sim.allow_panics(1)
   risky: List<Allowance> = [:any_order("$.a"), :when("$.a[0]", panics_on_lists)]
   expect tasks.isolated(() => measure(output, risky, _ => {}).accepted.size) fails _
-}
-
-data Retry is Json { attempts: Int = 3 }
-
-test "a suggestion rejects what the assertions saw, with its defaults filled in" {
-  report = measure(
-    Retry { attempts: 9 },
-    answer => check("isn't the default", answer.attempts == 9 or answer.attempts == 3),
-  )
-  expect wrong_answers(report) == [Retry {}, Retry {}]
-  expect suggested(report) == ["$.attempts == 9"] and not report.suggestions[0].holds(Retry {})
 }
 
 test "no suggestion depends on the order of a Set or a Map" {

@@ -2,7 +2,7 @@
 
 import json { Json }
 import strength { Allowance, check }
-import ../helpers { suggested }
+import ../helpers { suggested, wrong_answers }
 import ./sealed { Sealed }
 
 data Job { retries: Int = 50 }
@@ -113,4 +113,26 @@ test "where a type can't say what it left out, a default that's among the nudges
   expect not report.accepted.any(damage => report.wrong_answer(damage).held.retries == 50)
   expect report.suggestions.all(each => each.holds(Sealed { held: Job {} }))
   expect suggested(report) == ["$.retries is (49 ± 1, or absent)"]
+}
+
+data Queue { waiting: Int = 0 }
+Queue is Json { omits_defaults = true }
+
+test "a tolerance covers a field's default, which JSON may leave out" {
+  report = strength.measure(Queue { waiting: 1 }, [:within("$", 1.0)], answer => {
+    check("is close", 0 <= answer.waiting <= 2)
+  })
+
+  expect wrong_answers(report) == []
+}
+
+data Retry is Json { attempts: Int = 3 }
+
+test "a suggestion rejects what the assertions saw, with its defaults filled in" {
+  report = strength.measure(
+    Retry { attempts: 9 },
+    answer => check("isn't the default", answer.attempts == 9 or answer.attempts == 3),
+  )
+  expect wrong_answers(report) == [Retry {}, Retry {}]
+  expect suggested(report) == ["$.attempts == 9"] and not report.suggestions[0].holds(Retry {})
 }

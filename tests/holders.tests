@@ -4,8 +4,8 @@
 import codec
 import json { Json, QuotedInt, Tree }
 import random
-import strength { Allowance }
-import ../helpers { all_wrong_answers }
+import strength { Allowance, check }
+import ../helpers { all_wrong_answers, suggested, wrong_answers }
 import ./model { Leave }
 
 type Small = Int where 0 <= it <= 4
@@ -193,4 +193,46 @@ test "a float of any size is nudged a little each way" (digits: Digits) {
       all_wrong_answers(single).map(each => F64(each)),
     )
   }
+}
+
+test "a test that takes any small i128 doesn't get a perfect score" {
+  report = strength.measure<i128>(5, total => check("isn't too large", total <= 5))
+  expect wrong_answers(report) == [0, 4, -5]
+}
+
+test "a test that lets a large float be a third off doesn't get a perfect score" {
+  report = strength.measure(F32(3.0e9), size => check("is close", 2.0e9 <= size <= 4.0e9))
+  expect wrong_answers(report) == [3.00001e9, 2.99999e9]
+}
+
+test "allowances cover a list of bytes, which JSON writes as one text" {
+  pixel: [u8; 3] = [1, 2, 3]
+  expect not wrong_answers(strength.measure(pixel, [:within("$", 1.0)], _ => {})).has([1, 2, 4])
+
+  report = strength.measure(pixel, [:any_order("$")], _ => {})
+  expect report.suggestions.all(suggestion => suggestion.holds<[u8; 3]>([3, 1, 2]))
+}
+
+data Upload is Json { tags: List<Int>, hash: List<u8> }
+
+test "freeing the order of one list doesn't free another of bytes" {
+  report = strength.measure(Upload { tags: [1, 2], hash: [1, 2] }, [:any_order("$.tags")], _ => {})
+  expect wrong_answers(report).has(Upload { tags: [1, 2], hash: [2, 1] })
+}
+
+test "a test of sorted bytes is found to accept a list that has lost its end" {
+  report = strength.measure<List<u8>>([1, 2], bytes => {
+    check("begins with 1, and is in order", bytes.first() == 1 and bytes.is_sorted())
+  })
+
+  expect wrong_answers(report).has([1])
+}
+
+test "a suggestion gives bytes the tolerance and the freedom of order that were declared" {
+  (near, unordered) = (Allowance.within("$", 1.0), Allowance.any_order("$"))
+  expect suggested(strength.measure<List<u8>>([9, 2], [near], _ => {})) == ["$ is [9 ± 1, 2 ± 1]"]
+  expect suggested(strength.measure<List<u8>>([9, 2], [unordered], _ => {}))
+    == ["$ is [9, 2] in any order"]
+  expect suggested(strength.measure<List<u8>>([9, 2], [near, unordered], _ => {}))
+    == ["$ is [9 ± 1, 2 ± 1] in any order"]
 }

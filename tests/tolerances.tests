@@ -2,9 +2,9 @@
 
 import big { Integer }
 import json { Json, QuotedInt }
-import strength { Report, check, measure }
+import strength { Allowance, Report, check, measure }
 import u128 { U128 }
-import ../helpers { accepted, suggested }
+import ../helpers { accepted, same_but_for_case, suggested, wrong_answers }
 import ./everywhere { Everywhere }
 
 type Long = short(Int) | long(i128)
@@ -71,4 +71,30 @@ test "a text that spells a number has no tolerance, wherever it lies" (center: C
   output = Everywhere<Text>.new("{center}")
   expect accepted(measure(output, [:within("$", 9.0)], _ => {}))
     == accepted(measure(output, _ => {}))
+}
+
+test "a tolerance covers an integer that JSON writes in quotes" {
+  report = measure<i128>(123, [:within("$", 5.0)], total => check("is close", 118 <= total <= 128))
+  expect wrong_answers(report) == []
+}
+
+data Address is Json { zip: Text, floor: Int }
+
+test "a tolerance does nothing to a text that spells a number" {
+  report = measure(Address { zip: "10115", floor: 3 }, [:within("$", 1.0)], _ => {})
+  expect wrong_answers(report).has(Address { zip: "10116", floor: 3 })
+}
+
+test "a suggestion gives an integer in quotes its tolerance, as it does an Int" {
+  expect suggested(measure<i128>(100, [:within("$", 5.0)], _ => {})) == ["$ is 100 ± 5"]
+
+  allowed: List<Allowance> = [:when("$", same_but_for_case), :within("$", 5.0)]
+  expect suggested(measure<i128>(100, allowed, _ => {}))
+    == ["$ is (100 ± 5, or what same_but_for_case accepts for it)"]
+}
+
+test "a test of an integer in quotes that's looser than its tolerance is found out" {
+  report = measure<i128>(100, [:within("$", 5.0)], total => check("is close", 92 <= total <= 108))
+  expect report.caught() == 6 and wrong_answers(report) == [106, 94]
+  expect suggested(report) == ["$ is 100 ± 5"]
 }

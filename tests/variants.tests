@@ -2,8 +2,37 @@
 
 import format { Flat }
 import json { Json }
-import strength
-import ../helpers { accepted, caught }
+import strength { check }
+import ../helpers { accepted, caught, statuses, wrong_answers }
+
+type Payment = paid | open | late
+type Month = jan | feb | mar | apr | may | jun | jul | aug | sep | oct | nov | dec
+data Bill is Json { payment: Payment, due: Month? }
+
+test "a variant is nudged to each of its other cases" {
+  bill = Bill { payment: :open, due: :may }
+  report = strength.measure(bill, answer => check("isn't paid", answer.payment != :paid))
+  answers = wrong_answers(report)
+  expect statuses(report) == ["$ untested", "$.payment partly_guarded", "$.due unguarded"]
+  expect answers.has(Bill { ..bill, payment: :late })
+  expect Month.all.all(due => due == :may or answers.has(Bill { ..bill, due }))
+}
+
+type Delivery is Json = arrived | delayed(Int)
+
+test "a test that only looks inside one case is found to accept another" {
+  report = strength.measure(Delivery.delayed(2), answer => {
+    if answer is :delayed(days) { check("is two days late", days == 2) }
+  })
+
+  expect wrong_answers(report) == [:arrived]
+}
+
+test "a variant deep inside an output is nudged to its other cases too" {
+  bill = Bill { payment: :open, due: none }
+  report = strength.measure<List<List<List<Bill>>>>([[[bill]]], _ => {})
+  expect wrong_answers(report).has([[[Bill { ..bill, payment: each(Payment.paid, :late) }]]])
+}
 
 fn expect_nudges<T: Json + Equal + Copy + Owned>(from: T, to: T, name_of: fn(T) -> Text) {
   if name_of(from) == name_of(to) { return }
