@@ -19,6 +19,10 @@ pub fn propose<T: Json + Equal + Owned>(
   tolerance: Exact?,
   own_fills: [OwnFill],
 ) -> List<Damage> {
+  // Having a claim keeps the searches of other proofs out of this function, which matters in a
+  // user's program.
+  claim every damage in result { damage.place == site.place }
+
   nature = natures.of(site)
   usual = field_drop(site)
     + item_changes(site)

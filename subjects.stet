@@ -100,8 +100,7 @@ pub spec fn Subject.tree_after(self, damage: Damage) -> Tree? {
 }
 
 pub fn Subject.propose(self, place: Place) -> List<Damage> {
-  // The map counts this damage toward its part. Having a claim also keeps the searches of other
-  // proofs out of this function.
+  // The map counts this damage toward its part.
   claim every damage in result { damage.place == place }
 
   proposals.propose(@site(place), allowances.tolerance_at(@rules, place), @own_fills)
