@@ -1,6 +1,10 @@
-// Says which answers a user has declared acceptable, straight from the rules in NOTES.md. Only
-// claims use this. It shares the arithmetic on numbers and the choice of a tolerance with the code
-// that it judges, and nothing else.
+// Says which answers a user has declared acceptable, straight from the rules in NOTES.md and
+// README.md. Only claims use this, and it stays apart from the code that it judges. But it does
+// rest on three things that the code uses too, so a mistake in one would change both:
+// - the arithmetic in ./numbers
+// - the choice of a tolerance, by `allowances.tolerance_at`
+// - what a judge accepts, by `Judge.admits` in ./judges. Besides a user's functions, that covers
+//   bytes, integers in quotes and fields that are left out.
 
 import json { Number, Tree }
 import ./allowances { Rule }
@@ -66,10 +70,11 @@ pub spec fn has_any_order(steps: [Step], rules: [Rule]) -> Bool {
   }
 }
 
-// No list in a program is longer than the limit here.
+// A list in a claim may be of any length, but `tolerance_at` is ordinary code, and can only be
+// given one that would fit in a program. So the two limits leave out no real case.
 pub spec fn is_close(center: Number, number: Number, steps: [Step], rules: [Rule]) -> Bool {
-  if steps.size <= 1 << 48
-      and rules.size <= 1 << 48
+  if steps.size <= Size.max_items()
+      and rules.size <= Size.max_items()
       and allowances.tolerance_at(rules, Place { steps }) is some(amount)
       and Band.around(center, amount) is some(band) {
     band.has(number)

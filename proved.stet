@@ -1,5 +1,6 @@
-// This file is only here for its proofs, which need a particular type of output and particular
-// assertions. These are the ones in the README's first example.
+// This file is only here for its proofs. The other claims are about the package's insides, and
+// these say the same of what a user is given. That needs a particular type of output, which is a
+// list of Ints, and particular assertions.
 
 import ./allowances
 import ./conversions { text_of }
@@ -7,20 +8,7 @@ import ./scoring
 import ./strength { Allowance, Damage, Report }
 import ./subjects { Subject }
 
-pub fn measure_order(outputs: [List<Int>], allowed: [Allowance]) -> List<Report<List<Int>>> {
-  // If an assertion rejects a correct output, that's the failure, and nothing is scored.
-  claim if not outputs.all(output => output.is_sorted()) {
-    fails strength.Refusal.rejects_original(_) and scoring.score never called
-  }
-
-  strength.measure_all(
-    outputs,
-    allowed,
-    (_, numbers) => strength.check("in order", numbers.is_sorted()),
-  )
-}
-
-// The other claims are about the package's insides. These say the same of what a user is given.
+// Measures one output, with the assertion of the README's first example.
 pub fn measure_one(output: List<Int>, allowed: [Allowance]) -> Report<List<Int>> {
   claim if succeeds {
     every damage in result.accepted { result.wrong_answer(damage) != output }

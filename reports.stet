@@ -48,14 +48,16 @@ pub type Report<T: Json + Equal + Owned> {
   claim every suggestion in @suggestions { suggestion.is_sound(@subject) }
   claim every suggestion in @suggestions { suggestion.gives_answer(@subject.tree) }
   claim every suggestion in @suggestions { suggestion.is_fair(@subject.expected) }
-  claim every damage in @accepted {
-    @suggestions.any(suggestion => suggestion.catches.has(damage))
-  }
   claim every suggestion in @suggestions {
     every damage in suggestion.catches { @accepted.has(damage) }
   }
   claim every damage in @accepted {
     suggestions.times_listed(damage, @suggestions) == @accepted.count(each => each == damage)
+  }
+  // The count above implies this. It's kept so that a user's own proof, which can't name
+  // `times_listed`, needn't work it out from a sum.
+  claim every damage in @accepted {
+    @suggestions.any(suggestion => suggestion.catches.has(damage))
   }
   claim every place in @subject.parts { @unfilled.has(place) == is_left_unfilled(@subject, place) }
 

@@ -66,7 +66,6 @@ internal fn suggest<T: Json + Equal + Owned>(
   claim every suggestion in result { suggestion.is_sound(subject) }
   claim every suggestion in result { suggestion.gives_answer(subject.tree) }
   claim every suggestion in result { suggestion.is_fair(subject.expected) }
-  claim every damage in accepted { result.any(suggestion => suggestion.catches.has(damage)) }
   claim every suggestion in result {
     every damage in suggestion.catches { accepted.has(damage) }
   }
@@ -74,6 +73,10 @@ internal fn suggest<T: Json + Equal + Owned>(
   claim every damage: Damage {
     times_listed(damage, result) == accepted.count(each => each == damage)
   }
+
+  // The count above implies this. But a user's program proves `Report.new` for its own types, and
+  // without this that takes a long search.
+  claim every damage in accepted { result.any(suggestion => suggestion.catches.has(damage)) }
 
   drafts = joins.join(subject, accepted, draft(subject, accepted))
   suggestions = finish(drafts, accepted)
@@ -93,7 +96,6 @@ fn finish(drafts: [Draft], accepted: [Damage]) -> List<Suggestion> {
   proved require every at in 0..accepted.size { joins.is_caught(at, drafts) }
   claim result.size == drafts.size
     and every at, each in result { each.is_from(drafts[at], accepted) }
-  claim every damage in accepted { result.any(suggestion => suggestion.catches.has(damage)) }
   claim every damage: Damage {
     times_listed(damage, result) == accepted.count(each => each == damage)
   }
