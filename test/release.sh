@@ -3,16 +3,28 @@
 
 . test/helpers/projects.sh
 
-readme_example() {
-  awk -v wanted="$1" '/^```/ { inside = ($0 == "```stet" && ++seen == wanted); next } inside' \
+# Prints the README's block number $2 of the language $1.
+readme_block() {
+  awk -v fence="\`\`\`$1" -v wanted="$2" \
+    '/^```/ { inside = ($0 == fence && ++seen == wanted); next } inside' \
     "$package/README.md"
 }
 
 new_project first_example <<END
-$(readme_example 1)
+$(readme_block stet 1)
 END
 expect_released
 expect_output "Caught 9 of 27 wrong answers (33%)."
+run stet run
+[ "$(cat "$projects/log")" = "$(readme_block text 1)" ] || fail "it should print the README's report"
+readme_block stet 2 > src/main.tests
+run stet test
+grep -q "1 test passed" "$projects/log" || fail "the README's adopted suggestions should pass"
+
+# The README warns of this.
+sed 's/strength.check("is in order", \(.*\))$/expect \1/' src/main.tests > src/expect.tests
+! stet test src/expect.tests > "$projects/log" 2>&1 || fail "an expect should fail the whole test"
+grep -q '| expect numbers.is_sorted()' "$projects/log" || fail "it should be the expect that fails"
 
 new_project order <<'END'
 import json { Json }
@@ -64,7 +76,7 @@ expect_output "0 of 24, true" "0 of 2, true"
 new_project only_in_tests <<'END'
 fn main() { Console.print("word") }
 END
-readme_example 2 > src/main.tests
+readme_block stet 3 > src/main.tests
 expect_released
 expect_output "word"
 run stet test
