@@ -63,6 +63,7 @@ fn join_at<T: Json + Equal + Owned>(
 
     wide = pools.pooled_assertion(widened, rules)
 
+    // So the exception for gaps, in the claims of ./inclusions, doesn't apply.
     proof pools.pooling_leaves_no_gap(wide.condition, subject.expected, rules)
     prove keeps_faults(wide, draft.assertion)
     prove every each in joined {

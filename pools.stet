@@ -1,6 +1,5 @@
 // Two `:when` functions that are `==` may not act alike, since one may be bound to 0.0 and the
-// other to -0.0. That's rare, but it means that no proof can take one for the other. This is the
-// whole of what the package does about it.
+// other to -0.0. That's rare, but it means that no proof can take one for the other.
 //
 // A joined assertion stands for several items, whose functions it can only compare with its own by
 // `==`. So before it's joined, each of its functions becomes a *pool*, which asks every one of the
