@@ -1,6 +1,6 @@
 // Lists the ways that a part of an output could plausibly go wrong.
 
-import json { Json, Tree }
+import json { Json }
 import ./damages { Change, Damage }
 import ./disguises
 import ./fills { OwnFill }
@@ -24,18 +24,17 @@ pub fn propose<T: Json + Equal + Owned>(
   claim every damage in result { damage.place == site.place }
 
   nature = natures.of(site)
-  usual = field_drop(site)
-    + item_changes(site)
-    + field_swaps(site)
-    + blanks(site, nature)
-    + near_misses(site, tolerance)
-    + disguises.changes(site, nature, tolerance)
-    + variants.changes(site)
-    + fills.changes(site)
-    + keys.changes(site)
-
-  own = fills.new_own_changes(site, own_fills, usual)
-  (usual + own).map(change => Damage { place: site.place, change })
+  var changes = field_drop(site)
+  changes.append(item_changes(site))
+  changes.append(field_swaps(site))
+  changes.append(blanks(site, nature))
+  changes.append(near_misses(site, tolerance))
+  changes.append(disguises.changes(site, nature, tolerance))
+  changes.append(variants.changes(site))
+  changes.append(fills.changes(site))
+  changes.append(keys.changes(site))
+  changes.append(fills.new_own_changes(site, own_fills, changes))
+  changes.map(change => Damage { place: site.place, change })
 }
 
 fn field_drop<T: Json + Equal + Owned>(site: Site<T>) -> List<Change> {
@@ -70,17 +69,24 @@ fn field_swaps<T: Json + Equal + Owned>(site: Site<T>) -> List<Change> {
 
 // A none is blank already, so it gets the blanks that might be mistaken for it.
 fn blanks<T: Json + Equal + Owned>(site: Site<T>, nature: Nature) -> List<Change> {
-  var values: List<Tree> = match site.part() {
-    none | some(:null) => [json.from_int(0), :text(""), :bool(false), :list([])]
-    some(part) => [blank_like(part), :null]
+  var changes: List<Change> = match site.part() {
+    none | some(:null) => [
+      :blank(json.from_int(0)),
+      :blank(:text("")),
+      :blank(:bool(false)),
+      :blank(:list([])),
+    ]
+    some(part) => [:blank(blank_like(part)), :blank(:null)]
   }
 
-  if nature.time is some(time) { values.push(time.blank()) }
-  values.map(Change.blank)
+  if nature.time is some(time) { changes.push(:blank(time.blank())) }
+  changes
 }
 
 // These go by the part's JSON alone, so a date gets a typo as any text does.
 fn near_misses<T: Json + Equal + Owned>(site: Site<T>, tolerance: Exact?) -> List<Change> {
   part = site.part() else return []
-  nudges.near_misses(part, tolerance).map(Change.nudge)
+  var changes = List<Change>()
+  for value in nudges.near_misses(part, tolerance) { changes.push(:nudge(value)) }
+  changes
 }

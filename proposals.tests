@@ -1,4 +1,4 @@
-import json { Sample }
+import json { Sample, Tree }
 import ./damages { apply }
 import ./helpers { tree }
 import ./places { Place }
