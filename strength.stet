@@ -141,6 +141,23 @@ pub fn measure_all<T: Json + Equal + Copy + Owned, E>(
     invariant scored.size == index
       and every at, report in scored { identical(report.subject, subjects[at]) }
 
+    // A user's program may prove this function for its own types, and these keep that search short.
+    invariant every at, report in scored {
+      every damage in report.accepted {
+        report.subject.gets_verdict(damage, answer => passes(at, answer, assertions), true)
+      }
+    }
+
+    invariant every at, report in scored {
+      every place in report.subject.parts {
+        report.subject.are_settled(
+          report.subject.propose(place),
+          report.accepted,
+          answer => passes(at, answer, assertions),
+        )
+      }
+    }
+
     scored.push(scoring.score(subject, answer => passes(index, answer, assertions)))
   }
 
